@@ -1,6 +1,7 @@
 // Positions and orientations. Every coordinate is a whole number and nothing here divides, so a
 // part can only land on whole pixels.
 import json { Json }
+import ./exact { exactly, nested }
 
 // A pixel. x grows to the right, and y grows downward.
 pub data Point is Json { x: Int = 0, y: Int = 0 }
@@ -42,12 +43,14 @@ pub fn Frame.place(self, point: Point) -> Point { @origin.plus(@orientation.appl
 
 // Where a frame that's measured in this one lands. This is how a child inherits from its parent.
 pub fn Frame.nest(self, inner: Frame) -> Frame {
+  claim exactly(result) == nested(exactly(self), exactly(inner))
+
   Frame { origin: @place(inner.origin), orientation: @orientation.nest(inner.orientation) }
 }
 
 // Measures `target` in this frame, which is the reverse of `nest`.
 pub fn Frame.measure(self, target: Frame) -> Frame {
-  claim @nest(result) == target
+  claim nested(exactly(self), exactly(result)) == exactly(target)
 
   back = @orientation.inverse()
   Frame {

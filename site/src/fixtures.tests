@@ -1,0 +1,31 @@
+// A small figure for the rules' tests, with numbers that are easy to follow by hand.
+import ./geometry { Point }
+import ./grid { Grid }
+import ./parts { Anchor, Art, Joint, PartId }
+import ./rig { Rig }
+
+pub const body = 1
+pub const arm = 2
+pub const tool = 3
+pub const hat = 4
+
+// Each drawing has one attachment point, at `tip`.
+pub fn drawn(name: Str, artist: Str, rows: Str, tip: Point = Point {}) -> Art {
+  grid = Grid.parse(rows) catch _ { panic("a test's grid is well formed") }
+  Art { name, artist, grid, anchors: Map.of_pairs([(1, Anchor { name: "tip", at: tip })]) }
+}
+
+pub fn tip_of(parent: PartId) -> Joint { Joint { parent, anchor: 1 } }
+
+// The body's pivot is at (0, 0), the arm's at (2, 1), the tool's at (4, 1) and the hat's at (0, 0).
+pub fn figure() -> Rig {
+  var rig = Rig("Rest")
+  _ = rig.add(
+    Art { ..drawn("Body", "Ana", "333\n333", tip: Point(3, 1)), pivot: Point(1, 0) },
+    none,
+  )
+  _ = rig.add(drawn("Arm", "Bia", "12", tip: Point(2, 0)), tip_of(body))
+  _ = rig.add(drawn("Tool", "Caio", "4\n5", tip: Point(0, 2)), tip_of(arm))
+  _ = rig.add(drawn("Hat", "Davi", "5", tip: Point(0, -1)), Joint { parent: body })
+  rig
+}

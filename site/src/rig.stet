@@ -1,0 +1,115 @@
+// The tree of parts, and where each one stands in each pose.
+import json { Json }
+import ./exact { Exact, exactly, nested, upright }
+import ./geometry { Frame, Point }
+import ./parts { Art, Joint, Part, PartId, Stance }
+
+pub type Rig {
+  pub readonly poses: List<Text>,
+  pub readonly parts: Map<PartId, Part> = Map(),
+  next_id: PartId = 1,
+}
+  claim @poses.size > 0
+  claim every id, part in @parts { id < @next_id and part.stances.size == @poses.size }
+  // Each part is deeper than its parent, so none can hang from itself, however indirectly.
+  claim every _, part in @parts { hangs_soundly(@parts, part) }
+
+pub Rig is Json
+
+fn hangs_soundly(parts: Map<PartId, Part>, part: Part) -> Bool {
+  joint = part.joint else return part.depth == 0
+  parent = parts.get(joint.parent) else return false
+  part.depth == parent.depth + 1 and parent.art.has_anchor(joint.anchor)
+}
+
+pub fn Rig.new(first_pose: Str) -> Rig { Rig { poses: [first_pose] } }
+
+// Where a part's pivot stands in a pose, and which way the part faces. This is the definition that
+// the claims about moving parts rest on.
+pub spec fn stands(rig: Rig, id: PartId, pose: Size) -> Exact {
+  decreases rig.parts.get(id)?.depth else 0
+
+  part = rig.parts.get(id) else return upright(0, 0)
+  stance = part.stances.get(pose) else return upright(0, 0)
+  joint = part.joint else return exactly(stance.frame)
+  nested(nested(stands(rig, joint.parent, pose), reach(rig, joint)), exactly(stance.frame))
+}
+
+// The step from a parent's pivot to one of its attachment points.
+pub spec fn reach(rig: Rig, joint: Joint) -> Exact {
+  parent = rig.parts.get(joint.parent) else return upright(0, 0)
+  cell = parent.art.cell_of(joint.anchor)
+  upright(cell.x - parent.art.pivot.x, cell.y - parent.art.pivot.y)
+}
+
+pub fn Rig.frame(self, id: PartId, pose: Size) -> Frame {
+  require @parts.has(id) and pose < @poses.size
+  claim exactly(result) == stands(self, id, pose)
+
+  part = @parts[id]
+  @mount(part.joint, pose).nest(part.stances[pose].frame)
+}
+
+// The frame that a part inherits from a joint. With no joint, it stands on the stage.
+fn Rig.mount(self, joint: Joint?, pose: Size) -> Frame {
+  require @has_joint(joint) and pose < @poses.size
+  claim exactly(result) == match joint {
+    some(at) => nested(stands(self, at.parent, pose), reach(self, at))
+    none => upright(0, 0)
+  }
+
+  Joint { parent, anchor } = joint else return Frame {}
+  art = @parts[parent].art
+  @frame(parent, pose).nest(Frame { origin: art.cell_of(anchor).minus(art.pivot) })
+}
+
+pub fn Rig.has_joint(self, joint: Joint?) -> Bool {
+  Joint { parent, anchor } = joint else return true
+  @parts.get(parent) is some(part) and part.art.has_anchor(anchor)
+}
+
+fn Rig.depth_at(self, joint: Joint?) -> Size {
+  if joint is some(at) { @parts[at.parent].depth + 1 } else { 0 }
+}
+
+// Adds a part with its pivot on the joint, in front of its siblings.
+pub fn Rig.add(edit self, art: Art, joint: Joint?) -> PartId {
+  require @has_joint(joint)
+
+  id = @next_id
+  order = (@parts.map((_, part) => part.order).max() else 0) + 1
+  stances = List.filled(@poses.size, Stance {})
+  depth = @depth_at(joint)
+  @parts[id] = Part { art, joint, stances, depth, order }
+  @next_id += 1
+  id
+}
+
+// With no parent, these are the parts that stand on the stage.
+pub fn Rig.children(self, parent: PartId?) -> List<PartId> {
+  ids = @parts.filter_map((id, part) => if part.parent() == parent { id } else { none })
+  ids.sorted_by(id => @parts[id].order)
+}
+
+// A part, then its parent, and so on up.
+pub fn Rig.lineage(self, id: PartId) -> List<PartId> {
+  var ids: List<PartId> = [id]
+  while @parts[ids[ids.size - 1]].parent() is some(parent) { ids.push(parent) }
+
+  ids
+}
+
+// Every part, from the back of the picture to the front. A branch is painted all together.
+pub fn Rig.paint_order(self, pose: Size) -> List<PartId> {
+  @children(none).flat_map(root => @painted_branch(root, pose))
+}
+
+fn Rig.painted_branch(self, id: PartId, pose: Size) -> List<PartId> {
+  var behind = List<PartId>(), in_front = List<PartId>()
+  for child in @children(id) {
+    edit side = if @parts[child].stances[pose].is_behind { behind } else { in_front }
+    side.append(@painted_branch(child, pose))
+  }
+
+  behind + [id] + in_front
+}
