@@ -1,6 +1,6 @@
 // The geometry again, for proofs, in numbers that can't overflow. Claims about a whole tree are
 // written with these, and geometry.stet is proved to agree with them.
-import ./geometry { Frame, Orientation, Point }
+import ./geometry { Frame, Motion, Orientation }
 
 pub spec data Exact { x: Int, y: Int, swaps: Bool, flips_x: Bool, flips_y: Bool }
 
@@ -22,5 +22,21 @@ pub spec fn nested(outer: Exact, inner: Exact) -> Exact {
     swaps: outer.swaps != inner.swaps,
     flips_x: outer.flips_x != (if outer.swaps { inner.flips_y } else { inner.flips_x }),
     flips_y: outer.flips_y != (if outer.swaps { inner.flips_x } else { inner.flips_y }),
+  }
+}
+
+// Where a motion about the pixel at `center` takes a frame.
+pub spec fn moved(motion: Motion, frame: Exact, center: Exact) -> Exact {
+  match motion {
+    :shift(step) => Exact { ..frame, x: frame.x + step.x, y: frame.y + step.y }
+    :flip_x => Exact { ..frame, x: 2 * center.x - frame.x, flips_x: not frame.flips_x }
+    :flip_y => Exact { ..frame, y: 2 * center.y - frame.y, flips_y: not frame.flips_y }
+    :turn => Exact {
+      x: center.x - (frame.y - center.y),
+      y: center.y + (frame.x - center.x),
+      swaps: not frame.swaps,
+      flips_x: not frame.flips_y,
+      flips_y: frame.flips_x,
+    }
   }
 }

@@ -1,7 +1,7 @@
 // Positions and orientations. Every coordinate is a whole number and nothing here divides, so a
 // part can only land on whole pixels.
 import json { Json }
-import ./exact { exactly, nested }
+import ./exact { exactly, moved, nested, upright }
 
 // A pixel. x grows to the right, and y grows downward.
 pub data Point is Json { x: Int = 0, y: Int = 0 }
@@ -64,6 +64,8 @@ pub type Motion = shift(by: Point) | flip_x | flip_y | turn
 
 // Where the motion takes a frame. A flip or a clockwise turn leaves the pixel at `center` in place.
 pub fn Motion.apply(self, frame: Frame, center: Point) -> Frame {
+  claim exactly(result) == moved(self, exactly(frame), upright(center.x, center.y))
+
   orientation = match self {
     :shift(step) => return Frame { ..frame, origin: frame.origin.plus(step) }
     :flip_x => Orientation { flips_x: true }

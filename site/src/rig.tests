@@ -20,3 +20,28 @@ test "a saved tree with a loop, a missing parent or a missing point isn't read" 
   joint = each(`"parent":3,"anchor":1`, `"parent":9,"anchor":1`, `"parent":1,"anchor":7`)
   expect json.try_decode<Rig>(saved.replace(`"parent":1,"anchor":1`, joint)) is none
 }
+
+test "a flip, a turn or a shift takes the branch along, and leaves the rest" {
+  var rig = figure()
+  rig.move(arm, :flip_x, :every_pose)
+  expect pivots(rig) == [(0, 0), (2, 1), (0, 1), (0, 0)]
+  rig.move(arm, :turn, :every_pose)
+  expect pivots(rig) == [(0, 0), (2, 1), (2, -1), (0, 0)]
+  rig.move(body, :shift(Point(10, 20)), :every_pose)
+  expect pivots(rig) == [(10, 20), (12, 21), (12, 19), (10, 20)]
+}
+
+test "right is the screen's right, even under a mirrored parent" {
+  var rig = figure()
+  rig.move(body, :flip_x, :every_pose)
+  rig.move(arm, :shift(Point(1, 0)), :every_pose)
+  expect pivots(rig) == [(0, 0), (-1, 1), (-3, 1), (0, 0)]
+}
+
+test "a part that's behind its parent takes its branch with it" {
+  var rig = figure()
+  rig.set_behind(arm, true, :every_pose)
+  expect rig.paint_order(0) == [arm, tool, body, hat]
+  rig.set_behind(tool, true, :every_pose)
+  expect rig.paint_order(0) == [tool, arm, body, hat]
+}
