@@ -1,4 +1,4 @@
-import ./fixtures { arm, body, figure, hat, tool }
+import ./fixtures { arm, body, figure, hat, tip_of, tool }
 
 fn pivots(rig: Rig, pose: Size = 0) -> List<(Int, Int)> {
   [body, arm, tool, hat].map(id => (rig.frame(id, pose).origin.x, rig.frame(id, pose).origin.y))
@@ -44,4 +44,31 @@ test "a part that's behind its parent takes its branch with it" {
   expect rig.paint_order(0) == [arm, tool, body, hat]
   rig.set_behind(tool, true, :every_pose)
   expect rig.paint_order(0) == [tool, arm, body, hat]
+}
+
+test "a part that's rehung stays put, and then follows its new parent" {
+  var rig = figure()
+  rig.move(hat, :turn, :every_pose)
+  rig.rehang(arm, tip_of(hat))
+  expect pivots(rig) == [(0, 0), (2, 1), (4, 1), (0, 0)]
+  expect rig.lineage(tool) == [tool, arm, hat, body]
+
+  rig.move(hat, :shift(Point(0, -5)), :every_pose)
+  expect pivots(rig) == [(0, 0), (2, -4), (4, -4), (0, -5)]
+  rig.snap(arm, :every_pose)
+  expect pivots(rig) == [(0, 0), (1, -5), (1, -3), (0, -5)]
+}
+
+test "a part can't hang from itself or its own branch" {
+  var rig = figure()
+  expect rig.rehang(body, tip_of(each(body, arm, tool))) fails Refusal.inside_itself
+  expect rig == figure()
+}
+
+test "siblings can be put in another order" {
+  var rig = figure()
+  rig.place_before(hat, arm)
+  expect rig.paint_order(0) == [body, hat, arm, tool]
+  rig.place_before(hat, none)
+  expect rig.paint_order(0) == [body, arm, tool, hat]
 }

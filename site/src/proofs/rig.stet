@@ -71,3 +71,64 @@ proof fn same_stances_same_rig(a: Rig, b: Rig, id: PartId) {
 
   prove identical(a.parts.entry_list(), b.parts.entry_list())
 }
+
+spec fn is_at_depth(
+  rig: Rig,
+  parts: Map<PartId, Part>,
+  id: PartId,
+  top: PartId,
+  depth: Size,
+) -> Bool {
+  was = rig.parts.get(id) else return false
+  now = parts.get(id) else return false
+  change = if in_branch(rig, id, top) { depth - (rig.parts.get(top)?.depth else 0) } else { 0 }
+  now.depth == was.depth + change and identical(now, Part { ..was, depth: now.depth })
+}
+
+spec fn differ_only_in_order(a: Map<PartId, Part>, b: Map<PartId, Part>) -> Bool {
+  (every id: PartId { a.has(id) == b.has(id) }) and every id, was in a {
+    b.get(id) is some(now) and identical(now, Part { ..was, order: now.order })
+  }
+}
+
+proof fn nothing_shifts(a: Rig, b: Rig, id: PartId, joint: Joint?, other: PartId, pose: Size) {
+  require is_rehung(a, b, id, joint)
+    and a.parts.has(id)
+    and a.parts.has(other)
+    and pose < a.poses.size
+  require nested(mounted(a, joint, pose), exactly(b.parts[id].stances[pose].frame))
+    == stands(a, id, pose)
+  decreases b.parts[other].depth
+  claim stands(b, other, pose) == stands(a, other, pose)
+
+  if b.parts[other].joint is some(at) { nothing_shifts(a, b, id, joint, at.parent, pose) }
+}
+
+proof fn still_a_tree(
+  rig: Rig,
+  lifted: Map<PartId, Part>,
+  parts: Map<PartId, Part>,
+  id: PartId,
+  joint: Joint?,
+  depth: Size,
+  other: PartId,
+) {
+  require rig.parts.has(id) and rig.parts.has(other) and rig.has_joint(joint)
+  require if joint is some(at) {
+    not in_branch(rig, at.parent, id) and depth == rig.parts[at.parent].depth + 1
+  } else {
+    depth == 0
+  }
+
+  require every one, _ in rig.parts { is_at_depth(rig, lifted, one, id, depth) }
+  require every one: PartId { one == id or identical(parts.get(one), lifted.get(one)) }
+  require parts.get(id) is some(now)
+    and lifted.get(id) is some(was)
+    and identical(now, Part { ..was, joint, stances: now.stances })
+  claim parts.get(other) is some(part) and hangs_soundly(parts, part)
+
+  prove is_at_depth(rig, lifted, other, id, depth)
+  prove hangs_soundly(rig.parts, rig.parts[other])
+
+  if parts[other].joint is some(at) { prove is_at_depth(rig, lifted, at.parent, id, depth) }
+}
