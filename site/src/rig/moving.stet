@@ -1,0 +1,94 @@
+// Shifting, flipping and turning a branch.
+part of rig
+
+// The poses that a change is made in.
+pub type Scope = one_pose(Size) | every_pose
+
+pub fn Scope.has(self, pose: Size) -> Bool { self == :every_pose or self == :one_pose(pose) }
+
+// Shifts a part, or flips or turns it about its pivot.
+pub fn Rig.move(edit self, id: PartId, motion: Motion, scope: Scope) {
+  require @parts.has(id)
+  claim is_restanced(old self, self, id)
+
+  // The whole branch goes with the part, and nothing else moves, in any pose.
+  claim every other, _ in @parts {
+    every pose in 0..@poses.size {
+      stands(self, other, pose)
+        == if scope.has(pose) and in_branch(old self, other, id) {
+          moved(motion, stands(old self, other, pose), stands(old self, id, pose))
+        } else {
+          stands(old self, other, pose)
+        }
+    }
+  }
+
+  spec before = self
+  stances = List.filled_by(@poses.size, pose => @moved_stance(id, pose, motion, scope))
+  @parts[id].stances = stances
+  prove every other, _ in @parts {
+    every pose in 0..@poses.size { follows(before, self, id, motion, scope, other, pose) }
+  } by {
+    branch_follows(before, self, id, motion, scope, other, pose)
+  }
+}
+
+fn Rig.moved_stance(self, id: PartId, pose: Size, motion: Motion, scope: Scope) -> Stance {
+  part = @parts[id]
+  if not scope.has(pose) { return part.stances[pose] }
+  frame = @frame(id, pose)
+  target = motion.apply(frame, frame.origin)
+  Stance { ..part.stances[pose], frame: @mount(part.joint, pose).measure(target) }
+}
+
+// Whether two rigs differ at most in the frames of one part's stances.
+pub spec fn is_restanced(a: Rig, b: Rig, id: PartId) -> Bool {
+  was = a.parts.get(id) else return false
+  now = b.parts.get(id) else return false
+  a.poses == b.poses
+    and a.next_id == b.next_id
+    and a.parts.keys() == b.parts.keys()
+    and identical(now.art, was.art)
+    and now.joint == was.joint
+    and now.depth == was.depth
+    and now.order == was.order
+    and (every pose in 0..a.poses.size {
+      now.stances[pose].is_behind == was.stances[pose].is_behind
+    })
+    and every other: PartId {
+      other == id or identical(b.parts.get(other), a.parts.get(other))
+    }
+}
+
+// Has a part's branch painted behind its parent, or in front.
+pub fn Rig.set_behind(edit self, id: PartId, is_behind: Bool, scope: Scope) {
+  var stances = copy @parts[id].stances
+  for pose, edit stance in stances {
+    if scope.has(pose) { stance.is_behind = is_behind }
+  }
+
+  @parts[id].stances = stances
+}
+
+// Flipping twice gives back the very same rig, and so the same picture of every variant.
+pub fn flipping_twice_restores(rig: Rig, id: PartId, flip: Motion, scope: Scope) -> Rig {
+  require rig.parts.has(id) and flip is :flip_x | :flip_y
+  claim identical(result, rig)
+
+  var flipped = copy rig
+  flipped.move(id, flip, scope)
+  spec once = flipped
+  flipped.move(id, flip, scope)
+  prove every pose in 0..rig.poses.size {
+    flipped.parts[id].stances[pose] == rig.parts[id].stances[pose]
+  } by {
+    spec joint = rig.parts[id].joint
+    prove mounted(once, joint, pose) == mounted(rig, joint, pose)
+    prove mounted(flipped, joint, pose) == mounted(rig, joint, pose)
+    prove stands(flipped, id, pose) == stands(rig, id, pose)
+    same_place_same_stance(rig, flipped, id, pose)
+  }
+
+  proof same_stances_same_rig(rig, flipped, id)
+  flipped
+}
