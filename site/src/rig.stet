@@ -4,6 +4,7 @@ import ./exact { Exact, exactly, moved, nested, upright }
 import ./geometry { Frame, Motion, Point }
 import ./parts { Art, Joint, Part, PartId, Stance }
 
+part rig/editing
 part rig/moving
 part rig/rehanging
 part proofs/rig

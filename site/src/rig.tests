@@ -1,4 +1,4 @@
-import ./fixtures { arm, body, figure, hat, tip_of, tool }
+import ./fixtures { arm, body, figure, drawn, hat, tip_of, tool }
 
 fn pivots(rig: Rig, pose: Size = 0) -> List<(Int, Int)> {
   [body, arm, tool, hat].map(id => (rig.frame(id, pose).origin.x, rig.frame(id, pose).origin.y))
@@ -71,4 +71,35 @@ test "siblings can be put in another order" {
   expect rig.paint_order(0) == [body, hat, arm, tool]
   rig.place_before(hat, none)
   expect rig.paint_order(0) == [body, arm, tool, hat]
+}
+
+test "a new pose is a copy, which then moves by itself" {
+  var rig = figure()
+  rig.add_pose("Point", 0)
+  rig.move(arm, :turn, :one_pose(1))
+  rig.add_pose("Point again", 1)
+  rig.set_behind(hat, true, :one_pose(2))
+  expect [0, 1, 2].map(pose => pivots(rig, pose: pose)[2]) == [(4, 1), (2, 3), (2, 3)]
+  expect [0, 1, 2].map(pose => rig.paint_order(pose)[0]) == [body, body, hat]
+
+  rig.remove_pose(1)
+  expect rig.poses == ["Rest", "Point again"] and rig.paint_order(1)[0] == hat
+  rig.remove_pose(0)
+  expect rig.remove_pose(0) fails Refusal.last_pose
+}
+
+test "moving an attachment point moves what hangs from it, and it can't be taken away" {
+  var rig = figure()
+  longer = drawn("Arm", "Bia", "1222", tip: Point(4, 0))
+  rig.set_art(arm, longer)
+  expect pivots(rig)[2] == (6, 1)
+  expect rig.set_art(arm, Art { ..longer, anchors: Map() }) fails Refusal.anchor_in_use
+}
+
+test "a removed part takes its branch, and its id isn't used again" {
+  var rig = figure()
+  rig.remove_branch(arm)
+  expect rig.paint_order(0) == [body, hat]
+  rig.remove_branch(hat)
+  expect rig.add(drawn("Cap", "Eva", "1"), none) == 5
 }
