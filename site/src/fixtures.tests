@@ -1,7 +1,10 @@
 // A small figure for the rules' tests, with numbers that are easy to follow by hand.
+import colors { Color }
 import ./geometry { Point }
 import ./grid { Grid }
 import ./parts { Anchor, Art, Joint, PartId }
+import ./project { Project }
+import ./ramp { Ramp }
 import ./rig { Rig }
 
 pub const body = 1
@@ -28,4 +31,22 @@ pub fn figure() -> Rig {
   _ = rig.add(drawn("Tool", "Caio", "4\n5", tip: Point(0, 2)), tip_of(arm))
   _ = rig.add(drawn("Hat", "Davi", "5", tip: Point(0, -1)), Joint { parent: body })
   rig
+}
+
+pub const grays = 1
+pub const reds = 2
+pub const blues = 3
+
+pub fn gray(shade: Int) -> Color { colors.rgb(u8(50 * shade), u8(50 * shade), u8(50 * shade)) }
+pub fn red(shade: Int) -> Color { colors.rgb(u8(50 * shade), 0, 0) }
+pub fn blue(shade: Int) -> Color { colors.rgb(0, 0, u8(50 * shade)) }
+
+// A project with three ramps, and two costumes that are alike so far.
+pub fn dressed(rig: Rig) -> Project {
+  shades = [1, 2, 3, 4, 5]
+  var project = Project("Test", rig, Ramp("Grays", shades.map(gray)), "Plain")
+  _ = project.add_ramp(Ramp("Reds", shades.map(red)))
+  _ = project.add_ramp(Ramp("Blues", shades.map(blue)))
+  project.add_costume("Party", 0)
+  project
 }

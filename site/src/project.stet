@@ -1,0 +1,121 @@
+// Everything that the collective shares: the tree of parts, the ramps and the costumes.
+import colors
+import json { Json }
+import ./parts { PartId, RampId }
+import ./ramp { Ramp }
+import ./rig { Rig }
+
+// A costume leaves some branches off, and gives others a ramp of its own choosing.
+pub data Costume is Json {
+  name: Text,
+  left_off: List<PartId> = [],
+  ramps: Map<PartId, RampId> = Map(),
+}
+
+// One pose in one costume, by their positions in the project's lists.
+pub data Variant { pose: Size, costume: Size }
+
+pub type Project {
+  pub title: Text,
+  pub rig: Rig,
+  pub readonly ramps: Map<RampId, Ramp>,
+  pub readonly costumes: List<Costume>,
+}
+  claim @ramps.size > 0 and @costumes.size > 0
+
+pub Project is Json
+
+pub fn Project.new(title: Str, rig: Rig, first_ramp: Ramp, first_costume: Str) -> Project {
+  ramps = Map.of_pairs([(1, first_ramp)])
+  Project { title, rig, ramps, costumes: [Costume { name: first_costume }] }
+}
+
+pub fn Project.blank() -> Project {
+  Project("Untitled", Rig("Rest"), Ramp.around("Clay", colors.rgb(196, 106, 63)), "Everyday")
+}
+
+// A part is worn unless the costume leaves off it or a part above it.
+pub fn Project.is_worn(self, id: PartId, costume: Size) -> Bool {
+  not @rig.lineage(id).any(above => @costumes[costume].left_off.has(above))
+}
+
+pub fn Project.set_worn(edit self, id: PartId, costume: Size, is_worn: Bool) {
+  @costumes[costume].left_off.retain(other => other != id)
+  if not is_worn { @costumes[costume].left_off.push(id) }
+}
+
+pub fn Project.wear_only_in(edit self, id: PartId, costumes: [Size]) {
+  for costume in 0..@costumes.size { @set_worn(id, costume, costumes.has(costume)) }
+}
+
+// A part's ramp, and the part that it comes from. With no source, it's the project's first ramp.
+pub data Coloring { ramp: RampId, source: PartId? }
+
+// The nearest choice up the tree wins. At any one part, the costume's choice beats the part's own.
+pub fn Project.coloring(self, id: PartId, costume: Size) -> Coloring {
+  for above in @rig.lineage(id) {
+    for choice in [copy @costumes[costume].ramps.get(above), @rig.parts[above].art.ramp] {
+      if choice is some(ramp) and @ramps.has(ramp) { return Coloring { ramp, source: above } }
+    }
+  }
+
+  Coloring { ramp: @ramps.key_at(0), source: none }
+}
+
+pub fn Project.ramp_of(self, id: PartId, costume: Size) -> Ramp {
+  @ramps[@coloring(id, costume).ramp]
+}
+
+// Gives a branch a ramp in one costume, or takes that choice back.
+pub fn Project.dye(edit self, id: PartId, costume: Size, choice: RampId?) {
+  match choice {
+    some(ramp) => @costumes[costume].ramps[id] = ramp
+    none => @costumes[costume].ramps.retain((other, _) => other != id)
+  }
+}
+
+pub fn Project.remove_branch(edit self, top: PartId) {
+  @rig.remove_branch(top)
+  kept = @rig.parts.keys()
+  for edit costume in @costumes {
+    costume.left_off.retain(id => kept.has(id))
+    costume.ramps.retain((id, _) => kept.has(id))
+  }
+}
+
+// The new costume starts as a copy of another.
+pub fn Project.add_costume(edit self, name: Str, like: Size) {
+  @costumes.push(Costume { ..@costumes[like], name })
+}
+
+pub fn Project.rename_costume(edit self, costume: Size, name: Str) {
+  @costumes[costume].name = name
+}
+
+// The last costume stays.
+pub fn Project.remove_costume(edit self, costume: Size) {
+  if @costumes.size > 1 { _ = @costumes.remove(costume) }
+}
+
+pub fn Project.add_ramp(edit self, ramp: Ramp) -> RampId {
+  id = (@ramps.keys().max() else 0) + 1
+  @ramps[id] = ramp
+  id
+}
+
+pub fn Project.set_ramp(edit self, id: RampId, ramp: Ramp) { @ramps[id] = ramp }
+
+// Whether any part or costume has chosen this ramp.
+pub fn Project.is_chosen(self, ramp: RampId) -> Bool {
+  @rig.parts.any((_, part) => part.art.ramp == ramp)
+    or @costumes.any(costume => costume.ramps.values().has(ramp))
+}
+
+// The first ramp stays, since it colors whatever has no other. So does any that's been chosen.
+pub fn Project.can_remove_ramp(self, ramp: RampId) -> Bool {
+  ramp != @ramps.key_at(0) and not @is_chosen(ramp)
+}
+
+pub fn Project.remove_ramp(edit self, ramp: RampId) {
+  if @can_remove_ramp(ramp) { @ramps.retain((other, _) => other != ramp) }
+}
