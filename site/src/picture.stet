@@ -1,0 +1,167 @@
+// Composes a variant into pixels, and says whose work can be seen in it.
+import colors { Color }
+import ./exact { nested, upright }
+import ./geometry { Frame, Point }
+import ./parts { PartId }
+import ./project { Project, Variant }
+import ./rig { Rig, stands }
+
+pub data Pixel { at: Point, part: PartId, color: Color }
+
+// `painted` has every pixel from back to front, and `visible` has what's seen at each place.
+pub type Picture { pub readonly painted: List<Pixel>, pub readonly visible: Map<Point, Pixel> }
+
+pub fn Picture.new(painted: [Pixel]) -> Picture {
+  claim result.painted == painted
+  claim every at: Point { result.visible.get(at) == topmost(painted, at) }
+
+  var visible = Map<Point, Pixel>()
+  for index, pixel in painted {
+    invariant every at: Point { visible.get(at) == topmost(painted[..index], at) }
+
+    visible[pixel.at] = pixel
+  }
+
+  Picture { painted, visible }
+}
+
+// The last pixel that was painted at a place.
+pub spec fn topmost(painted: [Pixel], at: Point) -> Pixel? {
+  last = try painted.last()
+  if last.at == at { last } else { topmost(painted[..painted.size - 1], at) }
+}
+
+pub fn compose(project: Project, variant: Variant) -> Picture {
+  worn = project.rig.paint_order(variant.pose).filter(id => project.is_worn(id, variant.costume))
+  Picture(worn.flat_map(id => pixels_of(project, id, variant)))
+}
+
+// All of one part's pixels, including any that other parts will cover.
+pub fn pixels_of(project: Project, id: PartId, variant: Variant) -> List<Pixel> {
+  // Each dot of the drawing is one whole pixel, whose place depends only on where the part stands.
+  spec drawing = project.rig.parts[id].art
+  claim result.size == drawing.grid.dots().size
+  claim every index, dot in drawing.grid.dots() {
+    is_placed(result[index].at, project.rig, id, variant.pose, dot.at, drawing.pivot)
+      and result[index].part == id
+  }
+
+  art = project.rig.parts[id].art
+  frame = project.rig.frame(id, variant.pose)
+  ramp = project.ramp_of(id, variant.costume)
+  art.grid.dots().map(dot => {
+    Pixel { at: frame.place(dot.at.minus(art.pivot)), part: id, color: ramp.color(dot.shade) }
+  })
+}
+
+pub spec fn is_placed(
+  at: Point,
+  rig: Rig,
+  id: PartId,
+  pose: Size,
+  cell: Point,
+  pivot: Point,
+) -> Bool {
+  place = nested(stands(rig, id, pose), upright(cell.x - pivot.x, cell.y - pivot.y))
+  at.x == place.x and at.y == place.y
+}
+
+// How many pixels can be seen of each part that has any.
+pub fn Picture.visible_counts(self) -> Map<PartId, Int> {
+  claim every id: PartId {
+    result.has(id) == any _, pixel in @visible { pixel.part == id }
+  }
+
+  var counts = Map<PartId, Int>()
+  for _, pixel in @visible { counts.increment(pixel.part) }
+
+  counts
+}
+
+// The parts that are painted, and then completely covered.
+pub fn Picture.hidden_parts(self) -> Set<PartId> {
+  claim every id: PartId {
+    result.has(id)
+      == ((any pixel in @painted { pixel.part == id })
+        and every _, seen in @visible { seen.part != id })
+  }
+
+  counts = @visible_counts()
+  Set.of(@painted.map(pixel => pixel.part).filter(id => not counts.has(id)))
+}
+
+// `parts` names the artist's parts that can be seen.
+pub data Credit { key artist: Text, pixels: Int, parts: List<Text> }
+
+// Those with the most pixels come first.
+pub fn Picture.credits(self, rig: Rig) -> List<Credit> {
+  // Everyone with a visible pixel is named, nobody else is, and nobody is named twice.
+  claim every _, pixel in @visible {
+    any credit in result { drew(credit.artist, pixel.part, rig) }
+  }
+
+  claim every credit in result {
+    any _, pixel in @visible { drew(credit.artist, pixel.part, rig) }
+  }
+
+  claim every j in 0..result.size {
+    every i in 0..j { result[i].artist != result[j].artist }
+  }
+
+  counts = @visible_counts()
+  var artists = artists_of(counts.keys(), rig)
+  spec unsorted = artists
+  artists.sort_by(artist => (-credit_for(artist, counts, rig).pixels, artist[..]))
+  prove every artist: Text { artists.has(artist) == unsorted.has(artist) }
+  prove every j in 0..artists.size {
+    every i in 0..j { artists[i] != artists[j] }
+  }
+
+  prove every _, pixel in @visible {
+    any artist in artists { drew(artist, pixel.part, rig) }
+  } by {
+    prove counts.keys().has(pixel.part)
+  }
+
+  prove every artist in artists {
+    any _, pixel in @visible { drew(artist, pixel.part, rig) }
+  }
+
+  credits = artists.map(artist => credit_for(artist, counts, rig))
+  prove every i in 0..artists.size { credits[i].artist == artists[i] }
+  credits
+}
+
+pub spec fn drew(artist: Str, id: PartId, rig: Rig) -> Bool {
+  rig.parts.get(id) is some(part) and part.art.artist == artist
+}
+
+fn artists_of(ids: [PartId], rig: Rig) -> List<Text> {
+  claim every id in ids {
+    any artist in result { drew(artist, id, rig) }
+  }
+
+  claim every artist in result {
+    any id in ids { drew(artist, id, rig) }
+  }
+
+  claim every j in 0..result.size {
+    every i in 0..j { result[i] != result[j] }
+  }
+
+  var artists = List<Text>()
+  for id in ids {
+    artist = rig.parts[id].art.artist
+    if not artists.has(artist) { artists.push(artist) }
+  }
+
+  artists
+}
+
+fn credit_for(artist: Str, counts: Map<PartId, Int>, rig: Rig) -> Credit {
+  claim result.artist == artist
+
+  theirs = counts.filter((id, _) => rig.parts[id].art.artist == artist)
+  names = theirs.map((id, _) => copy rig.parts[id].art.name)
+  Credit { artist, pixels: theirs.values().sum(), parts: names.sorted() }
+}
