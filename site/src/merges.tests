@@ -1,0 +1,40 @@
+import ./fixtures { drawn, dressed, reds, tip_of }
+import ./picture { compose }
+import ./project { Project, Variant }
+import ./rig { Rig }
+
+// The second drawing's top left corner is at `corner` in the first.
+fn pair(first: Str, second: Str, corner: Point) -> Project {
+  var rig = Rig("Rest")
+  parent = rig.add(drawn("First", "Ana", first, tip: corner), none)
+  _ = rig.add(drawn("Second", "Bia", second), tip_of(parent))
+  dressed(rig)
+}
+
+fn seams_of(project: Project) -> List<Seam> {
+  merging_seams(compose(project, Variant { pose: 0, costume: 0 }))
+}
+
+test "like colors merge side by side, and one above the other" {
+  expect seams_of(pair("3\n3\n3", "1\n3\n5", Point(1, 0)))
+    == [Seam { parts: (1, 2), length: 3, merged: 1, places: Set.of([Point(0, 1), Point(1, 1)]) }]
+  expect seams_of(pair("24", "24", Point(0, -1))).map(seam => seam.merged) == [2]
+}
+
+test "a corner, a gap and a covered pixel don't merge" {
+  expect seams_of(pair("3", "3", each(Point(1, 1), Point(2, 0)))).is_empty()
+  expect seams_of(pair("13", "53", Point(1, 0))).is_empty()
+}
+
+test "another ramp sets a part apart" {
+  var project = pair("333\n333\n333", "3", Point(1, 1))
+  expect seams_of(project).map(seam => (seam.merged, seam.places.size)) == [(4, 5)]
+  project.dye(2, 0, reds)
+  expect seams_of(project).is_empty()
+}
+
+test "colors needn't be equal to merge, and equal brightness isn't enough" {
+  expect look_alike(colors.rgb(200, 80, 40), colors.rgb(205, 85, 45))
+  expect not look_alike(colors.rgb(200, 80, 40), colors.rgb(220, 100, 60))
+  expect not look_alike(colors.rgb(200, 80, 40), colors.rgb(40, 150, 90))
+}
