@@ -42,3 +42,9 @@ pub fn Art.cell_of(self, anchor: AnchorId?) -> Point {
 }
 
 pub fn Part.parent(self) -> PartId? { @joint?.parent }
+
+pub fn Art.add_anchor(edit self, anchor: Anchor) -> AnchorId {
+  id = (@anchors.keys().max() else 0) + 1
+  @anchors[id] = anchor
+  id
+}

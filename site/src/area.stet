@@ -1,0 +1,48 @@
+// Rectangles of pixels, for framing pictures.
+import ./geometry { Point }
+import ./rig { Rig }
+
+pub data Area { left: Int, top: Int, width: Int, height: Int }
+
+// The smallest area that has all the points. With no points, it's the pixel at the origin.
+pub fn Area.around(points: [Point]) -> Area {
+  (xs, ys) = (points.map(point => point.x), points.map(point => point.y))
+  (left, top) = (xs.min() else 0, ys.min() else 0)
+  Area { left, top, width: (xs.max() else 0) - left + 1, height: (ys.max() else 0) - top + 1 }
+}
+
+// Has room for every part in every pose, so that variants line up and nothing is ever cut off.
+pub fn Area.for_rig(rig: Rig) -> Area {
+  var corners = List<Point>()
+  for id, part in rig.parts {
+    last = Point(part.art.grid.width() - 1, part.art.grid.height() - 1)
+    for pose in 0..rig.poses.size {
+      frame = rig.frame(id, pose)
+      for cell in [Point {}, last] { corners.push(frame.place(cell.minus(part.art.pivot))) }
+    }
+  }
+
+  Area.around(corners)
+}
+
+pub fn Area.padded(self, margin: Int) -> Area {
+  Area {
+    left: @left - margin,
+    top: @top - margin,
+    width: @width + 2 * margin,
+    height: @height + 2 * margin,
+  }
+}
+
+// Widens the shorter side, equally at both ends.
+pub fn Area.squared(self, least: Int = 1) -> Area {
+  side = max(max(@width, @height), least)
+  Area {
+    left: @left - (side - @width) / 2,
+    top: @top - (side - @height) / 2,
+    width: side,
+    height: side,
+  }
+}
+
+pub fn Area.view_box(self) -> Text { "{@left} {@top} {@width} {@height}" }

@@ -1,0 +1,27 @@
+// Draws pixels in SVG, where one unit is one pixel.
+import colors { Color }
+import ../area { Area }
+import ../geometry { Point }
+import ../picture { Pixel }
+
+pub view Sprite(pixels: [Pixel], area: Area, ...svg) {
+  <svg class="sprite" viewBox={area.view_box()} ...><Pixels pixels={pixels}/></svg>
+}
+
+// There's one path for each color, since a sprite has far fewer colors than pixels.
+pub view Pixels(pixels: [Pixel]) {
+  <g class="pixels" shape-rendering="crispEdges">
+    for color, places in by_color(pixels) key color.rgba {
+      <path fill="{color}" d={squares(places)}/>
+    }
+  </g>
+}
+
+fn by_color(pixels: [Pixel]) -> Map<Color, List<Point>> {
+  var places = Map<Color, List<Point>>()
+  for pixel in pixels { places.get_or_insert(pixel.color, []).push(pixel.at) }
+
+  places
+}
+
+pub fn squares(places: [Point]) -> Text { places.map(at => "M{at.x} {at.y}h1v1h-1z").join("") }
