@@ -1,5 +1,41 @@
 @import "stet/look";
 
-/* The build works out the page's colors from this one. `stet doc PAGE-PARTS.look` has the other settings, and the classes. */
-@palette { color: #2a5bd7 }
-.sprite { background: #8fd0c8 }
+@palette { color: #ffd23d; gray: cool }
+
+:root, .dark {
+  --radius: 6px;
+  --font-size: 14px;
+
+  --sun: #ffd23d;
+  --ink: #171327;
+  --panel: #211c36;
+  --fault: #ff7ac2;
+  --anchor: #5ff0ff;
+  /* A middle tone, so that both the darkest and the lightest shades show against it. */
+  --backdrop: #7cc4bd;
+
+  --background: var(--ink);
+  --card: var(--panel);
+  --popover: #282242;
+  --muted: #322b50;
+  --accent: #3b335e;
+  --border: #39325a;
+}
+
+body { margin: 0; background: var(--ink) }
+
+h2 {
+  margin: 0;
+  color: var(--muted-foreground);
+  font-size: 0.7rem;
+  letter-spacing: 0.08em;
+  text-transform: uppercase;
+}
+
+.app { display: flex; flex-direction: column; min-height: 100dvh }
+.app > main { flex: 1; min-height: 0 }
+
+/* On a wide screen the page fills the window, and each pane scrolls by itself. */
+@media (width >= 1100px) {
+  .app { height: 100dvh }
+}

@@ -1,8 +1,52 @@
-import test_tabs { open_tab, role }
+import test_tabs { css, open_tab }
+import ./fixtures { body, drawn, hat }
+import ./page_helpers { at_rest, drawing, on_stage, open_small, open_with, pointing, small_project }
+import ./parts { Joint }
+import ./project { Project }
 
 with test_tabs
 
-test "a first visit shows every pose of every costume" {
+test "the sample credits Cecília only where her flower shows" {
   tab = open_tab("/")
-  expect tab.count(role(:img)) == 16 and tab.is_visible(role(:img, name: "Frevo, Dance"))
+  expect tab.texts(css("#checks li"))[0] == "Flower is completely hidden."
+  expect not tab.has_text(css("#credits"), "Cecília Sato")
+  tab.click("Frevo")
+  expect tab.texts(css("#credits li")).has("Cecília Sato Flower 17 px")
+}
+
+test "the stage and the small pictures show the chosen pose and costume" {
+  tab = open_small()
+  expect on_stage(tab) == at_rest
+  expect drawing(tab, ".strip-pose .choice:nth-child(2)") == pointing
+  expect drawing(tab, ".strip-costume .choice:nth-child(2)") == "-1,0 333.../333abd/.....e"
+
+  tab.click("Point")
+  tab.click("Party")
+  expect on_stage(tab) == "-1,0 333./333a/...b/..ed"
+  expect drawing(tab, ".strip-costume .choice:nth-child(1)") == pointing
+  expect tab.texts(css(".choice[aria-pressed=true]")) == ["Point", "Party"]
+}
+
+test "the credits follow the variant" {
+  tab = open_small()
+  expect tab.texts(css("#credits li"))
+    == ["Ana Body 5 px", "Bia Arm 2 px", "Caio Tool 2 px", "Davi Hat 1 px"]
+  tab.click("Party")
+  expect tab.texts(css("#credits li")) == ["Ana Body 6 px", "Bia Arm 2 px", "Caio Tool 2 px"]
+  expect tab.texts(css("#checks li")) == ["No part is hidden, and no colors merge."]
+}
+
+test "the checks name a hidden part, and neighbors that merge" {
+  var caped = small_project()
+  _ = caped.rig.add(drawn("Cape", "Eva", "31"), Joint { parent: body })
+  tab = open_with(caped)
+  expect tab.texts(css("#checks li"))
+    == ["Hat is completely hidden.", "Body and Cape merge along 2 px of their 3 px border."]
+  expect tab.texts(css("#credits strong")) == ["Ana", "Bia", "Caio", "Eva"]
+}
+
+test "a project with no parts has an empty stage, and credits nobody" {
+  tab = open_with(Project.blank())
+  expect on_stage(tab) == ""
+  expect tab.texts(css("#credits li")) == ["Nobody has a visible pixel here yet."]
 }

@@ -119,3 +119,7 @@ pub fn Project.can_remove_ramp(self, ramp: RampId) -> Bool {
 pub fn Project.remove_ramp(edit self, ramp: RampId) {
   if @can_remove_ramp(ramp) { @ramps.retain((other, _) => other != ramp) }
 }
+
+pub fn Project.variant_name(self, variant: Variant) -> Text {
+  "{@costumes[variant.costume].name}, {@rig.poses[variant.pose]}"
+}

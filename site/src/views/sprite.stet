@@ -25,3 +25,12 @@ fn by_color(pixels: [Pixel]) -> Map<Color, List<Point>> {
 }
 
 pub fn squares(places: [Point]) -> Text { places.map(at => "M{at.x} {at.y}h1v1h-1z").join("") }
+
+// A checkerboard of single pixels, which shows where a drawing is empty.
+pub view Backdrop(id: Literal, area: Area) {
+  <pattern id={id} width="2" height="2" patternUnits="userSpaceOnUse">
+    <path d="M0 0h1v2h1v-1h-2z" fill="#fff" fill-opacity="0.1"/>
+  </pattern>
+  <rect class="backdrop" x={area.left} y={area.top} width={area.width} height={area.height}/>
+  <rect fill="url(#{id})" x={area.left} y={area.top} width={area.width} height={area.height}/>
+}

@@ -1,0 +1,70 @@
+// Opens the page on a known project, and reads its drawings back.
+import colors
+import json
+import test_tabs { BrowserTab, css, open_blank_tab }
+import ./fixtures { arm, blue, dressed, figure, gray, hat, red, reds }
+import ./project { Project }
+
+// The pose Point turns the arm down. The costume Party has a red arm, and no hat.
+pub fn small_project() -> Project {
+  var small = dressed(figure())
+  small.rig.add_pose("Point", 0)
+  small.rig.move(arm, :turn, :one_pose(1))
+  small.dye(arm, 1, reds)
+  small.set_worn(hat, 1, false)
+  small
+}
+
+pub const at_rest = "-1,0 353.../333124/.....5"
+pub const pointing = "-1,0 353./3331/...2/..54"
+
+pub fn open_with(saved: Project) -> BrowserTab {
+  tab = open_blank_tab()
+  tab.store(:local, "project", json.encode(saved))
+  tab.visit("/")
+  tab
+}
+
+pub fn open_small() -> BrowserTab { open_with(small_project()) }
+
+pub fn on_stage(tab: BrowserTab) -> Text { drawing(tab, "#stage") }
+
+// Reads an SVG as its top left corner and then its rows. The shades of gray are 1 to 5, those of
+// red are a to e, and those of blue are v to z.
+pub fn drawing(tab: BrowserTab, selector: Str) -> Text {
+  cells = drawn_cells(tab, selector)
+  (xs, ys) = (cells.map((at, _) => at.0), cells.map((at, _) => at.1))
+  (some(left), some(right), some(top), some(bottom)) =
+    (xs.min(), xs.max(), ys.min(), ys.max()) else return ""
+  rows = List.filled_by(bottom - top + 1, y => {
+    List.filled_by(right - left + 1, x => "{cells.get((left + x, top + y)) else '.'}").join("")
+  })
+
+  "{left},{top} {rows.join("/")}"
+}
+
+fn drawn_cells(tab: BrowserTab, selector: Str) -> Map<(Int, Int), Char> {
+  var cells = Map<(Int, Int), Char>()
+  for number in 1..=tab.count(css("{selector} .pixels path")) {
+    path = css("{selector} .pixels path:nth-child({number})")
+    letter = letter_for(tab.attribute(path, "fill") else "")
+    for square in (tab.attribute(path, "d") else "").split_text("h1v1h-1z") {
+      (x, some(y)) = (square.strip_prefix("M") else continue).cut(' ') else panic("a bad square")
+      cells[(whole(x), whole(y))] = letter
+    }
+  }
+
+  cells
+}
+
+fn whole(text: Str) -> Int { text.to_int() else panic("a pixel isn't at a whole number") }
+
+fn letter_for(fill: Str) -> Char {
+  for shade in 1..=5 {
+    if colors.parse(fill) == gray(shade) { return Char("12345"[shade - 1]) }
+    if colors.parse(fill) == red(shade) { return Char("abcde"[shade - 1]) }
+    if colors.parse(fill) == blue(shade) { return Char("vwxyz"[shade - 1]) }
+  }
+
+  '?'
+}

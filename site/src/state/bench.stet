@@ -1,0 +1,31 @@
+// What's on the workbench: one variant, and the part that's selected in it.
+import ../area { Area }
+import ../merges { merging_seams }
+import ../parts { PartId }
+import ../picture { compose }
+import ../project { Variant }
+import ./document
+
+var wanted = Variant { pose: 0, costume: 0 }
+var wanted_part: PartId? = none
+
+// What was chosen may since have been deleted or undone, here or in another tab.
+pub live variant = Variant {
+  pose: min(@wanted.pose, document.current.rig.poses.size - 1),
+  costume: min(@wanted.costume, document.current.costumes.size - 1),
+}
+
+pub live selected: PartId? = match @wanted_part {
+  some(id) if document.current.rig.parts.has(id) => id
+  else => document.current.rig.children(none).first()
+}
+
+pub live composed = compose(document.current, @variant)
+pub live hidden = @composed.hidden_parts()
+pub live seams = merging_seams(@composed)
+pub live bounds = Area.for_rig(document.current.rig)
+
+pub fn show(chosen: Variant) { @wanted = chosen }
+pub fn select(id: PartId?) { @wanted_part = id }
+
+pub fn name_of(id: PartId) -> Text { document.current.rig.parts[id].art.name }

@@ -1,0 +1,18 @@
+.easel {
+  display: grid;
+  grid-template:
+    "poses tools costumes" auto
+    "poses stage costumes" minmax(16rem, 1fr)
+    "report report report" 11.5rem
+    / 6.6rem minmax(0, 1fr) 6.6rem;
+  gap: 0.5rem;
+  height: 100%;
+  padding: 0.5rem 0.75rem 0.75rem;
+}
+
+@media (width < 1100px) {
+  .easel {
+    grid-template: "tools" "stage" min(90vw, 55vh) "poses" "costumes" "report" / minmax(0, 1fr);
+    height: auto;
+  }
+}
