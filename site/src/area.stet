@@ -46,3 +46,20 @@ pub fn Area.squared(self, least: Int = 1) -> Area {
 }
 
 pub fn Area.view_box(self) -> Text { "{@left} {@top} {@width} {@height}" }
+
+// The pixel under a pointer, where the area is drawn as large as fits in the middle of a box. A
+// pointer that has left the box counts as being on its edge.
+pub fn Area.pixel_under(self, pointer: PointerEvent) -> Point {
+  scale = min(pointer.width / F64(@width), pointer.height / F64(@height))
+  Point(
+    @left + pixel_along(pointer.x, pointer.width, @width, scale),
+    @top + pixel_along(pointer.y, pointer.height, @height, scale),
+  )
+}
+
+fn pixel_along(position: F64, box: F64, pixels: Int, scale: F64) -> Int {
+  from_middle = (position.clamp(0.0, box) - box / 2.0) / scale
+
+  // Only a box with no size gives no number.
+  (from_middle + F64(pixels) / 2.0).floor().to_int() else 0
+}

@@ -68,3 +68,21 @@ fn letter_for(fill: Str) -> Char {
 
   '?'
 }
+
+// Moves the pointer to the middle of one of an SVG's pixels.
+pub fn aim(tab: BrowserTab, selector: Str, x: Int, y: Int) {
+  tab.point_at(css(selector), F64(x) + 0.5, F64(y) + 0.5)
+}
+
+// Presses at the first pixel and moves through the rest, without letting go.
+pub fn hold(tab: BrowserTab, selector: Str, pixels: [(Int, Int)]) {
+  for index, (x, y) in pixels {
+    aim(tab, selector, x, y)
+    if index == 0 { tab.pointer_down() }
+  }
+}
+
+pub fn stroke(tab: BrowserTab, selector: Str, pixels: [(Int, Int)]) {
+  hold(tab, selector, pixels)
+  tab.pointer_up()
+}

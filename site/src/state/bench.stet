@@ -1,7 +1,7 @@
 // What's on the workbench: one variant, and the part that's selected in it.
 import ../area { Area }
 import ../merges { merging_seams }
-import ../parts { PartId }
+import ../parts { Part, PartId }
 import ../picture { compose }
 import ../project { Variant }
 import ./document
@@ -20,10 +20,14 @@ pub live selected: PartId? = match @wanted_part {
   else => document.current.rig.children(none).first()
 }
 
+pub live selected_part: Part? = @selected.map(id => copy document.current.rig.parts[id])
+
 pub live composed = compose(document.current, @variant)
 pub live hidden = @composed.hidden_parts()
 pub live seams = merging_seams(@composed)
-pub live bounds = Area.for_rig(document.current.rig)
+
+// This ignores a draft, so that the stage doesn't zoom under the pointer in the middle of a drag.
+pub live bounds = Area.for_rig(document.settled.rig)
 
 pub fn show(chosen: Variant) { @wanted = chosen }
 pub fn select(id: PartId?) { @wanted_part = id }

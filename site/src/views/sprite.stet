@@ -34,3 +34,16 @@ pub view Backdrop(id: Literal, area: Area) {
   <rect class="backdrop" x={area.left} y={area.top} width={area.width} height={area.height}/>
   <rect fill="url(#{id})" x={area.left} y={area.top} width={area.width} height={area.height}/>
 }
+
+// A path along the sides that these pixels don't share with each other.
+pub fn outline(places: Set<Point>) -> Text {
+  var path = ""
+  for Point { x, y } in places {
+    if not places.has(Point(x, y - 1)) { path.add("M{x} {y}h1") }
+    if not places.has(Point(x, y + 1)) { path.add("M{x} {y + 1}h1") }
+    if not places.has(Point(x - 1, y)) { path.add("M{x} {y}v1") }
+    if not places.has(Point(x + 1, y)) { path.add("M{x + 1} {y}v1") }
+  }
+
+  path
+}

@@ -1,6 +1,18 @@
 .stage {
   grid-area: stage;
+  display: flex;
+  flex-direction: column;
+  gap: 4px;
+}
+
+.tools { display: flex; flex-wrap: wrap; align-items: center; gap: 2px }
+.tools label { margin: 0 0.5rem 0 auto; font-size: 0.85rem; white-space: nowrap }
+
+p { margin: 0; font-size: 0.8rem; text-align: center }
+
+.floor {
   position: relative;
+  flex: 1;
   overflow: hidden;
   border-radius: var(--radius);
 }
@@ -10,4 +22,18 @@
   inset: 0;
   width: 100%;
   height: 100%;
+  cursor: grab;
+  touch-action: none;
+  user-select: none;
+  outline: none;
 }
+
+#stage.dragging { cursor: grabbing }
+.floor:has(:focus-visible) { outline: 2px solid var(--sun); outline-offset: 1px }
+
+.marks { pointer-events: none }
+.marks * { fill: none; stroke-width: 2px; stroke-linecap: square; vector-effect: non-scaling-stroke }
+.marks .selection { stroke: #fff }
+.marks .seam { stroke: var(--fault) }
+.marks .hidden-part { stroke: var(--fault); stroke-dasharray: 1 4 }
+.marks .pivot { fill: var(--sun); stroke: var(--ink) }

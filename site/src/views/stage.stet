@@ -1,20 +1,111 @@
-// The large picture of the variant that's on the workbench.
+// The large picture of the variant that's on the workbench, where parts are picked and posed.
+import icons
+import ../geometry { Point }
+import ../parts { PartId }
+import ../picture { pixels_of }
 import ../state/bench
+import ../state/commands
 import ../state/document
-import ./sprite { Backdrop, Pixels }
+import ../state/posing
+import ./buttons { CommandButton, IconButton }
+import ./sprite { Backdrop, Pixels, outline }
 
 pub view Stage() {
-  live frame = bench.bounds.padded(2).squared(least: 24)
+  var shows_marks = true
 
-  <div class="stage">
-    <svg
-      id="stage"
-      viewBox={@frame.view_box()}
-      role="img"
-      aria-label={document.current.variant_name(bench.variant)}
-    >
-      <Backdrop id="stage-checks" area={@frame.padded(@frame.width * 4)}/>
-      <Pixels pixels={bench.composed.visible.values()}/>
-    </svg>
-  </div>
+  <section class="stage" aria-label="Stage" on.keydown={commands.press(event, commands.on_stage)}>
+    <div class="tools">
+      <CommandButton icon={icons.flip_horizontal_2} command={:flip_x}/>
+      <CommandButton icon={icons.flip_vertical_2} command={:flip_y}/>
+      <CommandButton icon={icons.rotate_cw} command={:turn}/>
+      <CommandButton icon={icons.send_to_back} command={:behind} is_on={posing.is_behind}/>
+      <CommandButton icon={icons.magnet} command={:snap}/>
+      <label data-tip="Make each move, flip and turn in all the poses at once">
+        <input
+          type="checkbox"
+          role="switch"
+          checked={posing.is_for_every_pose}
+          on.change={posing.set_for_every_pose(checked)}
+        />
+        "In every pose"
+      </label>
+      <IconButton
+        icon={icons.square_dashed}
+        label="Show outlines"
+        aria-pressed={@shows_marks}
+        on.click={@shows_marks = not @shows_marks}
+      />
+    </div>
+    <div class="floor"><Floor shows_marks={@shows_marks}/></div>
+    <p class="muted">"Drag a part to pose it. Its whole branch comes along."</p>
+  </section>
+}
+
+data Drag { part: PartId, pointer: Int, at: Point }
+
+view Floor(shows_marks: Bool) {
+  var drag: Drag? = none
+  live frame = bench.bounds.padded(1).squared(least: 24)
+
+  fn grab(event: PointerEvent) {
+    if event.button != 0 or document.has_draft { return }
+    at = @frame.pixel_under(event)
+    part = part_to_grab(at) else return
+    bench.select(part)
+    document.begin_draft()
+    @drag = Drag { part, pointer: event.id, at }
+  }
+
+  fn follow(event: PointerEvent) {
+    held = @drag else return
+    at = @frame.pixel_under(event)
+    if event.id != held.pointer or at == held.at { return }
+    document.change_draft(it => it.rig.move(held.part, :shift(at.minus(held.at)), posing.scope))
+    @drag = Drag { ..held, at }
+  }
+
+  fn let_go(event: PointerEvent, is_kept: Bool) {
+    if @drag?.pointer != event.id { return }
+    @drag = none
+    if is_kept { document.keep_draft() } else { document.drop_draft() }
+  }
+
+  <svg
+    id="stage"
+    viewBox={@frame.view_box()}
+    tabindex="0"
+    role="img"
+    aria-label={document.current.variant_name(bench.variant)}
+    class.dragging={@drag is not none}
+    on.pointerdown={grab(event)}
+    on.pointermove={follow(event)}
+    on.pointerup={let_go(event, true)}
+    on.pointercancel={let_go(event, false)}
+  >
+    <Backdrop id="stage-checks" area={@frame.padded(@frame.width * 4)}/>
+    <Pixels pixels={bench.composed.visible.values()}/>
+    if shows_marks { <Marks/> }
+  </svg>
+}
+
+// A selected part that's completely hidden is picked through its cover, so it can be pulled out.
+fn part_to_grab(at: Point) -> PartId? {
+  if bench.selected is some(id) and bench.hidden.has(id) and places_of(id).has(at) { return id }
+  bench.composed.visible.get(at)?.part
+}
+
+fn places_of(id: PartId) -> Set<Point> {
+  Set.of(pixels_of(document.current, id, bench.variant).map(pixel => pixel.at))
+}
+
+view Marks() {
+  <g class="marks">
+    for id in bench.hidden { <path class="hidden-part" d={outline(places_of(id))}/> }
+    for seam in bench.seams { <path class="seam" d={outline(seam.places)}/> }
+    if bench.selected is some(id) {
+      pivot = document.current.rig.frame(id, bench.variant.pose).origin
+      <path class="selection" d={outline(places_of(id))}/>
+      <circle class="pivot" cx={F64(pivot.x) + 0.5} cy={F64(pivot.y) + 0.5} r="0.35"/>
+    }
+  </g>
 }

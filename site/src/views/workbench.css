@@ -1,7 +1,6 @@
 .easel {
   display: grid;
   grid-template:
-    "poses tools costumes" auto
     "poses stage costumes" minmax(16rem, 1fr)
     "report report report" 11.5rem
     / 6.6rem minmax(0, 1fr) 6.6rem;
@@ -12,7 +11,7 @@
 
 @media (width < 1100px) {
   .easel {
-    grid-template: "tools" "stage" min(90vw, 55vh) "poses" "costumes" "report" / minmax(0, 1fr);
+    grid-template: "stage" min(115vw, 65vh) "poses" "costumes" "report" / minmax(0, 1fr);
     height: auto;
   }
 }

@@ -1,0 +1,61 @@
+// What the toolbars and the keyboard can do. Both read this table, so they can't disagree.
+import widgets/shortcuts { Keys }
+import ../geometry { Point }
+import ./bench
+import ./document
+import ./posing
+
+pub table Command | label: Str                     | keys: Keys {
+  undo            | "Undo"                         | "mod+z"
+  redo            | "Redo"                         | "mod+shift+z"
+  flip_x          | "Flip left to right"           | "h"
+  flip_y          | "Flip top to bottom"           | "v"
+  turn            | "Turn a quarter"               | "r"
+  behind          | "Draw behind its parent"       | "b"
+  snap            | "Snap to its attachment point" | "s"
+  left            | "Nudge left"                   | "left"
+  right           | "Nudge right"                  | "right"
+  up              | "Nudge up"                     | "up"
+  down            | "Nudge down"                   | "down"
+}
+
+pub fn Command.is_available(self) -> Bool {
+  match self {
+    :undo => document.can_undo
+    :redo => document.can_redo
+    :behind => bench.selected_part?.joint is not none
+    else => bench.selected is not none
+  }
+}
+
+pub fn Command.run(self) {
+  if not @is_available() { return }
+  match self {
+    :undo => document.step_back()
+    :redo => document.step_forward()
+    :flip_x => posing.move(:flip_x)
+    :flip_y => posing.move(:flip_y)
+    :turn => posing.move(:turn)
+    :behind => posing.toggle_behind()
+    :snap => posing.snap()
+    :left => posing.move(:shift(Point(-1, 0)))
+    :right => posing.move(:shift(Point(1, 0)))
+    :up => posing.move(:shift(Point(0, -1)))
+    :down => posing.move(:shift(Point(0, 1)))
+  }
+}
+
+pub const anywhere: List<Command> = [:undo, :redo]
+
+// These need the focus to be on the stage, since the tree and the tabs have their own keys.
+pub const on_stage: List<Command> = Command.all.filter(command => not anywhere.has(command))
+
+pub fn as_shortcuts(commands: [Command]) -> List<shortcuts.Command<Command>> {
+  commands.map(it => shortcuts.Command { id: it, label: it.label, keys: it.keys })
+}
+
+var listener = shortcuts.Listener()
+
+pub fn press(key: KeyEvent, commands: [Command]) {
+  if @listener.press(key, as_shortcuts(commands)) is some(command) { command.run() }
+}
