@@ -86,3 +86,13 @@ pub fn stroke(tab: BrowserTab, selector: Str, pixels: [(Int, Int)]) {
   hold(tab, selector, pixels)
   tab.pointer_up()
 }
+
+pub fn part_row(name: Str) -> Text { css(".part .name", text: name) }
+
+// The tree's rows, each with a dash for every part above it.
+pub fn tree_rows(tab: BrowserTab) -> List<Text> {
+  tab.texts(css(".part .name")).map(name => {
+    level = tab.attribute(css("[role=treeitem]", showing: name), "aria-level") else ""
+    "{"-".repeat(whole(level) - 1)}{name}"
+  })
+}

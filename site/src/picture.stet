@@ -66,6 +66,13 @@ pub spec fn is_placed(
   at.x == place.x and at.y == place.y
 }
 
+// A part's pixels as its artist sees them, at their cells in its own grid.
+pub fn drawing_of(project: Project, id: PartId, costume: Size) -> List<Pixel> {
+  ramp = project.ramp_of(id, costume)
+  dots = project.rig.parts[id].art.grid.dots()
+  dots.map(dot => Pixel { at: dot.at, part: id, color: ramp.color(dot.shade) })
+}
+
 // How many pixels can be seen of each part that has any.
 pub fn Picture.visible_counts(self) -> Map<PartId, Int> {
   claim every id: PartId {

@@ -119,3 +119,22 @@ fn Rig.with_order(self, siblings: [PartId]) -> Map<PartId, Part> {
 
   parts
 }
+
+// The attachment point of `parent` that's closest to a part's pivot, if it has any.
+pub fn Rig.nearest_joint(self, id: PartId, parent: PartId, pose: Size) -> Joint {
+  pivot = @frame(id, pose).origin
+  joints = @parts[parent].art.anchors.map((anchor, _) => Joint { parent, anchor })
+  nearest = joints.min_by(joint => {
+    gap = @mount(joint, pose).origin.minus(pivot)
+    gap.x * gap.x + gap.y * gap.y
+  })
+
+  nearest else Joint { parent }
+}
+
+// Such as "Head › crown".
+pub fn Rig.joint_name(self, joint: Joint) -> Text {
+  art = @parts[joint.parent].art
+  anchor = joint.anchor else return "{art.name} › pivot"
+  "{art.name} › {art.anchors[anchor].name}"
+}

@@ -15,8 +15,8 @@ pub view Stage() {
 
   <section class="stage" aria-label="Stage" on.keydown={commands.press(event, commands.on_stage)}>
     <div class="tools">
-      <CommandButton icon={icons.flip_horizontal_2} command={:flip_x}/>
-      <CommandButton icon={icons.flip_vertical_2} command={:flip_y}/>
+      <CommandButton icon={icons.flip_vertical_2} command={:flip_x}/>
+      <CommandButton icon={icons.flip_horizontal_2} command={:flip_y}/>
       <CommandButton icon={icons.rotate_cw} command={:turn}/>
       <CommandButton icon={icons.send_to_back} command={:behind} is_on={posing.is_behind}/>
       <CommandButton icon={icons.magnet} command={:snap}/>

@@ -1,10 +1,33 @@
 // The main screen.
+import viewport
+import extra/panes { Pane, Panes }
+import ./part_tree { PartTree }
 import ./report { Report }
 import ./stage { Stage }
 import ./variant_strip { VariantStrip }
 
+// The style sheets change their layout at this width too.
+const least_width_for_panes = 1100
+
+const layout = [
+  Pane { label: "Part tree", size: 250, least: 180 },
+  Pane { label: "Stage", least: 500 },
+]
+
 pub view Workbench() {
-  <Easel/>
+  if viewport.width >= least_width_for_panes {
+    <Panes panes={layout}>
+      view pane(index) {
+        match index {
+          0 => <PartTree/>
+          else => <Easel/>
+        }
+      }
+    </Panes>
+  } else {
+    <Easel/>
+    <PartTree/>
+  }
 }
 
 view Easel() {
