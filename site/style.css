@@ -39,3 +39,16 @@ h2 {
 @media (width >= 1100px) {
   .app { height: 100dvh }
 }
+
+.hint { margin: 0; color: var(--muted-foreground); font-size: 0.8rem }
+.hint.danger { color: var(--fault) }
+
+button.icon[aria-pressed=true] { background: var(--accent); color: var(--sun) }
+
+.drawing-board {
+  width: 100%;
+  height: 15rem;
+  border-radius: var(--radius);
+  background: var(--ink);
+  cursor: crosshair;
+}

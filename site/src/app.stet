@@ -6,7 +6,8 @@ import ./views/top_bar { TopBar }
 import ./views/workbench { Workbench }
 
 view Page() {
-  <div class="app dark" on.keydown={press(event)}>
+  // A draft outlasts its pointer only if the surface that it was begun on has gone.
+  <div class="app dark" on.keydown={press(event)} on.pointerup={document.drop_draft()}>
     <TopBar/>
     <main><Workbench/></main>
     <toasts.ToastList/>

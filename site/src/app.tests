@@ -1,6 +1,8 @@
 import test_tabs { css, open_tab }
 import ./fixtures { body, drawn, hat }
-import ./page_helpers { at_rest, drawing, on_stage, open_small, open_with, pointing, small_project }
+import ./page_helpers {
+  at_rest, read_svg, on_stage, open_small, open_with, pointing, small_project,
+}
 import ./parts { Joint }
 import ./project { Project }
 
@@ -17,13 +19,13 @@ test "the sample credits Cecília only where her flower shows" {
 test "the stage and the small pictures show the chosen pose and costume" {
   tab = open_small()
   expect on_stage(tab) == at_rest
-  expect drawing(tab, ".strip-pose .choice:nth-child(2)") == pointing
-  expect drawing(tab, ".strip-costume .choice:nth-child(2)") == "-1,0 333.../333abd/.....e"
+  expect read_svg(tab, ".strip-pose .choice:nth-child(2)") == pointing
+  expect read_svg(tab, ".strip-costume .choice:nth-child(2)") == "-1,0 333.../333abd/.....e"
 
   tab.click("Point")
   tab.click("Party")
   expect on_stage(tab) == "-1,0 333./333a/...b/..ed"
-  expect drawing(tab, ".strip-costume .choice:nth-child(1)") == pointing
+  expect read_svg(tab, ".strip-costume .choice:nth-child(1)") == pointing
   expect tab.texts(css(".choice[aria-pressed=true]")) == ["Point", "Party"]
 }
 

@@ -27,11 +27,11 @@ pub fn open_with(saved: Project) -> BrowserTab {
 
 pub fn open_small() -> BrowserTab { open_with(small_project()) }
 
-pub fn on_stage(tab: BrowserTab) -> Text { drawing(tab, "#stage") }
+pub fn on_stage(tab: BrowserTab) -> Text { read_svg(tab, "#stage") }
 
 // Reads an SVG as its top left corner and then its rows. The shades of gray are 1 to 5, those of
 // red are a to e, and those of blue are v to z.
-pub fn drawing(tab: BrowserTab, selector: Str) -> Text {
+pub fn read_svg(tab: BrowserTab, selector: Str) -> Text {
   cells = drawn_cells(tab, selector)
   (xs, ys) = (cells.map((at, _) => at.0), cells.map((at, _) => at.1))
   (some(left), some(right), some(top), some(bottom)) =

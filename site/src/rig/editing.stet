@@ -18,6 +18,12 @@ pub fn Rig.set_art(edit self, id: PartId, art: Art) {
   @parts[id].art = art
 }
 
+pub fn Rig.change_art(edit self, id: PartId, make_change: fn(edit Art)) {
+  var art = copy @parts[id].art
+  make_change(edit art)
+  @set_art(id, art)
+}
+
 pub fn Rig.remove_branch(edit self, top: PartId) {
   claim every id, _ in old @parts { @parts.has(id) == not in_branch(old self, id, top) }
 

@@ -17,18 +17,16 @@ p { margin: 0; font-size: 0.8rem; text-align: center }
   border-radius: var(--radius);
 }
 
-#stage {
+.picture {
   position: absolute;
   inset: 0;
   width: 100%;
   height: 100%;
   cursor: grab;
-  touch-action: none;
-  user-select: none;
   outline: none;
 }
 
-#stage.dragging { cursor: grabbing }
+.picture:active { cursor: grabbing }
 .floor:has(:focus-visible) { outline: 2px solid var(--sun); outline-offset: 1px }
 
 .marks { pointer-events: none }

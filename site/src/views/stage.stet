@@ -8,6 +8,7 @@ import ../state/commands
 import ../state/document
 import ../state/posing
 import ./buttons { CommandButton, IconButton }
+import ./draft_surface { DraftSurface, Step }
 import ./sprite { Backdrop, Pixels, outline }
 
 pub view Stage() {
@@ -41,51 +42,33 @@ pub view Stage() {
   </section>
 }
 
-data Drag { part: PartId, pointer: Int, at: Point }
-
 view Floor(shows_marks: Bool) {
-  var drag: Drag? = none
+  var held: PartId? = none
   live frame = bench.bounds.padded(1).squared(least: 24)
 
-  fn grab(event: PointerEvent) {
-    if event.button != 0 or document.has_draft { return }
-    at = @frame.pixel_under(event)
-    part = part_to_grab(at) else return
-    bench.select(part)
-    document.begin_draft()
-    @drag = Drag { part, pointer: event.id, at }
+  fn grab(at: Point) {
+    @held = part_to_grab(at)
+    if @held is not none { bench.select(@held) }
   }
 
-  fn follow(event: PointerEvent) {
-    held = @drag else return
-    at = @frame.pixel_under(event)
-    if event.id != held.pointer or at == held.at { return }
-    document.change_draft(it => it.rig.move(held.part, :shift(at.minus(held.at)), posing.scope))
-    @drag = Drag { ..held, at }
+  fn drag(step: Step) {
+    id = @held else return
+    document.change_draft(it => it.rig.move(id, :shift(step.to.minus(step.from)), posing.scope))
   }
 
-  fn let_go(event: PointerEvent, is_kept: Bool) {
-    if @drag?.pointer != event.id { return }
-    @drag = none
-    if is_kept { document.keep_draft() } else { document.drop_draft() }
-  }
-
-  <svg
+  <DraftSurface
     id="stage"
-    viewBox={@frame.view_box()}
+    class="picture"
+    area={@frame}
     tabindex="0"
-    role="img"
     aria-label={document.current.variant_name(bench.variant)}
-    class.dragging={@drag is not none}
-    on.pointerdown={grab(event)}
-    on.pointermove={follow(event)}
-    on.pointerup={let_go(event, true)}
-    on.pointercancel={let_go(event, false)}
+    on.press={grab(value)}
+    on.step={drag(value)}
   >
     <Backdrop id="stage-checks" area={@frame.padded(@frame.width * 4)}/>
     <Pixels pixels={bench.composed.visible.values()}/>
     if shows_marks { <Marks/> }
-  </svg>
+  </DraftSurface>
 }
 
 // A selected part that's completely hidden is picked through its cover, so it can be pulled out.

@@ -1,6 +1,7 @@
 // The main screen.
 import viewport
 import extra/panes { Pane, Panes }
+import ./inspector { Inspector }
 import ./part_tree { PartTree }
 import ./report { Report }
 import ./stage { Stage }
@@ -12,6 +13,7 @@ const least_width_for_panes = 1100
 const layout = [
   Pane { label: "Part tree", size: 250, least: 180 },
   Pane { label: "Stage", least: 500 },
+  Pane { label: "Selected part", size: 330, least: 300 },
 ]
 
 pub view Workbench() {
@@ -20,13 +22,15 @@ pub view Workbench() {
       view pane(index) {
         match index {
           0 => <PartTree/>
-          else => <Easel/>
+          1 => <Easel/>
+          else => <Inspector/>
         }
       }
     </Panes>
   } else {
     <Easel/>
     <PartTree/>
+    <Inspector/>
   }
 }
 

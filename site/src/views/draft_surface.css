@@ -1,0 +1,1 @@
+svg { display: block; touch-action: none; user-select: none }

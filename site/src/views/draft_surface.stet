@@ -1,0 +1,48 @@
+// An SVG that follows one pointer from pixel to pixel. Each press begins a draft of the project,
+// which is kept when the pointer lets go, and dropped if it's interrupted.
+import ../area { Area }
+import ../geometry { Point }
+import ../state/document
+
+pub data Step { from: Point, to: Point }
+
+data Press { pointer: Int, at: Point }
+
+pub view DraftSurface(area: Area, children: view(), on.press: Point, on.step: Step, ...svg) {
+  var press: Press? = none
+
+  fn begin(event: PointerEvent) {
+    if event.button != 0 or document.has_draft { return }
+    at = area.pixel_under(event)
+    @press = Press { pointer: event.id, at }
+    document.begin_draft()
+    on.press(at)
+  }
+
+  fn follow(event: PointerEvent) {
+    Press { pointer, at: from } = copy (@press else return)
+    to = area.pixel_under(event)
+    if event.id != pointer or to == from { return }
+    @press = Press { pointer, at: to }
+    on.step(Step { from, to })
+  }
+
+  fn end(event: PointerEvent, is_kept: Bool) {
+    // The page drops the draft when it hears a pointer lift, so keep a second finger from it.
+    if (@press else return).pointer != event.id { return event.stop_propagation() }
+    @press = none
+    if is_kept { document.keep_draft() } else { document.drop_draft() }
+  }
+
+  <svg
+    viewBox={area.view_box()}
+    role="img"
+    on.pointerdown={begin(event)}
+    on.pointermove={follow(event)}
+    on.pointerup={end(event, true)}
+    on.pointercancel={end(event, false)}
+    ...
+  >
+    children()
+  </svg>
+}

@@ -1,0 +1,123 @@
+// A part's grid, to paint with the pointer or to type as characters.
+import icons { Icon }
+import extra/code_view { CodeField }
+import ../area { Area }
+import ../grid { Grid, Side, max_side }
+import ../parts { PartId }
+import ../picture { drawing_of }
+import ../ramp { Ramp, shade_count }
+import ../state/bench
+import ../state/document
+import ../state/drawing
+import ./draft_surface { DraftSurface }
+import ./sprite { Backdrop, Pixels }
+
+pub view DrawPanel(id: PartId, cells: Grid) {
+  live sheet = Area { left: 0, top: 0, width: cells.width(), height: cells.height() }
+
+  fn resize(width: Side, height: Side) {
+    drawing.change_art(id, art => art.grid = art.grid.resized(width, height))
+  }
+
+  <DraftSurface
+    id="drawing"
+    class="drawing-board"
+    area={@sheet}
+    aria-label="The part's drawing"
+    on.press={drawing.draw_line(id, value, value)}
+    on.step={drawing.draw_line(id, value.from, value.to)}
+  >
+    <Backdrop id="drawing-checks" area={@sheet}/>
+    <Pixels pixels={drawing_of(document.current, id, bench.variant.costume)}/>
+  </DraftSurface>
+  <Inks shades={document.current.ramp_of(id, bench.variant.costume)}/>
+  <div class="size">
+    <SideStepper name="Width" side={cells.width()} on.resize={resize(value, cells.height())}/>
+    <SideStepper name="Height" side={cells.height()} on.resize={resize(cells.width(), value)}/>
+  </div>
+  <Characters id={id} cells={cells}/>
+}
+
+view Inks(shades: Ramp) {
+  <div class="inks" role="group" aria-label="Ink">
+    for shade in 1..=shade_count {
+      <button
+        class="plain"
+        aria-label="Shade {shade}"
+        aria-pressed={drawing.ink == shade}
+        style.background-color="{shades.color(shade)}"
+        on.click={drawing.pick_ink(shade)}
+      >
+        <span>"{shade}"</span>
+      </button>
+    }
+    <button
+      class="plain"
+      aria-label="Eraser"
+      data-tip="Eraser"
+      aria-pressed={drawing.ink is none}
+      on.click={drawing.pick_ink(none)}
+    >
+      <Icon name={icons.eraser}/>
+    </button>
+  </div>
+}
+
+view SideStepper(name: Str, side: Side, on.resize: Side) {
+  <div class="stepper" role="group" aria-label={name}>
+    <span class="muted">{name}</span>
+    <button
+      class="ghost icon small"
+      aria-label="Less {name.lower_ascii()}"
+      disabled={side == 1}
+      on.click={on.resize(side - 1)}
+    >
+      <Icon name={icons.minus}/>
+    </button>
+    <output class="number">"{side}"</output>
+    <button
+      class="ghost icon small"
+      aria-label="More {name.lower_ascii()}"
+      disabled={side == max_side}
+      on.click={on.resize(side + 1)}
+    >
+      <Icon name={icons.plus}/>
+    </button>
+  </div>
+}
+
+view Characters(id: PartId, cells: Grid) {
+  var typed = cells.text()
+  var problem = ""
+
+  // Text that already means this grid is left as it was typed, so the caret doesn't jump.
+  task follow_drawing {
+    restart on cells
+
+    is_up_to_date = (Grid.parse(@typed) == cells) catch _ { false }
+    if not is_up_to_date { (@typed, @problem) = (cells.text(), "") }
+  }
+
+  fn redraw(text: Str) {
+    @problem = ""
+    parsed = Grid.parse(text) catch error {
+      @problem = error.message()
+      return
+    }
+
+    drawing.change_art(id, art => art.grid = parsed)
+  }
+
+  <CodeField
+    value={edit @typed}
+    class="characters"
+    aria-label="Grid of characters"
+    aria-invalid={not @problem.is_empty()}
+    on.input={redraw(value)}
+  />
+  if @problem.is_empty() {
+    <p class="hint">"Type or paste here too. 1 is darkest, 5 is lightest, and a dot is empty."</p>
+  } else {
+    <p class="hint danger" role="alert">{@problem}</p>
+  }
+}

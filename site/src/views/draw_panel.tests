@@ -1,0 +1,70 @@
+import test_tabs { css, role }
+import ../page_helpers { at_rest, read_svg, hold, on_stage, open_small, part_row, stroke }
+
+with test_tabs
+
+const characters = "Grid of characters"
+
+test "one stroke carries through to other poses and costumes, and is one step" {
+  tab = open_small()
+  tab.click(part_row("Arm"))
+  tab.click("Shade 5")
+  stroke(tab, "#drawing", [(0, 0), (1, 0)])
+  expect tab.value(characters) == "55" and read_svg(tab, "#drawing") == "0,0 55"
+  expect read_svg(tab, ".strip-pose .choice:nth-child(2)") == "-1,0 353./3335/...5/..54"
+  expect read_svg(tab, ".strip-costume .choice:nth-child(2)") == "-1,0 333.../333eed/.....e"
+  tab.click("Undo")
+  expect on_stage(tab) == at_rest and tab.value(characters) == "12"
+}
+
+test "erasing all of a part takes its artist out of the credits" {
+  tab = open_small()
+  tab.click(part_row("Tool"))
+  tab.click("Eraser")
+  stroke(tab, "#drawing", [(0, 0), (0, 1)])
+  expect tab.texts(css("#credits strong")) == ["Ana", "Bia", "Davi"]
+}
+
+test "a quick stroke leaves no gap, and Escape takes it back" {
+  tab = open_small()
+  tab.click("Shade 1")
+  hold(tab, "#drawing", [(0, 1), (2, 1)])
+  expect tab.value(characters) == "333\n111"
+  tab.press("escape")
+  tab.pointer_up()
+  expect on_stage(tab) == at_rest and tab.is_disabled("Undo")
+}
+
+test "selecting another part in the middle of a stroke drops it, and the pen still works" {
+  tab = open_small()
+  hold(tab, "#drawing", [(0, 1), (2, 1)])
+  tab.press_in(css("[role=tree]"), "down")
+  tab.press("enter")
+  tab.pointer_up()
+  expect on_stage(tab) == at_rest
+  stroke(tab, "#drawing", [(0, 0)])
+  expect tab.value(characters) == "52"
+}
+
+test "typed characters redraw the part, and a mistake leaves the last good drawing" {
+  tab = open_small()
+  tab.click(part_row("Tool"))
+  tab.type(characters, "44\n5")
+  expect on_stage(tab) == "-1,0 353..../3331244/.....5." and tab.value(characters) == "44\n5"
+
+  tab.type(characters, "2x")
+  expect tab.texts(role(:alert))
+    == ["Line 1 has “x”. Use 1 to 5 for shades, and a dot for an empty cell."]
+  expect on_stage(tab) == "-1,0 353.../333122"
+  tab.click(part_row("Hat"))
+  expect tab.value(characters) == "5" and tab.texts(role(:alert)) == []
+}
+
+test "a grid grows and shrinks at its right and its bottom" {
+  tab = open_small()
+  tab.click("More width")
+  expect tab.value(characters) == "333.\n333." and on_stage(tab) == at_rest
+  tab.click("Less height")
+  expect tab.value(characters) == "333." and tab.is_disabled("Less height")
+  expect tab.texts(css(".stepper output")) == ["4", "1"]
+}
