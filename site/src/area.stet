@@ -1,5 +1,7 @@
 // Rectangles of pixels, for framing pictures.
 import ./geometry { Point }
+import ./grid { Grid }
+import ./parts { Art }
 import ./rig { Rig }
 
 pub data Area { left: Int, top: Int, width: Int, height: Int }
@@ -9,6 +11,16 @@ pub fn Area.around(points: [Point]) -> Area {
   (xs, ys) = (points.map(point => point.x), points.map(point => point.y))
   (left, top) = (xs.min() else 0, ys.min() else 0)
   Area { left, top, width: (xs.max() else 0) - left + 1, height: (ys.max() else 0) - top + 1 }
+}
+
+pub fn Area.for_grid(grid: Grid) -> Area {
+  Area { left: 0, top: 0, width: grid.width(), height: grid.height() }
+}
+
+// Has room for a part's grid, its pivot and its attachment points.
+pub fn Area.for_art(art: Art) -> Area {
+  last = Point(art.grid.width() - 1, art.grid.height() - 1)
+  Area.around(art.points().map(anchor => art.cell_of(anchor)) + [Point {}, last])
 }
 
 // Has room for every part in every pose, so that variants line up and nothing is ever cut off.
@@ -43,6 +55,10 @@ pub fn Area.squared(self, least: Int = 1) -> Area {
     width: side,
     height: side,
   }
+}
+
+pub fn Area.clamp(self, point: Point) -> Point {
+  Point(point.x.clamp(@left, @left + @width - 1), point.y.clamp(@top, @top + @height - 1))
 }
 
 pub fn Area.view_box(self) -> Text { "{@left} {@top} {@width} {@height}" }

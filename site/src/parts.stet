@@ -1,6 +1,6 @@
 // What a part is made of.
 import json { Json }
-import ./geometry { Frame, Point }
+import ./geometry { Frame, Orientation, Point }
 import ./grid { Grid }
 
 pub type PartId = Int
@@ -47,4 +47,50 @@ pub fn Art.add_anchor(edit self, anchor: Anchor) -> AnchorId {
   id = (@anchors.keys().max() else 0) + 1
   @anchors[id] = anchor
   id
+}
+
+// Moves an attachment point, or with none, the pivot.
+pub fn Art.place(edit self, anchor: AnchorId?, at: Point) {
+  match anchor {
+    some(id) => @anchors[id].at = at
+    none => @pivot = at
+  }
+}
+
+// Each attachment point, and then none for the pivot.
+pub fn Art.points(self) -> List<AnchorId?> {
+  var points: List<AnchorId?> = @anchors.map((id, _) => some(id))
+  points.push(none)
+  points
+}
+
+pub fn Art.name_of(self, anchor: AnchorId?) -> Text {
+  if anchor is some(id) and @anchors.get(id) is some(found) { found.name } else { "pivot" }
+}
+
+// Such as "2 right, 1 up, drawn behind". The directions are those of the parent's own drawing.
+pub fn Stance.summary(self) -> Text {
+  Point { x, y } = @frame.origin
+  var words = List<Text>()
+  if x != 0 {
+    words.push("{x.abs()} {if x > 0 { "right" } else { "left" }}")
+  }
+
+  if y != 0 { words.push("{y.abs()} {if y > 0 { "down" } else { "up" }}") }
+  if words.is_empty() { words.push("no offset") }
+
+  Orientation { swaps, flips_x, flips_y } = @frame.orientation
+  if describe(swaps, flips_x, flips_y) is some(facing) { words.push(facing) }
+  if @is_behind { words.push("drawn behind") }
+  words.join(", ")
+}
+
+table describe(swaps: Bool, flips_x: Bool, flips_y: Bool) -> Str? {
+  false | false | false => none
+  false | true  | false => "flipped left to right"
+  false | false | true  => "flipped top to bottom"
+  false | true  | true  => "turned halfway"
+  true  | true  | false => "turned clockwise"
+  true  | false | true  => "turned counterclockwise"
+  true  | _     | _     => "turned and flipped"
 }

@@ -120,6 +120,11 @@ pub fn Rig.children(self, parent: PartId?) -> List<PartId> {
   ids.sorted_by(id => @parts[id].order)
 }
 
+// Everything below a parent, with each part before its children.
+pub fn Rig.descendants(self, parent: PartId?) -> List<PartId> {
+  @children(parent).flat_map(child => [child] + @descendants(child))
+}
+
 // A part, then its parent, and so on up.
 pub fn Rig.lineage(self, id: PartId) -> List<PartId> {
   var ids: List<PartId> = [id]

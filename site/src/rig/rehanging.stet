@@ -135,6 +135,15 @@ pub fn Rig.nearest_joint(self, id: PartId, parent: PartId, pose: Size) -> Joint 
 // Such as "Head › crown".
 pub fn Rig.joint_name(self, joint: Joint) -> Text {
   art = @parts[joint.parent].art
-  anchor = joint.anchor else return "{art.name} › pivot"
-  "{art.name} › {art.anchors[anchor].name}"
+  "{art.name} › {art.name_of(joint.anchor)}"
+}
+
+// Every joint that a part could hang from, in the tree's order.
+pub fn Rig.joints_for(self, id: PartId) -> List<Joint> {
+  parents = @descendants(none).filter(other => not @is_in_branch(other, id))
+  parents.flat_map(parent => @joints_of(parent))
+}
+
+pub fn Rig.joints_of(self, parent: PartId) -> List<Joint> {
+  @parts[parent].art.anchors.map((anchor, _) => Joint { parent, anchor }) + [Joint { parent }]
 }

@@ -1,6 +1,6 @@
 // Changes the shape of the tree.
 import widgets/toasts
-import ../parts { Joint, PartId }
+import ../parts { AnchorId, Joint, PartId }
 import ./bench
 import ./document
 
@@ -13,24 +13,43 @@ pub fn drop(id: PartId, parent: PartId?, before: PartId?) {
     parent.map(it => tree.nearest_joint(id, it, bench.variant.pose))
   }
 
-  rehang(id, joint, before)
+  rehang(id, joint, before: before)
 }
 
-fn rehang(id: PartId, joint: Joint?, before: PartId?) {
+// Unless its position is held, the part jumps to the joint. If its parent is the same, it keeps its
+// place among its siblings.
+pub fn hang(id: PartId, joint: Joint?, holds_position: Bool) {
+  siblings = document.current.rig.children(joint?.parent)
+  next = if siblings.find(id) is some(at) { copy siblings.get(at + 1) } else { none }
+  rehang(id, joint, before: next, holds_position: holds_position)
+}
+
+fn rehang(id: PartId, joint: Joint?, before: PartId? = none, holds_position: Bool = true) {
   is_new_joint = joint != document.current.rig.parts[id].joint
   document.change(it => {
     it.rig.rehang(id, joint)
     it.rig.place_before(id, before)
+    if not holds_position { it.rig.snap(id, :every_pose) }
   }) catch _ {
     return toasts.show("A part can't hang from its own branch.", kind: :error)
   }
 
   bench.select(id)
-  if is_new_joint { announce(id, joint) }
+  if is_new_joint and holds_position { announce(id, joint) }
 }
 
 fn announce(id: PartId, joint: Joint?) {
   place =
     joint.map(it => "hangs from {document.current.rig.joint_name(it)}") else "stands by itself"
   toasts.show("{bench.name_of(id)} now {place}. It kept its place in every pose.")
+}
+
+pub fn remove_anchor(id: PartId, anchor: AnchorId) {
+  document.change(
+    it => it.rig.change_art(id, art => art.anchors.retain((other, _) => other != anchor))
+  ) catch _ {
+    hanging = document.current.rig.hanging_at(Joint { parent: id, anchor })
+      .map(child => bench.name_of(child))
+    toasts.show("That point holds {hanging.join(", ")}, so it can't be removed yet.")
+  }
 }

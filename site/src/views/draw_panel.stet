@@ -13,7 +13,7 @@ import ./draft_surface { DraftSurface }
 import ./sprite { Backdrop, Pixels }
 
 pub view DrawPanel(id: PartId, cells: Grid) {
-  live sheet = Area { left: 0, top: 0, width: cells.width(), height: cells.height() }
+  live sheet = Area.for_grid(cells)
 
   fn resize(width: Side, height: Side) {
     drawing.change_art(id, art => art.grid = art.grid.resized(width, height))

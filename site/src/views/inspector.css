@@ -19,6 +19,7 @@ h2 { color: inherit; font-size: 1.15rem; letter-spacing: 0; text-transform: none
   overflow: auto;
 }
 
+.topics { flex: none; margin: 0 0.85rem }
 .empty { margin: 0.85rem }
 
 @media (width < 1100px) {

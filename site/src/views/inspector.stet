@@ -1,13 +1,37 @@
 // Everything about the selected part.
+import widgets/tabs
 import ../parts { Part, PartId }
 import ../state/bench
+import ./attach_panel { AttachPanel }
 import ./draw_panel { DrawPanel }
 
+table Topic | label: Str {
+  draw      | "Draw"
+  attach    | "Attach"
+}
+
 pub view Inspector() {
+  var topic = Topic.draw
+
   <section class="inspector" aria-label="Selected part">
     if (bench.selected, bench.selected_part) is (some(id), some(part)) {
       <Heading part={part}/>
-      <div class="panel" key={id}><DrawPanel id={id} cells={part.art.grid}/></div>
+      <tabs.Tabs
+        id="topics"
+        class="topics"
+        aria-label="Topics"
+        items={Topic.all}
+        selected={@topic}
+        on.select={@topic = value}
+      >
+        view label(tab) { {tab.label} }
+      </tabs.Tabs>
+      <tabs.Panel id="topics" class="panel" key={id}>
+        match @topic {
+          :draw => <DrawPanel id={id} cells={part.art.grid}/>
+          :attach => <AttachPanel id={id} part={part}/>
+        }
+      </tabs.Panel>
     } else {
       <p class="empty">"Add a part, and you can draw it here."</p>
     }

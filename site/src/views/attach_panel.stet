@@ -1,0 +1,153 @@
+// Where a part hangs, and the named points that other parts can hang from.
+import icons { Icon }
+import ../area { Area }
+import ../geometry { Point }
+import ../grid { max_side }
+import ../names
+import ../parts { Anchor, AnchorId, Art, Joint, Part, PartId, Stance }
+import ../picture { drawing_of }
+import ../state/bench
+import ../state/document
+import ../state/drawing { change_art }
+import ../state/nesting
+import ./buttons { IconButton }
+import ./draft_surface { DraftSurface }
+import ./joint_select { JointSelect }
+import ./text_field { TextField }
+import ./sprite { Backdrop, Pixels }
+
+pub view AttachPanel(id: PartId, part: Part) {
+  var holds_position = true
+
+  <label>
+    "Hangs from"
+    <JointSelect
+      joints={document.current.rig.joints_for(id)}
+      chosen={part.joint}
+      on.pick={nesting.hang(id, value, @holds_position)}
+    />
+  </label>
+  <label>
+    <input type="checkbox" checked={edit @holds_position}/>"Hold its position when this changes"
+  </label>
+  <p id="stance" class="hint">
+    "In {document.current.rig.poses[bench.variant.pose]}: {part.stances[bench.variant.pose].summary()}."
+  </p>
+  <h2>"Its own points"</h2>
+  <Points id={id} art={part.art}/>
+}
+
+view Points(id: PartId, art: Art) {
+  // The point that a click places. With none, it's the pivot.
+  var wanted: AnchorId? = art.anchors.keys().first()
+  live placing: AnchorId? = if art.has_anchor(@wanted) { @wanted } else { none }
+
+  fn add() {
+    name = names.unused("point", art.anchors.map((_, anchor) => copy anchor.name))
+    change_art(id, it => @wanted = it.add_anchor(Anchor { name, at: it.pivot }))
+  }
+
+  <PointBoard id={id} art={art} placing={@placing}/>
+  <p class="hint">"Click the drawing to place the chosen point."</p>
+  <ul class="points">
+    for anchor in art.points() key anchor {
+      <PointRow
+        id={id}
+        art={art}
+        anchor={anchor}
+        is_chosen={anchor == @placing}
+        on.choose={@wanted = anchor}
+      />
+    }
+  </ul>
+  <button on.click={add()}><Icon name={icons.plus}/>"Add a point"</button>
+}
+
+view PointBoard(id: PartId, art: Art, placing: AnchorId?) {
+  live sheet = Area.for_grid(art.grid)
+
+  // A point is left outside when its grid shrinks, and has to stay in view.
+  live shown = Area.for_art(document.settled.rig.parts[id].art)
+
+  fn place(at: Point) {
+    document.change_draft(
+      it => it.rig.change_art(id, edited => edited.place(placing, @shown.clamp(at)))
+    )
+  }
+
+  <DraftSurface
+    id="points"
+    class="drawing-board board"
+    area={@shown}
+    aria-label="The part's points"
+    on.press={place(value)}
+    on.step={place(value.to)}
+  >
+    <Backdrop id="point-checks" area={@sheet}/>
+    <Pixels pixels={drawing_of(document.current, id, bench.variant.costume)}/>
+    for anchor in art.points() key anchor {
+      at = art.cell_of(anchor)
+      <circle
+        cx={F64(at.x) + 0.5}
+        cy={F64(at.y) + 0.5}
+        r={if anchor == placing { 0.45 } else { 0.25 }}
+        class.pivot={anchor is none}
+      />
+    }
+  </DraftSurface>
+}
+
+view PointRow(id: PartId, art: Art, anchor: AnchorId?, is_chosen: Bool, on.choose) {
+  live name = art.name_of(anchor)
+  live at = art.cell_of(anchor)
+
+  <li>
+    <input
+      type="radio"
+      name="placing"
+      aria-label="Place {@name}"
+      checked={is_chosen}
+      on.change={on.choose()}
+    />
+    if anchor is some(named) {
+      <TextField text={@name} aria-label="Name of {@name}" on.commit={rename(id, named, value)}/>
+    } else {
+      <span>"pivot " <small>"(where it's held)"</small></span>
+    }
+    <Coordinate
+      label="Column of {@name}"
+      cell={@at.x}
+      on.move={change_art(id, it => it.place(anchor, Point(value, @at.y)))}
+    />
+    <Coordinate
+      label="Row of {@name}"
+      cell={@at.y}
+      on.move={change_art(id, it => it.place(anchor, Point(@at.x, value)))}
+    />
+    if anchor is some(named) {
+      <IconButton
+        icon={icons.x}
+        label="Remove {@name}"
+        on.click={nesting.remove_anchor(id, named)}
+      />
+    }
+  </li>
+}
+
+// A number that couldn't be a cell of any grid is put back when the field is left.
+view Coordinate(label: Str, cell: Int, on.move: Int) {
+  <TextField
+    text="{cell}"
+    aria-label={label}
+    inputmode="numeric"
+    class="coordinate"
+    on.commit={if value.to_int() is some(typed) and 0 <= typed < max_side { on.move(typed) }}
+  />
+}
+
+fn rename(id: PartId, anchor: AnchorId, name: Str) {
+  change_art(id, art => {
+    others = art.anchors.filter((other, _) => other != anchor).map((_, other) => copy other.name)
+    art.anchors[anchor].name = names.unused(name, others)
+  })
+}

@@ -1,0 +1,70 @@
+import test_tabs { BrowserTab, css }
+import ../page_helpers { at_rest, on_stage, open_small, part_row, pointing, stroke, tree_rows }
+
+with test_tabs
+
+fn open_at(part: Str) -> BrowserTab {
+  tab = open_small()
+  tab.click(part_row(part))
+  tab.click("Attach")
+  tab
+}
+
+test "a held part keeps its pixels in each pose, by an offset for each" {
+  tab = open_at("Tool")
+  expect tab.texts(css("#stance")) == ["In Rest: no offset."]
+  tab.type("Hangs from", "Hat › tip")
+  expect on_stage(tab) == at_rest and tab.texts(css("#stance")) == ["In Rest: 4 right, 2 down."]
+  tab.click("Point")
+  expect on_stage(tab) == pointing
+  expect tab.texts(css("#stance")) == ["In Point: 2 right, 4 down, turned clockwise."]
+
+  tab.type("Hangs from", "Nothing (it stands by itself)")
+  expect on_stage(tab) == pointing and tree_rows(tab) == ["Body", "-Arm", "-Hat", "Tool"]
+}
+
+test "a part that isn't held jumps to its new point" {
+  tab = open_at("Tool")
+  tab.click("Hold its position when this changes")
+  tab.type("Hangs from", "Hat › tip")
+  expect on_stage(tab) == "-1,-1 .4.../353../33312"
+}
+
+test "a part isn't offered its own branch, and keeps its row under the same parent" {
+  tab = open_at("Arm")
+  expect tab.count(css("option")) == 5 and tab.count(css("option"), showing: "Tool") == 0
+  tab.type("Hangs from", "Body › pivot")
+  expect tree_rows(tab) == ["Body", "-Arm", "--Tool", "-Hat"]
+}
+
+test "moving a point moves what hangs from it, in every pose" {
+  tab = open_at("Body")
+  stroke(tab, "#points", [(1, 1), (3, 0)])
+  expect (tab.value("Column of tip"), tab.value("Row of tip")) == ("3", "0")
+  expect on_stage(tab) == "-1,0 353124/333..5"
+  tab.click("Point")
+  expect on_stage(tab) == "-1,0 3531/3332/..54"
+}
+
+test "the pivot can be typed, and what isn't a cell is put back" {
+  tab = open_at("Tool")
+  for typed in ["1", "", "32", "0.5"] {
+    tab.type("Row of pivot", typed)
+    tab.press("enter")
+    expect tab.value("Row of pivot") == "1" and on_stage(tab) == "-1,0 353..4/333125"
+  }
+}
+
+test "points are added, named apart and removed, unless a part hangs there" {
+  tab = open_at("Arm")
+  tab.click("Add a point")
+  expect tab.is_checked("Place point")
+  tab.type("Name of point", "Tip")
+  tab.press("enter")
+  tab.click("Remove Tip 2")
+  expect tab.count(css(".points li")) == 2
+
+  tab.click("Remove tip")
+  expect tab.is_visible("That point holds Tool, so it can't be removed yet.")
+  expect tab.count(css(".points li")) == 2
+}
