@@ -2,12 +2,17 @@
 import widgets/tabs
 import ../parts { Part, PartId }
 import ../state/bench
+import ../state/document
 import ./attach_panel { AttachPanel }
 import ./draw_panel { DrawPanel }
+import ./dress_panel { DressPanel }
+import ./ramps_panel { RampsPanel }
 
 table Topic | label: Str {
   draw      | "Draw"
   attach    | "Attach"
+  dress     | "Dress"
+  ramps     | "Ramps"
 }
 
 pub view Inspector() {
@@ -30,6 +35,8 @@ pub view Inspector() {
         match @topic {
           :draw => <DrawPanel id={id} cells={part.art.grid}/>
           :attach => <AttachPanel id={id} part={part}/>
+          :dress => <DressPanel id={id} art={part.art}/>
+          :ramps => <RampsPanel in_use={document.current.coloring(id, bench.variant.costume).ramp}/>
         }
       </tabs.Panel>
     } else {

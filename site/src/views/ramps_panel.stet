@@ -1,0 +1,60 @@
+// The project's ramps, which every part shares.
+import colors
+import icons { Icon }
+import ../names
+import ../parts { RampId }
+import ../ramp { Ramp, shade_count }
+import ../state/document
+import ./buttons { IconButton }
+import ./text_field { TextField }
+
+pub view RampsPanel(in_use: RampId) {
+  var middle = colors.rgb(24, 160, 170)
+
+  <p class="hint">
+    "Change a shade, and every branch that wears the ramp follows. Shades sort themselves from dark to light."
+  </p>
+  <ul>
+    for id, each_ramp in document.current.ramps key id {
+      <RampRow id={id} shown={each_ramp} is_in_use={id == in_use}/>
+    }
+  </ul>
+  <div class="row">
+    <input type="color" aria-label="The new ramp's middle shade" value={edit @middle}/>
+    <button on.click={add(@middle)}><Icon name={icons.plus}/>"Add a ramp from this color"</button>
+  </div>
+}
+
+view RampRow(id: RampId, shown: Ramp, is_in_use: Bool) {
+  <li aria-current={is_in_use}>
+    <TextField text={shown.name} aria-label="Name of {shown.name}" on.commit={rename(id, value)}/>
+    <div class="shades">
+      for shade in 1..=shade_count {
+        <input
+          type="color"
+          aria-label="{shown.name} shade {shade}"
+          value={shown.color(shade)}
+          on.change={document.change(it => it.set_ramp(id, shown.with_shade(shade, value)))}
+        />
+      }
+    </div>
+    if document.current.can_remove_ramp(id) {
+      <IconButton
+        icon={icons.x}
+        label="Remove {shown.name}"
+        on.click={document.change(it => it.remove_ramp(id))}
+      />
+    }
+  </li>
+}
+
+fn add(middle: colors.Color) {
+  name = names.unused("New ramp", document.current.ramps.map((_, other) => copy other.name))
+  document.change(it => _ = it.add_ramp(Ramp.around(name, middle)))
+}
+
+fn rename(id: RampId, name: Str) {
+  others =
+    document.current.ramps.filter((other, _) => other != id).map((_, other) => copy other.name)
+  document.change(it => it.set_ramp(id, Ramp(names.unused(name, others), it.ramps[id].shades)))
+}
