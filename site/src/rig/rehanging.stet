@@ -138,10 +138,12 @@ pub fn Rig.joint_name(self, joint: Joint) -> Text {
   "{art.name} › {art.name_of(joint.anchor)}"
 }
 
-// Every joint that a part could hang from, in the tree's order.
+// Every joint, in the tree's order.
+pub fn Rig.joints(self) -> List<Joint> { @descendants(none).flat_map(parent => @joints_of(parent)) }
+
+// Those that a part could hang from.
 pub fn Rig.joints_for(self, id: PartId) -> List<Joint> {
-  parents = @descendants(none).filter(other => not @is_in_branch(other, id))
-  parents.flat_map(parent => @joints_of(parent))
+  @joints().filter(joint => not @is_in_branch(joint.parent, id))
 }
 
 pub fn Rig.joints_of(self, parent: PartId) -> List<Joint> {

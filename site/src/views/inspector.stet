@@ -1,11 +1,15 @@
 // Everything about the selected part.
+import icons
 import widgets/tabs
-import ../parts { Part, PartId }
+import ../parts { Art, PartId }
 import ../state/bench
+import ../state/cast
 import ../state/document
 import ./attach_panel { AttachPanel }
+import ./buttons { IconButton }
 import ./draw_panel { DrawPanel }
 import ./dress_panel { DressPanel }
+import ./part_dialogs { RelabelDialog }
 import ./ramps_panel { RampsPanel }
 
 table Topic | label: Str {
@@ -20,7 +24,7 @@ pub view Inspector() {
 
   <section class="inspector" aria-label="Selected part">
     if (bench.selected, bench.selected_part) is (some(id), some(part)) {
-      <Heading part={part}/>
+      <Heading key={id} id={id} art={part.art}/>
       <tabs.Tabs
         id="topics"
         class="topics"
@@ -45,8 +49,19 @@ pub view Inspector() {
   </section>
 }
 
-view Heading(part: Part) {
+view Heading(id: PartId, art: Art) {
+  var is_relabeling = false
+
   <header>
-    <hgroup><h2>{part.art.name}</h2><p class="hint">"by {part.art.artist}"</p></hgroup>
+    <hgroup><h2>{art.name}</h2><p class="hint">"by {art.artist}"</p></hgroup>
+    <IconButton icon={icons.pencil} label="Change name or artist" on.click={@is_relabeling = true}/>
+    <IconButton
+      icon={icons.trash_2}
+      label="Delete this branch"
+      on.click={cast.remove(id)}
+    />
   </header>
+  if @is_relabeling {
+    <RelabelDialog id={id} art={art} on.close={@is_relabeling = false}/>
+  }
 }

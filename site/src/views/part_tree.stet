@@ -10,9 +10,11 @@ import ../rig { Rig }
 import ../state/bench
 import ../state/document
 import ../state/nesting
+import ./part_dialogs { NewPartDialog }
 import ./sprite { Sprite }
 
 pub view PartTree() {
+  var is_adding = false
   live outline = trees.from_items(items_under(document.settled.rig, none))
   live selected_row: Text? = bench.selected.map(id => "{id}")
   live tree = tree_view.tree(
@@ -23,7 +25,13 @@ pub view PartTree() {
   )
 
   <section class="parts" aria-label="Part tree">
-    <header><h2>"Parts"</h2></header>
+    <header>
+      <h2>"Parts"</h2>
+      <button class="primary small" on.click={@is_adding = true}>
+        <Icon name={icons.plus}/>"New part"
+      </button>
+    </header>
+    if @is_adding { <NewPartDialog on.close={@is_adding = false}/> }
     <Movable tree={@tree} label="Parts" class="rows" into_leaves on.move={drop(value)}>
       view text(row) {
         if row.id.to_int() is some(id) and document.current.rig.parts.has(id) { <PartRow id={id}/> }

@@ -1,0 +1,27 @@
+import widgets/dialog
+
+// A click outside doesn't close it, so a half-filled form isn't lost by a slip.
+pub view FormDialog(
+  title: Str,
+  accept: Str,
+  is_ready: Bool,
+  children: view(),
+  on.accept,
+  on.close,
+) {
+  <dialog.AlertDialog role="dialog" aria-label={title} on.close={on.close()}>
+    <form
+      on.submit={
+        on.accept()
+        on.close()
+      }
+    >
+      <h3>{title}</h3>
+      children()
+      <footer>
+        <button type="button" on.click={on.close()}>"Cancel"</button>
+        <button class="primary" disabled={not is_ready}>{accept}</button>
+      </footer>
+    </form>
+  </dialog.AlertDialog>
+}

@@ -1,0 +1,75 @@
+import test_tabs { BrowserTab, css, open_tab, role }
+import ../page_helpers { at_rest, on_stage, open_small, open_with, part_row, tree_rows }
+import ../project { Project }
+
+with test_tabs
+
+fn fill_in(tab: BrowserTab, name: Str, artist: Str) {
+  tab.type("Artist", artist)
+  tab.type("Name", name)
+}
+
+test "a new part hangs from the selected one, and can belong to one costume" {
+  tab = open_small()
+  tab.click(part_row("Tool"))
+  tab.click("New part")
+  fill_in(tab, " Ball ", "Eva")
+  tab.click("Wear it only in Plain")
+  tab.click("Add")
+  expect tree_rows(tab) == ["Body", "-Arm", "--Tool", "---Ball", "-Hat"]
+  expect tab.texts(css("hgroup")) == ["Ball by Eva"]
+  expect tab.texts(css("#credits li"))[0] == "Eva Ball 21 px"
+  tab.click("Party")
+  expect not tab.has_text(css("#credits"), "Eva")
+}
+
+test "a part needs a name and an artist, and a canceled form adds nothing" {
+  tab = open_with(Project.blank())
+  tab.click("New part")
+  fill_in(tab, "Ball", "  ")
+  expect tab.is_disabled("Add")
+  tab.press("enter")
+  tab.click("Cancel")
+  expect tree_rows(tab) == []
+
+  tab.click("New part")
+  expect tab.value("Name") == ""
+  fill_in(tab, "Ball", "Eva")
+  tab.press("enter")
+  expect tree_rows(tab) == ["Ball"]
+}
+
+test "an artist is credited once, however their name is typed" {
+  tab = open_small()
+  tab.click(part_row("Arm"))
+  tab.click("Change name or artist")
+  fill_in(tab, "Wing", "BIA")
+  tab.click("Save")
+  expect tab.texts(css("hgroup")) == ["Wing by BIA"]
+
+  tab.click("Change name or artist")
+  tab.type("Artist", "an")
+  expect tab.texts(role(:option)) == ["Ana"]
+  fill_in(tab, "Wing", " aNA")
+  tab.click("Save")
+  expect tab.texts(css("#credits li")) == ["Ana Body, Wing 7 px", "Caio Tool 2 px", "Davi Hat 1 px"]
+}
+
+test "a double click deletes just one branch, and Undo brings it back" {
+  tab = open_small()
+  tab.click(part_row("Arm"))
+  tab.double_click("Delete this branch")
+  expect tree_rows(tab) == ["Body", "-Hat"]
+  expect tab.is_visible("Deleted Arm and 1 part under it. You can undo that.")
+  tab.click("Undo")
+  expect on_stage(tab) == at_rest
+}
+
+test "a new part whose parent another tab has deleted stands by itself" {
+  tab = open_small()
+  tab.click("New part")
+  fill_in(tab, "Ball", "Eva")
+  open_tab("/").click("Delete this branch")
+  tab.click("Add")
+  expect tree_rows(tab) == ["Ball"]
+}
