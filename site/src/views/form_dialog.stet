@@ -1,4 +1,5 @@
 import widgets/dialog
+import ../names
 
 // A click outside doesn't close it, so a half-filled form isn't lost by a slip.
 pub view FormDialog(
@@ -24,4 +25,14 @@ pub view FormDialog(
       </footer>
     </form>
   </dialog.AlertDialog>
+}
+
+pub view NameDialog(title: Str, name: Str = "", hint: Str = "", on.accept: Text, on.close) {
+  var typed: Text = name
+
+  <FormDialog title={title} accept="Save" is_ready={names.tidy(@typed) is not none}
+    on.accept={on.accept(names.tidy(@typed) else return)} on.close={on.close()}>
+    <label>"Name" <input value={edit @typed} maxlength={names.max_length} autofocus/></label>
+    if not hint.is_empty() { <p class="hint">{hint}</p> }
+  </FormDialog>
 }

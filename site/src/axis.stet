@@ -1,0 +1,54 @@
+// Poses and costumes are the two axes of the sheet of variants, and are managed alike.
+import ./names
+import ./project { Project, Variant }
+
+pub table Axis | title: Str {
+  pose | "Poses"
+  costume | "Costumes"
+}
+
+pub fn Axis.names_in(self, project: Project) -> List<Text> {
+  match self {
+    :pose => project.rig.poses
+    :costume => project.costumes.map(costume => copy costume.name)
+  }
+}
+
+pub fn Axis.position(self, variant: Variant) -> Size {
+  match self {
+    :pose => variant.pose
+    :costume => variant.costume
+  }
+}
+
+pub fn Axis.with_position(self, variant: Variant, position: Size) -> Variant {
+  match self {
+    :pose => Variant { ..variant, pose: position }
+    :costume => Variant { ..variant, costume: position }
+  }
+}
+
+// Adds a copy at the end. Names are kept apart, since the credits tell variants by them.
+pub fn Axis.add(self, edit project: Project, name: Str, like: Size) {
+  unused = names.unused(name, self.names_in(project))
+  match self {
+    :pose => project.rig.add_pose(unused, like)
+    :costume => project.add_costume(unused, like)
+  }
+}
+
+pub fn Axis.rename(self, edit project: Project, position: Size, name: Str) {
+  var others = self.names_in(project)
+  _ = others.remove(position)
+  match self {
+    :pose => project.rig.rename_pose(position, names.unused(name, others))
+    :costume => project.rename_costume(position, names.unused(name, others))
+  }
+}
+
+pub fn Axis.remove(self, edit project: Project, position: Size) {
+  match self {
+    :pose => project.rig.remove_pose(position)
+    :costume => project.remove_costume(position)
+  }
+}

@@ -1,0 +1,44 @@
+import test_tabs { BrowserTab, css }
+import ../page_helpers { at_rest, on_stage, open_small, pointing }
+
+with test_tabs
+
+fn choose(tab: BrowserTab, axis: Axis, item: Str) {
+  tab.click("Add, rename or delete a {axis.name}")
+  tab.click(item)
+}
+
+fn answer(tab: BrowserTab, name: Str) {
+  tab.type("Name", name)
+  tab.press("enter")
+}
+
+test "a new pose copies the one that's showing, and can be undone while it shows" {
+  tab = open_small()
+  choose(tab, :pose, "New pose…")
+  answer(tab, "Jump")
+  expect tab.texts(css(".choice[aria-pressed=true]")) == ["Jump", "Plain"]
+  expect on_stage(tab) == at_rest
+  tab.click("Undo")
+  expect tab.texts(css(".strip-pose .choice")) == ["Rest", "Point"] and on_stage(tab) == pointing
+}
+
+test "a new costume copies the one that's showing, and no two share a name" {
+  tab = open_small()
+  tab.click("Party")
+  choose(tab, :costume, "New costume…")
+  answer(tab, "Party")
+  expect on_stage(tab) == "-1,0 333.../333abd/.....e"
+  choose(tab, :costume, "Rename Party 2…")
+  answer(tab, "Festa")
+  expect tab.texts(css(".strip-costume .choice")) == ["Plain", "Party", "Festa"]
+}
+
+test "poses and costumes can be deleted, down to the last" {
+  tab = open_small()
+  choose(tab, :pose, "Delete Rest")
+  choose(tab, :costume, "Delete Plain")
+  expect on_stage(tab) == "-1,0 333./333a/...b/..ed"
+  tab.click("Add, rename or delete a pose")
+  expect tab.is_disabled("Delete Point")
+}
