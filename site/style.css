@@ -34,6 +34,7 @@ h2 {
 
 .app { display: flex; flex-direction: column; min-height: 100dvh }
 .app > main { flex: 1; min-height: 0 }
+.app > main > [role=tabpanel] { height: 100%; margin: 0; padding: 0 }
 
 /* On a wide screen the page fills the window, and each pane scrolls by itself. */
 @media (width >= 1100px) {

@@ -1,18 +1,37 @@
+import widgets/tabs
 import widgets/toasts
 import widgets/tooltips
+import ./project { Variant }
+import ./state/bench
 import ./state/commands
 import ./state/document
-import ./views/top_bar { TopBar }
+import ./views/sheet_screen { SheetScreen }
+import ./views/top_bar { Screen, TopBar }
 import ./views/workbench { Workbench }
+
+var screen = Screen.workbench
 
 view Page() {
   // A draft outlasts its pointer only if the surface that it was begun on has gone.
   <div class="app dark" on.keydown={press(event)} on.pointerup={document.drop_draft()}>
-    <TopBar/>
-    <main><Workbench/></main>
+    <TopBar screen={edit @screen}/>
+    <main>
+      <tabs.Panel id="screens">
+        match @screen {
+          :workbench => <Workbench/>
+          :sheet => <SheetScreen on.open={put_on_bench(value)}/>
+        }
+      </tabs.Panel>
+    </main>
     <toasts.ToastList/>
     <tooltips.Tooltips/>
   </div>
+}
+
+fn put_on_bench(variant: Variant) {
+  bench.show(variant)
+  @screen = :workbench
+  Window.focus("stage")
 }
 
 fn press(key: KeyEvent) {

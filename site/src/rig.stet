@@ -92,6 +92,8 @@ fn Rig.mount(self, joint: Joint?, pose: Size) -> Frame {
   @frame(parent, pose).nest(Frame { origin: art.cell_of(anchor).minus(art.pivot) })
 }
 
+pub fn Rig.name_of(self, id: PartId) -> Text { @parts[id].art.name }
+
 pub fn Rig.has_joint(self, joint: Joint?) -> Bool {
   Joint { parent, anchor } = joint else return true
   @parts.get(parent) is some(part) and part.art.has_anchor(anchor)

@@ -32,4 +32,4 @@ pub live bounds = Area.for_rig(document.settled.rig)
 pub fn show(chosen: Variant) { @wanted = chosen }
 pub fn select(id: PartId?) { @wanted_part = id }
 
-pub fn name_of(id: PartId) -> Text { document.current.rig.parts[id].art.name }
+pub fn name_of(id: PartId) -> Text { document.current.rig.name_of(id) }

@@ -14,3 +14,4 @@ header {
 h1 { display: flex; align-items: center; gap: 0.6rem; margin: 0; font-size: 1rem }
 
 .actions { display: flex; align-items: center; gap: 2px; margin-left: auto }
+.screens { margin: 0; border: 0; box-shadow: none }
