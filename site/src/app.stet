@@ -1,3 +1,4 @@
+import widgets/dialog
 import widgets/tabs
 import widgets/toasts
 import widgets/tooltips
@@ -15,6 +16,11 @@ view Page() {
   // A draft outlasts its pointer only if the surface that it was begun on has gone.
   <div class="app dark" on.keydown={press(event)} on.pointerup={document.drop_draft()}>
     <TopBar screen={edit @screen}/>
+    if document.is_unreadable {
+      <p class="alert warning" role="alert">
+        "The project that this browser saved can't be read, so this is the sample."
+      </p>
+    }
     <main>
       <tabs.Panel id="screens">
         match @screen {
@@ -23,6 +29,7 @@ view Page() {
         }
       </tabs.Panel>
     </main>
+    <dialog.ConfirmDialog/>
     <toasts.ToastList/>
     <tooltips.Tooltips/>
   </div>

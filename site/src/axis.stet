@@ -3,8 +3,8 @@ import ./names
 import ./project { Project, Variant }
 
 pub table Axis | title: Str {
-  pose | "Poses"
-  costume | "Costumes"
+  pose         | "Poses"
+  costume      | "Costumes"
 }
 
 pub fn Axis.names_in(self, project: Project) -> List<Text> {
@@ -30,7 +30,7 @@ pub fn Axis.with_position(self, variant: Variant, position: Size) -> Variant {
 
 // Adds a copy at the end. Names are kept apart, since the credits tell variants by them.
 pub fn Axis.add(self, edit project: Project, name: Str, like: Size) {
-  unused = names.unused(name, self.names_in(project))
+  unused = names.unused(name, @names_in(project))
   match self {
     :pose => project.rig.add_pose(unused, like)
     :costume => project.add_costume(unused, like)
@@ -38,7 +38,7 @@ pub fn Axis.add(self, edit project: Project, name: Str, like: Size) {
 }
 
 pub fn Axis.rename(self, edit project: Project, position: Size, name: Str) {
-  var others = self.names_in(project)
+  var others = @names_in(project)
   _ = others.remove(position)
   match self {
     :pose => project.rig.rename_pose(position, names.unused(name, others))

@@ -14,7 +14,7 @@ pub type Refusal = inside_itself | anchor_in_use | last_pose
 pub type Rig {
   pub readonly poses: List<Text>,
   pub readonly parts: Map<PartId, Part> = Map(),
-  next_id: PartId = 1,
+  pub readonly next_id: PartId = 1,
 }
   claim @poses.size > 0
   claim every id, part in @parts { id < @next_id and part.stances.size == @poses.size }

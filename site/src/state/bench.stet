@@ -30,6 +30,11 @@ pub live seams = merging_seams(@composed)
 pub live bounds = Area.for_rig(document.settled.rig)
 
 pub fn show(chosen: Variant) { @wanted = chosen }
+
+pub fn clear() {
+  (@wanted, @wanted_part) = (Variant { pose: 0, costume: 0 }, none)
+}
+
 pub fn select(id: PartId?) { @wanted_part = id }
 
 pub fn name_of(id: PartId) -> Text { document.current.rig.name_of(id) }

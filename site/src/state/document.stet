@@ -1,7 +1,9 @@
 // The open project, which is saved in the browser. Every change to it goes through this file.
 import storage
 import extra/undo { History }
+import widgets/toasts
 import ../project { Project }
+import ../project_file
 import ../sample/sample
 
 var history = History<Project>.new(max_steps: 200)
@@ -9,11 +11,18 @@ var history = History<Project>.new(max_steps: 200)
 // The project as a drag or a stroke has it so far. It's shown at once, and saved at the end.
 var draft: Project? = none
 
-live saved = storage.slot("project", sample.project(), on.outside_change: forget_own_work())
+live saved = storage.slot(
+  "project",
+  sample.project(),
+  from_text: project_file.read,
+  to_text: project_file.write,
+  on.outside_change: forget_own_work(),
+)
 
 pub live current: Project = @draft else @saved.value
 pub live settled: Project = @saved.value
 pub live has_draft = @draft is not none
+pub live is_unreadable = @saved.is_unreadable
 pub live can_undo = @history.can_undo()
 pub live can_redo = @history.can_redo()
 
@@ -39,6 +48,7 @@ fn start_afresh() -> Project {
 
 fn save(next: Project) {
   if next == @saved.value { return }
+  if not project_file.is_acceptable(next) { return toasts.show(project_file.limits, kind: :error) }
   @history.record(@saved.value)
   @saved.set(next)
 }

@@ -134,14 +134,14 @@ view PointRow(id: PartId, art: Art, anchor: AnchorId?, is_chosen: Bool, on.choos
   </li>
 }
 
-// A number that couldn't be a cell of any grid is put back when the field is left.
+// A number that is far outside any grid is put back when the field is left.
 view Coordinate(label: Str, cell: Int, on.move: Int) {
   <TextField
     text="{cell}"
     aria-label={label}
     inputmode="numeric"
     class="coordinate"
-    on.commit={if value.to_int() is some(typed) and 0 <= typed < max_side { on.move(typed) }}
+    on.commit={if value.to_int() is some(typed) and -max_side < typed < max_side { on.move(typed) }}
   />
 }
 

@@ -30,8 +30,13 @@ pub view FormDialog(
 pub view NameDialog(title: Str, name: Str = "", hint: Str = "", on.accept: Text, on.close) {
   var typed: Text = name
 
-  <FormDialog title={title} accept="Save" is_ready={names.tidy(@typed) is not none}
-    on.accept={on.accept(names.tidy(@typed) else return)} on.close={on.close()}>
+  <FormDialog
+    title={title}
+    accept="Save"
+    is_ready={names.tidy(@typed) is not none}
+    on.accept={on.accept(names.tidy(@typed) else return)}
+    on.close={on.close()}
+  >
     <label>"Name" <input value={edit @typed} maxlength={names.max_length} autofocus/></label>
     if not hint.is_empty() { <p class="hint">{hint}</p> }
   </FormDialog>

@@ -55,11 +55,7 @@ view Heading(id: PartId, art: Art) {
   <header>
     <hgroup><h2>{art.name}</h2><p class="hint">"by {art.artist}"</p></hgroup>
     <IconButton icon={icons.pencil} label="Change name or artist" on.click={@is_relabeling = true}/>
-    <IconButton
-      icon={icons.trash_2}
-      label="Delete this branch"
-      on.click={cast.remove(id)}
-    />
+    <IconButton icon={icons.trash_2} label="Delete this branch" on.click={cast.remove(id)}/>
   </header>
   if @is_relabeling {
     <RelabelDialog id={id} art={art} on.close={@is_relabeling = false}/>

@@ -1,0 +1,22 @@
+import ./fixtures { dressed, figure }
+import ./sample/sample
+
+test "a project reads back as it was written" {
+  original = each(sample.project(), dressed(figure()), Project.blank())
+  expect read(write(original)) == original
+}
+
+test "a file that's been damaged by hand is refused" {
+  (good, bad) = each(
+    (`"origin":{"x":0`, `"origin":{"x":0.5`),
+    (`"origin":{"x":0`, `"origin":{"x":9223372036854775807`),
+    (`"pivot":{"x":1`, `"pivot":{"x":-9223372036854775808`),
+    (`"depth":0`, `"depth":1`),
+    (`"next_id":5`, `"next_id":4`),
+    (`"poses":["Rest"]`, `"poses":["Rest","Run"]`),
+    (`"artist":"Ana"`, `"artist":" "`),
+    ("#323232", "#32323200"),
+  )
+  text = write(dressed(figure()))
+  expect text.contains(good) and read(text.replace(good, bad)) is none
+}
