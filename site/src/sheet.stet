@@ -40,3 +40,7 @@ pub fn Cell.artists(self, project: Project) -> Text {
   names = @picture.credits(project.rig).map(credit => copy credit.artist)
   if names.is_empty() { "Nobody" } else { names.join(", ") }
 }
+
+pub fn Cell.credit_line(self, project: Project) -> Text {
+  "{project.variant_name(@variant)}: {@artists(project)}"
+}

@@ -16,10 +16,10 @@ section {
 header {
   display: flex;
   align-items: center;
-  justify-content: space-between;
   min-height: 2rem;
 }
 
+h2 { flex: 1 }
 ul { display: grid; grid-template-columns: minmax(0, 1fr); gap: 2px; margin: 0; padding: 0 }
 li { display: flex; gap: 0.5rem; margin: 0; font-size: 0.85rem; overflow-wrap: anywhere }
 li :global(svg) { flex: none; margin-top: 0.2em }

@@ -3,6 +3,8 @@ import icons { Icon }
 import ../parts { PartId }
 import ../state/bench
 import ../state/document
+import ../state/exports
+import ./buttons { IconButton }
 
 pub view Report() {
   <div class="report"><Checks/><Credits/></div>
@@ -42,7 +44,19 @@ view Credits() {
   live credits = bench.composed.credits(document.current.rig)
 
   <section id="credits" aria-label="Credits">
-    <header><h2>"Credits"</h2></header>
+    <header>
+      <h2>"Credits"</h2>
+      <IconButton
+        icon={icons.copy_icon}
+        label="Copy these credits"
+        on.click={exports.copy_credits()}
+      />
+      <IconButton
+        icon={icons.image_down}
+        label="Download this variant"
+        on.click={exports.download_variant()}
+      />
+    </header>
     <ul>
       for credit in @credits {
         <li class="credit">

@@ -1,11 +1,14 @@
 // Every variant at once, as a sprite sheet and as a table of credits and faults.
 import fields
+import icons { Icon }
 import extra/data_table { column }
 import extra/zoomable { Zoomable }
+import widgets/menus { Menu, MenuItem }
 import ../merges { merging_seams }
 import ../project { Project, Variant }
 import ../sheet { Cell, Sheet }
 import ../state/document
+import ../state/exports
 import ./sprite { Sprite }
 
 pub view SheetScreen(on.open: Variant) {
@@ -13,7 +16,7 @@ pub view SheetScreen(on.open: Variant) {
 
   <div class="screen">
     <section aria-label="Sprite sheet">
-      <h2>"Sprite sheet"</h2>
+      <header><h2>"Sprite sheet"</h2><Downloads all={@all}/></header>
       <div class="frame">
         <Zoomable label="Sprite sheet" fills>
           <Sprite
@@ -32,6 +35,16 @@ pub view SheetScreen(on.open: Variant) {
     </section>
     <Ledger all={@all} on.open={on.open(value)}/>
   </div>
+}
+
+view Downloads(all: Sheet) {
+  <Menu class="primary">
+    view label() { <Icon name={icons.download}/>"Download" }
+    for scale in [1, 4, 8] {
+      <MenuItem on.click={exports.download_sheet(all, scale)}>"PNG at {scale}×"</MenuItem>
+    }
+    <MenuItem on.click={exports.download_credits(all)}>"Credits as text"</MenuItem>
+  </Menu>
 }
 
 data Row { index: Int, variant: Text, credits: Text, checks: Text }

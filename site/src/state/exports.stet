@@ -1,0 +1,54 @@
+// Hands out finished pictures and their credits.
+import browser
+import widgets/toasts
+import ../area { Area }
+import ../raster { Raster }
+import ../sheet { Cell, Sheet }
+import ./bench
+import ./document as shared
+import ./files
+
+// A single variant is for showing to people, so it's enlarged.
+const variant_scale = 8
+
+pub fn download_sheet(all: Sheet, scale: Int) {
+  download_png("{shared.current.title} {scale}x.png", Raster.of(all.pixels(), all.area(), scale))
+}
+
+pub fn download_variant() {
+  visible = bench.composed.visible
+  image = Raster.of(visible.values(), Area.around(visible.keys()).padded(1), variant_scale)
+  download_png("{shared.current.title}, {shared.current.variant_name(bench.variant)}.png", image)
+}
+
+action download_png(name: Text, image: Raster?) {
+  queue if running
+
+  Raster { width, height, rgba } = image else return toasts.show(
+    "That picture would be over {raster.max_side} px on a side.",
+    kind: :error,
+  )
+
+  canvas = OffscreenCanvas(width, height)
+  pen = canvas.get_context("2d") else panic("a new canvas has a 2D context")
+  pen.put_image_data(ImageData(Uint8ClampedArray(rgba), width), 0, 0)
+  png = await canvas.convert_to_blob(type: "image/png")
+  Files.download(File([png], name, type: "image/png"))
+}
+
+pub fn download_credits(all: Sheet) {
+  title = shared.current.title
+  lines = all.cells.map(cell => cell.credit_line(shared.current))
+  files.download_text("{title} credits.txt", "text/plain", "{title}\n\n{lines.join("\n")}\n")
+}
+
+pub action copy_credits() {
+  skip if running
+
+  line = Cell { variant: bench.variant, picture: bench.composed }.credit_line(shared.current)
+  if await Clipboard.write(line) {
+    toasts.show("Copied the credits.", kind: :success)
+  } else {
+    toasts.show("This browser wouldn't copy them.", kind: :error)
+  }
+}
