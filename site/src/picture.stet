@@ -2,7 +2,7 @@
 import colors { Color }
 import ./exact { nested, upright }
 import ./geometry { Frame, Point }
-import ./parts { PartId }
+import ./parts { Joint, PartId }
 import ./project { Project, Variant }
 import ./rig { Rig, stands }
 
@@ -64,6 +64,28 @@ pub spec fn is_placed(
 ) -> Bool {
   place = nested(stands(rig, id, pose), upright(cell.x - pivot.x, cell.y - pivot.y))
   at.x == place.x and at.y == place.y
+}
+
+// Rehanging `moved` shifts no pixel of any part, in any variant.
+pub fn rehanging_shifts_no_pixel(
+  project: Project,
+  moved: PartId,
+  joint: Joint?,
+  id: PartId,
+  variant: Variant,
+) -> (List<Pixel>, List<Pixel>) {
+  require project.rig.parts.has(moved) and project.rig.has_joint(joint)
+  require project.rig.parts.has(id) and variant.pose < project.rig.poses.size
+  claim if succeeds {
+    result.0.size == result.1.size
+      and every i in 0..result.0.size { result.0[i].at == result.1[i].at }
+  }
+
+  var after = copy project
+  after.rig.rehang(moved, joint)
+  prove stands(after.rig, id, variant.pose) == stands(project.rig, id, variant.pose)
+  prove identical(after.rig.parts[id].art, project.rig.parts[id].art)
+  (pixels_of(project, id, variant), pixels_of(after, id, variant))
 }
 
 // A part's pixels as its artist sees them, at their cells in its own grid.

@@ -103,12 +103,14 @@ fn Rig.depth_at(self, joint: Joint?) -> Size {
   if joint is some(at) { @parts[at.parent].depth + 1 } else { 0 }
 }
 
+fn Rig.frontmost_order(self) -> Int { (@parts.map((_, part) => part.order).max() else 0) + 1 }
+
 // Adds a part with its pivot on the joint, in front of its siblings.
 pub fn Rig.add(edit self, art: Art, joint: Joint?) -> PartId {
   require @has_joint(joint)
 
   id = @next_id
-  order = (@parts.map((_, part) => part.order).max() else 0) + 1
+  order = @frontmost_order()
   stances = List.filled(@poses.size, Stance {})
   depth = @depth_at(joint)
   @parts[id] = Part { art, joint, stances, depth, order }

@@ -103,3 +103,11 @@ test "a removed part takes its branch, and its id isn't used again" {
   rig.remove_branch(hat)
   expect rig.add(drawn("Cap", "Eva", "1"), none) == 5
 }
+
+test "a rehung part goes in front of its new siblings, whatever its old place" {
+  var rig = figure()
+  rig.place_before(hat, arm)
+  rig.place_before(tool, none)
+  rig.rehang(tool, tip_of(body))
+  expect rig.children(body) == [hat, arm, tool]
+}

@@ -124,7 +124,7 @@ proof fn still_a_tree(
   require every one: PartId { one == id or identical(parts.get(one), lifted.get(one)) }
   require parts.get(id) is some(now)
     and lifted.get(id) is some(was)
-    and identical(now, Part { ..was, joint, stances: now.stances })
+    and identical(now, Part { ..was, joint, stances: now.stances, order: now.order })
   claim parts.get(other) is some(part) and hangs_soundly(parts, part)
 
   prove is_at_depth(rig, lifted, other, id, depth)

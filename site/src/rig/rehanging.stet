@@ -3,6 +3,7 @@ part of rig
 
 // Hangs a part from another joint, with its position held. Each pose gets an offset and an
 // orientation of its own, since the old parent and the new one may stand differently in each.
+// The part goes in front of its new siblings.
 pub fn Rig.rehang(edit self, id: PartId, joint: Joint?) {
   require @parts.has(id) and @has_joint(joint)
   claim fails == (joint is some(at) and in_branch(old self, at.parent, id))
@@ -16,11 +17,11 @@ pub fn Rig.rehang(edit self, id: PartId, joint: Joint?) {
   if joint is some(at) and @is_in_branch(at.parent, id) { fail Refusal.inside_itself }
 
   spec before = self
-  depth = @depth_at(joint)
+  stances = @held_stances(id, joint)
+  (depth, order) = (@depth_at(joint), @frontmost_order())
   var parts = @with_branch_at_depth(id, depth)
   spec lifted = parts
-  parts[id].joint = joint
-  parts[id].stances = List.filled_by(@poses.size, pose => @held_stance(id, pose, joint))
+  parts[id] = Part { ..parts[id], joint, stances, order }
   prove every other, part in parts { hangs_soundly(parts, part) } by {
     still_a_tree(before, lifted, parts, id, joint, depth, other)
   }
@@ -34,10 +35,15 @@ pub fn Rig.rehang(edit self, id: PartId, joint: Joint?) {
   }
 }
 
-fn Rig.held_stance(self, id: PartId, pose: Size, joint: Joint?) -> Stance {
-  claim nested(mounted(self, joint, pose), exactly(result.frame)) == stands(self, id, pose)
+fn Rig.held_stances(self, id: PartId, joint: Joint?) -> List<Stance> {
+  claim result.size == @poses.size
+  claim every pose in 0..@poses.size {
+    nested(mounted(self, joint, pose), exactly(result[pose].frame)) == stands(self, id, pose)
+  }
 
-  Stance { ..@parts[id].stances[pose], frame: @mount(joint, pose).measure(@frame(id, pose)) }
+  List.filled_by(@poses.size, pose => {
+    Stance { ..@parts[id].stances[pose], frame: @mount(joint, pose).measure(@frame(id, pose)) }
+  })
 }
 
 fn Rig.with_branch_at_depth(self, top: PartId, depth: Size) -> Map<PartId, Part> {
