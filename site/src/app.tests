@@ -52,3 +52,11 @@ test "a project with no parts has an empty stage, and credits nobody" {
   expect on_stage(tab) == ""
   expect tab.texts(css("#credits li")) == ["Nobody has a visible pixel here yet."]
 }
+
+test "the help lists the stage's keys" {
+  tab = open_small()
+  tab.click("How it works")
+  expect tab.has_text(css("dl.shortcuts"), "Turn a quarter")
+  tab.click("Close")
+  expect tab.count(css("dl.shortcuts")) == 0
+}

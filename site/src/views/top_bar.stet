@@ -1,6 +1,7 @@
 import icons
 import widgets/tabs
 import ./buttons { CommandButton }
+import ./help { Help }
 import ./project_menu { ProjectMenu }
 
 pub table Screen | label: Str {
@@ -24,6 +25,7 @@ pub view TopBar(edit screen: Screen) {
     <div class="actions">
       <CommandButton icon={icons.undo_2} command={:undo}/>
       <CommandButton icon={icons.redo_2} command={:redo}/>
+      <Help/>
       <ProjectMenu/>
     </div>
   </header>
