@@ -2,7 +2,7 @@
 
 @palette { color: #ffd23d; gray: cool }
 
-:root, .dark {
+:root {
   --radius: 6px;
   --font-size: 14px;
 
@@ -13,13 +13,20 @@
   --anchor: #5ff0ff;
   /* A middle tone, so that both the darkest and the lightest shades show against it. */
   --backdrop: #7cc4bd;
+  --background: var(--panel);
+}
 
-  --background: var(--ink);
+/* The page is always dark, so that the sprites are the brightest thing on it. */
+.app {
   --card: var(--panel);
   --popover: #282242;
   --muted: #322b50;
   --accent: #3b335e;
+  --secondary: #363055;
+  --selected: #453a78;
   --border: #39325a;
+  --muted-foreground: #b3add0;
+  --primary-text: var(--sun);
 }
 
 body { margin: 0; background: var(--ink) }
@@ -32,7 +39,7 @@ h2 {
   text-transform: uppercase;
 }
 
-.app { display: flex; flex-direction: column; min-height: 100dvh }
+.app { display: flex; flex-direction: column; min-height: 100dvh; background: var(--ink) }
 .app > main { flex: 1; min-height: 0 }
 .app > main > [role=tabpanel] { height: 100%; margin: 0; padding: 0 }
 
@@ -40,6 +47,8 @@ h2 {
 @media (width >= 1100px) {
   .app { height: 100dvh }
 }
+
+dialog h3 { margin: 0; font-size: 1.15rem }
 
 .hint { margin: 0; color: var(--muted-foreground); font-size: 0.8rem }
 .hint.danger { color: var(--fault) }

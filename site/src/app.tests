@@ -60,3 +60,17 @@ test "the help lists the stage's keys" {
   tab.click("Close")
   expect tab.count(css("dl.shortcuts")) == 0
 }
+
+test "every screen fits a phone" {
+  tab = open_tab("/")
+  tab.resize(360, 740)
+  for name in ["Draw", "Attach", "Dress", "Ramps", "All variants"] {
+    tab.click(name)
+    expect not tab.overflows_horizontally(css("html"))
+  }
+}
+
+test "random use breaks nothing" {
+  set_time_limit(120s)
+  open_small().run_random_steps(80)
+}

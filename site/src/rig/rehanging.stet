@@ -21,7 +21,7 @@ pub fn Rig.rehang(edit self, id: PartId, joint: Joint?) {
   (depth, order) = (@depth_at(joint), @frontmost_order())
   var parts = @with_branch_at_depth(id, depth)
   spec lifted = parts
-  parts[id] = Part { ..parts[id], joint, stances, order }
+  parts[id] = Part { ..copy parts[id], joint, stances, order }
   prove every other, part in parts { hangs_soundly(parts, part) } by {
     still_a_tree(before, lifted, parts, id, joint, depth, other)
   }

@@ -95,11 +95,12 @@ fn strike_poses(edit rig: Rig) {
     rig.move(piece.id(), :flip_x, :every_pose)
   }
 
-  rig.move(Piece.feathers.id(), :shift(Point(0, -4)), :every_pose)
+  rig.move(Piece.feathers.id(), :shift(Point(0, -2)), :every_pose)
 
   for pose in [Pose.wave, :dance] {
     // What the raised hand holds is flipped back, so that it stays upright.
-    move(edit rig, pose, instruments + [:right_sleeve], :flip_y)
+    move(edit rig, pose, [:right_sleeve], :flip_y)
+    move(edit rig, pose, instruments, :flip_y)
     move(edit rig, pose, [:triangle], :shift(Point(2, 0)))
   }
 

@@ -47,8 +47,8 @@ view Points(id: PartId, art: Art) {
     change_art(id, it => @wanted = it.add_anchor(Anchor { name, at: it.pivot }))
   }
 
-  <PointBoard id={id} art={art} placing={@placing}/>
-  <p class="hint">"Click the drawing to place the chosen point."</p>
+  <PointBoard id={id} art={art} placing={@placing} on.choose={@wanted = value}/>
+  <p class="hint">"Drag a point, or click to place the chosen one."</p>
   <ul class="points">
     for anchor in art.points() key anchor {
       <PointRow
@@ -63,11 +63,17 @@ view Points(id: PartId, art: Art) {
   <button on.click={add()}><Icon name={icons.plus}/>"Add a point"</button>
 }
 
-view PointBoard(id: PartId, art: Art, placing: AnchorId?) {
+view PointBoard(id: PartId, art: Art, placing: AnchorId?, on.choose: AnchorId?) {
   live sheet = Area.for_grid(art.grid)
 
   // A point is left outside when its grid shrinks, and has to stay in view.
   live shown = Area.for_art(document.settled.rig.parts[id].art)
+
+  // A press on another point picks that one up.
+  fn grab(at: Point) {
+    here = art.points().filter(anchor => art.cell_of(anchor) == at)
+    if here.is_empty() { place(at) } else if not here.has(placing) { on.choose(here[0]) }
+  }
 
   fn place(at: Point) {
     document.change_draft(
@@ -80,7 +86,7 @@ view PointBoard(id: PartId, art: Art, placing: AnchorId?) {
     class="drawing-board board"
     area={@shown}
     aria-label="The part's points"
-    on.press={place(value)}
+    on.press={grab(value)}
     on.step={place(value.to)}
   >
     <Backdrop id="point-checks" area={@sheet}/>

@@ -68,3 +68,10 @@ test "points are added, named apart and removed, unless a part hangs there" {
   expect tab.is_visible("That point holds Tool, so it can't be removed yet.")
   expect tab.count(css(".points li")) == 2
 }
+
+test "dragging a point that isn't the chosen one moves only that" {
+  tab = open_at("Body")
+  stroke(tab, "#points", [(1, 0), (2, 0)])
+  expect tab.is_checked("Place pivot")
+  expect (tab.value("Column of pivot"), tab.value("Column of tip")) == ("2", "3")
+}

@@ -1,3 +1,6 @@
+.ruling { stroke: #0002; vector-effect: non-scaling-stroke }
+.characters { --code-max-height: 13rem }
+
 .inks { display: grid; grid-template-columns: repeat(6, 1fr); gap: 6px }
 
 .inks button {

@@ -29,6 +29,7 @@ pub view DrawPanel(id: PartId, cells: Grid) {
   >
     <Backdrop id="drawing-checks" area={@sheet}/>
     <Pixels pixels={drawing_of(document.current, id, bench.variant.costume)}/>
+    <path class="ruling" d={ruling(@sheet)}/>
   </DraftSurface>
   <Inks shades={document.current.ramp_of(id, bench.variant.costume)}/>
   <div class="size">
@@ -36,6 +37,12 @@ pub view DrawPanel(id: PartId, cells: Grid) {
     <SideStepper name="Height" side={cells.height()} on.resize={resize(cells.width(), value)}/>
   </div>
   <Characters id={id} cells={cells}/>
+}
+
+fn ruling(sheet: Area) -> Text {
+  columns = List.filled_by(sheet.width, x => "M{x} 0v{sheet.height}")
+  rows = List.filled_by(sheet.height, y => "M0 {y}h{sheet.width}")
+  (columns + rows).join("")
 }
 
 view Inks(shades: Ramp) {

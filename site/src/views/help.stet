@@ -27,11 +27,26 @@ pub view Help() {
 
 view Steps() {
   <ol>
-    <li><strong>"Draw"</strong>" a part as a small grid. Its characters are shades, from 1 for the darkest to 5 for the lightest."</li>
-    <li><strong>"Attach"</strong>" it to a named point of another part. It then moves, flips and turns with that parent."</li>
-    <li><strong>"Dress"</strong>" a branch in a ramp. Each costume can swap ramps, and leave branches off."</li>
+    <li>
+      <strong>"Draw"</strong>
+      " a part as a small grid. Its characters are shades, from 1 for the darkest to 5 for the lightest."
+    </li>
+    <li>
+      <strong>"Attach"</strong>
+      " it to a named point of another part. It then moves, flips and turns with that parent."
+    </li>
+    <li>
+      <strong>"Dress"</strong>
+      " a branch in a ramp. Each costume can swap ramps, and leave branches off."
+    </li>
     <li><strong>"Pose"</strong>" the parts on the stage. Escape calls off a drag."</li>
-    <li><strong>"Check"</strong>" the pink marks. Dots outline a part that's completely hidden, and a solid line is where two neighbors' colors merge."</li>
-    <li><strong>"Share"</strong>" the sheet and its credits from All variants. Your work is kept in this browser, so download the project to pass it on."</li>
+    <li>
+      <strong>"Check"</strong>
+      " the pink marks. Dots outline a part that's completely hidden, and a solid line is where two neighbors' colors merge."
+    </li>
+    <li>
+      <strong>"Share"</strong>
+      " the sheet and its credits from All variants. Your work is kept in this browser, so download the project to pass it on."
+    </li>
   </ol>
 }

@@ -28,6 +28,7 @@ pub view ProjectMenu() {
   <input
     type="file"
     id="project-file"
+    aria-label="Project file"
     accept=".json"
     hidden
     key={@files_chosen}

@@ -14,8 +14,11 @@ header { display: flex; flex-wrap: wrap; align-items: center; justify-content: s
 
 .frame { height: 60vh; overflow: hidden; border-radius: var(--radius); background: var(--backdrop) }
 
+/* This keeps the last row clear of the zoom buttons. */
+.whole { padding-bottom: 2.75rem }
+
 .ledger { min-height: 0; overflow: auto }
-.opener { display: flex; align-items: center; gap: 0.6rem; font-weight: 600; text-align: start }
+.opener { display: flex; align-items: center; gap: 0.6rem; font-weight: 600; white-space: nowrap }
 .opener:hover { color: var(--sun) }
 .words { font-size: 0.85rem; white-space: normal }
 .fault { color: var(--fault) }

@@ -21,6 +21,7 @@ pub view SheetScreen(on.open: Variant) {
         <Zoomable label="Sprite sheet" fills>
           <Sprite
             id="sheet"
+            class="whole"
             pixels={@all.pixels()}
             area={@all.area()}
             role="img"

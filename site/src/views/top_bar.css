@@ -15,3 +15,8 @@ h1 { display: flex; align-items: center; gap: 0.6rem; margin: 0; font-size: 1rem
 
 .actions { display: flex; align-items: center; gap: 2px; margin-left: auto }
 .screens { margin: 0; border: 0; box-shadow: none }
+
+@media (width < 720px) {
+  header { column-gap: 0.5rem }
+  h1 { flex-basis: 100% }
+}

@@ -9,6 +9,8 @@
   padding: 0.5rem 0.75rem 0.75rem;
 }
 
+.below { display: grid; grid-template-columns: repeat(auto-fit, minmax(19rem, 1fr)); gap: 0.5rem }
+
 @media (width < 1100px) {
   .easel {
     grid-template: "stage" min(115vw, 65vh) "poses" "costumes" "report" / minmax(0, 1fr);

@@ -29,8 +29,7 @@ pub view Workbench() {
     </Panes>
   } else {
     <Easel/>
-    <PartTree/>
-    <Inspector/>
+    <div class="below"><PartTree/><Inspector/></div>
   }
 }
 
