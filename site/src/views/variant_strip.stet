@@ -21,7 +21,8 @@ pub view VariantStrip(axis: Axis) {
 }
 
 view Choice(name: Str, variant: Variant) {
-  live pixels = compose(document.current, variant).visible.values()
+  // Composing all of these at each step of a drag would slow it, so they wait for its end.
+  live pixels = compose(document.settled, variant).visible.values()
 
   <button
     class="plain choice"
