@@ -8,7 +8,8 @@
 .tools { display: flex; flex-wrap: wrap; align-items: center; gap: 2px }
 .tools label { margin: 0 0.5rem 0 auto; font-size: 0.85rem; white-space: nowrap }
 
-p { margin: 0; font-size: 0.8rem; text-align: center }
+/* A second line would resize the picture, even in the middle of a drag. */
+p { margin: 0; overflow: hidden; font-size: 0.8rem; text-align: center; text-overflow: ellipsis; white-space: nowrap }
 
 .floor {
   position: relative;

@@ -38,8 +38,19 @@ pub view Stage() {
       />
     </div>
     <div class="floor"><Floor shows_marks={@shows_marks}/></div>
-    <p class="muted">"Drag a part to pose it. Its whole branch comes along."</p>
+    <p id="advice" class="muted">{advice()}</p>
   </section>
+}
+
+fn advice() -> Text {
+  id = bench.selected else return "There's nothing here yet. Begin with New part."
+  if not document.settled.is_worn(id, bench.variant.costume) {
+    "The selected part is left off here. See Dress."
+  } else if bench.hidden.has(id) {
+    "Drag the hidden part's outline to pull it out."
+  } else {
+    "Drag a part to pose it. Its branch comes along."
+  }
 }
 
 view Floor(shows_marks: Bool) {

@@ -95,3 +95,21 @@ test "another tab's change isn't erased by a drag that's under way, or by Undo" 
   expect on_stage(tab) == "-4,0 ...353/...333/421.../5....."
   expect on_stage(other) == on_stage(tab) and tab.is_disabled("Undo")
 }
+
+test "the stage says why the selected part can't be seen" {
+  tab = open_small()
+  stroke(tab, "#stage", [(0, 0)])
+  tab.press("b")
+  expect tab.texts(css("#advice")) == ["Drag the hidden part's outline to pull it out."]
+  tab.click("Party")
+  expect tab.texts(css("#advice")) == ["The selected part is left off here. See Dress."]
+}
+
+test "a seam is outlined where it merges, until the outlines are turned off" {
+  tab = open_small()
+  stroke(tab, "#stage", [(0, 0), (5, 2)])
+  expect tab.texts(css("#checks li")) == ["Tool and Hat merge along 1 px of their 1 px border."]
+  expect tab.attribute(css(".seam"), "d") == "M4 2h1M4 3h1M4 2v1M5 2h1M5 3h1M6 2v1"
+  tab.click("Show outlines")
+  expect tab.count(css(".seam")) == 0
+}
