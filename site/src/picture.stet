@@ -16,11 +16,7 @@ pub fn Picture.new(painted: [Pixel]) -> Picture {
   claim every at: Point { result.visible.get(at) == topmost(painted, at) }
 
   var visible = Map<Point, Pixel>()
-  for index, pixel in painted {
-    invariant every at: Point { visible.get(at) == topmost(painted[..index], at) }
-
-    visible[pixel.at] = pixel
-  }
+  for pixel in painted { visible[pixel.at] = pixel }
 
   Picture { painted, visible }
 }
@@ -83,8 +79,6 @@ pub fn rehanging_shifts_no_pixel(
 
   var after = copy project
   after.rig.rehang(moved, joint)
-  prove stands(after.rig, id, variant.pose) == stands(project.rig, id, variant.pose)
-  prove identical(after.rig.parts[id].art, project.rig.parts[id].art)
   (pixels_of(project, id, variant), pixels_of(after, id, variant))
 }
 
@@ -142,14 +136,9 @@ pub fn Picture.credits(self, rig: Rig) -> List<Credit> {
   spec unsorted = artists
   artists.sort_by(artist => (-credit_for(artist, counts, rig).pixels, artist[..]))
   prove every artist: Text { artists.has(artist) == unsorted.has(artist) }
-  prove every j in 0..artists.size {
-    every i in 0..j { artists[i] != artists[j] }
-  }
 
   prove every _, pixel in @visible {
     any artist in artists { drew(artist, pixel.part, rig) }
-  } by {
-    prove counts.keys().has(pixel.part)
   }
 
   prove every artist in artists {

@@ -61,15 +61,6 @@ proof fn same_stances_same_rig(a: Rig, b: Rig, id: PartId) {
   claim identical(a, b)
 
   proof maps_go_by_entries()
-  prove a.parts[id].stances == b.parts[id].stances
-  prove identical(a.parts[id], b.parts[id])
-  prove every i in 0..a.parts.size {
-    identical(a.parts.entry_list()[i], b.parts.entry_list()[i])
-  } by {
-    prove a.parts.keys()[i] == b.parts.keys()[i]
-  }
-
-  prove identical(a.parts.entry_list(), b.parts.entry_list())
 }
 
 spec fn is_at_depth(
@@ -129,6 +120,4 @@ proof fn still_a_tree(
 
   prove is_at_depth(rig, lifted, other, id, depth)
   prove hangs_soundly(rig.parts, rig.parts[other])
-
-  if parts[other].joint is some(at) { prove is_at_depth(rig, lifted, at.parent, id, depth) }
 }

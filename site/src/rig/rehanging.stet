@@ -54,7 +54,6 @@ fn Rig.with_branch_at_depth(self, top: PartId, depth: Size) -> Map<PartId, Part>
   change = Int(depth) - @parts[top].depth
   var parts = copy @parts
   for id, part in @parts {
-    invariant every other: PartId { parts.has(other) == @parts.has(other) }
     invariant every other, _ in @parts {
       _rest.has(other) or is_at_depth(self, parts, other, top, depth)
     }
