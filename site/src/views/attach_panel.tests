@@ -28,6 +28,8 @@ test "a part that isn't held jumps to its new point" {
   tab.click("Hold its position when this changes")
   tab.type("Hangs from", "Hat › tip")
   expect on_stage(tab) == "-1,-1 .4.../353../33312"
+  tab.click("Point")
+  expect on_stage(tab) == "-1,-1 .4../353./3331/...2"
 }
 
 test "a part isn't offered its own branch, and keeps its row under the same parent" {
@@ -41,6 +43,8 @@ test "moving a point moves what hangs from it, in every pose" {
   tab = open_at("Body")
   stroke(tab, "#points", [(1, 1), (3, 0)])
   expect (tab.value("Column of tip"), tab.value("Row of tip")) == ("3", "0")
+  dot = css("#points circle:not(.pivot)")
+  expect (tab.attribute(dot, "cx"), tab.attribute(dot, "cy")) == ("3.5", "0.5")
   expect on_stage(tab) == "-1,0 353124/333..5"
   tab.click("Point")
   expect on_stage(tab) == "-1,0 3531/3332/..54"

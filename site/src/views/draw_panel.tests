@@ -68,3 +68,10 @@ test "a grid grows and shrinks at its right and its bottom" {
   expect tab.value(characters) == "333." and tab.is_disabled("Less height")
   expect tab.texts(css(".stepper output")) == ["4", "1"]
 }
+
+test "the drawing is in the ramp of the costume that's showing, and is never turned" {
+  tab = open_small()
+  for target in [part_row("Arm"), "Party", "Point"] { tab.click(target) }
+  expect read_svg(tab, "#drawing") == "0,0 ab"
+  expect read_svg(tab, "[role=treeitem][aria-selected=true]") == "0,0 ab"
+}

@@ -1,5 +1,7 @@
 import test_tabs { css, open_tab }
-import ../page_helpers { aim, at_rest, hold, on_stage, open_small, pointing, stroke }
+import ../fixtures { arm }
+import ../page_helpers { aim, at_rest, hold, on_stage, open_small, pointing, small_project, stroke }
+import ../project_file
 
 with test_tabs
 
@@ -112,4 +114,32 @@ test "a seam is outlined where it merges, until the outlines are turned off" {
   expect tab.attribute(css(".seam"), "d") == "M4 2h1M4 3h1M4 2v1M5 2h1M5 3h1M6 2v1"
   tab.click("Show outlines")
   expect tab.count(css(".seam")) == 0
+}
+
+test "a drag changes only the pose that's showing, where its pivot is marked" {
+  tab = open_small()
+  tab.click("Point")
+  stroke(tab, "#stage", [(2, 3), (3, 4)])
+  expect (tab.attribute(css(".pivot"), "cx"), tab.attribute(css(".pivot"), "cy")) == ("3.5", "4.5")
+  tab.click("Rest")
+  expect on_stage(tab) == at_rest
+}
+
+test "a part goes behind only in the pose that's showing" {
+  tab = open_small()
+  stroke(tab, "#stage", [(0, 0)])
+  tab.press("b")
+  expect tab.attribute("Draw behind its parent", "aria-pressed") == "true"
+  tab.click("Point")
+  expect tab.attribute("Draw behind its parent", "aria-pressed") == "false"
+  expect on_stage(tab) == pointing
+}
+
+test "a change builds on a save that this tab slept through" {
+  tab = open_small()
+  var newer = small_project()
+  newer.remove_branch(arm)
+  tab.store(:local, "project", project_file.write(newer), is_heard: false)
+  tab.click("Flip top to bottom")
+  expect on_stage(tab) == "-1,-1 333/353"
 }
