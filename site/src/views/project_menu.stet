@@ -1,4 +1,5 @@
 import icons { Icon }
+import uploads { FileButton }
 import widgets/menus { Menu, MenuItem }
 import ../project { Project }
 import ../sample/sample
@@ -8,8 +9,17 @@ import ./form_dialog { NameDialog }
 
 pub view ProjectMenu() {
   var is_renaming = false
-  var files_chosen = 0
 
+  <FileButton
+    class="ghost icon"
+    aria-label="Open a project"
+    data-tip="Open a project"
+    accept=".json"
+    multiple={false}
+    on.files={for file in value { files.open_file(file) }}
+  >
+    <Icon name={icons.file_up}/>
+  </FileButton>
   <Menu aria-label="Project: {document.current.title}">
     view label() {
       <Icon name={icons.folder}/>
@@ -17,26 +27,12 @@ pub view ProjectMenu() {
       <Icon name={icons.chevron_down}/>
     }
     <MenuItem on.click={files.download_project()}>"Download the project"</MenuItem>
-    <MenuItem on.click={Window.click_match("#project-file", 0)}>"Open a project…"</MenuItem>
     <MenuItem on.click={@is_renaming = true}>"Rename…"</MenuItem>
     <hr/>
     <MenuItem on.click={files.switch_to(Project.blank())}>"Start an empty project"</MenuItem>
     <MenuItem on.click={files.switch_to(sample.project())}>"Start from the sample"</MenuItem>
   </Menu>
 
-  // A new key replaces the field, so that the same file can be chosen again.
-  <input
-    type="file"
-    id="project-file"
-    aria-label="Project file"
-    accept=".json"
-    hidden
-    key={@files_chosen}
-    on.change={
-      for file in event.files { files.open_file(file) }
-      @files_chosen += 1
-    }
-  />
   if @is_renaming {
     <NameDialog
       title="Rename the project"

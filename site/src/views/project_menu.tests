@@ -10,7 +10,7 @@ fn choose(tab: BrowserTab, title: Str, item: Str) {
 
 fn open_file(tab: BrowserTab, name: Str, body: [u8]) {
   tab.add_file(name, "application/json", body)
-  tab.type(css("#project-file"), name)
+  tab.type(css("input[type=file]"), name)
 }
 
 test "one member downloads a project, and another opens it" {

@@ -12,7 +12,7 @@ section {
 
 header { display: flex; flex-wrap: wrap; align-items: center; justify-content: space-between; gap: 0.5rem }
 
-.frame { height: 60vh; overflow: hidden; border-radius: var(--radius); background: var(--backdrop) }
+.frame { height: min(60vh, 120vw); overflow: hidden; border-radius: var(--radius); background: var(--backdrop) }
 
 /* This keeps the last row clear of the zoom buttons. */
 .whole { padding-bottom: 2.75rem }
