@@ -44,7 +44,7 @@ Finding merged colors, inheriting ramps, Undo, saving, files and all that the pa
 - A held part keeps its position, and inherits the rest from its new parent. So it may change color, cover other parts, or be left off with that parent.
 - A part that's empty or left off isn't called hidden.
 - Two parts merge wherever their visible pixels share a side, and are less than 0.04 apart in Oklab.
-- A grid is at most 32 × 32. A project has at most 200 parts, 24 poses and 24 costumes, and is slow near those limits: with 200 parts and 81 variants, All variants took two seconds to open.
+- A grid is at most 32 × 32. A project can have any number of parts, poses and costumes, but a large one is slow: with 200 parts and 81 variants, All variants took two seconds to open.
 
 ## The code
 

@@ -5,13 +5,8 @@ import ./grid { max_side }
 import ./parts { Part }
 import ./project { Project }
 
-const max_parts = 200
-const max_variants_each_way = 24
-
 // No number in a project is larger, so that adding them up along a branch can't overflow.
 const max_number = 1_000_000
-
-pub const limits = "A project can have {max_parts} parts, {max_variants_each_way} poses and {max_variants_each_way} costumes."
 
 pub fn write(project: Project) -> Text { json.encode(project) }
 
@@ -23,9 +18,7 @@ pub fn read(text: Str) -> Project? {
 
 // The page saves only what passes this, so it can always open its own work again.
 pub fn is_acceptable(project: Project) -> Bool {
-  project.rig.parts.size <= max_parts
-    and max(project.rig.poses.size, project.costumes.size) <= max_variants_each_way
-    and is_modest(project.rig.next_id)
+  is_modest(project.rig.next_id)
     and project.rig.parts.all((_, part) => is_acceptable_part(part))
     // What's under a translucent pixel would be visible, and yet earn no credit.
     and project.ramps.all((id, ramp) => is_modest(id) and ramp.shades.all(it => it.alpha() == 255))

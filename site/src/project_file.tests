@@ -1,4 +1,4 @@
-import ./fixtures { dressed, figure }
+import ./fixtures { body, drawn, dressed, figure, tip_of }
 import ./sample/sample
 
 test "a project reads back as it was written" {
@@ -19,4 +19,10 @@ test "a file that's been damaged by hand is refused" {
   )
   text = write(dressed(figure()))
   expect text.contains(good) and read(text.replace(good, bad)) is none
+}
+
+test "a project with hundreds of parts reads back" {
+  var large = dressed(figure())
+  for _ in 0..300 { _ = large.rig.add(drawn("Hat", "Eva", "1"), tip_of(body)) }
+  expect read(write(large)) == large
 }

@@ -48,7 +48,10 @@ fn start_afresh() -> Project {
 
 fn save(next: Project) {
   if next == @saved.value { return }
-  if not project_file.is_acceptable(next) { return toasts.show(project_file.limits, kind: :error) }
+  if not project_file.is_acceptable(next) {
+    return toasts.show("That change is out of range, so it wasn't made.", kind: :error)
+  }
+
   @history.record(@saved.value)
   @saved.set(next)
 }

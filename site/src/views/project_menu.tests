@@ -1,4 +1,6 @@
 import test_tabs { BrowserTab, css, open_blank_tab, open_tab, role }
+import ../fixtures { body }
+import ../geometry { Point }
 import ../page_helpers { at_rest, on_stage, open_small, open_with, small_project }
 
 with test_tabs
@@ -8,8 +10,8 @@ fn choose(tab: BrowserTab, title: Str, item: Str) {
   tab.click(item)
 }
 
-fn open_file(tab: BrowserTab, name: Str, body: [u8]) {
-  tab.add_file(name, "application/json", body)
+fn open_file(tab: BrowserTab, name: Str, contents: [u8]) {
+  tab.add_file(name, "application/json", contents)
   tab.type(css("input[type=file]"), name)
 }
 
@@ -56,15 +58,12 @@ test "the page says so if what it saved can't be read, and keeps that text" {
   expect tab.stored(:local, "project.unread") == "damaged"
 }
 
-test "a change past the limits is refused, so the project still opens" {
-  var crowded = small_project()
-  for number in 3..=24 { crowded.rig.add_pose("Pose {number}", 0) }
-  tab = open_with(crowded)
-  tab.click("Add, rename or delete a pose")
-  tab.click("New pose…")
-  tab.type("Name", "One too many")
-  tab.click("Save")
-  expect tab.is_visible("A project can have 200 parts, 24 poses and 24 costumes.")
+test "a change that couldn't be read back is refused, so the project still opens" {
+  var distant = small_project()
+  distant.rig.move(body, :shift(Point(1_000_000, 0)), :every_pose)
+  tab = open_with(distant)
+  tab.press_in(css("#stage"), "right")
+  expect tab.is_visible("That change is out of range, so it wasn't made.")
   tab.reload()
-  expect tab.count(css(".strip-pose .choice")) == 24
+  expect on_stage(tab) == "999999,0 353.../333124/.....5"
 }
