@@ -2,14 +2,24 @@
 import storage
 import extra/undo { History }
 import widgets/toasts
+import ../fields { Field }
 import ../project { Project }
 import ../project_file
 import ../sample/sample
 
 var history = History<Project>.new(max_steps: 200)
 
-// The project as a drag or a stroke has it so far. It's shown at once, and saved at the end.
-var draft: Project? = none
+// `project` is as a drag or a stroke has it so far. It's shown at once, and saved at the end.
+// `pressed_on` is what was showing at the press, before that saved any typing.
+data Draft { project: Project, pressed_on: Project }
+
+var draft: Draft? = none
+
+data Typing { field: Field, text: Text }
+
+// Text that isn't saved yet. It's kept here and not in its field, since a press on a picture
+// comes before the field hears that it has been left, and may take the field away.
+var typing: Typing? = none
 
 live saved = storage.slot(
   "project",
@@ -19,8 +29,11 @@ live saved = storage.slot(
   on.outside_change: forget_own_work(),
 )
 
-pub live current: Project = @draft else @saved.value
-pub live settled: Project = @saved.value
+pub live current: Project = @draft?.project else @saved.value
+
+// This stands still from a press until its release, so no picture is reframed under the pointer.
+pub live settled: Project = @draft?.pressed_on else @saved.value
+
 pub live has_draft = @draft is not none
 pub live is_unreadable = @saved.is_unreadable
 pub live can_undo = @history.can_undo()
@@ -39,10 +52,16 @@ pub fn change<E>(make_change: fn(edit Project) fails E) fails E {
   save(next)
 }
 
-// Drops any draft, and gives the newest saved project.
+// Drops any draft, saves any typing as a step of its own, and gives the newest saved project.
 fn start_afresh() -> Project {
   @draft = none
   @saved.read_again()
+  if @typing.take() is some(Typing { field, text }) {
+    var next = copy @saved.value
+    field.enter(edit next, text) catch _ { panic("typing removes no point") }
+    save(next)
+  }
+
   @saved.value
 }
 
@@ -56,19 +75,38 @@ fn save(next: Project) {
   @saved.set(next)
 }
 
-pub fn begin_draft() { @draft = start_afresh() }
+pub fn typed_in(field: Field) -> Text? {
+  if @typing is some(typing) and typing.field == field { typing.text } else { none }
+}
+
+pub fn type_in(field: Field, text: Str) {
+  if @typing is some(typing) and typing.field != field { _ = start_afresh() }
+  @typing = Typing { field, text }
+}
+
+// If a press has saved the field's text already, this leaves that press's draft alone.
+pub fn leave(field: Field) {
+  if @typing?.field == field { _ = start_afresh() }
+}
+
+pub fn begin_draft() {
+  @saved.read_again()
+  pressed_on = copy @saved.value
+  @draft = Draft { project: start_afresh(), pressed_on }
+}
+
 pub fn drop_draft() { @draft = none }
 
 // This does nothing if the draft has been dropped, as when a key interrupts a drag.
 pub fn change_draft<E>(make_change: fn(edit Project) fails E) fails E {
   var next = copy (@draft else return)
-  make_change(edit next)
+  make_change(edit next.project)
   @draft = next
 }
 
 pub fn keep_draft() {
   @saved.read_again()
-  save(replace(edit @draft, none) else return)
+  save(@draft.take()?.project else return)
 }
 
 pub fn step_back() {

@@ -1,8 +1,8 @@
 // Where a part hangs, and the named points that other parts can hang from.
 import icons { Icon }
 import ../area { Area }
+import ../fields { Field }
 import ../geometry { Point }
-import ../grid { max_side }
 import ../names
 import ../parts { Anchor, AnchorId, Art, Joint, Part, PartId, Stance }
 import ../picture { drawing_of }
@@ -65,14 +65,15 @@ view Points(id: PartId, art: Art) {
 
 view PointBoard(id: PartId, art: Art, placing: AnchorId?, on.choose: AnchorId?) {
   live sheet = Area.for_grid(art.grid)
+  live settled_art = document.settled.rig.parts[id].art
 
   // A point is left outside when its grid shrinks, and has to stay in view.
-  live shown = Area.for_art(document.settled.rig.parts[id].art)
+  live shown = Area.for_art(@settled_art)
 
-  // A press on another point picks that one up.
+  // A press where another point was showing picks that one up.
   fn grab(at: Point) {
-    here = art.points().filter(anchor => art.cell_of(anchor) == at)
-    if here.is_empty() { place(at) } else if not here.has(placing) { on.choose(here[0]) }
+    here = @settled_art.points().filter(anchor => @settled_art.cell_of(anchor) == at)
+    if here.is_empty() or here.has(placing) { place(at) } else { on.choose(here[0]) }
   }
 
   fn place(at: Point) {
@@ -116,20 +117,12 @@ view PointRow(id: PartId, art: Art, anchor: AnchorId?, is_chosen: Bool, on.choos
       on.change={on.choose()}
     />
     if anchor is some(named) {
-      <TextField text={@name} aria-label="Name of {@name}" on.commit={rename(id, named, value)}/>
+      <TextField field={:point_name(id, named)} text={@name} aria-label="Name of {@name}"/>
     } else {
       <span>"pivot " <small>"(where it's held)"</small></span>
     }
-    <Coordinate
-      label="Column of {@name}"
-      cell={@at.x}
-      on.move={change_art(id, it => it.place(anchor, Point(value, @at.y)))}
-    />
-    <Coordinate
-      label="Row of {@name}"
-      cell={@at.y}
-      on.move={change_art(id, it => it.place(anchor, Point(@at.x, value)))}
-    />
+    <Coordinate field={:column(id, anchor)} label="Column of {@name}" cell={@at.x}/>
+    <Coordinate field={:row(id, anchor)} label="Row of {@name}" cell={@at.y}/>
     if anchor is some(named) {
       <IconButton
         icon={icons.x}
@@ -140,20 +133,6 @@ view PointRow(id: PartId, art: Art, anchor: AnchorId?, is_chosen: Bool, on.choos
   </li>
 }
 
-// A number that is far outside any grid is put back when the field is left.
-view Coordinate(label: Str, cell: Int, on.move: Int) {
-  <TextField
-    text="{cell}"
-    aria-label={label}
-    inputmode="numeric"
-    class="coordinate"
-    on.commit={if value.to_int() is some(typed) and -max_side < typed < max_side { on.move(typed) }}
-  />
-}
-
-fn rename(id: PartId, anchor: AnchorId, name: Str) {
-  change_art(id, art => {
-    others = art.anchors.filter((other, _) => other != anchor).map((_, other) => copy other.name)
-    art.anchors[anchor].name = names.unused(name, others)
-  })
+view Coordinate(field: Field, label: Str, cell: Int) {
+  <TextField field={field} text="{cell}" aria-label={label} inputmode="numeric" class="coordinate"/>
 }

@@ -6,7 +6,7 @@ import ../state/document
 
 pub data Step { from: Point, to: Point }
 
-data Press { pointer: Int, at: Point }
+data Press { down: PointerEvent, at: Point }
 
 pub view DraftSurface(area: Area, children: view(), on.press: Point, on.step: Step, ...svg) {
   var press: Press? = none
@@ -14,22 +14,22 @@ pub view DraftSurface(area: Area, children: view(), on.press: Point, on.step: St
   fn begin(event: PointerEvent) {
     if event.button != 0 or document.has_draft { return }
     at = area.pixel_under(event)
-    @press = Press { pointer: event.id, at }
+    @press = Press { down: event, at }
     document.begin_draft()
     on.press(at)
   }
 
   fn follow(event: PointerEvent) {
-    Press { pointer, at: from } = copy (@press else return)
-    to = area.pixel_under(event)
-    if event.id != pointer or to == from { return }
-    @press = Press { pointer, at: to }
+    Press { down, at: from } = copy (@press else return)
+    to = pixel_reached(area, down, event)
+    if event.id != down.id or to == from { return }
+    @press = Press { down, at: to }
     on.step(Step { from, to })
   }
 
   fn end(event: PointerEvent, is_kept: Bool) {
     // The page drops the draft when it hears a pointer lift, so keep a second finger from it.
-    if (@press else return).pointer != event.id { return event.stop_propagation() }
+    if (@press else return).down.id != event.id { return event.stop_propagation() }
     @press = none
     if is_kept { document.keep_draft() } else { document.drop_draft() }
   }
@@ -45,4 +45,16 @@ pub view DraftSurface(area: Area, children: view(), on.press: Point, on.step: St
   >
     children()
   </svg>
+}
+
+// A press can change what's above the surface, and so shift it. A pointer that has stayed where it
+// was on the screen is still on the pixel that it pressed.
+fn pixel_reached(area: Area, down: PointerEvent, now: PointerEvent) -> Point {
+  (x, y) = (down.x + now.client_x - down.client_x, down.y + now.client_y - down.client_y)
+  pressed = area.pixel_under(down)
+  if area.pixel_under(PointerEvent { ..down, x, y }) == pressed {
+    pressed
+  } else {
+    area.pixel_under(now)
+  }
 }

@@ -5,7 +5,7 @@ li > :global(input) { flex: none; width: 6.8rem }
 
 .shades { display: flex; flex: 1; min-width: 0 }
 
-.shades input { flex: 1; width: 0; min-width: 0; padding: 0; border: 0; border-radius: 0; cursor: pointer }
-.shades input::-webkit-color-swatch-wrapper { padding: 0 }
-.shades input::-webkit-color-swatch { border: 0; border-radius: 0 }
-.shades input::-moz-color-swatch { border: 0; border-radius: 0 }
+.shades :global(input) { flex: 1; width: 0; min-width: 0; padding: 0; border: 0; border-radius: 0; cursor: pointer }
+.shades :global(input)::-webkit-color-swatch-wrapper { padding: 0 }
+.shades :global(input)::-webkit-color-swatch { border: 0; border-radius: 0 }
+.shades :global(input)::-moz-color-swatch { border: 0; border-radius: 0 }

@@ -27,14 +27,14 @@ pub view RampsPanel(in_use: RampId) {
 
 view RampRow(id: RampId, shown: Ramp, is_in_use: Bool) {
   <li aria-current={is_in_use}>
-    <TextField text={shown.name} aria-label="Name of {shown.name}" on.commit={rename(id, value)}/>
+    <TextField field={:ramp_name(id)} text={shown.name} aria-label="Name of {shown.name}"/>
     <div class="shades">
       for shade in 1..=shade_count {
-        <input
+        <TextField
+          field={:shade(id, shade)}
+          text="{shown.color(shade)}"
           type="color"
           aria-label="{shown.name} shade {shade}"
-          value={shown.color(shade)}
-          on.change={document.change(it => it.set_ramp(id, shown.with_shade(shade, value)))}
         />
       }
     </div>
@@ -51,10 +51,4 @@ view RampRow(id: RampId, shown: Ramp, is_in_use: Bool) {
 fn add(middle: colors.Color) {
   name = names.unused("New ramp", document.current.ramps.map((_, other) => copy other.name))
   document.change(it => _ = it.add_ramp(Ramp.around(name, middle)))
-}
-
-fn rename(id: RampId, name: Str) {
-  others =
-    document.current.ramps.filter((other, _) => other != id).map((_, other) => copy other.name)
-  document.change(it => it.set_ramp(id, Ramp(names.unused(name, others), it.ramps[id].shades)))
 }

@@ -6,3 +6,6 @@
 }
 
 .backdrop { fill: var(--backdrop) }
+
+/* A click is lost if the element that was pressed is redrawn away before the release. */
+.pixels { pointer-events: none }

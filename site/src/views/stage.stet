@@ -2,7 +2,7 @@
 import icons
 import ../geometry { Point }
 import ../parts { PartId }
-import ../picture { pixels_of }
+import ../picture { compose, pixels_of }
 import ../state/bench
 import ../state/commands
 import ../state/document
@@ -82,10 +82,15 @@ view Floor(shows_marks: Bool) {
   </DraftSurface>
 }
 
+// This goes by what was showing, since the press may have saved a number that moves the parts.
 // A selected part that's completely hidden is picked through its cover, so it can be pulled out.
 fn part_to_grab(at: Point) -> PartId? {
-  if bench.selected is some(id) and bench.hidden.has(id) and places_of(id).has(at) { return id }
-  bench.composed.visible.get(at)?.part
+  showing = compose(document.settled, bench.variant)
+  if bench.selected is some(id) and showing.hidden_parts().has(id) {
+    if showing.painted.any(pixel => pixel.part == id and pixel.at == at) { return id }
+  }
+
+  showing.visible.get(at)?.part
 }
 
 fn places_of(id: PartId) -> Set<Point> {

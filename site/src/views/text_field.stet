@@ -1,21 +1,23 @@
+import ../fields { Field }
 import ../names
+import ../state/document
 
-// Reports what was typed when the field is left or Enter is pressed. It then shows the text that
-// was really kept, which is the old one if the field was blank.
-pub view TextField(text: Str, on.commit: Text, ...input) {
-  var typed: Text? = none
-
-  fn finish() {
-    entered = replace(edit @typed, none) else return
-    on.commit(names.tidy(entered) else return)
+// Saves what was typed when the field is left or Enter is pressed. It then shows the text that
+// was really kept, which is the old one if the new made no sense.
+pub view TextField(field: Field, text: Str, ...input) {
+  // A field that's taken off the page gets no blur.
+  task leave_when_removed {
+    on_exit(() => document.leave(field))
+    await until false
   }
 
   <input
-    value={@typed else text}
+    value={document.typed_in(field) else text}
     maxlength={names.max_length}
-    on.input={@typed = value}
-    on.keydown.enter={finish()}
-    on.blur={finish()}
+    on.input={document.type_in(field, value)}
+    on.keydown.enter={document.leave(field)}
+    on.change={document.leave(field)}
+    on.blur={document.leave(field)}
     ...
   />
 }
