@@ -20,6 +20,10 @@ A first visit opens a sample, a street performer in four poses and four costumes
 - **Checks** names the parts that are completely hidden, and the neighbors whose colors merge. The stage marks them in pink.
 - **All variants** has the sprite sheet and each variant's credits, to download as a PNG and as text.
 
+What you type for a point or a ramp is kept when you press Enter or leave the field, wherever you click. A click or a drag that leaves the field still does its whole job. They're two steps for Undo, with the typing undone last, and Escape calls off the drag alone. A blank name, or a number that no grid could reach, is put back and adds no step.
+
+If a typed number moves the picture, a press takes the part or the point that was showing under the pointer, and a click without a drag moves no part.
+
 The browser keeps one project. The project menu downloads it as a file for another member to open. Opening one replaces the project, and doesn't merge the two.
 
 ## The rules it keeps
@@ -33,11 +37,13 @@ The browser keeps one project. The project menu downloads it as a file for anoth
 
 It's also proved that a part is reported as hidden just when it's painted and none of its pixels is visible, that the tree has no loop and no missing parent or attachment point, and that a ramp's shades are in order of luma.
 
-Finding merged colors, inheriting ramps, Undo, saving, files and all that the page shows are only tested. `session.tests` compares random edits with a slow model, and the page tests read the drawings back pixel by pixel. For a PNG, the tests cover the bytes given to the browser's encoder and the size of the result.
+Finding merged colors, inheriting ramps, Undo, saving, files, going from a field to a picture, and all that the page shows are only tested. `session.tests` compares random edits with a slow model, `typing.tests` tries each kind of field against clicks, drags and touches, and the page tests read the drawings back pixel by pixel. For a PNG, the tests cover the bytes given to the browser's encoder and the size of the result. No test can hold a color picker open, so keeping its shade on a click outside was only tried by hand.
 
 ## Where the brief was silent
 
 - A part has one artist. Typed names that differ only in case count as one person.
+- A shade in an open color picker counts as typing.
+- In the small picture, a click where the chosen point was showing puts it there, even if a number has just been typed for it.
 - A ramp has five shades. The nearest ramp up the tree wins, and a part with none takes the project's first.
 - Parts can turn by quarters as well as flip.
 - A branch is painted as a whole, behind its parent or in front. Of two siblings on the same side, the one lower in the tree is in front.
