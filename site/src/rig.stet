@@ -49,7 +49,8 @@ pub spec fn reach(rig: Rig, joint: Joint) -> Exact {
   upright(cell.x - parent.art.pivot.x, cell.y - parent.art.pivot.y)
 }
 
-spec fn mounted(rig: Rig, joint: Joint?, pose: Size) -> Exact {
+// Where a joint is in a pose, and which way it faces.
+pub spec fn mounted(rig: Rig, joint: Joint?, pose: Size) -> Exact {
   at = joint else return upright(0, 0)
   nested(stands(rig, at.parent, pose), reach(rig, at))
 }
@@ -65,6 +66,18 @@ pub spec fn in_branch(rig: Rig, id: PartId, top: PartId) -> Bool {
   part = rig.parts.get(id) else return false
   joint = part.joint else return false
   in_branch(rig, joint.parent, top)
+}
+
+// Whether a pose of `a` and a pose of `b` have the same drawings, hung, stood and stacked alike.
+pub spec fn is_same_pose(a: Rig, in_a: Size, b: Rig, in_b: Size) -> Bool {
+  in_a < a.poses.size
+    and in_b < b.poses.size
+    and (every id: PartId { a.parts.has(id) == b.parts.has(id) })
+    and every id, was in a.parts {
+      b.parts.get(id) is some(now)
+        and identical(now, Part { ..was, stances: now.stances })
+        and now.stances[in_b] == was.stances[in_a]
+    }
 }
 
 pub fn Rig.is_in_branch(self, id: PartId, top: PartId) -> Bool {

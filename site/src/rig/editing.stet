@@ -33,15 +33,33 @@ pub fn Rig.remove_branch(edit self, top: PartId) {
 // The new pose starts as a copy of another.
 pub fn Rig.add_pose(edit self, name: Str, like: Size) {
   require like < @poses.size
+  claim @poses == old @poses + [name]
+  claim is_same_pose(old self, like, self, old @poses.size)
+  claim every pose in 0..old @poses.size { is_same_pose(old self, pose, self, pose) }
 
   @choose_poses(List.filled_by(@poses.size, pose => Size(pose)) + [like])
   @rename_pose(@poses.size - 1, name)
 }
 
-pub fn Rig.rename_pose(edit self, pose: Size, name: Str) { @poses[pose] = name }
+pub fn Rig.rename_pose(edit self, pose: Size, name: Str) {
+  require pose < @poses.size
+  claim @poses == (old @poses).with_item_at(pose, name)
+  claim identical(@parts, old @parts) and @next_id == old @next_id
+
+  @poses[pose] = name
+}
 
 pub fn Rig.remove_pose(edit self, removed: Size) {
   require removed < @poses.size
+  claim fails == (old @poses.size == 1)
+  claim if fails { identical(self, old self) } else { @poses == (old @poses).without(removed) }
+
+  // The later poses move up by one, and are otherwise as they were.
+  claim if succeeds {
+    every pose in 0..@poses.size {
+      is_same_pose(old self, if pose < removed { pose } else { pose + 1 }, self, pose)
+    }
+  }
 
   if @poses.size == 1 { fail Refusal.last_pose }
   @choose_poses(List.filled_by(@poses.size - 1, at => Size(if at < removed { at } else { at + 1 })))
@@ -49,7 +67,11 @@ pub fn Rig.remove_pose(edit self, removed: Size) {
 
 // Replaces the poses with copies of the chosen ones.
 fn Rig.choose_poses(edit self, chosen: [Size]) {
-  require chosen.size > 0
+  require chosen.size > 0 and chosen.all(pose => pose < @poses.size)
+  claim @poses.size == chosen.size and @next_id == old @next_id
+  claim every at, pose in chosen {
+    @poses[at] == (old @poses)[pose] and is_same_pose(old self, pose, self, at)
+  }
 
   var parts = copy @parts
   for id, part in @parts {
@@ -57,6 +79,11 @@ fn Rig.choose_poses(edit self, chosen: [Size]) {
     invariant every other, now in parts {
       identical(now, Part { ..@parts[other], stances: now.stances })
         and (_rest.has(other) or now.stances.size == chosen.size)
+    }
+
+    invariant every other, now in parts {
+      _rest.has(other)
+        or every at, pose in chosen { now.stances[at] == @parts[other].stances[pose] }
     }
 
     parts[id].stances = chosen.map(pose => part.stances[pose])

@@ -4,12 +4,23 @@ part of rig
 // The poses that a change is made in.
 pub type Scope = one_pose(Size) | every_pose
 
-pub fn Scope.has(self, pose: Size) -> Bool { self == :every_pose or self == :one_pose(pose) }
+pub fn Scope.has(self, pose: Size) -> Bool {
+  claim result == if self is :one_pose(chosen) { pose == chosen } else { true }
+
+  self == :every_pose or self == :one_pose(pose)
+}
+
+// Whether the poses that are outside a scope are as they were.
+pub spec fn keeps_other_poses(a: Rig, b: Rig, scope: Scope) -> Bool {
+  a.poses == b.poses
+    and every pose in 0..a.poses.size { scope.has(pose) or is_same_pose(a, pose, b, pose) }
+}
 
 // Shifts a part, or flips or turns it about its pivot.
 pub fn Rig.move(edit self, id: PartId, motion: Motion, scope: Scope) {
   require @parts.has(id)
   claim is_restanced(old self, self, id)
+  claim keeps_other_poses(old self, self, scope)
 
   // The whole branch goes with the part, and nothing else moves, in any pose.
   claim every other, _ in @parts {
@@ -60,8 +71,25 @@ pub spec fn is_restanced(a: Rig, b: Rig, id: PartId) -> Bool {
     }
 }
 
+pub spec fn differ_only_in_stances(a: Rig, b: Rig, id: PartId) -> Bool {
+  was = a.parts.get(id) else return false
+  now = b.parts.get(id) else return false
+  identical(now, Part { ..was, stances: now.stances }) and every other: PartId {
+    other == id or identical(b.parts.get(other), a.parts.get(other))
+  }
+}
+
 // Has a part's branch painted behind its parent, or in front.
 pub fn Rig.set_behind(edit self, id: PartId, is_behind: Bool, scope: Scope) {
+  require @parts.has(id)
+  claim keeps_other_poses(old self, self, scope)
+
+  // Only this part's flag changes.
+  claim differ_only_in_stances(old self, self, id)
+  claim every pose, was in old @parts[id].stances {
+    @parts[id].stances[pose] == if scope.has(pose) { Stance { ..was, is_behind } } else { was }
+  }
+
   var stances = copy @parts[id].stances
   for pose, edit stance in stances {
     if scope.has(pose) { stance.is_behind = is_behind }

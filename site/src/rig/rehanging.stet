@@ -84,6 +84,15 @@ pub spec fn is_rehung(a: Rig, b: Rig, id: PartId, joint: Joint?) -> Bool {
 
 // Puts a part's pivot back on its joint, facing the way that its parent does.
 pub fn Rig.snap(edit self, id: PartId, scope: Scope) {
+  require @parts.has(id)
+  claim keeps_other_poses(old self, self, scope)
+  claim is_restanced(old self, self, id)
+  claim every pose in 0..@poses.size {
+    if scope.has(pose) {
+      stands(self, id, pose) == mounted(self, @parts[id].joint, pose)
+    }
+  }
+
   var stances = copy @parts[id].stances
   for pose, edit stance in stances {
     if scope.has(pose) { stance.frame = Frame {} }
