@@ -116,7 +116,11 @@ fn Rig.depth_at(self, joint: Joint?) -> Size {
   if joint is some(at) { @parts[at.parent].depth + 1 } else { 0 }
 }
 
-fn Rig.frontmost_order(self) -> Int { (@parts.map((_, part) => part.order).max() else 0) + 1 }
+fn Rig.frontmost_order(self) -> Int {
+  claim every _, part in @parts { part.order < result }
+
+  (@parts.map((_, part) => part.order).max() else 0) + 1
+}
 
 // Adds a part with its pivot on the joint, in front of its siblings.
 pub fn Rig.add(edit self, art: Art, joint: Joint?) -> PartId {
@@ -131,10 +135,31 @@ pub fn Rig.add(edit self, art: Art, joint: Joint?) -> PartId {
   id
 }
 
+// Whether a part hangs straight from `parent`, or with none, stands on the stage.
+pub spec fn is_child(rig: Rig, id: PartId, parent: PartId?) -> Bool {
+  rig.parts.get(id) is some(part) and part.joint?.parent == parent
+}
+
+// Whether `a` is the higher of two siblings in the tree. Only a file that was edited by hand can
+// give them the same number, and then the older comes first.
+pub spec fn is_listed_before(rig: Rig, a: PartId, b: PartId) -> Bool {
+  first = rig.parts.get(a) else return false
+  second = rig.parts.get(b) else return false
+  first.order < second.order or (first.order == second.order and a < b)
+}
+
 // With no parent, these are the parts that stand on the stage.
 pub fn Rig.children(self, parent: PartId?) -> List<PartId> {
+  claim every id: PartId { result.has(id) == is_child(self, id, parent) }
+  claim every j in 0..result.size {
+    every i in 0..j { is_listed_before(self, result[i], result[j]) }
+  }
+
   ids = @parts.filter_map((id, part) => if part.parent() == parent { id } else { none })
-  ids.sorted_by(id => @parts[id].order)
+  prove are_distinct(ids)
+  sorted = ids.sorted_by(id => (@parts[id].order, id))
+  prove are_distinct(sorted)
+  sorted
 }
 
 // Everything below a parent, with each part before its children.

@@ -111,3 +111,19 @@ test "a rehung part goes in front of its new siblings, whatever its old place" {
   rig.rehang(tool, tip_of(body))
   expect rig.children(body) == [hat, arm, tool]
 }
+
+test "siblings that a file gives the same number go by age, whichever it lists first" {
+  rig = figure()
+  var parts = Map<PartId, Part>()
+  for id in [hat, tool, arm, body] { parts[id] = Part { ..rig.parts[id], order: 7 } }
+  expect Rig { ..rig, parts }.paint_order(0) == [body, arm, tool, hat]
+}
+
+test "a part that's behind its parent is behind its new one" {
+  var rig = figure()
+  rig.add_pose("Other", 0)
+  rig.set_behind(tool, true, :one_pose(1))
+  rig.rehang(tool, tip_of(hat))
+  expect rig.paint_order(0) == [body, arm, hat, tool]
+  expect rig.paint_order(1) == [body, arm, tool, hat]
+}

@@ -76,14 +76,29 @@ spec fn is_at_depth(
   now.depth == was.depth + change and identical(now, Part { ..was, depth: now.depth })
 }
 
-spec fn differ_only_in_order(a: Map<PartId, Part>, b: Map<PartId, Part>) -> Bool {
-  (every id: PartId { a.has(id) == b.has(id) }) and every id, was in a {
-    b.get(id) is some(now) and identical(now, Part { ..was, order: now.order })
+spec fn are_distinct(ids: [PartId]) -> Bool {
+  every j in 0..ids.size {
+    every i in 0..j { ids[i] != ids[j] }
   }
 }
 
+// What rehanging and reordering have in common, which is enough to hold every part in place.
+spec fn hangs_alike(a: Rig, b: Rig, id: PartId, joint: Joint?) -> Bool {
+  a.poses == b.poses
+    and (every other: PartId { a.parts.has(other) == b.parts.has(other) })
+    and every other, was in a.parts {
+      b.parts.get(other) is some(now)
+        and identical(now.art, was.art)
+        and if other == id {
+          now.joint == joint
+        } else {
+          now.joint == was.joint and now.stances == was.stances
+        }
+    }
+}
+
 proof fn nothing_shifts(a: Rig, b: Rig, id: PartId, joint: Joint?, other: PartId, pose: Size) {
-  require is_rehung(a, b, id, joint)
+  require hangs_alike(a, b, id, joint)
     and a.parts.has(id)
     and a.parts.has(other)
     and pose < a.poses.size

@@ -9,6 +9,10 @@ pub fn Rig.rehang(edit self, id: PartId, joint: Joint?) {
   claim fails == (joint is some(at) and in_branch(old self, at.parent, id))
   claim if fails { identical(self, old self) } else { is_rehung(old self, self, id, joint) }
 
+  claim if succeeds {
+    every other, _ in @parts { other == id or is_listed_before(self, other, id) }
+  }
+
   // No part at all is shifted, flipped or turned, in any pose.
   claim every other, _ in @parts {
     every pose in 0..@poses.size { stands(self, other, pose) == stands(old self, other, pose) }
@@ -39,6 +43,7 @@ fn Rig.held_stances(self, id: PartId, joint: Joint?) -> List<Stance> {
   claim result.size == @poses.size
   claim every pose in 0..@poses.size {
     nested(mounted(self, joint, pose), exactly(result[pose].frame)) == stands(self, id, pose)
+      and result[pose].is_behind == @parts[id].stances[pose].is_behind
   }
 
   List.filled_by(@poses.size, pose => {
@@ -67,7 +72,8 @@ fn Rig.with_branch_at_depth(self, top: PartId, depth: Size) -> Map<PartId, Part>
   parts
 }
 
-// Whether `b` has the parts and drawings of `a`, hung in the same way but for one new joint.
+// Whether `b` has the parts and drawings of `a`, hung in the same way but for one new joint. That
+// part stays behind its parent in just the poses where it was, and the others keep their order.
 pub spec fn is_rehung(a: Rig, b: Rig, id: PartId, joint: Joint?) -> Bool {
   a.poses == b.poses
     and (every other: PartId { a.parts.has(other) == b.parts.has(other) })
@@ -75,9 +81,11 @@ pub spec fn is_rehung(a: Rig, b: Rig, id: PartId, joint: Joint?) -> Bool {
       b.parts.get(other) is some(now)
         and identical(now.art, was.art)
         and if other == id {
-          now.joint == joint
+          now.joint == joint and every pose in 0..a.poses.size {
+            now.stances[pose].is_behind == was.stances[pose].is_behind
+          }
         } else {
-          now.joint == was.joint and now.stances == was.stances
+          now.joint == was.joint and now.stances == was.stances and now.order == was.order
         }
     }
 }
@@ -104,16 +112,38 @@ pub fn Rig.snap(edit self, id: PartId, scope: Scope) {
 // Has a part painted just before a sibling, or after them all.
 pub fn Rig.place_before(edit self, id: PartId, sibling: PartId?) {
   require @parts.has(id)
-  claim is_rehung(old self, self, id, old @parts[id].joint)
+  claim @poses == old @poses and differ_only_in_order(old @parts, @parts)
   claim every other, _ in @parts {
     every pose in 0..@poses.size { stands(self, other, pose) == stands(old self, other, pose) }
   }
 
+  // Only the part itself changes its place in the tree.
+  spec parent = old @parts[id].joint?.parent
+  claim every other, was in old @parts {
+    is_child(old self, other, parent) or @parts[other].order == was.order
+  }
+
+  claim every a, _ in @parts {
+    every b, _ in @parts {
+      if is_child(old self, a, parent) and is_child(old self, b, parent) {
+        is_listed_before(self, a, b) == goes_before(old self, id, sibling, a, b)
+      }
+    }
+  }
+
   spec before = self
-  var ids = @children(@parts[id].parent()).filter(other => other != id)
-  ids.insert(ids.find_where(other => other == sibling) else ids.size, id)
+  ids = @reordered_siblings(id, sibling)
   @parts = @with_order(ids)
-  prove is_rehung(before, self, id, before.parts[id].joint)
+  prove every j in 0..ids.size {
+    every i in 0..ids.size {
+      is_listed_before(self, ids[i], ids[j]) == goes_before(before, id, sibling, ids[i], ids[j])
+    }
+  } by {
+    prove is_listed_before(self, ids[i], ids[j]) == (i < j)
+    prove goes_before(before, id, sibling, ids[i], ids[j]) == (i < j)
+  }
+
+  prove hangs_alike(before, self, id, before.parts[id].joint)
   prove every other, _ in @parts {
     every pose in 0..@poses.size { stands(self, other, pose) == stands(before, other, pose) }
   } by {
@@ -121,12 +151,67 @@ pub fn Rig.place_before(edit self, id: PartId, sibling: PartId?) {
   }
 }
 
+// The order of two siblings, once `id` has been put just before `sibling`. If that's none, or isn't
+// one of its siblings, `id` goes last.
+pub spec fn goes_before(rig: Rig, id: PartId, sibling: PartId?, a: PartId, b: PartId) -> Bool {
+  if a == b { return false }
+  if a != id and b != id { return is_listed_before(rig, a, b) }
+  next = sibling else return b == id
+  if next == id or not is_child(rig, next, rig.parts.get(id)?.joint?.parent) { return b == id }
+  if b == id { is_listed_before(rig, a, next) } else { not is_listed_before(rig, b, next) }
+}
+
+fn Rig.reordered_siblings(self, id: PartId, sibling: PartId?) -> List<PartId> {
+  require @parts.has(id)
+  claim every other: PartId {
+    result.has(other) == is_child(self, other, @parts[id].joint?.parent)
+  }
+
+  claim every j in 0..result.size {
+    every i in 0..j { goes_before(self, id, sibling, result[i], result[j]) }
+  }
+
+  var ids = @children(@parts[id].parent()).filter(other => other != id)
+  spec others = ids
+  prove every other: PartId {
+    others.has(other) == (other != id and is_child(self, other, @parts[id].joint?.parent))
+  }
+
+  prove every j in 0..others.size {
+    every i in 0..j { is_listed_before(self, others[i], others[j]) }
+  }
+
+  at = ids.find_where(other => other == sibling) else ids.size
+  prove every i in 0..others.size { others[i] != id }
+  prove every i in 0..at { goes_before(self, id, sibling, others[i], id) }
+  prove every i in at..others.size { goes_before(self, id, sibling, id, others[i]) }
+  ids.insert(at, id)
+  ids
+}
+
+pub spec fn differ_only_in_order(a: Map<PartId, Part>, b: Map<PartId, Part>) -> Bool {
+  (every id: PartId { a.has(id) == b.has(id) }) and every id, was in a {
+    b.get(id) is some(now) and identical(now, Part { ..was, order: now.order })
+  }
+}
+
 fn Rig.with_order(self, siblings: [PartId]) -> Map<PartId, Part> {
   claim differ_only_in_order(@parts, result)
+  claim every id, part in @parts { siblings.has(id) or result[id].order == part.order }
+  claim if are_distinct(siblings) {
+    every at, id in siblings { result.get(id)?.order == at }
+  }
 
   var parts = copy @parts
   for order, id in siblings {
     invariant differ_only_in_order(@parts, parts)
+    invariant every other, part in @parts {
+      siblings.has(other) or parts[other].order == part.order
+    }
+
+    invariant if are_distinct(siblings) {
+      every at in 0..order { parts.get(siblings[at])?.order == at }
+    }
 
     parts[id].order = order
   }
