@@ -7,7 +7,9 @@ import ./parts { Art, Joint, Part, PartId, Stance }
 part rig/editing
 part rig/moving
 part rig/rehanging
+part rig/stacking
 part proofs/rig
+part proofs/stacking
 
 pub type Refusal = inside_itself | anchor_in_use | last_pose
 
@@ -173,19 +175,4 @@ pub fn Rig.lineage(self, id: PartId) -> List<PartId> {
   while @parts[ids[ids.size - 1]].parent() is some(parent) { ids.push(parent) }
 
   ids
-}
-
-// Every part, from the back of the picture to the front. A branch is painted all together.
-pub fn Rig.paint_order(self, pose: Size) -> List<PartId> {
-  @children(none).flat_map(root => @painted_branch(root, pose))
-}
-
-fn Rig.painted_branch(self, id: PartId, pose: Size) -> List<PartId> {
-  var behind = List<PartId>(), in_front = List<PartId>()
-  for child in @children(id) {
-    edit side = if @parts[child].stances[pose].is_behind { behind } else { in_front }
-    side.append(@painted_branch(child, pose))
-  }
-
-  behind + [id] + in_front
 }
