@@ -3,7 +3,7 @@ import colors
 import json { Json }
 import ./parts { PartId, RampId }
 import ./ramp { Ramp }
-import ./rig { Rig }
+import ./rig { Rig, in_branch }
 
 // A costume leaves some branches off, and gives others a ramp of its own choosing.
 pub data Costume is Json {
@@ -35,11 +35,35 @@ pub fn Project.blank() -> Project {
 }
 
 // A part is worn unless the costume leaves off it or a part above it.
+pub spec fn wears(project: Project, costume: Size, id: PartId) -> Bool {
+  outfit = project.costumes.get(costume) else return false
+  every top in outfit.left_off { not in_branch(project.rig, id, top) }
+}
+
 pub fn Project.is_worn(self, id: PartId, costume: Size) -> Bool {
+  require @rig.parts.has(id) and costume < @costumes.size
+  claim result == wears(self, costume, id)
+
   not @rig.lineage(id).any(above => @costumes[costume].left_off.has(above))
 }
 
+// Whether two projects differ at most in one costume.
+pub spec fn differ_only_in_costume(a: Project, b: Project, costume: Size) -> Bool {
+  identical(b, Project { ..a, costumes: b.costumes })
+    and a.costumes.size == b.costumes.size
+    and every other, was in a.costumes { other == costume or identical(b.costumes[other], was) }
+}
+
 pub fn Project.set_worn(edit self, id: PartId, costume: Size, is_worn: Bool) {
+  require costume < @costumes.size
+  spec was = old @costumes[costume]
+  claim differ_only_in_costume(old self, self, costume)
+  claim identical(@costumes[costume], Costume { ..was, left_off: @costumes[costume].left_off })
+  claim every other: PartId {
+    @costumes[costume].left_off.has(other)
+      == if other == id { not is_worn } else { was.left_off.has(other) }
+  }
+
   @costumes[costume].left_off.retain(other => other != id)
   if not is_worn { @costumes[costume].left_off.push(id) }
 }
@@ -52,8 +76,37 @@ pub fn Project.wear_only_in(edit self, id: PartId, costumes: [Size]) {
 pub data Coloring { ramp: RampId, source: PartId? }
 
 // The nearest choice up the tree wins. At any one part, the costume's choice beats the part's own.
+pub spec fn inherited(project: Project, costume: Size, id: PartId) -> Coloring {
+  decreases project.rig.parts.get(id)?.depth else 0
+  claim project.ramps.has(result.ramp)
+
+  first = Coloring { ramp: project.ramps.keys()[0], source: none }
+  part = project.rig.parts.get(id) else return first
+  outfit = project.costumes.get(costume) else return first
+  if outfit.ramps.get(id) is some(ramp) and project.ramps.has(ramp) {
+    Coloring { ramp, source: id }
+  } else if part.art.ramp is some(ramp) and project.ramps.has(ramp) {
+    Coloring { ramp, source: id }
+  } else if part.joint is some(joint) {
+    inherited(project, costume, joint.parent)
+  } else {
+    first
+  }
+}
+
 pub fn Project.coloring(self, id: PartId, costume: Size) -> Coloring {
-  for above in @rig.lineage(id) {
+  require @rig.parts.has(id) and costume < @costumes.size
+  claim result == inherited(self, costume, id)
+
+  lineage = @rig.lineage(id)
+  for at, above in lineage {
+    invariant inherited(self, costume, id)
+      == if at < lineage.size {
+        inherited(self, costume, lineage[at])
+      } else {
+        Coloring { ramp: @ramps.keys()[0], source: none }
+      }
+
     for choice in [copy @costumes[costume].ramps.get(above), @rig.parts[above].art.ramp] {
       if choice is some(ramp) and @ramps.has(ramp) { return Coloring { ramp, source: above } }
     }
@@ -68,6 +121,14 @@ pub fn Project.ramp_of(self, id: PartId, costume: Size) -> Ramp {
 
 // Gives a branch a ramp in one costume, or takes that choice back.
 pub fn Project.dye(edit self, id: PartId, costume: Size, choice: RampId?) {
+  require costume < @costumes.size
+  spec was = old @costumes[costume]
+  claim differ_only_in_costume(old self, self, costume)
+  claim identical(@costumes[costume], Costume { ..was, ramps: @costumes[costume].ramps })
+  claim every other: PartId {
+    @costumes[costume].ramps.get(other) == if other == id { choice } else { was.ramps.get(other) }
+  }
+
   match choice {
     some(ramp) => @costumes[costume].ramps[id] = ramp
     none => @costumes[costume].ramps.retain((other, _) => other != id)
@@ -85,6 +146,12 @@ pub fn Project.remove_branch(edit self, top: PartId) {
 
 // The new costume starts as a copy of another.
 pub fn Project.add_costume(edit self, name: Str, like: Size) {
+  require like < @costumes.size
+  claim identical(self, Project {
+    ..old self,
+    costumes: old @costumes + [Costume { ..old @costumes[like], name }],
+  })
+
   @costumes.push(Costume { ..@costumes[like], name })
 }
 
@@ -94,6 +161,13 @@ pub fn Project.rename_costume(edit self, costume: Size, name: Str) {
 
 // The last costume stays.
 pub fn Project.remove_costume(edit self, costume: Size) {
+  require costume < @costumes.size
+  claim identical(self, Project { ..old self, costumes: @costumes })
+  claim identical(
+    @costumes,
+    if old @costumes.size == 1 { old @costumes } else { (old @costumes).without(costume) },
+  )
+
   if @costumes.size > 1 { _ = @costumes.remove(costume) }
 }
 

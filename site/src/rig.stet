@@ -171,8 +171,20 @@ pub fn Rig.descendants(self, parent: PartId?) -> List<PartId> {
 
 // A part, then its parent, and so on up.
 pub fn Rig.lineage(self, id: PartId) -> List<PartId> {
+  require @parts.has(id)
+  claim every top: PartId { result.has(top) == in_branch(self, id, top) }
+  claim result.first() == id and every at, one in result { is_child(self, one, result.get(at + 1)) }
+
   var ids: List<PartId> = [id]
-  while @parts[ids[ids.size - 1]].parent() is some(parent) { ids.push(parent) }
+  while @parts[ids[ids.size - 1]].parent() is some(parent) {
+    invariant ids.first() == id and @parts.has(ids[ids.size - 1])
+    invariant every at in 1..ids.size { is_child(self, ids[at - 1], ids[at]) }
+    invariant every top: PartId {
+      in_branch(self, id, top) == (ids.has(top) or in_branch(self, ids[ids.size - 1], top))
+    }
+
+    ids.push(parent)
+  }
 
   ids
 }
