@@ -45,16 +45,49 @@ pub fn Grid.width(self) -> Side { @rows[0].size }
 pub fn Grid.height(self) -> Side { @rows.size }
 pub fn Grid.has(self, at: Point) -> Bool { 0 <= at.x < @width() and 0 <= at.y < @height() }
 
+// The shade that a cell's character stands for.
+pub spec fn shade_in(grid: Grid, x: Int, y: Int) -> Shade? {
+  if y < 0 or y >= grid.rows.size or x < 0 or x >= grid.rows[y].size { return none }
+  match grid.rows[y][x] {
+    '1' => 1
+    '2' => 2
+    '3' => 3
+    '4' => 4
+    '5' => 5
+    else => none
+  }
+}
+
 // This is none for an empty cell, and anywhere outside the grid.
 pub fn Grid.shade_at(self, at: Point) -> Shade? {
+  claim result == shade_in(self, at.x, at.y)
+
   if @has(at) { Shade.of(Int(@rows[at.y][at.x]) - Int('0')) } else { none }
 }
 
 // The cells that are drawn in.
 pub fn Grid.dots(self) -> List<Dot> {
+  claim every dot in result { shade_in(self, dot.at.x, dot.at.y) == dot.shade }
+  claim every at: Point {
+    shade_in(self, at.x, at.y) is none or any dot in result { dot.at == at }
+  }
+
   var dots = List<Dot>()
   for y in 0..@height() {
+    invariant every dot in dots { shade_in(self, dot.at.x, dot.at.y) == dot.shade }
+    invariant every at: Point {
+      at.y >= y or shade_in(self, at.x, at.y) is none or any dot in dots { dot.at == at }
+    }
+
     for x in 0..@width() {
+      invariant every dot in dots { shade_in(self, dot.at.x, dot.at.y) == dot.shade }
+      invariant every at: Point {
+        at.y > y
+          or (at.y == y and at.x >= x)
+          or shade_in(self, at.x, at.y) is none
+          or any dot in dots { dot.at == at }
+      }
+
       if @shade_at(Point(x, y)) is some(shade) { dots.push(Dot { at: Point(x, y), shade }) }
     }
   }

@@ -2,11 +2,14 @@
 import colors { Color }
 import ./exact { nested, upright }
 import ./geometry { Frame, Point }
+import ./grid { Dot, shade_in }
 import ./parts { Joint, PartId }
-import ./project { Project, Variant }
-import ./rig { Rig, stands }
+import ./project { Project, Variant, inherited, wears }
+import ./rig { Rig, is_back_to_front, is_under, one_is_under, stands }
 
 part picture/credits
+part picture/seen
+part proofs/picture
 
 pub data Pixel { at: Point, part: PartId, color: Color }
 
@@ -30,12 +33,33 @@ pub spec fn topmost(painted: [Pixel], at: Point) -> Pixel? {
 }
 
 pub fn compose(project: Project, variant: Variant) -> Picture {
-  worn = project.rig.paint_order(variant.pose).filter(id => project.is_worn(id, variant.costume))
-  Picture(worn.flat_map(id => pixels_of(project, id, variant)))
+  require project.has(variant)
+  claim is_picture_of(result, project, variant)
+
+  order = project.rig.paint_order(variant.pose)
+  var painted = List<Pixel>()
+  for done, id in order {
+    invariant is_painting_of(painted, project, variant, order[..done])
+
+    if project.is_worn(id, variant.costume) {
+      pixels = pixels_of(project, id, variant)
+      proof next_part_goes_on_top(painted, pixels, project, variant, order, done)
+      painted.append(pixels)
+    } else {
+      proof unworn_part_adds_nothing(painted, project, variant, order, done)
+    }
+  }
+
+  picture = Picture(painted)
+  proof last_painted_is_seen(picture, project, variant, order)
+  picture
 }
 
 // All of one part's pixels, including any that other parts will cover.
 pub fn pixels_of(project: Project, id: PartId, variant: Variant) -> List<Pixel> {
+  require project.rig.parts.has(id) and project.has(variant)
+  claim are_pixels_of(result, project, variant, id)
+
   // Each dot of the drawing is one whole pixel, whose place depends only on where the part stands.
   spec drawing = project.rig.parts[id].art
   claim result.size == drawing.grid.dots().size
@@ -47,9 +71,20 @@ pub fn pixels_of(project: Project, id: PartId, variant: Variant) -> List<Pixel> 
   art = project.rig.parts[id].art
   frame = project.rig.frame(id, variant.pose)
   ramp = project.ramp_of(id, variant.costume)
-  art.grid.dots().map(dot => {
+  dots = art.grid.dots()
+  pixels = dots.map(dot => {
     Pixel { at: frame.place(dot.at.minus(art.pivot)), part: id, color: ramp.color(dot.shade) }
   })
+
+  prove every index, dot in dots {
+    is_placed(pixels[index].at, project.rig, id, variant.pose, dot.at, art.pivot)
+      and pixels[index].part == id
+      and pixels[index].color
+        == project.ramps[inherited(project, variant.costume, id).ramp].shades[dot.shade - 1]
+  }
+
+  proof dots_give_pixels(dots, pixels, project, variant, id)
+  pixels
 }
 
 pub spec fn is_placed(

@@ -34,6 +34,10 @@ pub fn Project.blank() -> Project {
   Project("Untitled", Rig("Rest"), Ramp.around("Clay", colors.rgb(196, 106, 63)), "Everyday")
 }
 
+pub fn Project.has(self, variant: Variant) -> Bool {
+  variant.pose < @rig.poses.size and variant.costume < @costumes.size
+}
+
 // A part is worn unless the costume leaves off it or a part above it.
 pub spec fn wears(project: Project, costume: Size, id: PartId) -> Bool {
   outfit = project.costumes.get(costume) else return false

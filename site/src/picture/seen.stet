@@ -1,0 +1,69 @@
+// What can be seen in a variant, said in terms of the project alone. Nothing here paints, so the
+// claims about pictures, credits and sheets can all be held against it.
+part of picture
+
+// The cell of a part's grid that lands on a place. It may be far outside the grid.
+pub spec data Source { x: Int, y: Int }
+
+pub spec fn source_of(rig: Rig, pose: Size, id: PartId, at: Point) -> Source {
+  pivot = rig.parts.get(id)?.art.pivot else Point {}
+  place = stands(rig, id, pose)
+  across = if place.flips_x { place.x - at.x } else { at.x - place.x }
+  down = if place.flips_y { place.y - at.y } else { at.y - place.y }
+  if place.swaps {
+    Source { x: pivot.x + down, y: pivot.y + across }
+  } else {
+    Source { x: pivot.x + across, y: pivot.y + down }
+  }
+}
+
+// The color that a part has at a place, whether or not it's worn or covered.
+pub spec fn ink(project: Project, variant: Variant, id: PartId, at: Point) -> Color? {
+  part = try project.rig.parts.get(id)
+  cell = source_of(project.rig, variant.pose, id, at)
+  shade = try shade_in(part.art.grid, cell.x, cell.y)
+  project.ramps[inherited(project, variant.costume, id).ramp].shades[shade - 1]
+}
+
+pub spec fn paints(project: Project, variant: Variant, id: PartId, at: Point) -> Bool {
+  wears(project, variant.costume, id) and ink(project, variant, id, at) is not none
+}
+
+// A part shows where it's painted, and every other part that's painted there is under it.
+pub spec fn shows(project: Project, variant: Variant, id: PartId, at: Point) -> Bool {
+  paints(project, variant, id, at) and every other: PartId {
+    other == id
+      or not paints(project, variant, other, at)
+      or is_under(project.rig, variant.pose, other, id)
+  }
+}
+
+pub spec fn are_pixels_of(pixels: [Pixel], project: Project, variant: Variant, id: PartId) -> Bool {
+  (every pixel in pixels {
+    pixel.part == id and ink(project, variant, id, pixel.at) == pixel.color
+  })
+    and every at: Point {
+      ink(project, variant, id, at) is none or any pixel in pixels { pixel.at == at }
+    }
+}
+
+// Each place has the part that shows there, in its color, and is empty only if nothing is painted.
+pub spec fn is_picture_of(picture: Picture, project: Project, variant: Variant) -> Bool {
+  (every at: Point {
+    every id: PartId {
+      (picture.visible.get(at)?.part == id) == shows(project, variant, id, at)
+    }
+  })
+    and (every at, pixel in picture.visible {
+      pixel.at == at and ink(project, variant, pixel.part, at) == pixel.color
+    })
+    and (every pixel in picture.painted { paints(project, variant, pixel.part, pixel.at) })
+    and every at: Point {
+      every id: PartId {
+        if paints(project, variant, id, at) {
+          picture.visible.has(at)
+            and any pixel in picture.painted { pixel.part == id and pixel.at == at }
+        }
+      }
+    }
+}

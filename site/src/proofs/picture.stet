@@ -1,0 +1,176 @@
+// Why painting the parts in order gives what picture/seen.stet describes.
+part of picture
+
+proof fn dots_give_pixels(
+  dots: [Dot],
+  pixels: [Pixel],
+  project: Project,
+  variant: Variant,
+  id: PartId,
+) {
+  require project.rig.parts.has(id) and dots.size == pixels.size
+
+  spec art = project.rig.parts[id].art
+
+  require every dot in dots { shade_in(art.grid, dot.at.x, dot.at.y) == dot.shade }
+  require every at: Point {
+    shade_in(art.grid, at.x, at.y) is none or any dot in dots { dot.at == at }
+  }
+
+  require every index, dot in dots {
+    is_placed(pixels[index].at, project.rig, id, variant.pose, dot.at, art.pivot)
+      and pixels[index].part == id
+      and pixels[index].color
+        == project.ramps[inherited(project, variant.costume, id).ramp].shades[dot.shade - 1]
+  }
+
+  claim are_pixels_of(pixels, project, variant, id)
+
+  prove every index, pixel in pixels {
+    pixel.part == id and ink(project, variant, id, pixel.at) == pixel.color
+  } by {
+    prove source_of(project.rig, variant.pose, id, pixel.at)
+      == Source { x: dots[index].at.x, y: dots[index].at.y }
+  }
+
+  prove every at: Point {
+    if ink(project, variant, id, at) is not none {
+      any pixel in pixels { pixel.at == at }
+    }
+  } by {
+    spec source = source_of(project.rig, variant.pose, id, at)
+    prove 0 <= source.x < 32 and 0 <= source.y < 32
+    spec cell = Point { x: source.x, y: source.y }
+    prove shade_in(art.grid, cell.x, cell.y) is not none
+    prove any dot in dots { dot.at == cell }
+    prove every index, dot in dots {
+      if dot.at == cell { pixels[index].at == at }
+    }
+  }
+}
+
+// Whether these are all the pixels of the worn parts among `done`, from back to front.
+spec fn is_painting_of(
+  painted: [Pixel],
+  project: Project,
+  variant: Variant,
+  done: [PartId],
+) -> Bool {
+  (every pixel in painted {
+    done.has(pixel.part)
+      and wears(project, variant.costume, pixel.part)
+      and ink(project, variant, pixel.part, pixel.at) == pixel.color
+  })
+    and (every id in done {
+      every at: Point {
+        if paints(project, variant, id, at) {
+          any pixel in painted { pixel.part == id and pixel.at == at }
+        }
+      }
+    })
+    and every j in 0..painted.size {
+      every i in 0..j {
+        painted[i].part == painted[j].part
+          or is_under(project.rig, variant.pose, painted[i].part, painted[j].part)
+      }
+    }
+}
+
+proof fn next_part_goes_on_top(
+  painted: [Pixel],
+  pixels: [Pixel],
+  project: Project,
+  variant: Variant,
+  order: [PartId],
+  done: Size,
+) {
+  require done < order.size and is_back_to_front(project.rig, variant.pose, order)
+  require is_painting_of(painted, project, variant, order[..done])
+  require wears(project, variant.costume, order[done])
+    and are_pixels_of(pixels, project, variant, order[done])
+  claim is_painting_of(painted + pixels, project, variant, order[..done + 1])
+
+  prove every pixel in painted { is_under(project.rig, variant.pose, pixel.part, order[done]) }
+}
+
+proof fn unworn_part_adds_nothing(
+  painted: [Pixel],
+  project: Project,
+  variant: Variant,
+  order: [PartId],
+  done: Size,
+) {
+  require done < order.size and is_painting_of(painted, project, variant, order[..done])
+  require not wears(project, variant.costume, order[done])
+  claim is_painting_of(painted, project, variant, order[..done + 1])
+}
+
+// Where in the list the last pixel at a place is, or -1.
+spec fn last_index(painted: [Pixel], at: Point) -> Int {
+  claim -1 <= result < painted.size
+  claim every later in result + 1..painted.size { painted[later].at != at }
+  claim if result >= 0 {
+    painted[result].at == at and topmost(painted, at) == painted[result]
+  } else {
+    topmost(painted, at) is none
+  }
+
+  last = painted.last() else return -1
+  if last.at == at { painted.size - 1 } else { last_index(painted[..painted.size - 1], at) }
+}
+
+proof fn last_painted_is_seen(
+  picture: Picture,
+  project: Project,
+  variant: Variant,
+  order: [PartId],
+) {
+  require every id: PartId { order.has(id) == project.rig.parts.has(id) }
+  require is_painting_of(picture.painted, project, variant, order)
+  require every at: Point { picture.visible.get(at) == topmost(picture.painted, at) }
+  claim is_picture_of(picture, project, variant)
+
+  spec painted = picture.painted
+  prove every at: Point {
+    every id: PartId {
+      if paints(project, variant, id, at) {
+        any pixel in painted { pixel.part == id and pixel.at == at }
+      }
+    }
+  } by {
+    prove order.has(id)
+  }
+
+  prove every at: Point {
+    every id: PartId {
+      if paints(project, variant, id, at) { picture.visible.has(at) }
+    }
+  } by {
+    prove last_index(painted, at) >= 0
+  }
+
+  prove every at, pixel in picture.visible {
+    pixel.at == at
+      and ink(project, variant, pixel.part, at) == pixel.color
+      and shows(project, variant, pixel.part, at)
+  } by {
+    spec last = last_index(painted, at)
+    prove last >= 0 and painted[last] == pixel
+    prove every i in 0..painted.size {
+      if painted[i].at == at {
+        painted[i].part == pixel.part
+          or is_under(project.rig, variant.pose, painted[i].part, pixel.part)
+      }
+    }
+  }
+
+  prove every at: Point {
+    every id: PartId {
+      if shows(project, variant, id, at) { picture.visible.get(at)?.part == id }
+    }
+  } by {
+    prove picture.visible.has(at)
+    prove shows(project, variant, picture.visible[at].part, at)
+    one_is_under(project.rig, variant.pose, id, picture.visible[at].part)
+  }
+}
