@@ -6,8 +6,14 @@ import ./rig { Rig }
 
 pub data Area { left: Int, top: Int, width: Int, height: Int }
 
+pub spec fn holds(area: Area, at: Point) -> Bool {
+  area.left <= at.x < area.left + area.width and area.top <= at.y < area.top + area.height
+}
+
 // The smallest area that has all the points. With no points, it's the pixel at the origin.
 pub fn Area.around(points: [Point]) -> Area {
+  claim result.width > 0 and result.height > 0 and every point in points { holds(result, point) }
+
   (xs, ys) = (points.map(point => point.x), points.map(point => point.y))
   (left, top) = (xs.min() else 0, ys.min() else 0)
   Area { left, top, width: (xs.max() else 0) - left + 1, height: (ys.max() else 0) - top + 1 }

@@ -15,6 +15,7 @@ pub data Pixel { at: Point, part: PartId, color: Color }
 
 // `painted` has every pixel from back to front, and `visible` has what's seen at each place.
 pub type Picture { pub readonly painted: List<Pixel>, pub readonly visible: Map<Point, Pixel> }
+  claim every at, pixel in @visible { pixel.at == at }
 
 pub fn Picture.new(painted: [Pixel]) -> Picture {
   claim result.painted == painted

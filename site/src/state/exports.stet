@@ -1,7 +1,6 @@
 // Hands out finished pictures and their credits.
 import browser
 import widgets/toasts
-import ../area { Area }
 import ../raster { Raster }
 import ../sheet { Cell, Sheet }
 import ./bench
@@ -12,12 +11,11 @@ import ./files
 const variant_scale = 8
 
 pub fn download_sheet(all: Sheet, scale: Int) {
-  download_png("{shared.current.title} {scale}x.png", Raster.of(all.pixels(), all.area(), scale))
+  download_png("{shared.current.title} {scale}x.png", all.image(scale))
 }
 
 pub fn download_variant() {
-  visible = bench.composed.visible
-  image = Raster.of(visible.values(), Area.around(visible.keys()).padded(1), variant_scale)
+  image = Cell { variant: bench.variant, picture: bench.composed }.image(variant_scale)
   download_png("{shared.current.title}, {shared.current.variant_name(bench.variant)}.png", image)
 }
 
