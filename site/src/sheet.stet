@@ -1,13 +1,37 @@
 // Every variant, laid out as a sprite sheet with a column for each pose and a row for each costume.
 import ./area { Area, holds }
 import ./geometry { Point }
-import ./picture { Picture, Pixel, compose, is_picture_of }
+import ./picture { Picture, Pixel, are_credited, compose, is_picture_of }
 import ./project { Project, Variant }
 import ./raster { Raster, fits_a_canvas, has_size_of, in_table, rgba_at, rgba_in }
 
+part sheet/credits
 part proofs/sheet
 
-pub data Cell { variant: Variant, picture: Picture }
+// A picture is kept with its credits, so that the two can't come from different projects.
+pub type Cell {
+  pub readonly variant: Variant,
+  pub readonly picture: Picture,
+  costume: Text,
+  pose: Text,
+  artists: List<Text>,
+}
+
+pub spec fn is_cell_of(cell: Cell, project: Project) -> Bool {
+  is_picture_of(cell.picture, project, cell.variant)
+    and are_credited(cell.artists, project, cell.variant)
+    and project.costumes.get(cell.variant.costume)?.name == cell.costume
+    and project.rig.poses.get(cell.variant.pose) == cell.pose
+}
+
+pub fn Cell.new(project: Project, variant: Variant) -> Cell {
+  claim result.variant == variant and is_cell_of(result, project)
+
+  picture = compose(project, variant)
+  artists = picture.artists(project, variant)
+  (costume, pose) = (project.costumes[variant.costume].name, project.rig.poses[variant.pose])
+  Cell { variant, picture, costume, pose, artists }
+}
 
 // Each cell shows the same `window` of the stage, so that the poses line up as frames.
 pub type Sheet {
@@ -29,13 +53,13 @@ pub spec fn cuts_nothing_off(window: Area, picture: Picture) -> Bool {
 
 pub fn Sheet.new(project: Project) -> Sheet {
   claim result.columns == project.rig.poses.size and result.rows == project.costumes.size
-  claim every cell in result.cells { is_picture_of(cell.picture, project, cell.variant) }
+  claim every cell in result.cells { is_cell_of(cell, project) }
 
   (columns, rows) = (project.rig.poses.size, project.costumes.size)
-  cells = List.filled_by(columns * rows, n => {
-    variant = Variant { pose: n % columns, costume: n / columns }
-    Cell { variant, picture: compose(project, variant) }
-  })
+  cells = List.filled_by(columns * rows, n => Cell(project, Variant {
+    pose: n % columns,
+    costume: n / columns,
+  }))
 
   window = window_for(cells)
   Sheet { cells, window, columns, rows }
@@ -191,13 +215,4 @@ pub fn Cell.image(self, scale: Int) -> Raster? {
   pixels = @picture.visible.values()
   prove every at: Point { rgba_at(pixels, at.x, at.y) == rgba_seen(@picture, at) }
   Raster.of(pixels, window_for([self]), scale)
-}
-
-pub fn Cell.artists(self, project: Project) -> Text {
-  names = @picture.credits(project.rig).map(credit => copy credit.artist)
-  if names.is_empty() { "Nobody" } else { names.join(", ") }
-}
-
-pub fn Cell.credit_line(self, project: Project) -> Text {
-  "{project.variant_name(@variant)}: {@artists(project)}"
 }

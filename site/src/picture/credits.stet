@@ -38,6 +38,23 @@ pub fn Picture.credits(self, rig: Rig) -> List<Credit> {
   credits
 }
 
+// The names alone, in the same order.
+pub fn Picture.artists(self, project: Project, variant: Variant) -> List<Text> {
+  proved require is_picture_of(self, project, variant)
+  claim are_credited(result, project, variant)
+
+  credits = @credits(project.rig)
+  artists = credits.map(credit => copy credit.artist)
+  prove every id: PartId {
+    is_seen(project, variant, id) == any _, pixel in @visible { pixel.part == id }
+  } by {
+    seen_parts_have_pixels(self, project, variant, id)
+  }
+
+  prove every i in 0..credits.size { artists[i] == credits[i].artist }
+  artists
+}
+
 pub spec fn drew(artist: Str, id: PartId, rig: Rig) -> Bool {
   rig.parts.get(id) is some(part) and part.art.artist == artist
 }

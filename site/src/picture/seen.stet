@@ -67,3 +67,22 @@ pub spec fn is_picture_of(picture: Picture, project: Project, variant: Variant) 
       }
     }
 }
+
+pub spec fn is_seen(project: Project, variant: Variant, id: PartId) -> Bool {
+  any at: Point { shows(project, variant, id, at) }
+}
+
+// Whether these are just the artists of the parts that are seen, with none named twice.
+pub spec fn are_credited(artists: [Text], project: Project, variant: Variant) -> Bool {
+  (every id, part in project.rig.parts {
+    if is_seen(project, variant, id) { artists.has(part.art.artist) }
+  })
+    and (every artist in artists {
+      any id: PartId {
+        drew(artist, id, project.rig) and is_seen(project, variant, id)
+      }
+    })
+    and every j in 0..artists.size {
+      every i in 0..j { artists[i] != artists[j] }
+    }
+}

@@ -174,3 +174,13 @@ proof fn last_painted_is_seen(
     one_is_under(project.rig, variant.pose, id, picture.visible[at].part)
   }
 }
+
+proof fn seen_parts_have_pixels(picture: Picture, project: Project, variant: Variant, id: PartId) {
+  require is_picture_of(picture, project, variant)
+  claim is_seen(project, variant, id) == any _, pixel in picture.visible { pixel.part == id }
+
+  prove every at, pixel in picture.visible { shows(project, variant, pixel.part, at) }
+  prove every at: Point {
+    if shows(project, variant, id, at) { picture.visible.get(at)?.part == id }
+  }
+}

@@ -15,7 +15,7 @@ pub fn download_sheet(all: Sheet, scale: Int) {
 }
 
 pub fn download_variant() {
-  image = Cell { variant: bench.variant, picture: bench.composed }.image(variant_scale)
+  image = Cell(shared.current, bench.variant).image(variant_scale)
   download_png("{shared.current.title}, {shared.current.variant_name(bench.variant)}.png", image)
 }
 
@@ -36,14 +36,13 @@ action download_png(name: Text, image: Raster?) {
 
 pub fn download_credits(all: Sheet) {
   title = shared.current.title
-  lines = all.cells.map(cell => cell.credit_line(shared.current))
-  files.download_text("{title} credits.txt", "text/plain", "{title}\n\n{lines.join("\n")}\n")
+  files.download_text("{title} credits.txt", "text/plain", all.credits_text(title))
 }
 
 pub action copy_credits() {
   skip if running
 
-  line = Cell { variant: bench.variant, picture: bench.composed }.credit_line(shared.current)
+  line = Cell(shared.current, bench.variant).credit_line()
   if await Clipboard.write(line) {
     toasts.show("Copied the credits.", kind: :success)
   } else {

@@ -60,7 +60,7 @@ fn row_for(index: Int, cell: Cell, open: Project) -> Row {
   Row {
     index,
     variant: open.variant_name(cell.variant),
-    credits: cell.artists(open),
+    credits: cell.artist_list(),
     checks: (hidden + merged).join(" "),
   }
 }
