@@ -1,6 +1,8 @@
 // Every variant, laid out as a sprite sheet with a column for each pose and a row for each costume.
+import json
 import ./area { Area, holds }
 import ./geometry { Point }
+import ./names
 import ./picture { Picture, Pixel, are_credited, compose, is_picture_of }
 import ./project { Project, Variant }
 import ./raster { Raster, fits_a_canvas, has_size_of, in_table, rgba_at, rgba_in }
