@@ -1,8 +1,10 @@
 // Opens the page on a known project, and reads its drawings back.
+import codec
 import colors
 import json
 import test_tabs { BrowserTab, css, open_blank_tab }
 import ./fixtures { arm, blue, dressed, figure, gray, hat, red, reds }
+import ./png_helpers { read_png }
 import ./project { Project }
 
 // The pose Point turns the arm down. The costume Party has a red arm, and no hat.
@@ -59,11 +61,20 @@ fn drawn_cells(tab: BrowserTab, selector: Str) -> Map<(Int, Int), Char> {
 
 fn whole(text: Str) -> Int { text.to_int() else panic("a pixel isn't at a whole number") }
 
+// Reads a PNG's rows, in the same letters. A dot is a transparent pixel.
+pub fn png_rows(file: [u8]) -> List<Text> {
+  image = read_png(file)
+  image.rgba.chunks(4 * image.width).list().map(row => {
+    row.chunks(4).list().map(rgba => "{if rgba[3] == 0 { '.' } else { letter_for("#{codec.hex(rgba)}") }}").join("")
+  })
+}
+
 fn letter_for(fill: Str) -> Char {
+  color = colors.parse(fill)
   for shade in 1..=5 {
-    if colors.parse(fill) == gray(shade) { return Char("12345"[shade - 1]) }
-    if colors.parse(fill) == red(shade) { return Char("abcde"[shade - 1]) }
-    if colors.parse(fill) == blue(shade) { return Char("vwxyz"[shade - 1]) }
+    if color == gray(shade) { return Char("12345"[shade - 1]) }
+    if color == red(shade) { return Char("abcde"[shade - 1]) }
+    if color == blue(shade) { return Char("vwxyz"[shade - 1]) }
   }
 
   '?'
