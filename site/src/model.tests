@@ -63,7 +63,11 @@ fn own_pixels(project: Project, id: PartId, variant: Variant) -> List<Pixel> {
   for y, row in project.rig.parts[id].art.grid.text().lines() {
     for x, cell in row.bytes {
       color = shades["12345".bytes.find(cell) else continue]
-      pixels.push(Pixel { at: carried(project.rig, id, variant.pose, Point(x, y)), part: id, color })
+      pixels.push(Pixel {
+        at: carried(project.rig, id, variant.pose, Point(x, y)),
+        part: id,
+        color,
+      })
     }
   }
 

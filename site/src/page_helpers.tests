@@ -65,7 +65,10 @@ fn whole(text: Str) -> Int { text.to_int() else panic("a pixel isn't at a whole 
 pub fn png_rows(file: [u8]) -> List<Text> {
   image = read_png(file)
   image.rgba.chunks(4 * image.width).list().map(row => {
-    row.chunks(4).list().map(rgba => "{if rgba[3] == 0 { '.' } else { letter_for("#{codec.hex(rgba)}") }}").join("")
+    row.chunks(4)
+      .list()
+      .map(rgba => "{if rgba[3] == 0 { '.' } else { letter_for("#{codec.hex(rgba)}") }}")
+      .join("")
   })
 }
 

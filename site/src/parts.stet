@@ -38,6 +38,11 @@ pub fn Art.has_anchor(self, anchor: AnchorId?) -> Bool { @anchors.has(anchor els
 
 // The cell that a child hangs from.
 pub fn Art.cell_of(self, anchor: AnchorId?) -> Point {
+  claim if anchor is none { result == @pivot }
+  claim every id, point in @anchors {
+    if anchor == id { result == point.at }
+  }
+
   if anchor is some(id) and @anchors.get(id) is some(found) { found.at } else { @pivot }
 }
 

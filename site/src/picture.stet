@@ -5,7 +5,7 @@ import ./geometry { Frame, Point }
 import ./grid { Dot, shade_in }
 import ./parts { Joint, PartId }
 import ./project { Project, Variant, inherited, wears }
-import ./rig { Rig, is_back_to_front, is_under, one_is_under, stands }
+import ./rig { Rig, in_branch, is_back_to_front, is_same_pose, is_under, one_is_under, stands }
 
 part picture/credits
 part picture/seen

@@ -82,6 +82,13 @@ pub spec fn is_same_pose(a: Rig, in_a: Size, b: Rig, in_b: Size) -> Bool {
     }
 }
 
+// Whether two rigs differ at most in one part.
+pub spec fn keeps_other_parts(a: Rig, b: Rig, id: PartId) -> Bool {
+  a.poses == b.poses and every other: PartId {
+    other == id or identical(b.parts.get(other), a.parts.get(other))
+  }
+}
+
 pub fn Rig.is_in_branch(self, id: PartId, top: PartId) -> Bool {
   require @parts.has(id)
   claim result == in_branch(self, id, top)
@@ -127,6 +134,12 @@ fn Rig.frontmost_order(self) -> Int {
 // Adds a part with its pivot on the joint, in front of its siblings.
 pub fn Rig.add(edit self, art: Art, joint: Joint?) -> PartId {
   require @has_joint(joint)
+  claim not (old @parts).has(result) and keeps_other_parts(old self, self, result)
+  claim @parts.get(result) is some(part)
+    and identical(part.art, art)
+    and part.joint == joint
+    and every stance in part.stances { stance == Stance {} }
+  claim every other, _ in old @parts { is_listed_before(self, other, result) }
 
   id = @next_id
   order = @frontmost_order()

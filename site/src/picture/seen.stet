@@ -86,3 +86,46 @@ pub spec fn are_credited(artists: [Text], project: Project, variant: Variant) ->
       every i in 0..j { artists[i] != artists[j] }
     }
 }
+
+// A pose that's been left as it was shows the same part at every place, in the same color. This
+// joins the claims that an edit keeps the other poses to the pictures of those poses.
+pub proof fn same_pose_looks_the_same(
+  a: Project,
+  in_a: Variant,
+  b: Project,
+  in_b: Variant,
+  id: PartId,
+  at: Point,
+) {
+  require is_same_pose(a.rig, in_a.pose, b.rig, in_b.pose)
+  require identical(a.ramps, b.ramps)
+    and identical(a.costumes.get(in_a.costume), b.costumes.get(in_b.costume))
+  claim shows(a, in_a, id, at) == shows(b, in_b, id, at)
+  claim ink(a, in_a, id, at) == ink(b, in_b, id, at)
+
+  prove every other: PartId {
+    ink(a, in_a, other, at) == ink(b, in_b, other, at)
+      and paints(a, in_a, other, at) == paints(b, in_b, other, at)
+      and is_under(a.rig, in_a.pose, other, id) == is_under(b.rig, in_b.pose, other, id)
+  } by {
+    inherits_alike(a, in_a, b, in_b, other)
+    stacks_alike(a.rig, in_a.pose, b.rig, in_b.pose, other, id)
+  }
+}
+
+// A part is reported as hidden just when it's painted somewhere, and shows nowhere.
+pub proof fn hidden_parts_show_nowhere(
+  picture: Picture,
+  project: Project,
+  variant: Variant,
+  id: PartId,
+) {
+  require is_picture_of(picture, project, variant)
+  claim if picture.hidden_parts() returns hidden {
+    hidden.has(id)
+      == ((any at: Point { paints(project, variant, id, at) })
+        and not is_seen(project, variant, id))
+  }
+
+  seen_parts_have_pixels(picture, project, variant, id)
+}

@@ -9,6 +9,14 @@ pub fn Rig.hanging_at(self, joint: Joint) -> List<PartId> {
 // This is refused if the new art lacks an attachment point that a child hangs from.
 pub fn Rig.set_art(edit self, id: PartId, art: Art) {
   require @parts.has(id)
+  claim fails == any _, part in old @parts {
+    part.joint is some(joint) and joint.parent == id and not art.has_anchor(joint.anchor)
+  }
+
+  claim if fails { identical(self, old self) }
+  claim if succeeds {
+    keeps_other_parts(old self, self, id) and identical(@parts[id], Part { ..old @parts[id], art })
+  }
 
   strands_a_child = @parts.any((_, part) => {
     part.joint is some(joint) and joint.parent == id and not art.has_anchor(joint.anchor)
@@ -26,6 +34,8 @@ pub fn Rig.change_art(edit self, id: PartId, make_change: fn(edit Art)) {
 
 pub fn Rig.remove_branch(edit self, top: PartId) {
   claim every id, _ in old @parts { @parts.has(id) == not in_branch(old self, id, top) }
+  claim @poses == old @poses
+    and every id, part in @parts { identical((old @parts).get(id), some(part)) }
 
   @parts = @parts.filter((id, _) => not @is_in_branch(id, top))
 }
