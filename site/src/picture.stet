@@ -100,11 +100,12 @@ pub spec fn is_placed(
   at.x == place.x and at.y == place.y
 }
 
-// Rehanging `moved` shifts no pixel of any part, in any variant.
+// Hanging `moved` elsewhere, with its position held, shifts no pixel of any part, in any variant.
 pub fn rehanging_shifts_no_pixel(
   project: Project,
   moved: PartId,
   joint: Joint?,
+  before: PartId?,
   id: PartId,
   variant: Variant,
 ) -> (List<Pixel>, List<Pixel>) {
@@ -116,7 +117,7 @@ pub fn rehanging_shifts_no_pixel(
   }
 
   var after = copy project
-  after.rig.rehang(moved, joint)
+  after.rig.hang(moved, joint, before, true)
   (pixels_of(project, id, variant), pixels_of(after, id, variant))
 }
 

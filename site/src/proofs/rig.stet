@@ -82,21 +82,6 @@ spec fn are_distinct(ids: [PartId]) -> Bool {
   }
 }
 
-// What rehanging and reordering have in common, which is enough to hold every part in place.
-spec fn hangs_alike(a: Rig, b: Rig, id: PartId, joint: Joint?) -> Bool {
-  a.poses == b.poses
-    and (every other: PartId { a.parts.has(other) == b.parts.has(other) })
-    and every other, was in a.parts {
-      b.parts.get(other) is some(now)
-        and identical(now.art, was.art)
-        and if other == id {
-          now.joint == joint
-        } else {
-          now.joint == was.joint and now.stances == was.stances
-        }
-    }
-}
-
 proof fn nothing_shifts(a: Rig, b: Rig, id: PartId, joint: Joint?, other: PartId, pose: Size) {
   require hangs_alike(a, b, id, joint)
     and a.parts.has(id)

@@ -74,9 +74,7 @@ pub spec fn is_restanced(a: Rig, b: Rig, id: PartId) -> Bool {
 pub spec fn differ_only_in_stances(a: Rig, b: Rig, id: PartId) -> Bool {
   was = a.parts.get(id) else return false
   now = b.parts.get(id) else return false
-  identical(now, Part { ..was, stances: now.stances }) and every other: PartId {
-    other == id or identical(b.parts.get(other), a.parts.get(other))
-  }
+  identical(now, Part { ..was, stances: now.stances }) and keeps_other_parts(a, b, id)
 }
 
 // Has a part's branch painted behind its parent, or in front.

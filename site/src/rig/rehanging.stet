@@ -39,6 +39,25 @@ pub fn Rig.rehang(edit self, id: PartId, joint: Joint?) {
   }
 }
 
+// All that a drop in the tree does, or a pick of a joint. Unless its position is held, the part
+// jumps to the joint in every pose.
+pub fn Rig.hang(edit self, id: PartId, joint: Joint?, before: PartId?, holds_position: Bool) {
+  require @parts.has(id) and @has_joint(joint)
+  claim fails == (joint is some(at) and in_branch(old self, at.parent, id))
+  claim if fails { identical(self, old self) } else { hangs_alike(old self, self, id, joint) }
+  claim every pose in 0..@poses.size {
+    if holds_position {
+      every other, _ in @parts { stands(self, other, pose) == stands(old self, other, pose) }
+    } else {
+      fails or stands(self, id, pose) == mounted(self, joint, pose)
+    }
+  }
+
+  @rehang(id, joint)
+  @place_before(id, before)
+  if not holds_position { @snap(id, :every_pose) }
+}
+
 fn Rig.held_stances(self, id: PartId, joint: Joint?) -> List<Stance> {
   claim result.size == @poses.size
   claim every pose in 0..@poses.size {
@@ -72,22 +91,32 @@ fn Rig.with_branch_at_depth(self, top: PartId, depth: Size) -> Map<PartId, Part>
   parts
 }
 
-// Whether `b` has the parts and drawings of `a`, hung in the same way but for one new joint. That
-// part stays behind its parent in just the poses where it was, and the others keep their order.
-pub spec fn is_rehung(a: Rig, b: Rig, id: PartId, joint: Joint?) -> Bool {
+// Whether `b` has the parts and drawings of `a`, hung in the same way but for one new joint.
+pub spec fn hangs_alike(a: Rig, b: Rig, id: PartId, joint: Joint?) -> Bool {
   a.poses == b.poses
     and (every other: PartId { a.parts.has(other) == b.parts.has(other) })
     and every other, was in a.parts {
       b.parts.get(other) is some(now)
         and identical(now.art, was.art)
         and if other == id {
-          now.joint == joint and every pose in 0..a.poses.size {
-            now.stances[pose].is_behind == was.stances[pose].is_behind
-          }
+          now.joint == joint
         } else {
-          now.joint == was.joint and now.stances == was.stances and now.order == was.order
+          now.joint == was.joint and now.stances == was.stances
         }
     }
+}
+
+// The part also stays behind its parent in just the poses where it was, and the others keep their
+// order.
+pub spec fn is_rehung(a: Rig, b: Rig, id: PartId, joint: Joint?) -> Bool {
+  hangs_alike(a, b, id, joint) and every other, was in a.parts {
+    b.parts.get(other) is some(now)
+      and if other == id {
+        every pose in 0..a.poses.size { now.stances[pose].is_behind == was.stances[pose].is_behind }
+      } else {
+        now.order == was.order
+      }
+  }
 }
 
 // Puts a part's pivot back on its joint, facing the way that its parent does.

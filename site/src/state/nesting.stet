@@ -26,11 +26,7 @@ pub fn hang(id: PartId, joint: Joint?, holds_position: Bool) {
 
 fn rehang(id: PartId, joint: Joint?, before: PartId? = none, holds_position: Bool = true) {
   is_new_joint = joint != document.current.rig.parts[id].joint
-  document.change(it => {
-    it.rig.rehang(id, joint)
-    it.rig.place_before(id, before)
-    if not holds_position { it.rig.snap(id, :every_pose) }
-  }) catch _ {
+  document.change(it => it.rig.hang(id, joint, before, holds_position)) catch _ {
     return toasts.show("A part can't hang from its own branch.", kind: :error)
   }
 
