@@ -73,6 +73,9 @@ pub fn Project.set_worn(edit self, id: PartId, costume: Size, is_worn: Bool) {
 }
 
 pub fn Project.wear_only_in(edit self, id: PartId, costumes: [Size]) {
+  claim @costumes.size == old @costumes.size
+  claim every at, costume in @costumes { costume.left_off.has(id) == not costumes.has(at) }
+
   for costume in 0..@costumes.size { @set_worn(id, costume, costumes.has(costume)) }
 }
 
@@ -140,11 +143,23 @@ pub fn Project.dye(edit self, id: PartId, costume: Size, choice: RampId?) {
 }
 
 pub fn Project.remove_branch(edit self, top: PartId) {
+  claim every id, _ in old @rig.parts { @rig.parts.has(id) == not in_branch(old @rig, id, top) }
+
+  // The parts that stay are dressed as they were, in every costume.
+  claim identical(@ramps, old @ramps) and @costumes.size == old @costumes.size
+  claim every at, was in old @costumes { dress_alike(was, @costumes[at], @rig) }
+
   @rig.remove_branch(top)
   kept = @rig.parts.keys()
   for edit costume in @costumes {
     costume.left_off.retain(id => kept.has(id))
     costume.ramps.retain((id, _) => kept.has(id))
+  }
+}
+
+pub spec fn dress_alike(a: Costume, b: Costume, rig: Rig) -> Bool {
+  a.name == b.name and every id, _ in rig.parts {
+    a.left_off.has(id) == b.left_off.has(id) and a.ramps.get(id) == b.ramps.get(id)
   }
 }
 
@@ -160,6 +175,10 @@ pub fn Project.add_costume(edit self, name: Str, like: Size) {
 }
 
 pub fn Project.rename_costume(edit self, costume: Size, name: Str) {
+  require costume < @costumes.size
+  claim differ_only_in_costume(old self, self, costume)
+  claim identical(@costumes[costume], Costume { ..old @costumes[costume], name })
+
   @costumes[costume].name = name
 }
 
