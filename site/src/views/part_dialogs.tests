@@ -73,3 +73,16 @@ test "a new part whose parent another tab has deleted stands by itself" {
   tab.click("Add")
   expect tree_rows(tab) == ["Ball"]
 }
+
+test "a new part's artist is credited once, and a name with a comma is copied as one name" {
+  tab = open_small()
+  tab.click("Change name or artist")
+  fill_in(tab, "Body", "Silva, Ana")
+  tab.click("Save")
+  tab.click(part_row("Tool"))
+  tab.click("New part")
+  fill_in(tab, "Ball", "SILVA,  ana")
+  tab.click("Add")
+  tab.click("Copy these credits")
+  expect tab.copied() == `Plain, Rest: "Silva, Ana", Bia, Davi`
+}

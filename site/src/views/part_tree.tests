@@ -1,5 +1,10 @@
 import test_tabs { css, open_tab }
-import ../page_helpers { at_rest, on_stage, open_small, part_row, pointing, tree_rows }
+import ../fixtures { body }
+import ../geometry { Point }
+import ../page_helpers {
+  at_rest, on_stage, open_small, open_with, part_row, pointing, small_project, tree_rows,
+}
+import ../parts { Anchor }
 
 with test_tabs
 
@@ -48,4 +53,14 @@ test "the keys reorder siblings, which decides the one that's on top" {
   tab.press("alt+shift+up")
   expect tree_rows(tab) == ["Body", "-Hat", "-Arm", "--Tool"]
   expect on_stage(tab) == "-1,0 333.../333124/.....5"
+}
+
+test "the nearest attachment point is the nearest in the pose that's showing" {
+  var hooked = small_project()
+  hooked.rig.change_art(body, art => _ = art.add_anchor(Anchor { name: "hem", at: Point(2, 3) }))
+  tab = open_with(hooked)
+  tab.click("Point")
+  tab.drag(part_row("Tool"), part_row("Body"))
+  expect tab.has_text(css(".toast"), "Tool now hangs from Body › hem.")
+  expect on_stage(tab) == pointing
 }

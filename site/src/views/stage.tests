@@ -143,3 +143,32 @@ test "a change builds on a save that this tab slept through" {
   tab.click("Flip top to bottom")
   expect on_stage(tab) == "-1,-1 333/353"
 }
+
+test "a snap is made in the pose that's showing, or in every pose" {
+  tab = open_small()
+  stroke(tab, "#stage", [(2, 1), (2, 2)])
+  tab.press("s")
+  expect on_stage(tab) == at_rest
+  tab.click("Point")
+  expect on_stage(tab) == pointing
+
+  tab.click("Rest")
+  tab.click("In every pose")
+  tab.click("Snap to its attachment point")
+  tab.click("Point")
+  expect on_stage(tab) == at_rest
+}
+
+test "a part goes behind in every pose, and comes back to the front in just one" {
+  tab = open_small()
+  tab.click("In every pose")
+  stroke(tab, "#stage", [(0, 0)])
+  tab.press("b")
+  tab.click("In every pose")
+  tab.click("Point")
+  expect on_stage(tab) == "-1,0 333./3331/...2/..54"
+  tab.click("Draw behind its parent")
+  expect on_stage(tab) == pointing
+  tab.click("Rest")
+  expect on_stage(tab) == "-1,0 333.../333124/.....5"
+}

@@ -42,3 +42,24 @@ test "poses and costumes can be deleted, down to the last" {
   tab.click("Add, rename or delete a pose")
   expect tab.is_disabled("Delete Point")
 }
+
+test "the pose or costume that's deleted is the one that's showing" {
+  tab = open_small()
+  tab.click("Point")
+  tab.click("Party")
+  choose(tab, :pose, "Delete Point")
+  choose(tab, :costume, "Delete Party")
+  expect tab.texts(css(".choice")) == ["Rest", "Plain"] and on_stage(tab) == at_rest
+}
+
+test "renaming keeps the picture, and can't give two variants the same line of credits" {
+  tab = open_small()
+  tab.click("Point")
+  tab.click("Party")
+  choose(tab, :pose, "Rename Point…")
+  answer(tab, "Rest")
+  choose(tab, :costume, "Rename Party…")
+  answer(tab, "Plain")
+  expect tab.texts(css(".choice")) == ["Rest", "Rest 2", "Plain", "Plain 2"]
+  expect on_stage(tab) == "-1,0 333./333a/...b/..ed"
+}
