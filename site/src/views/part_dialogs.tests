@@ -86,3 +86,15 @@ test "a new part's artist is credited once, and a name with a comma is copied as
   tab.click("Copy these credits")
   expect tab.copied() == `Plain, Rest: "Silva, Ana", Bia, Davi`
 }
+
+test "a part for one costume is worn in the one that's showing" {
+  tab = open_small()
+  tab.click("Party")
+  tab.click("New part")
+  fill_in(tab, "Ball", "Eva")
+  tab.click("Wear it only in Party")
+  tab.click("Add")
+  expect tab.has_text(css("#credits"), "Eva")
+  tab.click("Plain")
+  expect on_stage(tab) == at_rest and not tab.has_text(css("#credits"), "Eva")
+}
