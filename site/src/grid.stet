@@ -74,13 +74,7 @@ pub fn Grid.dots(self) -> List<Dot> {
 
   var dots = List<Dot>()
   for y in 0..@height() {
-    invariant every dot in dots { shade_in(self, dot.at.x, dot.at.y) == dot.shade }
-    invariant every at: Point {
-      at.y >= y or shade_in(self, at.x, at.y) is none or any dot in dots { dot.at == at }
-    }
-
     for x in 0..@width() {
-      invariant every dot in dots { shade_in(self, dot.at.x, dot.at.y) == dot.shade }
       invariant every at: Point {
         at.y > y
           or (at.y == y and at.x >= x)

@@ -42,13 +42,7 @@ pub fn compose(project: Project, variant: Variant) -> Picture {
   for done, id in order {
     invariant is_painting_of(painted, project, variant, order[..done])
 
-    if project.is_worn(id, variant.costume) {
-      pixels = pixels_of(project, id, variant)
-      proof next_part_goes_on_top(painted, pixels, project, variant, order, done)
-      painted.append(pixels)
-    } else {
-      proof unworn_part_adds_nothing(painted, project, variant, order, done)
-    }
+    if project.is_worn(id, variant.costume) { painted.append(pixels_of(project, id, variant)) }
   }
 
   picture = Picture(painted)
@@ -76,13 +70,6 @@ pub fn pixels_of(project: Project, id: PartId, variant: Variant) -> List<Pixel> 
   pixels = dots.map(dot => {
     Pixel { at: frame.place(dot.at.minus(art.pivot)), part: id, color: ramp.color(dot.shade) }
   })
-
-  prove every index, dot in dots {
-    is_placed(pixels[index].at, project.rig, id, variant.pose, dot.at, art.pivot)
-      and pixels[index].part == id
-      and pixels[index].color
-        == project.ramps[inherited(project, variant.costume, id).ramp].shades[dot.shade - 1]
-  }
 
   proof dots_give_pixels(dots, pixels, project, variant, id)
   pixels

@@ -74,11 +74,8 @@ pub fn Raster.of(pixels: [Pixel], area: Area, scale: Int) -> Raster? {
         word(rgba, n) == enlarged(colors, area.width, scale, n % width, n / width)
       }
 
-      proof index_splits(y, x, width)
-      spec before = rgba
       color = colors[y / scale * area.width + x / scale]
       rgba.put_be32(color)
-      proof one_more_word(before, rgba, y * width + x, color)
     }
   }
 
@@ -90,11 +87,7 @@ pub fn Raster.of(pixels: [Pixel], area: Area, scale: Int) -> Raster? {
   } by {
     index_splits(y, x, width)
     in_table(x, y, width, height)
-    prove 0 <= x / scale < area.width and 0 <= y / scale < area.height
-    in_table(x / scale, y / scale, area.width, area.height)
     prove word(image.rgba, y * width + x) == enlarged(colors, area.width, scale, x, y)
-    prove colors[y / scale * area.width + x / scale]
-      == rgba_at(pixels, area.left + x / scale, area.top + y / scale)
   }
 
   image
@@ -114,23 +107,11 @@ fn row_by_row(pixels: [Pixel], area: Area) -> List<u32> {
 
   var colors = List.filled(area.width * area.height, u32(0))
   for done, Pixel { at, color, .. } in pixels {
-    invariant colors.size == area.width * area.height
     invariant every n in 0..colors.size {
       colors[n] == rgba_at(pixels[..done], area.left + n % area.width, area.top + n / area.width)
     }
 
-    proof index_splits(at.y - area.top, at.x - area.left, area.width)
     colors[(at.y - area.top) * area.width + at.x - area.left] = color.rgba
-  }
-
-  prove every y in 0..area.height {
-    every x in 0..area.width {
-      colors.get(y * area.width + x) is some(color)
-        and color == rgba_at(pixels, area.left + x, area.top + y)
-    }
-  } by {
-    index_splits(y, x, area.width)
-    in_table(x, y, area.width, area.height)
   }
 
   colors

@@ -5,7 +5,7 @@ import ./geometry { Point }
 import ./names
 import ./picture { Picture, Pixel, are_credited, compose, is_picture_of }
 import ./project { Project, Variant }
-import ./raster { Raster, fits_a_canvas, has_size_of, in_table, rgba_at, rgba_in }
+import ./raster { Raster, fits_a_canvas, has_size_of, rgba_at, rgba_in }
 
 part sheet/credits
 part proofs/sheet
@@ -107,21 +107,7 @@ pub fn Sheet.pixels(self) -> List<Pixel> {
   }
 
   var pixels = List<Pixel>()
-  for done, cell in @cells {
-    invariant every one in @cells[..done] {
-      every _, pixel in one.picture.visible {
-        any laid in pixels { is_laid_out(laid, @window, one.variant, pixel) }
-      }
-    }
-
-    invariant every laid in pixels {
-      any one in @cells {
-        any _, pixel in one.picture.visible { is_laid_out(laid, @window, one.variant, pixel) }
-      }
-    }
-
-    pixels.append(cell.laid_out(@window))
-  }
+  for cell in @cells { pixels.append(cell.laid_out(@window)) }
 
   pixels
 }
@@ -156,16 +142,6 @@ pub fn Sheet.image(self, scale: Int) -> Raster? {
   }
 
   (pixels, area) = (@pixels(), @area())
-  prove every laid in pixels { holds(area, laid.at) } by {
-    prove every n, cell in @cells {
-      every _, pixel in cell.picture.visible {
-        if is_laid_out(laid, @window, cell.variant, pixel) { holds(area, laid.at) }
-      }
-    } by {
-      cell_is_on_sheet(self, n, pixel.at, laid.at.x, laid.at.y)
-    }
-  }
-
   image = try Raster.of(pixels, area, scale)
   prove every n, cell in @cells { depicts(image, scale, @window, cell.variant, cell.picture) } by {
     prove every at: Point {

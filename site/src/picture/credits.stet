@@ -47,11 +47,8 @@ pub fn Picture.artists(self, project: Project, variant: Variant) -> List<Text> {
   artists = credits.map(credit => copy credit.artist)
   prove every id: PartId {
     is_seen(project, variant, id) == any _, pixel in @visible { pixel.part == id }
-  } by {
-    seen_parts_have_pixels(self, project, variant, id)
   }
 
-  prove every i in 0..credits.size { artists[i] == credits[i].artist }
   artists
 }
 

@@ -25,28 +25,6 @@ proof fn dots_give_pixels(
   }
 
   claim are_pixels_of(pixels, project, variant, id)
-
-  prove every index, pixel in pixels {
-    pixel.part == id and ink(project, variant, id, pixel.at) == pixel.color
-  } by {
-    prove source_of(project.rig, variant.pose, id, pixel.at)
-      == Source { x: dots[index].at.x, y: dots[index].at.y }
-  }
-
-  prove every at: Point {
-    if ink(project, variant, id, at) is not none {
-      any pixel in pixels { pixel.at == at }
-    }
-  } by {
-    spec source = source_of(project.rig, variant.pose, id, at)
-    prove 0 <= source.x < 32 and 0 <= source.y < 32
-    spec cell = Point { x: source.x, y: source.y }
-    prove shade_in(art.grid, cell.x, cell.y) is not none
-    prove any dot in dots { dot.at == cell }
-    prove every index, dot in dots {
-      if dot.at == cell { pixels[index].at == at }
-    }
-  }
 }
 
 // Whether these are all the pixels of the worn parts among `done`, from back to front.
@@ -74,35 +52,6 @@ spec fn is_painting_of(
           or is_under(project.rig, variant.pose, painted[i].part, painted[j].part)
       }
     }
-}
-
-proof fn next_part_goes_on_top(
-  painted: [Pixel],
-  pixels: [Pixel],
-  project: Project,
-  variant: Variant,
-  order: [PartId],
-  done: Size,
-) {
-  require done < order.size and is_back_to_front(project.rig, variant.pose, order)
-  require is_painting_of(painted, project, variant, order[..done])
-  require wears(project, variant.costume, order[done])
-    and are_pixels_of(pixels, project, variant, order[done])
-  claim is_painting_of(painted + pixels, project, variant, order[..done + 1])
-
-  prove every pixel in painted { is_under(project.rig, variant.pose, pixel.part, order[done]) }
-}
-
-proof fn unworn_part_adds_nothing(
-  painted: [Pixel],
-  project: Project,
-  variant: Variant,
-  order: [PartId],
-  done: Size,
-) {
-  require done < order.size and is_painting_of(painted, project, variant, order[..done])
-  require not wears(project, variant.costume, order[done])
-  claim is_painting_of(painted, project, variant, order[..done + 1])
 }
 
 // Where in the list the last pixel at a place is, or -1.
@@ -178,11 +127,6 @@ proof fn last_painted_is_seen(
 proof fn seen_parts_have_pixels(picture: Picture, project: Project, variant: Variant, id: PartId) {
   require is_picture_of(picture, project, variant)
   claim is_seen(project, variant, id) == any _, pixel in picture.visible { pixel.part == id }
-
-  prove every at, pixel in picture.visible { shows(project, variant, pixel.part, at) }
-  prove every at: Point {
-    if shows(project, variant, id, at) { picture.visible.get(at)?.part == id }
-  }
 }
 
 proof fn inherits_alike(a: Project, in_a: Variant, b: Project, in_b: Variant, id: PartId) {

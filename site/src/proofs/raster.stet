@@ -10,12 +10,7 @@ spec fn enlarged(colors: [u32], width: Int, scale: Int, x: Int, y: Int) -> Int {
   if 0 <= n < colors.size { Int(colors[n]) } else { -1 }
 }
 
-proof fn one_more_word(before: [u8], after: [u8], count: Int, color: u32) {
-  require before.size == 4 * count and after == before + big_endian_bytes(Int(color), 4)
-  claim word(after, count) == color and every n in 0..count { word(after, n) == word(before, n) }
-}
-
-pub proof fn in_table(x: Int, y: Int, width: Int, height: Int) {
+proof fn in_table(x: Int, y: Int, width: Int, height: Int) {
   require 0 <= x < width and 0 <= y < height
   claim 0 <= y * width + x < width * height
 }

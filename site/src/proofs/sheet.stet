@@ -1,17 +1,6 @@
 // Why no cell of the sheet spills into another.
 part of sheet
 
-proof fn cell_is_on_sheet(sheet: Sheet, n: Size, at: Point, x: Int, y: Int) {
-  require n < sheet.cells.size and holds(sheet.window, at)
-  require is_spot(x, y, sheet.window, sheet.cells[n].variant, at)
-  claim 0 <= x < sheet.columns * sheet.window.width and 0 <= y < sheet.rows * sheet.window.height
-
-  spec variant = sheet.cells[n].variant
-  prove variant.pose < sheet.columns and variant.costume < sheet.rows
-  in_table(at.x - sheet.window.left, variant.pose, sheet.window.width, sheet.columns)
-  in_table(at.y - sheet.window.top, variant.costume, sheet.window.height, sheet.rows)
-}
-
 proof fn spots_differ(sheet: Sheet, n: Size, at: Point, other: Size, there: Point, x: Int, y: Int) {
   require n < sheet.cells.size and holds(sheet.window, at)
   require other < sheet.cells.size and holds(sheet.window, there)
@@ -19,6 +8,7 @@ proof fn spots_differ(sheet: Sheet, n: Size, at: Point, other: Size, there: Poin
   require is_spot(x, y, sheet.window, sheet.cells[other].variant, there)
   claim n == other and at == there
 
+  // Dividing a spot by the window's size gives back its column and its row.
   spec window = sheet.window
   index_splits(sheet.cells[n].variant.pose, at.x - window.left, window.width)
   index_splits(sheet.cells[other].variant.pose, there.x - window.left, window.width)
@@ -47,6 +37,7 @@ proof fn no_other_cell_reaches(sheet: Sheet, pixels: [Pixel], n: Size, at: Point
   prove every laid in pixels {
     if laid.at.x == x and laid.at.y == y { visible.get(at)?.color == laid.color }
   } by {
+    // Whichever cell laid a pixel on this spot is this cell.
     prove every other, cell in sheet.cells {
       every there, pixel in cell.picture.visible {
         if is_laid_out(laid, sheet.window, cell.variant, pixel) {
@@ -56,9 +47,5 @@ proof fn no_other_cell_reaches(sheet: Sheet, pixels: [Pixel], n: Size, at: Point
     } by {
       spots_differ(sheet, n, at, other, there, x, y)
     }
-  }
-
-  prove if visible.has(at) {
-    any laid in pixels { laid.at.x == x and laid.at.y == y }
   }
 }

@@ -31,14 +31,7 @@ proof fn under_a_root(rig: Rig, roots: [PartId], id: PartId) {
   decreases rig.parts[id].depth
   claim in_branches(rig, id, roots)
 
-  if rig.parts[id].joint is some(joint) {
-    under_a_root(rig, roots, joint.parent)
-    prove every root in roots {
-      if in_branch(rig, joint.parent, root) { in_branch(rig, id, root) }
-    }
-  } else {
-    prove roots.has(id) and in_branch(rig, id, id)
-  }
+  if rig.parts[id].joint is some(joint) { under_a_root(rig, roots, joint.parent) }
 }
 
 // The child of `top` whose branch has `id`.
@@ -80,7 +73,6 @@ proof fn branches_stack_as_siblings(
   claim is_under(rig, pose, a, b) and a != b
 
   prove rig.parts[low].depth == rig.parts[high].depth and low != high
-  prove rig.parts.has(a) and rig.parts.has(b)
 
   (first, second) = (rig.parts[a], rig.parts[b])
   if first.depth > second.depth and first.joint is some(joint) {
@@ -128,8 +120,6 @@ proof fn next_branch_goes_on_top(
       branches_stack_as_siblings(rig, pose, tops[i], tops[at], a, b)
     }
   }
-
-  joined_back_to_front(rig, pose, painted, branch)
 }
 
 proof fn around_their_parent(

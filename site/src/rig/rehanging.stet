@@ -202,18 +202,11 @@ fn Rig.reordered_siblings(self, id: PartId, sibling: PartId?) -> List<PartId> {
 
   var ids = @children(@parts[id].parent()).filter(other => other != id)
   spec others = ids
-  prove every other: PartId {
-    others.has(other) == (other != id and is_child(self, other, @parts[id].joint?.parent))
-  }
-
   prove every j in 0..others.size {
     every i in 0..j { is_listed_before(self, others[i], others[j]) }
   }
 
   at = ids.find_where(other => other == sibling) else ids.size
-  prove every i in 0..others.size { others[i] != id }
-  prove every i in 0..at { goes_before(self, id, sibling, others[i], id) }
-  prove every i in at..others.size { goes_before(self, id, sibling, id, others[i]) }
   ids.insert(at, id)
   ids
 }

@@ -46,7 +46,6 @@ pub fn Rig.paint_order(self, pose: Size) -> List<PartId> {
 
   roots = @children(none)
   prove every id, _ in @parts { in_branches(self, id, roots) } by { under_a_root(self, roots, id) }
-  prove is_back_to_front(self, pose, roots)
   @painted_branches(roots, pose)
 }
 
@@ -90,6 +89,7 @@ fn Rig.painted_branches(self, tops: [PartId], pose: Size) -> List<PartId> {
 
   var painted = List<PartId>()
   for at, top in tops {
+    // The branches so far are all there, and in order.
     invariant every id: PartId { painted.has(id) == in_branches(self, id, tops[..at]) }
     invariant is_back_to_front(self, pose, painted)
 
