@@ -28,25 +28,34 @@ The browser keeps one project. The project menu downloads it as a file for anoth
 
 ## The rules it keeps
 
+The proofs run from a project's tree and characters to the bytes of an image and the text of the credits. They stop where the page takes over: which part, pose and costume a control hands to a rule, and what's then drawn or downloaded, are only tested.
+
 | Rule | Proved | Only tested |
 |-|-|-|
-| Every part lands on whole pixels. | Each drawn cell of a part becomes one pixel, at the whole numbers that its parents' offsets, flips and turns give. No two cells of a part land together. | Reading cells from the characters, and drawing pixels on the screen and the sheet. |
+| Every part lands on whole pixels. | Each digit of a part's grid becomes one pixel, at the whole numbers that its parents' offsets, flips and turns give. No two cells of a part land together. | Turning typed text and strokes into a grid, and drawing pixels on the screen. |
 | Flipping twice restores the identical picture. | A flip mirrors the part's whole branch about its pivot, and moves nothing else. Two flips give back the identical tree, from which every picture is composed. | That the buttons and keys make that flip. |
-| Moving a part to a new parent with its position held shifts none of its pixels. | No pixel of any part shifts, in any pose. The move is refused just when the new parent is in the part's own branch, and nothing changes then. | That a drop or a pick names the right parent. |
-| Credits name exactly the artists whose pixels are visible. | The visible pixel at each place is the last one painted there. The credits name each artist who has one, once, and nobody else. | The order of painting, which parts a costume wears, and the credits' pixel counts and part names. |
+| Moving a part to a new parent with its position held shifts none of its pixels. | No pixel of any part shifts, in any pose. The tree refuses the move just when the new parent is in the part's own branch, and nothing changes then. Rehanging keeps the part behind its parent in the same poses, and neither that nor reordering makes two other siblings change places. | That a drop or a pick names the right parent, point and place among siblings. |
+| Credits name exactly the artists whose pixels are visible. | A variant's credits name each artist who has a part that shows, once, and nobody else. The text to download has a line of those names for every variant. | The order of the names, their pixel counts and part names, and that the text can't be misread. |
+| A picture is what the tree and the costume say. | At each place, it shows the frontmost of the worn parts that have a pixel there, in the ramp that this part inherits. It's empty where there's none. A part is worn unless the costume leaves off it or a part above it. The stacking and the ramps go by the rules below. | |
+| The sheet has every variant, whole. | Each byte of the sheet's image, and of one variant's, is that picture's color or else transparent. Nothing is cut off, and no cell spills into another. An image is refused just when it would be over 4096 px on a side. | That the margin is one pixel, and the PNG that the browser makes of those bytes. |
+| A change to one pose or costume leaves the others alone. | Moving, snapping or sending a part behind in one pose leaves the others as they were, and so does adding or deleting a pose. The same goes for costumes, when one is dressed, added or deleted. A new one is a copy. A variant whose pose and costume are as they were looks the same, unless a ramp has changed. | That no two have the same name. |
+| Hidden parts and merging neighbors are pointed out. | A part is reported as hidden just when it's painted and shows nowhere. Two parts are reported as merging just when visible pixels of theirs share a side and look alike. | Which colors look alike, and a seam's length, marks and place in the list. |
 
-It's also proved that a part is reported as hidden just when it's painted and none of its pixels is visible, that the tree has no loop and no missing parent or attachment point, and that a ramp's shades are in order of luma.
+It's also proved that the tree has no loop and no missing parent or attachment point, that deleting a part removes just its branch and leaves the rest dressed as it was, and that a ramp's shades are in order of luma.
 
-Finding merged colors, inheriting ramps, Undo, saving, files, going from a field to a picture, and all that the page shows are only tested. `session.tests` compares random edits with a slow model, `typing.tests` tries each kind of field against clicks, drags and touches, and the page tests read the drawings back pixel by pixel. For a PNG, the tests cover the bytes given to the browser's encoder and the size of the result. No test can hold a color picker open, so keeping its shade on a click outside was only tried by hand.
+Some rules are checked at run time, on each save and each file that's opened: colors are opaque, each part has an artist, and no offset or id is over a million. The proofs say nothing of a call that panics, as one would if a number overflowed. Opaque colors are what make the frontmost pixel the only visible one.
+
+Undo, saving, files, editing points and ramps, going from a field to a picture, and all that the page shows are only tested. `session.tests` makes random edits to parts, points, poses and costumes, and compares the pixels, colors, credits, hidden parts, merges and sheet with the slow model in `model.tests`. `sheet.tests` reads the credits' text back, with awkward names in it. `typing.tests` tries each kind of field against clicks, drags and touches, and the page tests read the drawings and the downloaded PNGs back pixel by pixel. No test can hold a color picker open, so keeping its shade on a click outside was only tried by hand.
 
 ## Where the brief was silent
 
 - A part has one artist. Typed names that differ only in case count as one person.
+- In the credits' text, a name with a comma, a colon, a quote or a control character is written as a JSON string, and so is the name Nobody. So `"Silva, Ana", Bia` is two artists. The title takes one line.
 - A shade in an open color picker counts as typing.
 - In the small picture, a click where the chosen point was showing puts it there, even if a number has just been typed for it.
-- A ramp has five shades. The nearest ramp up the tree wins, and a part with none takes the project's first.
+- A ramp has five shades. The nearest ramp up the tree wins, a costume's choice for a part beats that part's own, and a part with none takes the project's first.
 - Parts can turn by quarters as well as flip.
-- A branch is painted as a whole, behind its parent or in front. Of two siblings on the same side, the one lower in the tree is in front.
+- A branch is painted as a whole, behind its parent or in front. Of two siblings on the same side, the one lower in the tree is in front. The same goes for parts that stand by themselves.
 - A held part keeps its position, and inherits the rest from its new parent. So it may change color, cover other parts, or be left off with that parent.
 - A part that's empty or left off isn't called hidden.
 - Two parts merge wherever their visible pixels share a side, and are less than 0.04 apart in Oklab.
@@ -54,7 +63,7 @@ Finding merged colors, inheriting ramps, Undo, saving, files, going from a field
 
 ## The code
 
-In site/src, the files at the top, with rig/, picture/ and proofs/, are the rules, and have no vars or views, apart from app.stet. Start with geometry.stet, rig.stet and picture.stet. state/ has what the page remembers, views/ has what it draws, and sample/ has the first project.
+In site/src, the files at the top, with rig/, picture/, sheet/ and proofs/, are the rules, and have no vars or views, apart from app.stet. Start with geometry.stet, rig.stet and picture.stet. picture/seen.stet says what it means for a part to show. state/ has what the page remembers, views/ has what it draws, and sample/ has the first project.
 
 The page uses Stet's look, icons, tree_view, panes, data_table, zoomable, code_view, undo and uploads' file button, and its dialogs, toasts, tabs, menus, tooltips, shortcuts and combobox. It leaves out these:
 
