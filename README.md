@@ -36,14 +36,14 @@ The proofs run from a project's tree and characters to the bytes of an image and
 | Flipping twice restores the identical picture. | A flip mirrors the part's whole branch about its pivot, and moves nothing else. Two flips give back the identical tree, from which every picture is composed. | That the buttons and keys make that flip. |
 | Moving a part to a new parent with its position held shifts none of its pixels. | No pixel of any part shifts, in any pose. The tree refuses the move just when the new parent is in the part's own branch, and nothing changes then. Rehanging keeps the part behind its parent in the same poses, and neither that nor reordering makes two other siblings change places. | That a drop or a pick names the right parent, point and place among siblings. |
 | Credits name exactly the artists whose pixels are visible. | A variant's credits name each artist who has a part that shows, once, and nobody else. The text to download has a line of those names for every variant. | The order of the names, their pixel counts and part names, and that the text can't be misread. |
-| A picture is what the tree and the costume say. | At each place, it shows the frontmost of the worn parts that have a pixel there, in the ramp that this part inherits. It's empty where there's none. A part is worn unless the costume leaves off it or a part above it. The stacking and the ramps go by the rules below. | |
+| A picture is what the tree and the costume say. | At each place, it shows the frontmost of the worn parts that have a pixel there, in the ramp that this part inherits. It's empty where there's none. A part is worn unless the costume leaves off it or a part above it. The stacking and the ramps go by the rules below. | That the stage and the small pictures draw it. |
 | The sheet has every variant, whole. | Each byte of the sheet's image, and of one variant's, is that picture's color or else transparent. Nothing is cut off, and no cell spills into another. An image is refused just when it would be over 4096 px on a side. | That the margin is one pixel, and the PNG that the browser makes of those bytes. |
-| A change to one pose or costume leaves the others alone. | Moving, snapping or sending a part behind in one pose leaves the others as they were, and so does adding or deleting a pose. The same goes for costumes, when one is dressed, added or deleted. A new one is a copy. A variant whose pose and costume are as they were looks the same, unless a ramp has changed. | That no two have the same name. |
+| A change to one pose or costume leaves the others alone. | Moving, snapping or sending a part behind in one pose leaves the others as they were, and so does adding or deleting a pose. The same goes for costumes, when one is dressed, added or deleted. A new one is a copy. A variant looks the same for as long as its pose, its costume, the parts and the ramps stay as they are. | That no two have the same name. |
 | Hidden parts and merging neighbors are pointed out. | A part is reported as hidden just when it's painted and shows nowhere. Two parts are reported as merging just when visible pixels of theirs share a side and look alike. | Which colors look alike, and a seam's length, marks and place in the list. |
 
 It's also proved that the tree has no loop and no missing parent or attachment point, that deleting a part removes just its branch and leaves the rest dressed as it was, and that a ramp's shades are in order of luma.
 
-Some rules are checked at run time, on each save and each file that's opened: colors are opaque, each part has an artist, and no offset or id is over a million. The proofs say nothing of a call that panics, as one would if a number overflowed. Opaque colors are what make the frontmost pixel the only visible one.
+Some rules are checked at run time, on each change and each file that's opened: colors are opaque, each part has an artist, and no offset or id is over a million. The proofs say nothing of a call that panics, as one would if a number overflowed. Opaque colors are what make the frontmost pixel the only visible one.
 
 Undo, saving, files, editing points and ramps, going from a field to a picture, and all that the page shows are only tested. `session.tests` makes random edits to parts, points, poses and costumes, and compares the pixels, colors, credits, hidden parts, merges and sheet with the slow model in `model.tests`. `sheet.tests` reads the credits' text back, with awkward names in it. `typing.tests` tries each kind of field against clicks, drags and touches, and the page tests read the drawings and the downloaded PNGs back pixel by pixel. No test can hold a color picker open, so keeping its shade on a click outside was only tried by hand.
 
