@@ -5,6 +5,15 @@ spec fn in_branches(rig: Rig, id: PartId, tops: [PartId]) -> Bool {
   any top in tops { in_branch(rig, id, top) }
 }
 
+// The one of `tops` whose branch has `id`. Naming it spares the prover a long search.
+spec fn top_of(rig: Rig, tops: [PartId], id: PartId) -> PartId {
+  opaque
+
+  claim if in_branches(rig, id, tops) { tops.has(result) and in_branch(rig, id, result) }
+
+  tops.first_where(top => in_branch(rig, id, top)) else id
+}
+
 spec fn are_siblings(rig: Rig, ids: [PartId]) -> Bool {
   every a in ids {
     rig.parts.get(a) is some(part) and every b in ids { is_child(rig, b, part.joint?.parent) }
@@ -114,11 +123,10 @@ proof fn next_branch_goes_on_top(
   prove every a in painted {
     every b in branch { is_under(rig, pose, a, b) }
   } by {
-    prove every i in 0..at {
-      if in_branch(rig, a, tops[i]) { is_under(rig, pose, a, b) }
-    } by {
-      branches_stack_as_siblings(rig, pose, tops[i], tops[at], a, b)
-    }
+    prove painted.has(a) and branch.has(b)
+    spec low = top_of(rig, tops[..at], a)
+    prove is_under(rig, pose, low, tops[at])
+    branches_stack_as_siblings(rig, pose, low, tops[at], a, b)
   }
 }
 
@@ -150,31 +158,20 @@ proof fn around_their_parent(
   claim is_back_to_front(rig, pose, back + [id] + front)
 
   prove every a in back { in_branch(rig, a, id) and is_under(rig, pose, a, id) } by {
-    prove every child in behind {
-      if in_branch(rig, a, child) { in_branch(rig, a, id) and is_under(rig, pose, a, id) }
-    } by {
-      branch_is_on_one_side(rig, pose, id, child, a)
-    }
+    prove back.has(a)
+    branch_is_on_one_side(rig, pose, id, top_of(rig, behind, a), a)
   }
 
   prove every b in front { in_branch(rig, b, id) and is_under(rig, pose, id, b) } by {
-    prove every child in in_front {
-      if in_branch(rig, b, child) { in_branch(rig, b, id) and is_under(rig, pose, id, b) }
-    } by {
-      branch_is_on_one_side(rig, pose, id, child, b)
-    }
+    prove front.has(b)
+    branch_is_on_one_side(rig, pose, id, top_of(rig, in_front, b), b)
   }
 
   prove every a in back {
     every b in front { is_under(rig, pose, a, b) }
   } by {
-    prove every low in behind {
-      every high in in_front {
-        if in_branch(rig, a, low) and in_branch(rig, b, high) { is_under(rig, pose, a, b) }
-      }
-    } by {
-      branches_stack_as_siblings(rig, pose, low, high, a, b)
-    }
+    prove back.has(a) and front.has(b)
+    branches_stack_as_siblings(rig, pose, top_of(rig, behind, a), top_of(rig, in_front, b), a, b)
   }
 
   prove every other: PartId {
