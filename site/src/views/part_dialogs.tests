@@ -98,3 +98,14 @@ test "a part for one costume is worn in the one that's showing" {
   tab.click("Plain")
   expect on_stage(tab) == at_rest and not tab.has_text(css("#credits"), "Eva")
 }
+
+test "a pasted name with a character that can't be seen is still the same artist" {
+  tab = open_small()
+  tab.click(part_row("Arm"))
+  tab.click("Change name or artist")
+  fill_in(tab, "Arm", "\u{200b}")
+  expect tab.is_disabled("Save")
+  fill_in(tab, "Arm", "\u{202a}Ana\u{202c}")
+  tab.click("Save")
+  expect tab.texts(css("#credits strong")) == ["Ana", "Caio", "Davi"]
+}

@@ -1,7 +1,8 @@
 import test_tabs { BrowserTab, css, open_blank_tab, open_tab, role }
-import ../fixtures { body }
+import ../fixtures { arm, body }
 import ../geometry { Point }
 import ../page_helpers { at_rest, on_stage, open_small, open_with, small_project }
+import ../project_file
 
 with test_tabs
 
@@ -66,4 +67,13 @@ test "a change that couldn't be read back is refused, so the project still opens
   expect tab.is_visible("That change is out of range, so it wasn't made.")
   tab.reload()
   expect on_stage(tab) == "999999,0 353.../333124/.....5"
+}
+
+test "an artist whom a file spells in two ways is credited once" {
+  var sent = small_project()
+  sent.rig.change_art(arm, art => art.artist = "ana")
+  tab = open_tab("/")
+  open_file(tab, "sent.json", project_file.write(sent))
+  tab.click("Replace")
+  expect tab.texts(css("#credits li")) == ["Ana Arm, Body 7 px", "Caio Tool 2 px", "Davi Hat 1 px"]
 }
