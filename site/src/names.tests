@@ -1,0 +1,61 @@
+// Spells a few names in many ways, and has them typed or sent in a file.
+import ./fixtures { drawn, dressed }
+import ./project { Project }
+import ./project_file
+import ./rig { Rig }
+
+// Each row is one name. An accent makes it another.
+const first_names = [["Zé", "zé", "ZE\u{301}"], ["Ze", "ze", "ZE"], ["Ana", "aNA", "A\u{ad}na"]]
+const gaps = [" ", "  ", "\u{a0}", "\t", "\n", "\u{2028}", "\u{85}", " \u{200b} "]
+const margins = ["", " ", "\u{feff}", "\u{202e}", "\u{2060}", "\u{7f}", "\u{200b}", "\u{0}"]
+
+type OfThree = Int where 0 <= it < 3
+type OfEight = Int where 0 <= it < 8
+
+data Spelling { person: OfThree, letters: OfThree, gap: OfEight, before: OfEight, after: OfEight }
+
+fn Spelling.text(self) -> Text {
+  "{margins[@before]}{first_names[@person][@letters]}{gaps[@gap]}Luz{margins[@after]}"
+}
+
+fn opened(sent: Project) -> Project {
+  project_file.read(project_file.write(sent)) else panic("the file should open")
+}
+
+// Such a character could start a line of the credits, or turn the rest of one around.
+fn is_plain(name: Str) -> Bool {
+  for character in name.chars {
+    if character.is_unsafe_to_print() { return false }
+  }
+
+  not name.is_blank()
+}
+
+test "two typed names match just when they're one person's" (a: Spelling, b: Spelling) {
+  (some(first), some(second)) = (tidy(a.text()), tidy(b.text())) else panic("neither is blank")
+  expect (find(first, [second]) is not none) == (a.person == b.person)
+  expect is_plain(first) and tidy(first) == first
+}
+
+test "a name that can't be seen is blank" (before: OfEight, gap: OfEight, after: OfEight) {
+  expect tidy("{margins[before]}{gaps[gap]}{margins[after]}") is none
+}
+
+test "a file's parts have the same artist just when one person drew them" (all: List<Spelling>) {
+  var rig = Rig("Rest")
+  for spelling in all {
+    _ = rig.add(drawn(spelling.text(), spelling.text(), "1"), none)
+  }
+
+  project = opened(dressed(rig))
+  arts = project.rig.parts.map((_, part) => copy part.art)
+  for i, a in all {
+    expect is_plain(arts[i].name) and is_plain(arts[i].artist)
+    expect find(a.text(), [arts[i].artist]) is not none
+    for j, b in all {
+      expect (arts[i].artist == arts[j].artist) == (a.person == b.person)
+    }
+  }
+
+  expect opened(project) == project
+}
