@@ -3,15 +3,33 @@ import unicode
 
 pub const max_length = 40
 
-// Gives none for a name that's blank.
+// Puts a name on one line, with single spaces. Gives none if nothing in it can be seen.
 pub fn tidy(typed: Str) -> Text? {
-  name = unicode.trim(typed).words().list().join(" ")
-  if name.is_empty() { none } else { name }
+  if key_of(typed).is_empty() { none } else { words_of(typed, _ => true) }
 }
 
-// The known name that differs from this one at most in case, or in how its accents were typed.
+// Two names have the same key if they differ only in case, in spacing, in characters that can't be
+// seen, or in how their accents were typed.
+pub fn key_of(name: Str) -> Text {
+  unicode.name_key(words_of(name, character => not unicode.is_default_ignorable(character)))
+}
+
+// Control characters, and marks that change the direction of text, are never kept.
+fn words_of(text: Str, keeps: fn(Char) -> Bool) -> Text {
+  var kept = ""
+  for character in text.chars {
+    if character.is_space() or (keeps(character) and not character.is_unsafe_to_print()) {
+      kept.push_char(character)
+    }
+  }
+
+  unicode.words(kept).join(" ")
+}
+
+// The known name that has the same key as this one.
 pub fn find(name: Str, known: [Text]) -> Text? {
-  known.first_where(other => unicode.name_key(other) == unicode.name_key(name))
+  wanted = key_of(name)
+  known.first_where(other => key_of(other) == wanted)
 }
 
 // Adds a number if the name is taken.

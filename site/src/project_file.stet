@@ -2,6 +2,7 @@
 import json
 import ./geometry { Point }
 import ./grid { max_side }
+import ./mending { mend }
 import ./parts { Part }
 import ./project { Project }
 
@@ -12,8 +13,10 @@ pub fn write(project: Project) -> Text { json.encode(project) }
 
 // Decoding tests each type's own rules, such as that the tree has no loop.
 pub fn read(text: Str) -> Project? {
-  project = try json.try_decode<Project>(text)
-  if is_acceptable(project) { project } else { none }
+  var project = try json.try_decode<Project>(text)
+  if not is_acceptable(project) { return none }
+  mend(edit project)
+  project
 }
 
 // The page saves only what passes this, so it can always open its own work again.

@@ -36,7 +36,7 @@ pub fn Cell.credit_line(self) -> Text {
   "{quoted_if_unclear(@costume)}, {quoted_if_unclear(@pose)}: {@artist_list()}"
 }
 
-// A line for each cell, under the title. A title from a file may have line breaks, which go.
+// A line for each cell, under the title, which takes one line.
 pub fn Sheet.credits_text(self, title: Str) -> Text {
   spec heading = "{names.tidy(title) else ""}\n\n"
   claim result == heading.bytes + @cells.flat_map(cell => written_line(cell) + "\n".bytes)

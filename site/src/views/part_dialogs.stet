@@ -1,5 +1,4 @@
 // The forms that add a part, and that change its name or its artist.
-import unicode
 import widgets/combobox { Combobox }
 import ../names
 import ../parts { Art, Joint, PartId }
@@ -51,7 +50,7 @@ pub view RelabelDialog(id: PartId, art: Art, on.close) {
 
 view LabelFields(edit label: Label) {
   live suggestions = cast.artists().filter(artist => {
-    artist != @label.artist and unicode.name_key(artist).contains(unicode.name_key(@label.artist))
+    artist != @label.artist and names.key_of(artist).contains(names.key_of(@label.artist))
   })
 
   <label>"Name" <input value={edit @label.name} maxlength={names.max_length} autofocus/></label>
