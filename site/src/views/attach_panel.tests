@@ -79,3 +79,10 @@ test "dragging a point that isn't the chosen one moves only that" {
   expect tab.is_checked("Place pivot")
   expect (tab.value("Column of pivot"), tab.value("Column of tip")) == ("2", "3")
 }
+
+test "a point that's named pivot can be told from the pivot" {
+  tab = open_at("Body")
+  tab.type("Name of tip", "pivot")
+  tab.click(part_row("Arm"))
+  expect tab.texts(css("option"))[..2] == ["Body › pivot 2", "Body › pivot"]
+}

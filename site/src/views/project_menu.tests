@@ -77,3 +77,14 @@ test "an artist whom a file spells in two ways is credited once" {
   tab.click("Replace")
   expect tab.texts(css("#credits li")) == ["Ana Arm, Body 7 px", "Caio Tool 2 px", "Davi Hat 1 px"]
 }
+
+test "two poses that a file names alike get their own lines of credits" {
+  var sent = small_project()
+  sent.rig.rename_pose(1, "Rest")
+  tab = open_tab("/")
+  open_file(tab, "sent.json", project_file.write(sent))
+  tab.click("Replace")
+  tab.click("All variants")
+  expect tab.texts(css(".opener"))
+    == ["Plain, Rest", "Plain, Rest 2", "Party, Rest", "Party, Rest 2"]
+}
