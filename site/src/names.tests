@@ -1,7 +1,12 @@
 // Spells a few names in many ways, and has them typed or sent in a file.
-import ./fixtures { drawn, dressed }
+import ./axis { Axis }
+import ./fields { Field }
+import ./fixtures { body, drawn, dressed, figure, grays }
+import ./geometry { Point }
+import ./parts { Anchor }
 import ./project { Project }
 import ./project_file
+import ./ramp { Ramp }
 import ./rig { Rig }
 
 // Each row is one name. An accent makes it another.
@@ -58,4 +63,66 @@ test "a file's parts have the same artist just when one person drew them" (all: 
   }
 
   expect opened(project) == project
+}
+
+const labels = ["Rest", "REST", " Rest\u{200b}", "Rest 2", "Pivot", "pivot 2", "", "Unnamed"]
+
+// Adds a pose, a costume, a ramp and a point for each label, as only a file could.
+fn with_rows(chosen: [OfEight]) -> Project {
+  var project = dressed(figure())
+  for name in chosen.map(it => labels[it]) {
+    project.rig.add_pose(name, 0)
+    project.add_costume(name, 0)
+    _ = project.add_ramp(Ramp(name, project.ramps[grays].shades))
+    project.rig.change_art(body, art => _ = art.add_anchor(Anchor { name, at: Point {} }))
+  }
+
+  project
+}
+
+// Each list that a person picks from by name.
+fn lists_in(project: Project) -> List<List<Text>> {
+  art = project.rig.parts[body].art
+  [
+    Axis.pose.names_in(project),
+    Axis.costume.names_in(project),
+    project.ramps.map((_, ramp) => copy ramp.name),
+    art.points().reversed().map(point => art.name_of(point)),
+  ]
+}
+
+fn expect_apart(project: Project) {
+  for list in lists_in(project) {
+    expect list.all(name => tidy(name) == name)
+    expect Set.of(list.map(name => unicode.lower(name))).size == list.size
+  }
+}
+
+test "a file's rows all get names of their own, and keep those they had" (chosen: List<OfEight>) {
+  sent = with_rows(chosen)
+  project = opened(sent)
+  expect_apart(project)
+  for at, before in lists_in(sent) {
+    after = lists_in(project)[at]
+    expect after.size == before.size
+    for name in before.filter_map(it => tidy(it)) { expect find(name, after) is not none }
+  }
+
+  expect opened(project) == project
+}
+
+test "no typing gives two rows one name" (chosen: List<OfEight>) {
+  var project = dressed(figure())
+  for name in chosen.filter_map(it => tidy(labels[it])) {
+    for axis in Axis.all {
+      axis.add(edit project, name, 0)
+      axis.rename(edit project, 0, name)
+    }
+
+    for field in [Field.point_name(body, 1), :ramp_name(1), :ramp_name(2)] {
+      field.enter(edit project, name)
+    }
+
+    expect_apart(project)
+  }
 }
