@@ -51,6 +51,7 @@ Undo, saving, files, editing points and ramps, going from a field to a picture, 
 
 - A part has one artist. Names that differ only in case, spacing or invisible characters count as one person, whether they're typed or come in a file. The first spelling is kept.
 - A name takes one line, and loses any control characters. In a file, one with nothing to see becomes Unnamed, though a file with a blank artist is refused.
+- No two poses, costumes, ramps or points of a part have the same name, and no point is called pivot. A name that's taken gets a number, even in a file.
 - In the credits' text, a name with a comma, a colon, a quote or a control character is written as a JSON string, and so is the name Nobody. So `"Silva, Ana", Bia` is two artists. The title takes one line.
 - A shade in an open color picker counts as typing.
 - In the small picture, a click where the chosen point was showing puts it there, even if a number has just been typed for it.

@@ -22,8 +22,7 @@ pub fn Field.enter(self, edit project: Project, typed: Str) {
 
   match self {
     :point_name(part, anchor) => project.rig.change_art(part, art => {
-      others = art.anchors.filter((other, _) => other != anchor).map((_, other) => copy other.name)
-      art.anchors[anchor].name = names.unused(text, others)
+      art.anchors[anchor].name = names.unused(text, art.taken_names(except: anchor))
     })
     :column(part, anchor) => if coordinate(text) is some(x) {
       project.rig.change_art(part, art => art.place(anchor, Point(x, art.cell_of(anchor).y)))

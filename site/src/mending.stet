@@ -3,13 +3,24 @@
 import ./names
 import ./parts { Art }
 import ./project { Project }
+import ./ramp { Ramp }
 
 pub fn mend(edit project: Project) {
   project.title = tidied(project.title)
   mend_parts(edit project)
+  for pose, name in told_apart(project.rig.poses) { project.rig.rename_pose(pose, name) }
+  for costume, name in told_apart(project.costumes.map(it => copy it.name)) {
+    project.rename_costume(costume, name)
+  }
+
+  for at, name in told_apart(project.ramps.map((_, ramp) => copy ramp.name)) {
+    id = project.ramps.key_at(at)
+    project.set_ramp(id, Ramp(name, project.ramps[id].shades))
+  }
 }
 
 fn tidied(name: Str) -> Text { names.tidy(name) else "Unnamed" }
+fn told_apart(given: [Text]) -> List<Text> { names.apart(given.map(name => tidied(name))) }
 
 // An artist keeps the spelling that their first part has.
 fn mend_parts(edit project: Project) {
@@ -17,7 +28,10 @@ fn mend_parts(edit project: Project) {
   for id, part in copy project.rig.parts {
     written = tidied(part.art.artist)
     artist = copy spellings.get_or_insert(names.key_of(written), written)
-    art = Art { ..part.art, name: tidied(part.art.name), artist }
+    var art = Art { ..part.art, name: tidied(part.art.name), artist }
+    point_names = told_apart(art.taken_names())
+    for at, anchor in art.anchors.keys() { art.anchors[anchor].name = point_names[at + 1] }
+
     if art != part.art {
       project.rig.set_art(id, art) catch _ { panic("mending removes no point") }
     }

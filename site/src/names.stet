@@ -33,9 +33,23 @@ pub fn find(name: Str, known: [Text]) -> Text? {
 }
 
 // Adds a number if the name is taken.
-pub fn unused(name: Str, taken: [Text]) -> Text {
+pub fn unused(name: Str, taken: [Text]) -> Text { numbered(name, Set.of(taken.map(key_of))) }
+
+// Numbers each name that repeats an earlier one, and leaves the rest as they are.
+pub fn apart(given: [Text]) -> List<Text> {
+  var taken = Set.of(given.map(key_of)), seen = Set<Text>(), kept = List<Text>()
+  for name in given {
+    own: Text = if seen.add(key_of(name)) { name } else { numbered(name, taken) }
+    taken.add(key_of(own))
+    kept.push(own)
+  }
+
+  kept
+}
+
+fn numbered(name: Str, taken_keys: Set<Text>) -> Text {
   var candidate: Text = name, number = 1
-  while find(candidate, taken) is not none {
+  while taken_keys.has(key_of(candidate)) {
     number += 1
     candidate = "{name} {number}"
   }
@@ -43,6 +57,7 @@ pub fn unused(name: Str, taken: [Text]) -> Text {
   candidate
 }
 
+expect apart(["Rest", "rest", "Rest 2"]) == ["Rest", "rest 3", "Rest 2"]
 expect tidy("  Zé   Raimundo ") == "Zé Raimundo" and tidy(" \u{a0}") is none
 expect find("TAINA\u{301}", ["Taina", "Tainá"]) == "Tainá"
 expect unused("point", ["Point", "point 2"]) == "point 3" and unused("grip", []) == "grip"

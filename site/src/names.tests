@@ -67,6 +67,8 @@ test "a file's parts have the same artist just when one person drew them" (all: 
 
 const labels = ["Rest", "REST", " Rest\u{200b}", "Rest 2", "Pivot", "pivot 2", "", "Unnamed"]
 
+type Labels = List<OfEight> where it.size <= 10
+
 // Adds a pose, a costume, a ramp and a point for each label, as only a file could.
 fn with_rows(chosen: [OfEight]) -> Project {
   var project = dressed(figure())
@@ -98,7 +100,7 @@ fn expect_apart(project: Project) {
   }
 }
 
-test "a file's rows all get names of their own, and keep those they had" (chosen: List<OfEight>) {
+test "a file's rows all get names of their own, and keep those they had" (chosen: Labels) {
   sent = with_rows(chosen)
   project = opened(sent)
   expect_apart(project)
@@ -111,7 +113,7 @@ test "a file's rows all get names of their own, and keep those they had" (chosen
   expect opened(project) == project
 }
 
-test "no typing gives two rows one name" (chosen: List<OfEight>) {
+test "no typing gives two rows one name" (chosen: Labels) {
   var project = dressed(figure())
   for name in chosen.filter_map(it => tidy(labels[it])) {
     for axis in Axis.all {

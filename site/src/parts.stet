@@ -73,6 +73,12 @@ pub fn Art.name_of(self, anchor: AnchorId?) -> Text {
   if anchor is some(id) and @anchors.get(id) is some(found) { found.name } else { "pivot" }
 }
 
+// The names that a new point, or the one that's being renamed, can't have. The pivot's comes first.
+pub fn Art.taken_names(self, except: AnchorId? = none) -> List<Text> {
+  others = @anchors.filter((id, _) => id != except)
+  [@name_of(none)] + others.map((_, anchor) => copy anchor.name)
+}
+
 // Such as "2 right, 1 up, drawn behind". The directions are those of the parent's own drawing.
 pub fn Stance.summary(self) -> Text {
   Point { x, y } = @frame.origin

@@ -43,7 +43,7 @@ view Points(id: PartId, art: Art) {
   live placing: AnchorId? = if art.has_anchor(@wanted) { @wanted } else { none }
 
   fn add() {
-    name = names.unused("point", art.anchors.map((_, anchor) => copy anchor.name))
+    name = names.unused("point", art.taken_names())
     change_art(id, it => @wanted = it.add_anchor(Anchor { name, at: it.pivot }))
   }
 
