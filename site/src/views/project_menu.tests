@@ -88,3 +88,12 @@ test "two poses that a file names alike get their own lines of credits" {
   expect tab.texts(css(".opener"))
     == ["Plain, Rest", "Plain, Rest 2", "Party, Rest", "Party, Rest 2"]
 }
+
+test "a new ramp doesn't color what chose one that's been cut from the file" {
+  var sent = small_project()
+  sent.rig.change_art(body, art => art.ramp = 4)
+  tab = open_with(sent)
+  tab.click("Ramps")
+  tab.click("Add a ramp from this color")
+  expect on_stage(tab) == at_rest
+}
