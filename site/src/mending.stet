@@ -8,6 +8,7 @@ import ./ramp { Ramp }
 pub fn mend(edit project: Project) {
   project.title = tidied(project.title)
   mend_parts(edit project)
+  forget_missing(edit project)
   for pose, name in told_apart(project.rig.poses) { project.rig.rename_pose(pose, name) }
   for costume, name in told_apart(project.costumes.map(it => copy it.name)) {
     project.rename_costume(costume, name)
@@ -29,11 +30,27 @@ fn mend_parts(edit project: Project) {
     written = tidied(part.art.artist)
     artist = copy spellings.get_or_insert(names.key_of(written), written)
     var art = Art { ..part.art, name: tidied(part.art.name), artist }
+    if art.ramp is some(chosen) and not project.ramps.has(chosen) { art.ramp = none }
     point_names = told_apart(art.taken_names())
     for at, anchor in art.anchors.keys() { art.anchors[anchor].name = point_names[at + 1] }
 
     if art != part.art {
       project.rig.set_art(id, art) catch _ { panic("mending removes no point") }
+    }
+  }
+}
+
+// A choice of a missing part or ramp would fall to the next one that's given its id.
+fn forget_missing(edit project: Project) {
+  for costume, outfit in copy project.costumes {
+    for id in outfit.left_off {
+      if not project.rig.parts.has(id) { project.set_worn(id, costume, true) }
+    }
+
+    for id, chosen in outfit.ramps {
+      if not (project.rig.parts.has(id) and project.ramps.has(chosen)) {
+        project.dye(id, costume, none)
+      }
     }
   }
 }
