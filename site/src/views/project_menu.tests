@@ -1,3 +1,4 @@
+import json
 import test_tabs { BrowserTab, css, open_blank_tab, open_tab, role }
 import ../fixtures { arm, body }
 import ../geometry { Point }
@@ -95,5 +96,16 @@ test "a new ramp doesn't color what chose one that's been cut from the file" {
   tab = open_with(sent)
   tab.click("Ramps")
   tab.click("Add a ramp from this color")
+  expect on_stage(tab) == at_rest
+}
+
+test "a file that differs only in which ramp comes first is opened" {
+  ramps = small_project().ramps.map((id, ramp) => "[{id},{json.encode(ramp)}]")
+  text = project_file.write(small_project()).replace(ramps.join(","), ramps.reversed().join(","))
+  tab = open_small()
+  open_file(tab, "sent.json", text)
+  tab.click("Replace")
+  expect on_stage(tab) == "-1,0 xzx.../xxxvwy/.....z"
+  tab.click("Undo")
   expect on_stage(tab) == at_rest
 }
