@@ -66,7 +66,8 @@ fn start_afresh() -> Project {
 }
 
 fn save(next: Project) {
-  if next == @saved.value { return }
+  // `==` is quick, but ignores the order of the ramps and the points.
+  if next == @saved.value and project_file.write(next) == project_file.write(@saved.value) { return }
   if not project_file.is_acceptable(next) {
     return toasts.show("That change is out of range, so it wasn't made.", kind: :error)
   }
