@@ -1,6 +1,6 @@
 import json
 import test_tabs { BrowserTab, css, open_blank_tab, open_tab, role }
-import ../fixtures { arm, body }
+import ../fixtures { arm, body, drawn, tip_of, tool }
 import ../geometry { Point }
 import ../page_helpers { at_rest, on_stage, open_small, open_with, small_project }
 import ../project_file
@@ -107,5 +107,23 @@ test "a file that differs only in which ramp comes first is opened" {
   tab.click("Replace")
   expect on_stage(tab) == "-1,0 xzx.../xxxvwy/.....z"
   tab.click("Undo")
+  expect on_stage(tab) == at_rest
+}
+
+// Each link hangs from the one before.
+fn with_chain(links: Int) -> Project {
+  var project = small_project(), last = tool
+  link = drawn("Link", "Eva", "1")
+  for _ in 0..links { last = project.rig.add(link, tip_of(last)) }
+
+  project
+}
+
+test "a file that's nested too deeply to draw doesn't replace the project" {
+  set_time_limit(120s)
+  tab = open_small()
+  open_file(tab, "chain.json", project_file.write(with_chain(4000)))
+  if tab.count("Replace") > 0 { tab.click("Replace") }
+  tab.reload()
   expect on_stage(tab) == at_rest
 }
