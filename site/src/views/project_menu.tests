@@ -127,3 +127,14 @@ test "a file that's nested too deeply to draw doesn't replace the project" {
   tab.reload()
   expect on_stage(tab) == at_rest
 }
+
+test "every screen works on the deepest tree that the page accepts" {
+  set_time_limit(120s)
+
+  // The tool is two parts down already.
+  chains = [125, 250, 500, 1000, 2000, 4000].map(depth => with_chain(depth - 2))
+  deepest = chains.last_where(it => project_file.is_acceptable(it)) else panic("125 deep is fair")
+  tab = open_with(deepest)
+  for target in ["Flip left to right", "Attach", "Dress", "All variants"] { tab.click(target) }
+  expect tab.texts(css(".artists"))[0] == "Ana, Bia, Caio, Davi, Eva"
+}
