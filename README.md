@@ -43,7 +43,7 @@ The proofs run from a project's tree and characters to the bytes of an image and
 
 It's also proved that the tree has no loop and no missing parent or attachment point, that deleting a part removes just its branch and leaves the rest dressed as it was, and that a ramp's shades are in order of luma.
 
-Some rules are checked at run time, on each change and each file that's opened: colors are opaque, each part has an artist, and no offset or id is over a million. The proofs say nothing of a call that panics, as one would if a number overflowed. Opaque colors are what make the frontmost pixel the only visible one.
+Some rules are checked at run time, on each change and each file that's opened: colors are opaque, each part has an artist and at most 500 parts above it, and no offset or id is over a million. The proofs say nothing of a call that panics, as one would if a number overflowed. Opaque colors are what make the frontmost pixel the only visible one.
 
 Undo, saving, files, editing points and ramps, going from a field to a picture, and all that the page shows are only tested. `session.tests` makes random edits to parts, points, poses and costumes, and compares the pixels, colors, credits, hidden parts, merges and sheet with the slow model in `model.tests`. `sheet.tests` reads the credits' text back, with awkward names in it. `typing.tests` tries each kind of field against clicks, drags and touches, and the page tests read the drawings and the downloaded PNGs back pixel by pixel. No test can hold a color picker open, so keeping its shade on a click outside was only tried by hand.
 

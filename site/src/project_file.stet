@@ -9,6 +9,9 @@ import ./project { Project }
 // No number in a project is larger, so that adding them up along a branch can't overflow.
 const max_number = 1_000_000
 
+// Drawing recurses down the tree, and Chromium runs out of stack somewhere past 1000 parts.
+const max_depth_of_tree = 500
+
 pub fn write(project: Project) -> Text { json.encode(project) }
 
 // Decoding tests each type's own rules, such as that the tree has no loop.
@@ -29,6 +32,7 @@ pub fn is_acceptable(project: Project) -> Bool {
 
 fn is_acceptable_part(part: Part) -> Bool {
   not part.art.artist.is_blank()
+    and part.depth <= max_depth_of_tree
     and is_modest(part.order)
     and is_near_grid(part.art.pivot)
     and part.art.anchors.all((id, anchor) => is_modest(id) and is_near_grid(anchor.at))
