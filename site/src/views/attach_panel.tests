@@ -1,5 +1,9 @@
 import test_tabs { BrowserTab, css }
-import ../page_helpers { at_rest, on_stage, open_small, part_row, pointing, stroke, tree_rows }
+import ../fixtures { body }
+import ../geometry { Point }
+import ../page_helpers {
+  at_rest, on_stage, open_small, open_with, part_row, pointing, small_project, stroke, tree_rows,
+}
 
 with test_tabs
 
@@ -85,4 +89,13 @@ test "a point that's named pivot can be told from the pivot" {
   tab.type("Name of tip", "pivot")
   tab.click(part_row("Arm"))
   expect tab.texts(css("option"))[..2] == ["Body › pivot 2", "Body › pivot"]
+}
+
+test "a move that's out of range isn't announced as made" {
+  var distant = small_project()
+  distant.rig.move(body, :shift(Point(1_000_000, 0)), :every_pose)
+  tab = open_with(distant)
+  for target in [part_row("Tool"), "Attach"] { tab.click(target) }
+  tab.type("Hangs from", "Nothing (it stands by itself)")
+  expect tab.texts(css(".toast")) == ["That change is out of range, so it wasn't made. ×"]
 }
