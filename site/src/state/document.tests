@@ -1,0 +1,51 @@
+import test_tabs { BrowserTab, becomes_true, css, open_blank_tab }
+import ../fixtures { arm, body, grays }
+import ../geometry { Point }
+import ../page_helpers { part_row, small_project }
+import ../parts { Anchor }
+
+with test_tabs
+
+// It has no id left for a part, a point or a ramp, and can't go any further right.
+fn open_at_every_limit() -> BrowserTab {
+  var full = small_project()
+  full.rig.move(body, :shift(Point(1_000_000, 0)), :every_pose)
+  full.rig.change_art(arm, art => art.anchors[1_000_000] = Anchor { name: "last", at: Point {} })
+  full.set_ramp(1_000_000, full.ramps[grays])
+  tab = open_blank_tab()
+  tab.store(:local, "project", project_file.write(full).replace(`"next_id":5`, `"next_id":1000000`))
+  tab.visit("/")
+  tab
+}
+
+table Attempt | topic: Str {
+  add_part    | "Draw"
+  add_point   | "Attach"
+  add_ramp    | "Ramps"
+  rehang      | "Attach"
+}
+
+fn Attempt.make(self, tab: BrowserTab) {
+  match self {
+    :add_part => {
+      tab.click("New part")
+      for field in ["Artist", "Name"] { tab.type(field, "Eva") }
+      tab.click("Add")
+    }
+    :add_point => tab.click("Add a point")
+    :add_ramp => tab.click("Add a ramp from this color")
+    :rehang => tab.type("Hangs from", "Nothing (it stands by itself)")
+  }
+}
+
+test "a change that's refused says just that, and leaves the page as it was" {
+  attempt = each(Attempt.all)
+  tab = open_at_every_limit()
+  for target in [part_row("Arm"), attempt.topic] { tab.click(target) }
+  before = tab.screen()
+
+  attempt.make(tab)
+  expect tab.texts(css(".toast")) == ["That change is out of range, so it wasn't made. ×"]
+  tab.click(css(".toast button"))
+  expect becomes_true(2s, () => tab.screen() == before)
+}
