@@ -36,11 +36,14 @@ const first_grid = """
 pub fn add(label: Label, joint: Joint?, only_in_this_costume: Bool) {
   grid = Grid.parse(first_grid) catch _ { panic("the first grid is well formed") }
   art = Art { name: label.name, artist: known_spelling(label.artist), grid, pivot: Point(4, 4) }
-  document.change(it => {
+  var added: PartId? = none
+  is_made = document.change(it => {
     id = it.rig.add(art, joint)
     if only_in_this_costume { it.wear_only_in(id, [bench.variant.costume]) }
-    bench.select(id)
+    added = id
   })
+
+  if is_made { bench.select(added) }
 }
 
 pub fn relabel(id: PartId, label: Label) {

@@ -45,8 +45,9 @@ fn forget_own_work() {
   @draft = none
 }
 
-// Makes a change, as one step for Undo. If it fails, nothing is changed.
-pub fn change<E>(make_change: fn(edit Project) fails E) fails E {
+// Makes a change, as one step for Undo. If it fails, nothing is changed. Nor is it if the result is
+// out of range, which gives false.
+pub fn change<E>(make_change: fn(edit Project) fails E) -> ignorable Bool fails E {
   var next = start_afresh()
   make_change(edit next)
   save(next)
@@ -65,15 +66,19 @@ fn start_afresh() -> Project {
   @saved.value
 }
 
-fn save(next: Project) {
-  // `==` is quick, but ignores the order of the ramps and the points.
-  if next == @saved.value and project_file.write(next) == project_file.write(@saved.value) { return }
+fn save(next: Project) -> ignorable Bool {
   if not project_file.is_acceptable(next) {
-    return toasts.show("That change is out of range, so it wasn't made.", kind: :error)
+    toasts.show("That change is out of range, so it wasn't made.", kind: :error)
+    return false
   }
 
-  @history.record(@saved.value)
-  @saved.set(next)
+  // `==` is quick, but ignores the order of the ramps and the points.
+  if next != @saved.value or project_file.write(next) != project_file.write(@saved.value) {
+    @history.record(@saved.value)
+    @saved.set(next)
+  }
+
+  true
 }
 
 pub fn typed_in(field: Field) -> Text? {

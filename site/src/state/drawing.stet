@@ -9,7 +9,7 @@ pub var ink: Shade? = 5
 
 pub fn pick_ink(shade: Shade?) { @ink = shade }
 
-pub fn change_art(id: PartId, make_change: fn(edit Art)) {
+pub fn change_art(id: PartId, make_change: fn(edit Art)) -> ignorable Bool {
   document.change(it => it.rig.change_art(id, make_change))
 }
 

@@ -26,10 +26,11 @@ pub fn hang(id: PartId, joint: Joint?, holds_position: Bool) {
 
 fn rehang(id: PartId, joint: Joint?, before: PartId? = none, holds_position: Bool = true) {
   is_new_joint = joint != document.current.rig.parts[id].joint
-  document.change(it => it.rig.hang(id, joint, before, holds_position)) catch _ {
+  is_made = document.change(it => it.rig.hang(id, joint, before, holds_position)) catch _ {
     return toasts.show("A part can't hang from its own branch.", kind: :error)
   }
 
+  if not is_made { return }
   bench.select(id)
   if is_new_joint and holds_position { announce(id, joint) }
 }

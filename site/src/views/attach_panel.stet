@@ -44,7 +44,10 @@ view Points(id: PartId, art: Art) {
 
   fn add() {
     name = names.unused("point", art.taken_names())
-    change_art(id, it => @wanted = it.add_anchor(Anchor { name, at: it.pivot }))
+    var added: AnchorId? = none
+    if change_art(id, it => added = it.add_anchor(Anchor { name, at: it.pivot })) {
+      @wanted = added
+    }
   }
 
   <PointBoard id={id} art={art} placing={@placing} on.choose={@wanted = value}/>
