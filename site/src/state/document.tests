@@ -1,7 +1,7 @@
 import test_tabs { BrowserTab, becomes_true, css, open_blank_tab }
-import ../fixtures { arm, body, grays }
+import ../fixtures { arm, body, drawn, grays }
 import ../geometry { Point }
-import ../page_helpers { part_row, small_project }
+import ../page_helpers { open_small, part_row, small_project }
 import ../parts { Anchor }
 
 with test_tabs
@@ -48,4 +48,20 @@ test "a change that's refused says just that, and leaves the page as it was" {
   expect tab.texts(css(".toast")) == ["That change is out of range, so it wasn't made. ×"]
   tab.click(css(".toast button"))
   expect becomes_true(2s, () => tab.screen() == before)
+}
+
+// A frozen tab hears nothing of what another saves.
+fn sleep_through(tab: BrowserTab, newer: Project) {
+  tab.hide()
+  tab.store(:local, "project", project_file.write(newer), is_heard: false)
+  tab.show()
+}
+
+test "a tab that has slept downloads the newest project" {
+  tab = open_small()
+  var newer = small_project()
+  _ = newer.rig.add(drawn("Cape", "Eva", "31"), none)
+  sleep_through(tab, newer)
+  for target in ["Project: Test", "Download the project"] { tab.click(target) }
+  expect project_file.read(tab.downloads()[0].text()) == newer
 }
