@@ -1,4 +1,4 @@
-import test_tabs { BrowserTab, becomes_true, css, open_blank_tab }
+import test_tabs { BrowserTab, becomes_true, css, open_blank_tab, open_tab }
 import ../fixtures { arm, body, drawn, grays }
 import ../geometry { Point }
 import ../page_helpers { open_small, part_row, small_project }
@@ -64,4 +64,22 @@ test "a tab that has slept downloads the newest project" {
   sleep_through(tab, newer)
   for target in ["Project: Test", "Download the project"] { tab.click(target) }
   expect project_file.read(tab.downloads()[0].text()) == newer
+}
+
+test "a tab that wakes shows just what a new one would, whatever it missed" {
+  tab = open_small()
+  screen = each("Workbench", "All variants")
+  tab.click(screen)
+  var newer = small_project()
+  each(
+    newer.remove_branch(arm),
+    newer.rig.remove_pose(0),
+    newer.remove_costume(0),
+    newer.rig.change_art(body, art => art.artist = "Eva"),
+  )
+  sleep_through(tab, newer)
+
+  fresh = open_tab("/")
+  fresh.click(screen)
+  expect tab.screen() == fresh.screen()
 }
