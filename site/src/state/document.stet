@@ -45,6 +45,14 @@ fn forget_own_work() {
   @draft = none
 }
 
+// A tab that was frozen, or kept for the Back button, has missed what others saved meanwhile.
+task catch_up {
+  loop {
+    await Window.wait_for(["visibilitychange", "pageshow"])
+    @saved.read_again()
+  }
+}
+
 // Makes a change, as one step for Undo. If it fails, nothing is changed. Nor is it if the result is
 // out of range, which gives false.
 pub fn change<E>(make_change: fn(edit Project) fails E) -> ignorable Bool fails E {
