@@ -1,5 +1,6 @@
-import test_tabs { BrowserTab, css }
-import ../page_helpers { at_rest, on_stage, open_small, pointing }
+import test_tabs { BrowserTab, css, open_tab }
+import ../page_helpers { at_rest, on_stage, open_small, open_with, pointing, small_project }
+import ../project { Project }
 
 with test_tabs
 
@@ -62,4 +63,29 @@ test "renaming keeps the picture, and can't give two variants the same line of c
   answer(tab, "Plain")
   expect tab.texts(css(".choice")) == ["Rest", "Rest 2", "Plain", "Plain 2"]
   expect on_stage(tab) == "-1,0 333./333a/...b/..ed"
+}
+
+// Both lists have a third entry, so that a position that shifts is still in range.
+fn three_by_three() -> Project {
+  var project = small_project()
+  project.rig.add_pose("Jump", 0)
+  project.add_costume("Gala", 0)
+  project
+}
+
+test "a new name goes to its own pose, though another tab deletes an earlier one" {
+  tab = open_with(three_by_three())
+  tab.click("Point")
+  choose(tab, :pose, "Rename Point…")
+  choose(open_tab("/"), :pose, "Delete Rest")
+  answer(tab, "Aim")
+  expect tab.texts(css(".strip-pose .choice")) == ["Aim", "Jump"]
+}
+
+test "undoing a deletion doesn't swap the pose that's being worked on" {
+  tab = open_with(three_by_three())
+  choose(tab, :pose, "Delete Rest")
+  tab.click("Jump")
+  tab.click("Undo")
+  expect tab.texts(css(".choice[aria-pressed=true]")) == ["Jump", "Plain"]
 }
