@@ -1,6 +1,7 @@
 import test_tabs { BrowserTab, css, open_tab }
 import ../page_helpers { at_rest, on_stage, open_small, open_with, pointing, small_project }
 import ../project { Project }
+import ../project_file
 
 with test_tabs
 
@@ -88,4 +89,40 @@ test "undoing a deletion doesn't swap the pose that's being worked on" {
   tab.click("Jump")
   tab.click("Undo")
   expect tab.texts(css(".choice[aria-pressed=true]")) == ["Jump", "Plain"]
+}
+
+type Job = rename | duplicate | delete
+
+// The middle one is showing, and its menu or its form is open, when another tab deletes any of the
+// three. The job has to be done to the one that it named, or else not at all.
+test "a menu's job goes to the pose or costume that it named" {
+  set_time_limit(120s)
+  (axis, job) = (each(Axis.all), each(Job.all))
+  tab = open_small()
+  for gone in 0..3 {
+    var expected = three_by_three()
+    named = axis.names_in(expected)[1]
+    tab.store(:local, "project", project_file.write(expected))
+    tab.click(named)
+    tab.click("Add, rename or delete a {axis.name}")
+    if job == :rename { tab.click("Rename {named}…") }
+    if job == :duplicate { tab.click("New {axis.name}…") }
+
+    // An open menu would be redrawn, so a deletion is made just before the other tab's is heard.
+    axis.remove(edit expected, gone)
+    tab.store(:local, "project", project_file.write(expected), is_heard: job != :delete)
+    if job == :delete { tab.click("Delete {named}") } else { answer(tab, "New") }
+
+    if axis.names_in(expected).find(named) is some(position) {
+      match job {
+        :rename => axis.rename(edit expected, position, "New")
+        :duplicate => axis.add(edit expected, "New", position)
+        :delete => axis.remove(edit expected, position)
+      }
+
+      if job != :delete { expect tab.attribute("New", "aria-pressed") == "true" }
+    }
+
+    expect project_file.read(tab.stored(:local, "project") else "") == expected
+  }
 }
