@@ -53,6 +53,7 @@ Undo, saving, files, editing points and ramps, going from a field to a picture, 
 - A name takes one line, and loses any control characters. In a file, one with nothing to see becomes Unnamed, though a file with a blank artist is refused.
 - No two poses, costumes, ramps or points of a part have the same name, and no point is called pivot. A name that's taken gets a number, even in a file.
 - In the credits' text, a name with a comma, a colon, a quote or a control character is written as a JSON string, and so is the name Nobody. So `"Silva, Ana", Bia` is two artists. The title takes one line.
+- The workbench stays on its pose and its costume for as long as they're there, whatever Undo or another tab does to the others.
 - A shade in an open color picker counts as typing.
 - In the small picture, a click where the chosen point was showing puts it there, even if a number has just been typed for it.
 - A ramp has five shades. The nearest ramp up the tree wins, a costume's choice for a part beats that part's own, and a part with none takes the project's first.

@@ -28,6 +28,20 @@ pub fn Axis.with_position(self, variant: Variant, position: Size) -> Variant {
   }
 }
 
+// Keeps a place in a list that Undo or another tab may change.
+pub data Bookmark { name: Text = "", position: Size = 0 }
+
+pub fn Axis.bookmark(self, project: Project, variant: Variant) -> Bookmark {
+  position = @position(variant)
+  Bookmark { name: @names_in(project)[position], position }
+}
+
+// This goes by the name. If that's been changed or deleted, it gives whatever has taken its place.
+pub fn Axis.find(self, project: Project, mark: Bookmark) -> Size {
+  all = @names_in(project)
+  all.find(mark.name) else min(mark.position, all.size - 1)
+}
+
 // Adds a copy at the end. Names are kept apart, since the credits tell variants by them.
 pub fn Axis.add(self, edit project: Project, name: Str, like: Size) {
   unused = names.unused(name, @names_in(project))

@@ -1,18 +1,28 @@
 // What's on the workbench: one variant, and the part that's selected in it.
 import ../area { Area }
+import ../axis { Axis, Bookmark }
 import ../merges { merging_seams }
 import ../parts { Part, PartId }
 import ../picture { compose }
 import ../project { Variant }
 import ./document
 
-var wanted = Variant { pose: 0, costume: 0 }
+var wanted_pose = Bookmark {}
+var wanted_costume = Bookmark {}
 var wanted_part: PartId? = none
 
 // What was chosen may since have been deleted or undone, here or in another tab.
 pub live variant = Variant {
-  pose: min(@wanted.pose, document.current.rig.poses.size - 1),
-  costume: min(@wanted.costume, document.current.costumes.size - 1),
+  pose: Axis.pose.find(document.current, @wanted_pose),
+  costume: Axis.costume.find(document.current, @wanted_costume),
+}
+
+live variant_names = Axis.all.map(it => it.names_in(document.current))
+
+task move_bookmarks {
+  restart on @variant_names
+
+  show(@variant)
 }
 
 pub live selected: PartId? = match @wanted_part {
@@ -29,10 +39,14 @@ pub live seams = merging_seams(@composed)
 // This ignores a draft, so that the stage doesn't zoom under the pointer in the middle of a drag.
 pub live bounds = Area.for_rig(document.settled.rig)
 
-pub fn show(chosen: Variant) { @wanted = chosen }
+pub fn show(chosen: Variant) {
+  @wanted_pose = Axis.pose.bookmark(document.current, chosen)
+  @wanted_costume = Axis.costume.bookmark(document.current, chosen)
+}
 
 pub fn clear() {
-  (@wanted, @wanted_part) = (Variant { pose: 0, costume: 0 }, none)
+  show(Variant { pose: 0, costume: 0 })
+  @wanted_part = none
 }
 
 pub fn select(id: PartId?) { @wanted_part = id }
