@@ -75,3 +75,12 @@ test "the drawing is in the ramp of the costume that's showing, and is never tur
   expect read_svg(tab, "#drawing") == "0,0 ab"
   expect read_svg(tab, "[role=treeitem][aria-selected=true]") == "0,0 ab"
 }
+
+// The grid is as tall as the board, so there's no bar above it or below.
+test "a stroke that leaves the board draws nothing until it comes back" {
+  tab = open_small()
+  tab.type(characters, "...\n...\n...")
+  stroke(tab, "#drawing", [(0, 0), (0, -2), (2, -2), (2, 0)])
+  stroke(tab, "#drawing", [(0, 2), (0, 4), (2, 4), (2, 2)])
+  expect tab.value(characters) == "5.5\n...\n5.5"
+}
