@@ -15,3 +15,27 @@ test "the pixel under a pointer allows for the bars beside a centered picture" {
   expect area.pixel_under(PointerEvent { ..box, x: 19.0, y: 39.0 }) == Point(-3, 8)
   expect area.pixel_under(PointerEvent { ..box, x: -500.0, y: 15.0 }) == Point(-4, 6)
 }
+
+type Cells = Int where 1 <= it <= 32
+type Offset = Int where -999 <= it <= 999
+
+test "a pointer is over the pixel that would be drawn there, inside the box or out" (
+  width: Cells,
+  height: Cells,
+  scale: Cells,
+  bar: u8,
+  is_bar_above: Bool,
+  x: Offset,
+  y: Offset,
+) {
+  (left_bar, top_bar) = if is_bar_above { (0, Int(bar)) } else { (Int(bar), 0) }
+  pointer = PointerEvent {
+    x: F64(left_bar + x) + 0.5,
+    y: F64(top_bar + y) + 0.5,
+    width: F64(width * scale + 2 * left_bar),
+    height: F64(height * scale + 2 * top_bar),
+  }
+
+  expect Area { left: 3, top: -7, width, height }.pixel_under(pointer)
+    == Point(3 + x.floor_div(scale), -7 + y.floor_div(scale))
+}
