@@ -69,8 +69,8 @@ pub fn Area.clamp(self, point: Point) -> Point {
 
 pub fn Area.view_box(self) -> Text { "{@left} {@top} {@width} {@height}" }
 
-// The pixel under a pointer, where the area is drawn as large as fits in the middle of a box. A
-// pointer that has left the box counts as being on its edge.
+// The pixel under a pointer, where the area is drawn as large as fits in the middle of a box. It's
+// outside the area if the pointer is.
 pub fn Area.pixel_under(self, pointer: PointerEvent) -> Point {
   scale = min(pointer.width / F64(@width), pointer.height / F64(@height))
   Point(
@@ -79,8 +79,14 @@ pub fn Area.pixel_under(self, pointer: PointerEvent) -> Point {
   )
 }
 
+// Brings a pointer that has left its box back to the nearest edge.
+pub fn kept_in_box(pointer: PointerEvent) -> PointerEvent {
+  (x, y) = (pointer.x.clamp(0.0, pointer.width), pointer.y.clamp(0.0, pointer.height))
+  PointerEvent { ..pointer, x, y }
+}
+
 fn pixel_along(position: F64, box: F64, pixels: Int, scale: F64) -> Int {
-  from_middle = (position.clamp(0.0, box) - box / 2.0) / scale
+  from_middle = (position - box / 2.0) / scale
 
   // Only a box with no size gives no number.
   (from_middle + F64(pixels) / 2.0).floor().to_int() else 0

@@ -13,7 +13,7 @@ test "the pixel under a pointer allows for the bars beside a centered picture" {
   box = PointerEvent { width: 80.0, height: 40.0 }
   expect area.pixel_under(PointerEvent { ..box, x: 20.0, y: 0.0 }) == Point(-2, 5)
   expect area.pixel_under(PointerEvent { ..box, x: 19.0, y: 39.0 }) == Point(-3, 8)
-  expect area.pixel_under(PointerEvent { ..box, x: -500.0, y: 15.0 }) == Point(-4, 6)
+  expect area.pixel_under(kept_in_box(PointerEvent { ..box, x: -500.0, y: 15.0 })) == Point(-4, 6)
 }
 
 type Cells = Int where 1 <= it <= 32

@@ -1,6 +1,6 @@
 // An SVG that follows one pointer from pixel to pixel. Each press begins a draft of the project,
 // which is kept when the pointer lets go, and dropped if it's interrupted.
-import ../area { Area }
+import ../area { Area, kept_in_box }
 import ../geometry { Point }
 import ../state/document
 
@@ -8,7 +8,8 @@ pub data Step { from: Point, to: Point }
 
 data Press { down: PointerEvent, at: Point }
 
-pub view DraftSurface(area: Area, children: view(), on.press: Point, on.step: Step, ...svg) {
+// With `stops_at_edge`, a pointer that has left the surface counts as being on its edge.
+pub view DraftSurface(area: Area, stops_at_edge: Bool = false, children: view(), on.press: Point, on.step: Step, ...svg) {
   var press: Press? = none
 
   fn begin(event: PointerEvent) {
@@ -21,7 +22,7 @@ pub view DraftSurface(area: Area, children: view(), on.press: Point, on.step: St
 
   fn follow(event: PointerEvent) {
     Press { down, at: from } = copy (@press else return)
-    to = pixel_reached(area, down, event)
+    to = pixel_reached(area, down, if stops_at_edge { kept_in_box(event) } else { event })
     if event.id != down.id or to == from { return }
     @press = Press { down, at: to }
     on.step(Step { from, to })

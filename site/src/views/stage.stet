@@ -71,6 +71,7 @@ view Floor(shows_marks: Bool) {
     id="stage"
     class="picture"
     area={@frame}
+    stops_at_edge
     tabindex="0"
     aria-label={document.current.variant_name(bench.variant)}
     on.press={grab(value)}

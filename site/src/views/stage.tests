@@ -172,3 +172,11 @@ test "a part goes behind in every pose, and comes back to the front in just one"
   tab.click("Rest")
   expect on_stage(tab) == "-1,0 333.../333124/.....5"
 }
+
+test "a part that's dragged off the stage stops at its edge" {
+  tab = open_small()
+  hold(tab, "#stage", [(0, 0), (-20, 0)])
+  at_edge = on_stage(tab)
+  aim(tab, "#stage", -25, 0)
+  expect at_edge != at_rest and on_stage(tab) == at_edge
+}
