@@ -84,3 +84,9 @@ test "a stroke that leaves the board draws nothing until it comes back" {
   stroke(tab, "#drawing", [(0, 2), (0, 4), (2, 4), (2, 2)])
   expect tab.value(characters) == "5.5\n...\n5.5"
 }
+
+test "erasing the top row with spaces leaves the other rows where they were" {
+  tab = open_small()
+  tab.type(characters, "   \n333")
+  expect on_stage(tab) == "-1,0 .5..../333124/.....5"
+}
