@@ -40,3 +40,19 @@ test "a saved grid that's ragged or has other characters isn't read" {
   expect json.try_decode<Grid>(`{"rows":["1.","23"]}`) == Grid.parse("1.\n23")
   expect json.try_decode<Grid>(each(`{"rows":["1","23"]}`, `{"rows":["x"]}`, `{"rows":[]}`)) is none
 }
+
+type Row = List<Shade?> where 1 <= it.size <= 4
+type Rows = List<Row> where 1 <= it.size <= 4
+
+test "each digit is where it was typed, whichever way the empty cells are" (rows: Rows) {
+  blank = each(".", " ")
+  lines = rows.map(row => row.map(cell => cell.map(shade => "{shade}") else blank).join(""))
+
+  // The last digit keeps the text from being blank.
+  grid = Grid.parse("{lines.join("\n")}\n1")
+  for y, row in rows {
+    for x, cell in row { expect grid.shade_at(Point(x, y)) == cell }
+  }
+
+  expect grid.shade_at(Point(0, rows.size)) == 1
+}
