@@ -32,7 +32,8 @@ pub fn Grid.parse(text: Str) -> Grid {
     }
   }
 
-  first = lines.find_where(line => not line.is_empty()) else fail GridError.empty
+  // A row of spaces at the top counts, or the rest would shift against the pivot and the points.
+  first = text.lines().find_where(line => not line.is_empty()) else fail GridError.empty
   last = lines.find_last_where(line => not line.is_empty()) else fail GridError.empty
   width = lines.map(line => line.size).max() else 0
   if width > max_side or last - first >= max_side { fail GridError.too_large }
