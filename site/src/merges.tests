@@ -1,4 +1,4 @@
-import ./fixtures { drawn, dressed, reds, tip_of }
+import ./fixtures { drawn, dressed, grays, reds, tip_of }
 import ./picture { compose }
 import ./project { Project, Variant }
 import ./rig { Rig }
@@ -37,4 +37,12 @@ test "colors needn't be equal to merge, and equal brightness isn't enough" {
   expect look_alike(colors.rgb(200, 80, 40), colors.rgb(205, 85, 45))
   expect not look_alike(colors.rgb(200, 80, 40), colors.rgb(220, 100, 60))
   expect not look_alike(colors.rgb(200, 80, 40), colors.rgb(40, 150, 90))
+}
+
+test "a black outline merges with one that's all but black" {
+  var project = pair("1", "1", Point(1, 0))
+  project.set_ramp(grays, project.ramps[grays].with_shade(1, colors.rgb(0, 0, 0)))
+  project.set_ramp(reds, project.ramps[reds].with_shade(1, colors.rgb(1, 1, 1)))
+  project.dye(2, 0, reds)
+  expect seams_of(project).map(seam => seam.merged) == [1]
 }
