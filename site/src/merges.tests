@@ -46,3 +46,31 @@ test "a black outline merges with one that's all but black" {
   project.dye(2, 0, reds)
   expect seams_of(project).map(seam => seam.merged) == [1]
 }
+
+type Hair = Int where -4 <= it <= 4
+
+test "colors that are a hair apart merge, however dark" (
+  color: (u8, u8, u8),
+  by: (Hair, Hair, Hair),
+) {
+  dimming = each(1, 8, 64)
+  (red, green, blue) = (Int(color.0) / dimming, Int(color.1) / dimming, Int(color.2) / dimming)
+  expect look_alike(
+    nearest_color(red, green, blue),
+    nearest_color(red + by.0, green + by.1, blue + by.2),
+  )
+}
+
+test "grays that are plainly different don't merge, however dark" {
+  for level in 0..=235 {
+    lighter = level + 20
+    expect not look_alike(
+      nearest_color(level, level, level),
+      nearest_color(lighter, lighter, lighter),
+    )
+  }
+}
+
+fn nearest_color(red: Int, green: Int, blue: Int) -> Color {
+  colors.rgb(u8(red.clamp(0, 255)), u8(green.clamp(0, 255)), u8(blue.clamp(0, 255)))
+}
