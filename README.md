@@ -61,7 +61,7 @@ Undo, saving, files, editing points and ramps, going from a field to a picture, 
 - A branch is painted as a whole, behind its parent or in front. Of two siblings on the same side, the one lower in the tree is in front. The same goes for parts that stand by themselves.
 - A held part keeps its position, and inherits the rest from its new parent. So it may change color, cover other parts, or be left off with that parent.
 - A part that's empty or left off isn't called hidden.
-- Two parts merge wherever their visible pixels share a side, and are less than 0.04 apart in Oklab.
+- Two parts merge wherever their visible pixels share a side, and are less than 0.04 apart in Oklab. Since Oklab stretches the darkest colors, they also merge if their red, green and blue each differ by 8 or less, out of 255.
 - A grid is at most 32 × 32. A project can have any number of parts, poses and costumes, but a large one is slow: with 200 parts and 81 variants, All variants took two seconds to open.
 
 ## The code

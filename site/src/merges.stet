@@ -9,7 +9,14 @@ part proofs/merges
 // A distance in Oklab, where black is 1 from white and 0.02 can barely be seen.
 const least_clear_distance = 0.04
 
+// Oklab stretches the darkest colors, and puts even #010101 further than that from black. So colors
+// also look alike if their red, green and blue are each this close.
+const most_unclear_step = 8
+
 pub fn look_alike(a: Color, b: Color) -> Bool {
+  steps = [Int(a.red()) - b.red(), Int(a.green()) - b.green(), Int(a.blue()) - b.blue()]
+  if steps.all(step => step.abs() <= most_unclear_step) { return true }
+
   (l1, a1, b1) = a.to_oklab()
   (l2, a2, b2) = b.to_oklab()
   squared = (l1 - l2) * (l1 - l2) + (a1 - a2) * (a1 - a2) + (b1 - b2) * (b1 - b2)

@@ -104,6 +104,9 @@ pub fn credits(rig: Rig, seen: [Pixel]) -> List<Credit> {
 fn is_near(first: Color, second: Color) -> Bool {
   (a, b) = (first.to_oklab(), second.to_oklab())
   [a.0 - b.0, a.1 - b.1, a.2 - b.2].map(gap => gap * gap).sum() < 0.04 * 0.04
+    or [8, 16, 24].all(shift => {
+      (Int(u8.wrap(first.rgba >> shift)) - u8.wrap(second.rgba >> shift)).abs() < 9
+    })
 }
 
 // Tries every pixel against every other.
