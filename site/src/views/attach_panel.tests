@@ -99,3 +99,10 @@ test "a move that's out of range isn't announced as made" {
   tab.type("Hangs from", "Nothing (it stands by itself)")
   expect tab.texts(css(".toast")) == ["That change is out of range, so it wasn't made. ×"]
 }
+
+test "a part that's taken off its parent is no longer said to be behind it" {
+  tab = open_at("Hat")
+  tab.click("Draw behind its parent")
+  tab.type("Hangs from", "Nothing (it stands by itself)")
+  expect on_stage(tab) == at_rest and tab.texts(css("#stance")) == ["In Rest: no offset."]
+}
