@@ -106,3 +106,19 @@ test "a part that's taken off its parent is no longer said to be behind it" {
   tab.type("Hangs from", "Nothing (it stands by itself)")
   expect on_stage(tab) == at_rest and tab.texts(css("#stance")) == ["In Rest: no offset."]
 }
+
+// Wherever it hangs, the hat's one pixel is on the body, so Davi is credited unless it's behind.
+test "the button, the tree and the words say behind just when the part is painted so" {
+  tab = open_at("Hat")
+  for _ in 0..2 {
+    for joint in ["Body › tip", "Nothing (it stands by itself)", "Body › pivot"] {
+      tab.type("Hangs from", joint)
+      is_covered = not tab.has_text(css("#credits"), "Davi")
+      expect tab.attribute("Draw behind its parent", "aria-pressed") == "{is_covered}"
+      expect (tab.count(css(".part [aria-label='behind its parent']")) == 1) == is_covered
+      expect tab.has_text(css("#stance"), "drawn behind") == is_covered
+    }
+
+    tab.click("Draw behind its parent")
+  }
+}
