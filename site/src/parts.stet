@@ -48,6 +48,12 @@ pub fn Art.cell_of(self, anchor: AnchorId?) -> Point {
 
 pub fn Part.parent(self) -> PartId? { @joint?.parent }
 
+// How a part is drawn in a pose. With no parent it's behind nothing, though it keeps its flag for
+// the next one.
+pub fn Part.stance_in(self, pose: Size) -> Stance {
+  Stance { ..@stances[pose], is_behind: @joint is not none and @stances[pose].is_behind }
+}
+
 pub fn Art.add_anchor(edit self, anchor: Anchor) -> AnchorId {
   id = (@anchors.keys().max() else 0) + 1
   @anchors[id] = anchor

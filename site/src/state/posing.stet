@@ -8,7 +8,7 @@ import ./document
 pub var is_for_every_pose = false
 
 pub live scope: Scope = if @is_for_every_pose { :every_pose } else { :one_pose(bench.variant.pose) }
-pub live stance: Stance? = bench.selected_part.map(part => part.stances[bench.variant.pose])
+pub live stance: Stance? = bench.selected_part.map(part => part.stance_in(bench.variant.pose))
 pub live is_behind = @stance?.is_behind else false
 
 pub fn set_for_every_pose(is_on: Bool) { @is_for_every_pose = is_on }

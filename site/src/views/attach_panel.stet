@@ -31,7 +31,7 @@ pub view AttachPanel(id: PartId, part: Part) {
     <input type="checkbox" checked={edit @holds_position}/>"Hold its position when this changes"
   </label>
   <p id="stance" class="hint">
-    "In {document.current.rig.poses[bench.variant.pose]}: {part.stances[bench.variant.pose].summary()}."
+    "In {document.current.rig.poses[bench.variant.pose]}: {part.stance_in(bench.variant.pose).summary()}."
   </p>
   <h2>"Its own points"</h2>
   <Points id={id} art={part.art}/>

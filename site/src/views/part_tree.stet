@@ -69,7 +69,7 @@ view PartRow(id: PartId) {
       aria-hidden="true"
     />
     <span class="name">{@part.art.name}</span>
-    if @part.joint is not none and @part.stances[bench.variant.pose].is_behind {
+    if @part.stance_in(bench.variant.pose).is_behind {
       <Icon name={icons.send_to_back} class="muted" role="img" aria-label="behind its parent"/>
     }
     if bench.hidden.has(id) { <small class="fault">"hidden"</small> }
