@@ -83,3 +83,21 @@ test "a tab that wakes shows just what a new one would, whatever it missed" {
   fresh.click(screen)
   expect tab.screen() == fresh.screen()
 }
+
+test "a name that's being typed outlasts a reload" {
+  tab = open_small()
+  tab.click("Attach")
+  tab.type("Name of tip", "mão")
+  tab.reload()
+  tab.click("Attach")
+  expect tab.count("Name of mão") == 1
+}
+
+test "the browser asks before leaving work that couldn't be saved" {
+  tab = open_small()
+  tab.set_storage_full(true)
+  tab.click("Flip left to right")
+  tab.click("Dismiss")
+  tab.reload()
+  expect tab.browser_messages() == ["Leave site?"]
+}
