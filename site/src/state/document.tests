@@ -101,3 +101,25 @@ test "the browser asks before leaving work that couldn't be saved" {
   tab.reload()
   expect tab.browser_messages() == ["Leave site?"]
 }
+
+test "leaving the page keeps the work or else asks first, and asks only then" {
+  set_time_limit(120s)
+  tab = open_small()
+  tab.click("Attach")
+  is_full = each(false, true)
+  tab.set_storage_full(is_full)
+
+  var made = small_project()
+  if each(true, false) {
+    tab.type("Row of tip", "0")
+    made.rig.change_art(body, art => art.place(1, Point(3, 0)))
+  } else {
+    tab.click("Turn a quarter")
+    made.rig.move(body, :turn, :one_pose(0))
+  }
+
+  each(tab.reload(), tab.visit("/?again"))
+  is_kept = project_file.read(tab.stored(:local, "project") else "") == made
+  expect is_kept == not is_full
+  expect tab.browser_messages().is_empty() == is_kept
+}
