@@ -20,11 +20,11 @@ A first visit opens a sample, a street performer in four poses and four costumes
 - **Checks** names the parts that are completely hidden, and the neighbors whose colors merge. The stage marks them in pink.
 - **All variants** has the sprite sheet and each variant's credits, to download as a PNG and as text.
 
-What you type for a point or a ramp is kept when you press Enter or leave the field, wherever you click. A click or a drag that leaves the field still does its whole job. They're two steps for Undo, with the typing undone last, and Escape calls off the drag alone. A blank name, or a number that no grid could reach, is put back and adds no step.
+What you type for a point or a ramp is kept when you press Enter, leave the field or leave the page. A click or a drag that leaves the field still does its whole job. They're two steps for Undo, with the typing undone last, and Escape calls off the drag alone. A blank name, or a number that no grid could reach, is put back and adds no step.
 
 If a typed number moves the picture, a press takes the part or the point that was showing under the pointer, and a click without a drag moves no part.
 
-The browser keeps one project. The project menu downloads it as a file for another member to open. Opening one replaces the project, and doesn't merge the two.
+The browser keeps one project. If it has no room, the page says so, and asks before you leave. The project menu downloads it as a file for another member to open. Opening one replaces the project, and doesn't merge the two.
 
 ## The rules it keeps
 

@@ -1,4 +1,5 @@
 // The open project, which is saved in the browser. Every change to it goes through this file.
+import router
 import storage
 import extra/undo { History }
 import widgets/toasts
@@ -51,6 +52,21 @@ task catch_up {
     await Window.wait_for(["visibilitychange", "pageshow"])
     @saved.read_again()
   }
+}
+
+// A field gets no blur when its page goes, and a phone may close a hidden page without a word.
+task keep_typing {
+  loop {
+    await Window.wait_for(["beforeunload", "pagehide", "visibilitychange"])
+    if @typing is not none { _ = start_afresh() }
+  }
+}
+
+// Typing counts too, since saving it on the way out may be the first save to fail.
+task guard_unsaved_work {
+  run while @saved.has_failed or @typing is not none
+
+  await router.ask_before_leaving("Your latest changes couldn't be saved. Leave anyway?")
 }
 
 // Makes a change, as one step for Undo. If it fails, nothing is changed. Nor is it if the result is
