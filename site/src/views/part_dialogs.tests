@@ -109,3 +109,14 @@ test "a pasted name with a character that can't be seen is still the same artist
   tab.click("Save")
   expect tab.texts(css("#credits strong")) == ["Ana", "Caio", "Davi"]
 }
+
+test "a half-filled form outlasts the turning of a tablet" {
+  tab = open_small()
+  tab.resize(1180, 820)
+  tab.click("New part")
+  fill_in(tab, "Ball", "Eva")
+  tab.resize(820, 1180)
+  expect tab.count(css("dialog")) == 1
+  tab.click("Add")
+  expect tab.texts(css("hgroup")) == ["Ball by Eva"]
+}
