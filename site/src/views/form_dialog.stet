@@ -1,6 +1,10 @@
 import widgets/dialog
 import ../names
 
+var open_forms = 0
+
+pub live is_any_open = @open_forms > 0
+
 // A click outside doesn't close it, so a half-filled form isn't lost by a slip.
 pub view FormDialog(
   title: Str,
@@ -10,6 +14,12 @@ pub view FormDialog(
   on.accept,
   on.close,
 ) {
+  task count_while_open {
+    @open_forms += 1
+    on_exit(() => @open_forms -= 1)
+    await until false
+  }
+
   <dialog.AlertDialog role="dialog" aria-label={title} on.close={on.close()}>
     <form
       on.submit={

@@ -1,6 +1,7 @@
 // The main screen.
 import viewport
 import extra/panes { Pane, Panes }
+import ./form_dialog
 import ./inspector { Inspector }
 import ./part_tree { PartTree }
 import ./report { Report }
@@ -17,7 +18,18 @@ const layout = [
 ]
 
 pub view Workbench() {
-  if viewport.width >= least_width_for_panes {
+  live is_wide = viewport.width >= least_width_for_panes
+  var has_panes = @is_wide
+
+  // The other layout is built afresh, which would close a form, so it waits for that.
+  task follow_window {
+    run while not form_dialog.is_any_open
+    restart on @is_wide
+
+    @has_panes = @is_wide
+  }
+
+  if @has_panes {
     <Panes panes={layout}>
       view pane(index) {
         match index {
