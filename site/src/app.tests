@@ -74,3 +74,8 @@ test "random use breaks nothing" {
   set_time_limit(120s)
   open_small().run_random_steps(80)
 }
+
+test "the sample's credits can be read in full without a pointer" {
+  tab = open_tab("/")
+  expect not tab.overflows_horizontally(css(".credit .muted"))
+}
