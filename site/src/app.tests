@@ -79,3 +79,21 @@ test "the sample's credits can be read in full without a pointer" {
   tab = open_tab("/")
   expect not tab.overflows_horizontally(css(".credit .muted"))
 }
+
+test "the longest names are whole in the credits, overlap no row, and need no hover" {
+  var wordy = small_project()
+  for id in wordy.rig.parts.keys() {
+    name = "Maria Aparecida Wanderley do Nascimento{id}"
+    wordy.rig.change_art(id, art => (art.name, art.artist) = (name, name))
+  }
+
+  tab = open_with(wordy)
+  tab.resize(each(360, 1100), 800)
+  expect not tab.overflows_horizontally(css("#credits, #credits li, #credits li > *"))
+  rows = tab.bounding_boxes(css(".part .name"))
+  for at in 1..rows.size { expect not rows[at].overlaps(rows[at - 1]) }
+  for topic in ["Draw", "Attach", "Dress", "Ramps", "All variants"] {
+    tab.click(topic)
+    expect tab.count(css("[title]")) == 0
+  }
+}
