@@ -78,6 +78,8 @@ test "random use breaks nothing" {
 test "the sample's credits can be read in full without a pointer" {
   tab = open_tab("/")
   expect not tab.overflows_horizontally(css(".credit .muted"))
+  (panel, last) = (tab.bounding_box(css("#credits")), tab.bounding_box(css(".credit:last-child")))
+  expect last.y + last.height <= panel.y + panel.height
 }
 
 test "the longest names are whole in the credits, overlap no row, and need no hover" {

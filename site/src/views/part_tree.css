@@ -12,7 +12,7 @@ header {
 p { margin: 0; padding: 0.5rem 0.75rem; font-size: 0.8rem }
 
 .part { display: flex; flex: 1; align-items: center; gap: 0.45rem; min-width: 0 }
-.name { overflow: hidden; text-overflow: ellipsis }
+.name { overflow: hidden; text-overflow: ellipsis; white-space: nowrap }
 .left-off { color: var(--muted-foreground) }
 .left-off :global(.sprite) { opacity: 0.35 }
 small.fault { color: var(--fault) }

@@ -25,5 +25,6 @@ li { display: flex; gap: 0.5rem; margin: 0; font-size: 0.85rem; overflow-wrap: a
 li :global(svg) { flex: none; margin-top: 0.2em }
 .fault { color: var(--fault) }
 
-.credit { overflow: hidden; white-space: nowrap }
-.credit .muted { flex: 1; min-width: 0; overflow: hidden; text-overflow: ellipsis }
+.credit strong { flex: none; max-width: 45% }
+.credit .muted { flex: 1; min-width: 0 }
+.credit .number { white-space: nowrap }

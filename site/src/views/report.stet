@@ -61,7 +61,7 @@ view Credits() {
       for credit in @credits {
         <li class="credit">
           <strong>{credit.artist}</strong>
-          <span class="muted" title={credit.parts.join(", ")}>{credit.parts.join(", ")}</span>
+          <span class="muted">{credit.parts.join(", ")}</span>
           <span class="number">"{credit.pixels} px"</span>
         </li>
       }

@@ -2,7 +2,7 @@
   display: grid;
   grid-template:
     "poses stage costumes" minmax(16rem, 1fr)
-    "report report report" 11.5rem
+    "report report report" 13rem
     / 6.6rem minmax(0, 1fr) 6.6rem;
   gap: 0.5rem;
   height: 100%;
