@@ -76,6 +76,15 @@ pub fn Project.wear_only_in(edit self, id: PartId, costumes: [Size]) {
   claim @costumes.size == old @costumes.size
   claim every at, costume in @costumes { costume.left_off.has(id) == not costumes.has(at) }
 
+  // Every other part is worn as it was, and no ramp changes.
+  claim identical(self, Project { ..old self, costumes: @costumes })
+  claim every at, was in old @costumes {
+    identical(@costumes[at], Costume { ..was, left_off: @costumes[at].left_off })
+      and every other: PartId {
+        other == id or @costumes[at].left_off.has(other) == was.left_off.has(other)
+      }
+  }
+
   for costume in 0..@costumes.size { @set_worn(id, costume, costumes.has(costume)) }
 }
 
@@ -145,7 +154,9 @@ pub fn Project.dye(edit self, id: PartId, costume: Size, choice: RampId?) {
 pub fn Project.remove_branch(edit self, top: PartId) {
   claim every id, _ in old @rig.parts { @rig.parts.has(id) == not in_branch(old @rig, id, top) }
 
-  // The parts that stay are dressed as they were, in every costume.
+  // The parts that stay are drawn, hung, posed and dressed as they were, in every costume.
+  claim @rig.poses == old @rig.poses
+    and every id, part in @rig.parts { identical((old @rig.parts).get(id), some(part)) }
   claim identical(@ramps, old @ramps) and @costumes.size == old @costumes.size
   claim every at, was in old @costumes { dress_alike(was, @costumes[at], @rig) }
 

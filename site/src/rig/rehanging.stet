@@ -53,6 +53,19 @@ pub fn Rig.hang(edit self, id: PartId, joint: Joint?, before: PartId?, holds_pos
     }
   }
 
+  // The part stays behind its parent in the same poses, and no two other siblings change places.
+  claim every pose in 0..@poses.size {
+    @parts[id].stances[pose].is_behind == (old @parts)[id].stances[pose].is_behind
+  }
+
+  claim every a, first in old @parts {
+    every b, second in old @parts {
+      if a != id and b != id and first.joint?.parent == second.joint?.parent {
+        is_listed_before(self, a, b) == is_listed_before(old self, a, b)
+      }
+    }
+  }
+
   @rehang(id, joint)
   @place_before(id, before)
   if not holds_position { @snap(id, :every_pose) }

@@ -9,7 +9,14 @@ pub data Step { from: Point, to: Point }
 data Press { down: PointerEvent, at: Point }
 
 // With `stops_at_edge`, a pointer that has left the surface counts as being on its edge.
-pub view DraftSurface(area: Area, stops_at_edge: Bool = false, children: view(), on.press: Point, on.step: Step, ...svg) {
+pub view DraftSurface(
+  area: Area,
+  stops_at_edge: Bool = false,
+  children: view(),
+  on.press: Point,
+  on.step: Step,
+  ...svg,
+) {
   var press: Press? = none
 
   fn begin(event: PointerEvent) {
