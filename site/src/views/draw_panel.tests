@@ -90,3 +90,11 @@ test "erasing the top row with spaces leaves the other rows where they were" {
   tab.type(characters, "   \n333")
   expect on_stage(tab) == "-1,0 .5..../333124/.....5"
 }
+
+test "the drawing that a long grid was typed over can be got back" {
+  set_time_limit(120s)
+  tab = open_small()
+  tab.type(characters, "{"1".repeat(15)}\n".repeat(15))
+  while not tab.is_disabled("Undo") { tab.click("Undo") }
+  expect on_stage(tab) == at_rest
+}
