@@ -1,5 +1,8 @@
 import test_tabs { css, role }
-import ../page_helpers { at_rest, read_svg, hold, on_stage, open_small, part_row, stroke }
+import ../page_helpers {
+  at_rest, read_svg, hold, on_stage, open_small, part_row, small_project, stroke,
+}
+import ../project_file
 
 with test_tabs
 
@@ -97,4 +100,40 @@ test "the drawing that a long grid was typed over can be got back" {
   tab.type(characters, "{"1".repeat(15)}\n".repeat(15))
   while not tab.is_disabled("Undo") { tab.click("Undo") }
   expect on_stage(tab) == at_rest
+}
+
+test "each visit to the characters is one step, whatever comes between two visits" {
+  set_time_limit(120s)
+  tab = open_small()
+  tab.type(characters, "11\n22")
+  after_first = on_stage(tab)
+  each(
+    tab.click("Shade 1"),
+    tab.click(part_row("Arm")),
+    tab.click("Flip left to right"),
+    stroke(tab, "#drawing", [(0, 1)]),
+  )
+
+  before_second = on_stage(tab)
+  tab.type(characters, "44\n55")
+  after_second = on_stage(tab)
+  tab.click("Undo")
+  expect on_stage(tab) == before_second
+  tab.click("Redo")
+  expect on_stage(tab) == after_second
+
+  tab.click("Undo")
+  if before_second != after_first { tab.click("Undo") }
+  expect on_stage(tab) == after_first
+  tab.click("Undo")
+  expect on_stage(tab) == at_rest and tab.is_disabled("Undo")
+}
+
+test "typing that goes on after another tab's change can be undone, as far as that change" {
+  tab = open_small()
+  tab.type(characters, "11")
+  tab.store(:local, "project", project_file.write(small_project()))
+  tab.type(characters, "22")
+  tab.click("Undo")
+  expect on_stage(tab) == at_rest and tab.is_disabled("Undo")
 }
