@@ -22,6 +22,8 @@ A first visit opens a sample, a street performer in four poses and four costumes
 
 What you type for a point or a ramp is kept when you press Enter, leave the field or leave the page. A click or a drag that leaves the field still does its whole job. They're two steps for Undo, with the typing undone last, and Escape calls off the drag alone. A blank name, or a number that no grid could reach, is put back and adds no step.
 
+Undo keeps 200 steps, until the page is reloaded or another tab saves. All that you type in one visit to a grid's characters is one step.
+
 If a typed number moves the picture, a press takes the part or the point that was showing under the pointer, and a click without a drag moves no part.
 
 The browser keeps one project. If it has no room, the page says so, and asks before you leave. The project menu downloads it as a file for another member to open. Opening one replaces the project, and doesn't merge the two.

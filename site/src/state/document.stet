@@ -10,6 +10,9 @@ import ../sample/sample
 
 var history = History<Project>.new(max_steps: 200)
 
+// Whether the newest step is a burst of keys that may go on.
+var is_in_burst = false
+
 // `project` is as a drag or a stroke has it so far. It's shown at once, and saved at the end.
 // `pressed_on` is what was showing at the press, before that saved any typing.
 data Draft { project: Project, pressed_on: Project }
@@ -43,6 +46,7 @@ pub live can_redo = @history.can_redo()
 // Once another tab has saved, an old step or a draft would erase what it did.
 fn forget_own_work() {
   @history.clear()
+  end_burst()
   @draft = none
 }
 
@@ -77,6 +81,15 @@ pub fn change<E>(make_change: fn(edit Project) fails E) -> ignorable Bool fails 
   save(next)
 }
 
+// These changes share a step until something else is done, or a typed grid would use up all of Undo.
+pub fn change_in_burst<E>(make_change: fn(edit Project) fails E) fails E {
+  var next = start_afresh()
+  make_change(edit next)
+  save(next, in_burst: true)
+}
+
+pub fn end_burst() { @is_in_burst = false }
+
 // Drops any draft, saves any typing as a step of its own, and gives the newest saved project.
 fn start_afresh() -> Project {
   @draft = none
@@ -90,7 +103,7 @@ fn start_afresh() -> Project {
   @saved.value
 }
 
-fn save(next: Project) -> ignorable Bool {
+fn save(next: Project, in_burst: Bool = false) -> ignorable Bool {
   if not project_file.is_acceptable(next) {
     toasts.show("That change is out of range, so it wasn't made.", kind: :error)
     return false
@@ -98,7 +111,8 @@ fn save(next: Project) -> ignorable Bool {
 
   // `==` is quick, but ignores the order of the ramps and the points.
   if next != @saved.value or project_file.write(next) != project_file.write(@saved.value) {
-    @history.record(@saved.value)
+    if not (in_burst and @is_in_burst) { @history.record(@saved.value) }
+    @is_in_burst = in_burst
     @saved.set(next)
   }
 
@@ -141,10 +155,12 @@ pub fn keep_draft() {
 
 pub fn step_back() {
   var next = start_afresh()
+  end_burst()
   if @history.undo(edit next) { @saved.set(next) }
 }
 
 pub fn step_forward() {
   var next = start_afresh()
+  end_burst()
   if @history.redo(edit next) { @saved.set(next) }
 }

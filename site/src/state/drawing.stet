@@ -1,5 +1,6 @@
 // Changes one part's art, which every pose and costume shares.
 import ../geometry { Point }
+import ../grid { Grid }
 import ../parts { Art, PartId }
 import ../ramp { Shade }
 import ./document
@@ -11,6 +12,10 @@ pub fn pick_ink(shade: Shade?) { @ink = shade }
 
 pub fn change_art(id: PartId, make_change: fn(edit Art)) -> ignorable Bool {
   document.change(it => it.rig.change_art(id, make_change))
+}
+
+pub fn type_grid(id: PartId, typed: Grid) {
+  document.change_in_burst(it => it.rig.change_art(id, art => art.grid = typed))
 }
 
 // Adds a line to the stroke that's being drafted.

@@ -112,7 +112,7 @@ view Characters(id: PartId, cells: Grid) {
       return
     }
 
-    drawing.change_art(id, art => art.grid = parsed)
+    drawing.type_grid(id, parsed)
   }
 
   <CodeField
@@ -120,6 +120,7 @@ view Characters(id: PartId, cells: Grid) {
     class="characters"
     aria-label="Grid of characters"
     aria-invalid={not @problem.is_empty()}
+    on.focus={document.end_burst()}
     on.input={redraw(value)}
   />
   if @problem.is_empty() {
