@@ -81,7 +81,7 @@ pub fn change<E>(make_change: fn(edit Project) fails E) -> ignorable Bool fails 
   save(next)
 }
 
-// These changes share a step until something else is done, or a typed grid would use up all of Undo.
+// These changes share a step until the burst ends. Otherwise a typed grid would use up all of Undo.
 pub fn change_in_burst<E>(make_change: fn(edit Project) fails E) fails E {
   var next = start_afresh()
   make_change(edit next)

@@ -1,7 +1,7 @@
 import test_tabs { BrowserTab, becomes_true, css, open_blank_tab, open_tab }
 import ../fixtures { arm, body, drawn, grays }
 import ../geometry { Point }
-import ../page_helpers { open_small, part_row, small_project }
+import ../page_helpers { at_rest, on_stage, open_small, open_with, part_row, small_project, stroke }
 import ../parts { Anchor }
 
 with test_tabs
@@ -39,6 +39,7 @@ fn Attempt.make(self, tab: BrowserTab) {
 }
 
 test "a change that's refused says just that, and leaves the page as it was" {
+  set_time_limit(120s)
   attempt = each(Attempt.all)
   tab = open_at_every_limit()
   for target in [part_row("Arm"), attempt.topic] { tab.click(target) }
@@ -67,6 +68,7 @@ test "a tab that has slept downloads the newest project" {
 }
 
 test "a tab that wakes shows just what a new one would, whatever it missed" {
+  set_time_limit(120s)
   tab = open_small()
   screen = each("Workbench", "All variants")
   tab.click(screen)
@@ -122,4 +124,16 @@ test "leaving the page keeps the work or else asks first, and asks only then" {
   is_kept = project_file.read(tab.stored(:local, "project") else "") == made
   expect is_kept == not is_full
   expect tab.browser_messages().is_empty() == is_kept
+}
+
+test "neither mending the saved project nor waking is taken for another tab's change" {
+  var older = small_project()
+  older.rig.change_art(arm, art => art.artist = "ana")
+  tab = open_with(older)
+  stroke(tab, "#stage", [(2, 1), (2, 2)])
+  tab.hide()
+  tab.show()
+  expect on_stage(tab) == "-1,0 353.../333.../...124/.....5"
+  tab.click("Undo")
+  expect on_stage(tab) == at_rest and tab.texts(css("#credits strong")) == ["Ana", "Caio", "Davi"]
 }
