@@ -1,5 +1,5 @@
 // The open project, which is saved in the browser. Every change to it goes through this file.
-import router
+import browser
 import storage
 import extra/undo { History }
 import widgets/toasts
@@ -61,16 +61,20 @@ task catch_up {
 // A field gets no blur when its page goes, and a phone may close a hidden page without a word.
 task keep_typing {
   loop {
-    await Window.wait_for(["beforeunload", "pagehide", "visibilitychange"])
-    if @typing is not none { _ = start_afresh() }
+    await Window.wait_for(["pagehide", "visibilitychange"])
+    save_any_typing()
   }
 }
 
-// Typing counts too, since saving it on the way out may be the first save to fail.
+// This can't use `router.ask_before_leaving`. With the router in the page, the question that
+// follows the choice of a file is dismissed unanswered.
 task guard_unsaved_work {
-  run while @saved.has_failed or @typing is not none
+  window.on_beforeunload(leaving => {
+    save_any_typing()
+    if @saved.has_failed { leaving.prevent_default() }
+  })
 
-  await router.ask_before_leaving("Your latest changes couldn't be saved. Leave anyway?")
+  await until false
 }
 
 // Makes a change, as one step for Undo. If it fails, nothing is changed. Nor is it if the result is
@@ -131,6 +135,10 @@ pub fn type_in(field: Field, text: Str) {
 // If a press has saved the field's text already, this leaves that press's draft alone.
 pub fn leave(field: Field) {
   if @typing?.field == field { _ = start_afresh() }
+}
+
+fn save_any_typing() {
+  if @typing is not none { _ = start_afresh() }
 }
 
 pub fn begin_draft() {
