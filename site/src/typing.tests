@@ -164,7 +164,7 @@ test "a costume's picture is picked, though the typing hides the pixel that was 
 // In a narrow window the checks are above the small picture, and push it down as they grow.
 test "a click places a point where it was aimed, though the typing shifts the page" {
   tab = open_tab("/")
-  tab.resize(800, 2400)
+  tab.resize(440, 3200)
   tab.click("Attach")
   tab.type("Row of waist", "20")
   (x, y) = on_screen(tab, "#points", Point(3, 5))
