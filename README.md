@@ -9,11 +9,20 @@ It runs in the browser, with no server. It's written in Stet, whose pages are ex
     stet test           # runs the tests, which need Node 22.15 or later, and Chromium
     stet release        # writes the site to site/dist
 
+## Open questions
+
+Each of these can cost a member something, and the brief doesn't settle it.
+
+1. **Should a held move keep the part's whole look?** It keeps only its position. Under its new parent it may change color, be covered, or be left off in some costumes, and its artist then drops out of those credits. The page could warn of that, or copy the old ramp and costumes onto the part.
+2. **Should respelling an artist change all their parts?** If two parts are by "ana", typing "Ana" for one silently gives "ana" again. So the spelling can only be corrected by way of another name. And two members who have the same name are credited as one.
+3. **Should a typed grid with a mistake in it be kept?** The page says what's wrong and keeps the last good drawing, but drops the text when you pick another part or tab.
+4. **Is the browser's ordinary storage safe enough?** A browser that's killed can lose about a minute of saves. Stet's `:unsent` area would keep them, but saved projects would have to move there, and an older page wouldn't find them. Also, a saved project that can't be read is set aside as `project.unread`, with no button to download it.
+
 ## Using it
 
 A first visit opens a sample, a street performer in four poses and four costumes. Its artists are made up.
 
-- **Draw** the selected part with the pointer, or type or paste its grid. `1` is a ramp's darkest shade, `5` is its lightest, and `.` or a space is empty.
+- **Draw** the selected part with the pointer, or type or paste its grid. `1` is a ramp's darkest shade, `5` is its lightest, and `.` or a space is empty. Tab indents there, so press Escape and then Tab to move on.
 - **Attach** it to a point of another part, or drag its row in the tree. It keeps its place unless you say otherwise.
 - **Dress** a branch in a ramp. A costume can swap ramps, and leave branches off.
 - **Pose** on the stage: drag, flip or turn a part, or send it behind its parent, in one pose or in all.
@@ -37,7 +46,7 @@ The proofs run from a project's tree and characters to the bytes of an image and
 | Every part lands on whole pixels. | Each digit of a part's grid becomes one pixel, at the whole numbers that its parents' offsets, flips and turns give. No two cells of a part land together. | Turning typed text and strokes into a grid, and drawing pixels on the screen. |
 | Flipping twice restores the identical picture. | A flip mirrors the part's whole branch about its pivot, and moves nothing else. Two flips give back the identical tree, from which every picture is composed. | That the buttons and keys make that flip. |
 | Moving a part to a new parent with its position held shifts none of its pixels. | No pixel of any part shifts, in any pose. The tree refuses the move just when the new parent is in the part's own branch, and nothing changes then. Rehanging keeps the part behind its parent in the same poses, and neither that nor reordering makes two other siblings change places. | That a drop or a pick names the right parent, point and place among siblings. |
-| Credits name exactly the artists whose pixels are visible. | A variant's credits name each artist who has a part that shows, once, and nobody else. The text to download has a line of those names for every variant. | The order of the names, their pixel counts and part names, and that the text can't be misread. |
+| Credits name exactly the artists whose pixels are visible. | A variant's credits name each artist who has a part that shows, once, and nobody else. The text to download has a line of those names for every variant. | That two spellings of one name become one artist, since the proof compares names exactly. The order of the names, their pixel counts and part names, and that the text can't be misread. |
 | A picture is what the tree and the costume say. | At each place, it shows the frontmost of the worn parts that have a pixel there, in the ramp that this part inherits. It's empty where there's none. A part is worn unless the costume leaves off it or a part above it. The stacking and the ramps go by the rules below. | That the stage and the small pictures draw it. |
 | The sheet has every variant, whole. | Each byte of the sheet's image, and of one variant's, is that picture's color or else transparent. Nothing is cut off, and no cell spills into another. An image is refused just when it would be over 4096 px on a side. | That the margin is one pixel, and the PNG that the browser makes of those bytes. |
 | A change to one pose or costume leaves the others alone. | Moving, snapping or sending a part behind in one pose leaves the others as they were, and so does adding or deleting a pose. The same goes for costumes, when one is dressed, added or deleted. A new one is a copy. A variant looks the same for as long as its pose, its costume, the parts and the ramps stay as they are. | That no two have the same name. |
@@ -47,7 +56,7 @@ It's also proved that the tree has no loop and no missing parent or attachment p
 
 Some rules are checked at run time, on each change and each file that's opened: colors are opaque, each part has an artist and at most 500 parts above it, and no offset or id is over a million. The proofs say nothing of a call that panics, as one would if a number overflowed. Opaque colors are what make the frontmost pixel the only visible one.
 
-Undo, saving, files, editing points and ramps, going from a field to a picture, and all that the page shows are only tested. `session.tests` makes random edits to parts, points, poses and costumes, and compares the pixels, colors, credits, hidden parts, merges and sheet with the slow model in `model.tests`. `sheet.tests` reads the credits' text back, with awkward names in it. `typing.tests` tries each kind of field against clicks, drags and touches, and the page tests read the drawings and the downloaded PNGs back pixel by pixel. No test can hold a color picker open, so keeping its shade on a click outside was only tried by hand.
+Undo, saving, files and their mending, editing points and ramps, going from a field to a picture, and all that the page shows are only tested. `session.tests` makes random edits to parts, points, poses and costumes, and compares the pixels, colors, credits, hidden parts, merges and sheet with the slow model in `model.tests`. `sheet.tests` reads the credits' text back, with awkward names in it. `names.tests` spells names in many ways, typed and in files, and `state/document.tests` tries a tab that sleeps, fills its storage or is left. `typing.tests` tries each kind of field against clicks, drags and touches, and the page tests read the drawings and the downloaded PNGs back pixel by pixel. No test can hold a color picker open, so keeping its shade on a click outside was only tried by hand.
 
 ## Where the brief was silent
 
@@ -56,6 +65,7 @@ Undo, saving, files, editing points and ramps, going from a field to a picture, 
 - No two poses, costumes, ramps or points of a part have the same name, and no point is called pivot. A name that's taken gets a number, even in a file.
 - In the credits' text, a name with a comma, a colon, a quote or a control character is written as a JSON string, and so is the name Nobody. So `"Silva, Ana", Bia` is two artists. The title takes one line.
 - The workbench stays on its pose and its costume for as long as they're there, whatever Undo or another tab does to the others.
+- A file's choice of a part or a ramp that it doesn't have is forgotten.
 - A shade in an open color picker counts as typing.
 - In the small picture, a click where the chosen point was showing puts it there, even if a number has just been typed for it.
 - A ramp has five shades. The nearest ramp up the tree wins, a costume's choice for a part beats that part's own, and a part with none takes the project's first.
@@ -68,7 +78,7 @@ Undo, saving, files, editing points and ramps, going from a field to a picture, 
 
 ## The code
 
-In site/src, the files at the top, with rig/, picture/, sheet/ and proofs/, are the rules, and have no vars or views, apart from app.stet. Start with geometry.stet, rig.stet and picture.stet. picture/seen.stet says what it means for a part to show. state/ has what the page remembers, views/ has what it draws, and sample/ has the first project.
+In site/src, the files at the top, with rig/, picture/, sheet/ and proofs/, are the rules, and have no vars or views, apart from app.stet. Start with geometry.stet, rig.stet and picture.stet. picture/seen.stet says what it means for a part to show, and mending.stet puts right a project that's read. state/ has what the page remembers, views/ has what it draws, and sample/ has the first project.
 
 The page uses Stet's look, icons, tree_view, panes, data_table, zoomable, code_view, undo and uploads' file button, and its dialogs, toasts, tabs, menus, tooltips, shortcuts and combobox. It leaves out these:
 
