@@ -101,6 +101,13 @@ pub fn stroke(tab: BrowserTab, selector: Str, pixels: [(Int, Int)]) {
   tab.pointer_up()
 }
 
+pub const characters = "Grid of characters"
+
+pub fn paste_over_grid(tab: BrowserTab, text: Str) {
+  tab.press_in(characters, "ctrl+a")
+  tab.paste(characters, text)
+}
+
 pub fn part_row(name: Str) -> Text { css(".part .name", text: name) }
 
 // The tree's rows, each with a dash for every part above it.

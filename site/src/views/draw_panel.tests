@@ -1,12 +1,12 @@
-import test_tabs { css, role }
+import test_tabs { css, open_tab, role }
 import ../page_helpers {
-  at_rest, read_svg, hold, on_stage, open_small, part_row, small_project, stroke,
+  at_rest, characters, read_svg, hold, on_stage, open_small, part_row, paste_over_grid,
+  small_project, stroke,
 }
 import ../project_file
+import ../sample/sample
 
 with test_tabs
-
-const characters = "Grid of characters"
 
 test "one stroke carries through to other poses and costumes, and is one step" {
   tab = open_small()
@@ -136,4 +136,69 @@ test "typing that goes on after another tab's change can be undone, as far as th
   tab.type(characters, "22")
   tab.click("Undo")
   expect on_stage(tab) == at_rest and tab.is_disabled("Undo")
+}
+
+const mistyped_flower = "12321\n23432\n34643\n23432\n12321"
+
+test "a grid that's typed key by key, with a mistake, outlasts a look at another part" {
+  tab = open_tab("/")
+  tab.click(part_row("Flower"))
+  tab.type(characters, "12321\n23032\n34543")
+  for name in ["Hair", "Flower"] { tab.click(part_row(name)) }
+  expect tab.value(characters) == "12321\n23032\n34543"
+  tab.click("Discard this text")
+  expect tab.value(characters) == "12321\n23..."
+}
+
+test "a pasted mistake waits with its part until it's mended, and the page asks before it goes" {
+  set_time_limit(120s)
+  tab = open_tab("/")
+  tab.click(part_row("Hair"))
+  hair = tab.value(characters)
+  tab.click(part_row("Flower"))
+  paste_over_grid(tab, mistyped_flower)
+  message = "Line 3 has “6”. Use 1 to 5 for shades, and a dot for an empty cell."
+  expect tab.texts(role(:alert)) == [message]
+
+  tab.click(part_row("Hair"))
+  expect tab.value(characters) == hair and tab.texts(role(:alert)) == []
+  for target in ["Ramps", "All variants", "Workbench", part_row("Flower"), "Draw"] {
+    tab.click(target)
+  }
+
+  expect tab.value(characters) == mistyped_flower and tab.texts(role(:alert)) == [message]
+  for target in ["Project: Brincante", "Download the project"] { tab.click(target) }
+  expect project_file.read(tab.downloads()[0].text()) == sample.project()
+
+  if each(false, true) {
+    paste_over_grid(tab, mistyped_flower.replace("6", "5"))
+    tab.reload()
+    tab.click(part_row("Flower"))
+    expect tab.value(characters) == "12321\n23432\n34543\n23432\n12321"
+    expect tab.browser_messages() == []
+  } else {
+    tab.reload()
+    expect tab.browser_messages() == ["Leave site?"]
+  }
+}
+
+test "discarding one part's text adds no step and leaves another's, until a project is started" {
+  set_time_limit(120s)
+  tab = open_tab("/")
+  tab.click(part_row("Stars"))
+  stars = tab.value(characters)
+  paste_over_grid(tab, "1x")
+  tab.click(part_row("Flower"))
+  paste_over_grid(tab, mistyped_flower)
+  tab.click("Discard this text")
+  expect tab.value(characters) == ".4.4.\n43334\n.353.\n33232\n.2.2."
+  expect tab.texts(role(:alert)) == [] and tab.is_disabled("Undo")
+
+  tab.click(part_row("Stars"))
+  expect tab.value(characters) == "1x"
+  for target in ["Project: Brincante", "Start from the sample", "Replace", part_row("Stars")] {
+    tab.click(target)
+  }
+
+  expect tab.value(characters) == stars and tab.texts(role(:alert)) == []
 }
