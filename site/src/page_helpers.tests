@@ -101,6 +101,11 @@ pub fn stroke(tab: BrowserTab, selector: Str, pixels: [(Int, Int)]) {
   tab.pointer_up()
 }
 
+pub fn open_file(tab: BrowserTab, name: Str, contents: [u8]) {
+  tab.add_file(name, "application/json", contents)
+  tab.type(css("input[type=file]"), name)
+}
+
 pub const characters = "Grid of characters"
 
 pub fn paste_over_grid(tab: BrowserTab, text: Str) {

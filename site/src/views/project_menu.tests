@@ -2,7 +2,7 @@ import json
 import test_tabs { BrowserTab, css, open_blank_tab, open_tab, role }
 import ../fixtures { arm, body, drawn, tip_of, tool }
 import ../geometry { Point }
-import ../page_helpers { at_rest, on_stage, open_small, open_with, small_project }
+import ../page_helpers { at_rest, on_stage, open_file, open_small, open_with, small_project }
 import ../project_file
 
 with test_tabs
@@ -10,11 +10,6 @@ with test_tabs
 fn choose(tab: BrowserTab, title: Str, item: Str) {
   tab.click("Project: {title}")
   tab.click(item)
-}
-
-fn open_file(tab: BrowserTab, name: Str, contents: [u8]) {
-  tab.add_file(name, "application/json", contents)
-  tab.type(css("input[type=file]"), name)
 }
 
 test "one member downloads a project, and another opens it" {
