@@ -15,8 +15,7 @@ Each of these can cost a member something, and the brief doesn't settle it.
 
 1. **Should a held move keep the part's whole look?** It keeps only its position. Under its new parent it may change color, be covered, or be left off in some costumes, and its artist then drops out of those credits. The page could warn of that, or copy the old ramp and costumes onto the part.
 2. **Should respelling an artist change all their parts?** If two parts are by "ana", typing "Ana" for one silently gives "ana" again. So the spelling can only be corrected by way of another name. And two members who have the same name are credited as one.
-3. **Should a typed grid with a mistake in it be kept?** The page says what's wrong and keeps the last good drawing, but drops the text when you pick another part or tab.
-4. **Is the browser's ordinary storage safe enough?** A browser that's killed can lose about a minute of saves. Stet's `:unsent` area would keep them, but saved projects would have to move there, and an older page wouldn't find them. Also, a saved project that can't be read is set aside as `project.unread`, with no button to download it.
+3. **Is the browser's ordinary storage safe enough?** A browser that's killed can lose about a minute of saves. Stet's `:unsent` area would keep them, but saved projects would have to move there, and an older page wouldn't find them. Also, a saved project that can't be read is set aside as `project.unread`, with no button to download it.
 
 ## Using it
 
@@ -30,6 +29,8 @@ A first visit opens a sample, a street performer in four poses and four costumes
 - **All variants** has the sprite sheet and each variant's credits, to download as a PNG and as text.
 
 What you type for a point or a ramp is kept when you press Enter, leave the field or leave the page. A click or a drag that leaves the field still does its whole job. They're two steps for Undo, with the typing undone last, and Escape calls off the drag alone. A blank name, or a number that no grid could reach, is put back and adds no step.
+
+A grid's text that has a mistake in it waits with its part, as you typed it, while you look at anything else. Meanwhile pictures, credits and files use the last good drawing. The text goes when you mend it or discard it, when that part is redrawn some other way or deleted, or when another project is opened or started, whether here, in another tab or by Undo. It never passes to another part. It doesn't outlast a reload, so the page asks before you leave.
 
 Undo keeps 200 steps, until the page is reloaded or another tab saves. All that you type in one visit to a grid's characters is one step.
 
@@ -56,7 +57,7 @@ It's also proved that the tree has no loop and no missing parent or attachment p
 
 Some rules are checked at run time, on each change and each file that's opened: colors are opaque, each part has an artist and at most 500 parts above it, and no offset or id is over a million. The proofs say nothing of a call that panics, as one would if a number overflowed. Opaque colors are what make the frontmost pixel the only visible one.
 
-Undo, saving, files and their mending, editing points and ramps, going from a field to a picture, and all that the page shows are only tested. `session.tests` makes random edits to parts, points, poses and costumes, and compares the pixels, colors, credits, hidden parts, merges and sheet with the slow model in `model.tests`. `sheet.tests` reads the credits' text back, with awkward names in it. `names.tests` spells names in many ways, typed and in files, and `state/document.tests` tries a tab that sleeps, fills its storage or is left. `typing.tests` tries each kind of field against clicks, drags and touches, and the page tests read the drawings and the downloaded PNGs back pixel by pixel. No test can hold a color picker open, so keeping its shade on a click outside was only tried by hand.
+Undo, saving, files and their mending, editing points and ramps, going from a field to a picture, and all that the page shows are only tested. `session.tests` makes random edits to parts, points, poses and costumes, and compares the pixels, colors, credits, hidden parts, merges and sheet with the slow model in `model.tests`. `sheet.tests` reads the credits' text back, with awkward names in it. `names.tests` spells names in many ways, typed and in files, and `state/document.tests` tries a tab that sleeps, fills its storage or is left. `state/drawing.tests` tries a mistyped grid against all that should keep it or end it. `typing.tests` tries each kind of field against clicks, drags and touches, and the page tests read the drawings and the downloaded PNGs back pixel by pixel. No test can hold a color picker open, so keeping its shade on a click outside was only tried by hand.
 
 ## Where the brief was silent
 

@@ -1,14 +1,21 @@
 // The open project, which is saved in the browser. Every change to it goes through this file.
 import browser
+import json { Json }
 import storage
 import extra/undo { History }
 import widgets/toasts
 import ../fields { Field }
+import ../parts { PartId }
 import ../project { Project }
 import ../project_file
 import ../sample/sample
 
-var history = History<Project>.new(max_steps: 200)
+// This goes up when another project replaces the open one, and back down when that's undone.
+var opening = 0
+
+data Step { project: Project, opening: Int }
+
+var history = History<Step>.new(max_steps: 200)
 
 // Whether the newest step is a burst of keys that may go on.
 var is_in_burst = false
@@ -33,6 +40,14 @@ live saved = storage.slot(
   on.outside_change: forget_own_work(),
 )
 
+// How many times each id has come into use, in any tab. An id alone doesn't tell which part it is,
+// since another project has the same ids, and so has a part that's added after an Undo.
+data IdUses is Json { counts: Map<PartId, Int> = Map() }
+
+live id_uses = storage.slot("project.id_uses", IdUses {}, shows_notice: false)
+
+pub fn uses_of(id: PartId) -> Int { @id_uses.value.counts.get(id) else 0 }
+
 pub live current: Project = @draft?.project else @saved.value
 
 // This stands still from a press until its release, so no picture is reframed under the pointer.
@@ -54,6 +69,7 @@ fn forget_own_work() {
 task catch_up {
   loop {
     await Window.wait_for(["visibilitychange", "pageshow"])
+    @id_uses.read_again()
     @saved.read_again()
   }
 }
@@ -85,6 +101,12 @@ pub fn change<E>(make_change: fn(edit Project) fails E) -> ignorable Bool fails 
   save(next)
 }
 
+// Puts another project in place of this one, as a step for Undo.
+pub fn replace_with(next: Project) {
+  _ = start_afresh()
+  save(next, is_another: true)
+}
+
 // These changes share a step until the burst ends. Otherwise a typed grid would use up all of Undo.
 pub fn change_in_burst<E>(make_change: fn(edit Project) fails E) fails E {
   var next = start_afresh()
@@ -107,20 +129,33 @@ fn start_afresh() -> Project {
   @saved.value
 }
 
-fn save(next: Project, in_burst: Bool = false) -> ignorable Bool {
+fn save(next: Project, in_burst: Bool = false, is_another: Bool = false) -> ignorable Bool {
   if not project_file.is_acceptable(next) {
     toasts.show("That change is out of range, so it wasn't made.", kind: :error)
     return false
   }
 
+  count_new_parts(next, is_another)
+
   // `==` is quick, but ignores the order of the ramps and the points.
   if next != @saved.value or project_file.write(next) != project_file.write(@saved.value) {
-    if not (in_burst and @is_in_burst) { @history.record(@saved.value) }
+    if not (in_burst and @is_in_burst) {
+      @history.record(Step { project: @saved.value, opening: @opening })
+    }
+
     @is_in_burst = in_burst
+    if is_another { @opening += 1 }
     @saved.set(next)
   }
 
   true
+}
+
+fn count_new_parts(next: Project, is_another: Bool) {
+  ids = next.rig.parts.keys().filter(id => is_another or not @saved.value.rig.parts.has(id))
+  if not ids.is_empty() {
+    @id_uses.change(it => for id in ids { it.counts.increment(id) })
+  }
 }
 
 pub fn typed_in(field: Field) -> Text? {
@@ -162,13 +197,18 @@ pub fn keep_draft() {
 }
 
 pub fn step_back() {
-  var next = start_afresh()
-  end_burst()
-  if @history.undo(edit next) { @saved.set(next) }
+  var step = Step { project: start_afresh(), opening: @opening }
+  if @history.undo(edit step) { go_to(step) }
 }
 
 pub fn step_forward() {
-  var next = start_afresh()
+  var step = Step { project: start_afresh(), opening: @opening }
+  if @history.redo(edit step) { go_to(step) }
+}
+
+fn go_to(step: Step) {
   end_burst()
-  if @history.redo(edit next) { @saved.set(next) }
+  count_new_parts(step.project, step.opening != @opening)
+  @opening = step.opening
+  @saved.set(step.project)
 }

@@ -1,4 +1,5 @@
 // Changes one part's art, which every pose and costume shares.
+import browser
 import ../geometry { Point }
 import ../grid { Grid }
 import ../parts { Art, PartId }
@@ -10,11 +11,48 @@ pub var ink: Shade? = 5
 
 pub fn pick_ink(shade: Shade?) { @ink = shade }
 
+// A part's drawing as it's saved. `id_uses` tells the part from others that have had its id.
+data Original { grid: Grid, id_uses: Int }
+
+// Typed text that isn't a grid. It waits for as long as the drawing that it was typed over lasts.
+pub type Mistake { pub readonly text: Text, pub readonly message: Text, typed_over: Original }
+
+var mistakes = Map<PartId, Mistake>()
+
+pub live waiting = @mistakes.filter((id, mistake) => original_of(id) == mistake.typed_over)
+
+// Otherwise Undo would bring a mistake back, with the drawing that it was typed over.
+task forget_ended_mistakes {
+  restart on @waiting.keys()
+
+  @mistakes = @waiting
+}
+
+task guard_mistakes {
+  window.on_beforeunload(leaving => if not @waiting.is_empty() { leaving.prevent_default() })
+  await until false
+}
+
+// A stroke doesn't count until it's let go, since it may be called off.
+fn original_of(id: PartId) -> Original? {
+  part = try document.settled.rig.parts.get(id)
+  Original { grid: part.art.grid, id_uses: document.uses_of(id) }
+}
+
+pub fn discard_mistake(id: PartId) { @mistakes.retain((other, _) => other != id) }
+
 pub fn change_art(id: PartId, make_change: fn(edit Art)) -> ignorable Bool {
   document.change(it => it.rig.change_art(id, make_change))
 }
 
-pub fn type_grid(id: PartId, typed: Grid) {
+pub fn type_grid(id: PartId, text: Str) {
+  typed = Grid.parse(text) catch error {
+    typed_over = original_of(id) else panic("only a part that's there has a field")
+    @mistakes[id] = Mistake { text, message: error.message(), typed_over }
+    return
+  }
+
+  discard_mistake(id)
   document.change_in_burst(it => it.rig.change_art(id, art => art.grid = typed))
 }
 

@@ -197,6 +197,15 @@ test "a mistake never passes to a lookalike in another project, however that com
   expect not asks_before_leaving(tab)
 }
 
+test "a name that's typed for a part isn't offered to a lookalike that another tab opens" {
+  tab = open_small()
+  click_all(tab, [part_row("Arm"), "Change name or artist"])
+  tab.type("Name", "Braço")
+  expect tab.count(css("dialog")) == 1
+  open_lookalike(open_tab("/"))
+  expect tab.count(css("dialog")) == 0 and tab.texts(css("hgroup")) == ["Wing by Bia"]
+}
+
 // As if they were tabs of one browser, and `to` had slept through all that `from` saved.
 fn pass_storage(from: BrowserTab, to: BrowserTab) {
   to.hide()

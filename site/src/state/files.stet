@@ -35,6 +35,6 @@ pub action switch_to(next: Project) {
     accept: "Replace",
   )
   if not is_sure { return }
-  document.change(it => it = next)
+  document.replace_with(next)
   bench.clear()
 }

@@ -1,5 +1,6 @@
 .ruling { stroke: #0002; vector-effect: non-scaling-stroke }
 .characters { --code-max-height: 13rem }
+.mistake { display: grid; grid-template-columns: 1fr auto; align-items: center; gap: 0.5rem }
 
 .inks { display: grid; grid-template-columns: repeat(6, 1fr); gap: 6px }
 

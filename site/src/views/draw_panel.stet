@@ -94,38 +94,38 @@ view SideStepper(name: Str, side: Side, on.resize: Side) {
 }
 
 view Characters(id: PartId, cells: Grid) {
-  var typed = cells.text()
-  var problem = ""
+  live mistake = copy drawing.waiting.get(id)
+  var typed: Text = @mistake?.text else cells.text()
 
   // Text that already means this grid is left as it was typed, so the caret doesn't jump.
   task follow_drawing {
+    run while @mistake is none
     restart on cells
 
     is_up_to_date = (Grid.parse(@typed) == cells) catch _ { false }
-    if not is_up_to_date { (@typed, @problem) = (cells.text(), "") }
+    if not is_up_to_date { @typed = cells.text() }
   }
 
-  fn redraw(text: Str) {
-    @problem = ""
-    parsed = Grid.parse(text) catch error {
-      @problem = error.message()
-      return
-    }
-
-    drawing.type_grid(id, parsed)
+  fn discard() {
+    Window.focus("characters")
+    drawing.discard_mistake(id)
   }
 
   <CodeField
+    id="characters"
     value={edit @typed}
     class="characters"
     aria-label="Grid of characters"
-    aria-invalid={not @problem.is_empty()}
+    aria-invalid={@mistake is not none}
     on.focus={document.end_burst()}
-    on.input={redraw(value)}
+    on.input={drawing.type_grid(id, value)}
   />
-  if @problem.is_empty() {
-    <p class="hint">"Type or paste here too. 1 is darkest, 5 is lightest, and a dot is empty."</p>
+  if @mistake is some(mistake) {
+    <div class="mistake">
+      <p class="hint danger" role="alert">{mistake.message}</p>
+      <button class="small" on.click={discard()}>"Discard this text"</button>
+    </div>
   } else {
-    <p class="hint danger" role="alert">{@problem}</p>
+    <p class="hint">"Type or paste here too. 1 is darkest, 5 is lightest, and a dot is empty."</p>
   }
 }

@@ -24,7 +24,9 @@ pub view Inspector() {
 
   <section class="inspector" aria-label="Selected part">
     if (bench.selected, bench.selected_part) is (some(id), some(part)) {
-      <Heading key={id} id={id} art={part.art}/>
+      // Another part may take over this one's id, and mustn't inherit what was typed for it.
+      identity = (id, document.uses_of(id))
+      <Heading key={identity} id={id} art={part.art}/>
       <tabs.Tabs
         id="topics"
         class="topics"
@@ -35,7 +37,7 @@ pub view Inspector() {
       >
         view label(tab) { {tab.label} }
       </tabs.Tabs>
-      <tabs.Panel id="topics" class="panel" key={id}>
+      <tabs.Panel id="topics" class="panel" key={identity}>
         match @topic {
           :draw => <DrawPanel id={id} cells={part.art.grid}/>
           :attach => <AttachPanel id={id} part={part}/>
