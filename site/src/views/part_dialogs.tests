@@ -1,6 +1,8 @@
 import test_tabs { BrowserTab, css, open_tab, role }
 import ../page_helpers { at_rest, on_stage, open_small, open_with, part_row, tree_rows }
 import ../project { Project }
+import ../project_file
+import ../sample/sample
 
 with test_tabs
 
@@ -45,7 +47,7 @@ test "an artist is credited once, however their name is typed" {
   tab.click("Change name or artist")
   fill_in(tab, "Wing", "BIA")
   tab.click("Save")
-  expect tab.texts(css("hgroup")) == ["Wing by BIA"]
+  expect tab.texts(css("hgroup")) == ["Wing by BIA"] and tab.count(css(".toast")) == 0
 
   tab.click("Change name or artist")
   tab.type("Artist", "an")
@@ -119,4 +121,45 @@ test "a half-filled form outlasts the turning of a tablet" {
   expect tab.count(css("dialog")) == 1
   tab.click("Add")
   expect tab.texts(css("hgroup")) == ["Ball by Eva"]
+}
+
+fn artists_of(tab: BrowserTab, parts: [Str]) -> List<Text> {
+  parts.map(part => {
+    tab.click(part_row(part))
+    tab.texts(css("hgroup p"))[0]
+  })
+}
+
+test "another spelling of a part's own artist reaches all their parts, in one step" {
+  set_time_limit(120s)
+  others = ["Belt", "Left leg", "Right leg", "Left sleeve", "Right sleeve"]
+  tab = open_tab("/")
+  (picture, credits) = (on_stage(tab), tab.texts(css("#credits li")))
+  tab.click("Change name or artist")
+  tab.type("Name", "Tronco")
+  tab.type("Artist", "IARA NUNES")
+  each(tab.click("Save"), tab.press("enter"))
+  expect tab.texts(css(".toast"))
+    == ["The artist is now spelled IARA NUNES on 5 other parts too. ×"]
+  expect artists_of(tab, ["Tronco"] + others).all(it => it == "by IARA NUNES")
+  hers = "IARA NUNES Belt, Left leg, Left sleeve, Right leg, Right sleeve, Tronco 123 px"
+  expect tab.texts(css("#credits li")) == credits[..1] + [hers] + credits[2..]
+  expect on_stage(tab) == picture
+
+  tab.click("Undo")
+  expect artists_of(tab, ["Torso"] + others).all(it => it == "by Iara Nunes")
+  expect tab.is_disabled("Undo")
+}
+
+test "a part that's given to another artist takes their spelling, and no other part changes" {
+  tab = open_tab("/")
+  for target in [part_row("Belt"), "Change name or artist"] { tab.click(target) }
+  tab.type("Artist", "joão pena")
+  tab.press("enter")
+  expect tab.texts(css("hgroup")) == ["Belt by João Pena"] and tab.count(css(".toast")) == 0
+
+  var expected = sample.project()
+  belt = expected.rig.parts.filter((_, part) => part.art.name == "Belt").key_at(0)
+  expected.rig.change_art(belt, art => art.artist = "João Pena")
+  expect project_file.read(tab.stored(:local, "project") else "") == expected
 }
