@@ -14,6 +14,8 @@ pub fn key_of(name: Str) -> Text {
   unicode.name_key(words_of(name, character => not unicode.is_default_ignorable(character)))
 }
 
+pub fn is_same_name(a: Str, b: Str) -> Bool { key_of(a) == key_of(b) }
+
 // Control characters, and marks that change the direction of text, are never kept.
 fn words_of(text: Str, keeps: fn(Char) -> Bool) -> Text {
   var kept = ""

@@ -4,7 +4,8 @@ import ./fields { Field }
 import ./fixtures { body, drawn, dressed, figure, grays }
 import ./geometry { Point }
 import ./parts { Anchor }
-import ./project { Project }
+import ./picture { compose }
+import ./project { Project, Variant }
 import ./project_file
 import ./ramp { Ramp }
 import ./rig { Rig }
@@ -63,6 +64,39 @@ test "a file's parts have the same artist just when one person drew them" (all: 
   }
 
   expect opened(project) == project
+}
+
+// The model knows who each part is by, and keeps one spelling for each person.
+test "relabeling respells just the part's own artist, and changes no pixel" (
+  first: (Spelling, Spelling, Spelling, Spelling),
+  saves: List<(OfEight, Spelling)>,
+) {
+  var rig = Rig("Rest"), people = List<OfThree>(), spellings = Map<OfThree, Text>()
+  for at, spelling in [first.0, first.1, first.2, first.3] {
+    typed = tidy(spelling.text()) else panic("it isn't blank")
+    _ = rig.add(drawn("Part", rig.known_spelling(typed), "{".".repeat(at)}1"), none)
+    _ = spellings.get_or_insert(spelling.person, typed)
+    people.push(spelling.person)
+  }
+
+  variant = Variant { pose: 0, costume: 0 }
+  picture = compose(dressed(rig), variant)
+  for (choice, spelling) in saves {
+    (at, person) = (choice % 4, spelling.person)
+    typed = tidy(spelling.text()) else panic("it isn't blank")
+    is_respelled = people[at] == person and spellings[person] != typed
+    if is_respelled or not people.has(person) { spellings[person] = typed }
+    people[at] = person
+
+    changed = rig.relabel(at + 1, "Renamed", typed)
+    expect rig.parts.map((_, part) => copy part.art.artist) == people.map(it => copy spellings[it])
+    expect changed == if is_respelled { people.count(it => it == person) - 1 } else { 0 }
+    expect compose(dressed(rig), variant) == picture
+
+    // Each part shows one pixel.
+    expect Map.of(picture.credits(rig), credit => (copy credit.artist, credit.pixels))
+      == Map.of(people, one => (copy spellings[one], Int(people.count(it => it == one))))
+  }
 }
 
 const labels = ["Rest", "REST", " Rest\u{200b}", "Rest 2", "Pivot", "pivot 2", "", "Unnamed"]

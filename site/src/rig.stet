@@ -2,9 +2,11 @@
 import json { Json }
 import ./exact { Exact, exactly, moved, nested, upright }
 import ./geometry { Frame, Motion, Point }
+import ./names { is_same_name }
 import ./parts { Art, Joint, Part, PartId, Stance }
 
 part rig/editing
+part rig/labeling
 part rig/moving
 part rig/rehanging
 part rig/stacking

@@ -2,22 +2,14 @@
 import widgets/toasts
 import ../geometry { Point }
 import ../grid { Grid }
-import ../names
 import ../parts { Art, Joint, PartId }
 import ./bench
 import ./document
 
 pub data Label { name: Text, artist: Text }
 
-// The artists of every part but one.
-pub fn artists(except: PartId? = none) -> List<Text> {
-  others = document.current.rig.parts.filter((id, _) => id != except)
-  Map.of(others.values(), part => (copy part.art.artist, true)).keys().sorted()
-}
-
-// An artist keeps the spelling that their other parts have, so nobody is credited under two.
-fn known_spelling(artist: Str, except: PartId? = none) -> Text {
-  names.find(artist, artists(except: except)) else artist
+pub fn artists() -> List<Text> {
+  Set.of(document.current.rig.parts.map((_, part) => copy part.art.artist)).keys().sorted()
 }
 
 // A small ball, so that a new part can be seen and dragged before it's been drawn.
@@ -35,10 +27,10 @@ const first_grid = """
 
 pub fn add(label: Label, joint: Joint?, only_in_this_costume: Bool) {
   grid = Grid.parse(first_grid) catch _ { panic("the first grid is well formed") }
-  art = Art { name: label.name, artist: known_spelling(label.artist), grid, pivot: Point(4, 4) }
   var added: PartId? = none
   is_made = document.change(it => {
-    id = it.rig.add(art, joint)
+    artist = it.rig.known_spelling(label.artist)
+    id = it.rig.add(Art { name: label.name, artist, grid, pivot: Point(4, 4) }, joint)
     if only_in_this_costume { it.wear_only_in(id, [bench.variant.costume]) }
     added = id
   })
@@ -47,8 +39,7 @@ pub fn add(label: Label, joint: Joint?, only_in_this_costume: Bool) {
 }
 
 pub fn relabel(id: PartId, label: Label) {
-  artist = known_spelling(label.artist, except: id)
-  document.change(it => it.rig.change_art(id, art => art = Art { ..art, name: label.name, artist }))
+  document.change(it => _ = it.rig.relabel(id, label.name, label.artist))
 }
 
 pub fn remove(id: PartId) {
