@@ -14,8 +14,7 @@ It runs in the browser, with no server. It's written in Stet, whose pages are ex
 Each of these can cost a member something, and the brief doesn't settle it.
 
 1. **Should a held move keep the part's whole look?** It keeps only its position. Under its new parent it may change color, be covered, or be left off in some costumes, and its artist then drops out of those credits. The page could warn of that, or copy the old ramp and costumes onto the part.
-2. **Should respelling an artist change all their parts?** If two parts are by "ana", typing "Ana" for one silently gives "ana" again. So the spelling can only be corrected by way of another name. And two members who have the same name are credited as one.
-3. **Is the browser's ordinary storage safe enough?** A browser that's killed can lose about a minute of saves. Stet's `:unsent` area would keep them, but saved projects would have to move there, and an older page wouldn't find them. Also, a saved project that can't be read is set aside as `project.unread`, with no button to download it.
+2. **Is the browser's ordinary storage safe enough?** A browser that's killed can lose about a minute of saves. Stet's `:unsent` area would keep them, but saved projects would have to move there, and an older page wouldn't find them. Also, a saved project that can't be read is set aside as `project.unread`, with no button to download it.
 
 ## Using it
 
@@ -48,6 +47,7 @@ The proofs run from a project's tree and characters to the bytes of an image and
 | Flipping twice restores the identical picture. | A flip mirrors the part's whole branch about its pivot, and moves nothing else. Two flips give back the identical tree, from which every picture is composed. | That the buttons and keys make that flip. |
 | Moving a part to a new parent with its position held shifts none of its pixels. | No pixel of any part shifts, in any pose. The tree refuses the move just when the new parent is in the part's own branch, and nothing changes then. Rehanging keeps the part behind its parent in the same poses, and neither that nor reordering makes two other siblings change places. | That a drop or a pick names the right parent, point and place among siblings. |
 | Credits name exactly the artists whose pixels are visible. | A variant's credits name each artist who has a part that shows, once, and nobody else. The text to download has a line of those names for every variant. | That two spellings of one name become one artist, since the proof compares names exactly. The order of the names, their pixel counts and part names, and that the text can't be misread. |
+| Respelling an artist changes no pixel and no other artist's credit, and nobody is credited twice. | Just that artist's parts take the new spelling, and the count of the others is right. Nothing else in the tree changes but the one part's name. If each artist had one spelling, each still has. | Which spellings are one person's, that an opened project starts with one for each, and the pictures and credits before and after. |
 | A picture is what the tree and the costume say. | At each place, it shows the frontmost of the worn parts that have a pixel there, in the ramp that this part inherits. It's empty where there's none. A part is worn unless the costume leaves off it or a part above it. The stacking and the ramps go by the rules below. | That the stage and the small pictures draw it. |
 | The sheet has every variant, whole. | Each byte of the sheet's image, and of one variant's, is that picture's color or else transparent. Nothing is cut off, and no cell spills into another. An image is refused just when it would be over 4096 px on a side. | That the margin is one pixel, and the PNG that the browser makes of those bytes. |
 | A change to one pose or costume leaves the others alone. | Moving, snapping or sending a part behind in one pose leaves the others as they were, and so does adding or deleting a pose. The same goes for costumes, when one is dressed, added or deleted. A new one is a copy. A variant looks the same for as long as its pose, its costume, the parts and the ramps stay as they are. | That no two have the same name. |
@@ -61,7 +61,8 @@ Undo, saving, files and their mending, editing points and ramps, going from a fi
 
 ## Where the brief was silent
 
-- A part has one artist. Names that differ only in case, spacing or invisible characters count as one person, whether they're typed or come in a file. The first spelling is kept.
+- A part has one artist. Names that differ only in case, spacing or invisible characters count as one person, whether they're typed or come in a file. So two members who have one name should sign differently, as with "Ana S." and "Ana L.".
+- Saving another spelling of a part's own artist respells them on all their parts, and the page says how many others changed. That's one step for Undo, together with any change to the part's name. A new part, or one that's given to a different artist, takes the spelling that the project has for them. In a file, the first spelling is kept.
 - A name takes one line, and loses any control characters. In a file, one with nothing to see becomes Unnamed, though a file with a blank artist is refused.
 - No two poses, costumes, ramps or points of a part have the same name, and no point is called pivot. A name that's taken gets a number, even in a file.
 - In the credits' text, a name with a comma, a colon, a quote or a control character is written as a JSON string, and so is the name Nobody. So `"Silva, Ana", Bia` is two artists. The title takes one line.

@@ -21,11 +21,7 @@ pub fn Rig.known_spelling(self, artist: Str) -> Text {
     }
   }
 
-  for _, part in @parts {
-    if is_same_name(part.art.artist, artist) { return part.art.artist }
-  }
-
-  artist
+  names.find(artist, @parts.map((_, part) => copy part.art.artist)) else artist
 }
 
 // Another spelling of the part's own artist respells them on all their parts. Gives how many other
@@ -51,10 +47,45 @@ pub fn Rig.relabel(edit self, id: PartId, name: Str, artist: Str) -> Size {
   claim differ_only_in_labels(old self, self)
   claim if spells_each_artist_one_way(old self) { spells_each_artist_one_way(self) }
 
-  others = @parts.filter((other, _) => other != id).map((_, part) => copy part.art.artist)
-  spelling = names.find(artist, others) else artist
-  @parts[id].art = Art { ..@parts[id].art, name, artist: spelling }
-  0
+  before = copy @parts
+  if is_same_name(artist, before[id].art.artist) {
+    @respell(artist)
+  } else {
+    @parts[id].art.artist = @known_spelling(artist)
+  }
+
+  @parts[id].art.name = name
+  before.keys().count(other => other != id and @parts[other].art.artist != before[other].art.artist)
+}
+
+fn Rig.respell(edit self, artist: Str) {
+  claim differ_only_in_labels(old self, self)
+  claim every id, was in old @parts {
+    @parts[id].art.name == was.art.name
+      and @parts[id].art.artist
+        == if is_same_name(was.art.artist, artist) { artist } else { was.art.artist[..] }
+  }
+
+  claim if spells_each_artist_one_way(old self) { spells_each_artist_one_way(self) }
+
+  before = copy @parts
+  for id, part in before {
+    invariant differ_only_in_labels(old self, self)
+    invariant every other, was in old @parts {
+      @parts[other].art.name == was.art.name
+        and if not _rest.has(other) and is_same_name(was.art.artist, artist) {
+          @parts[other].art.artist == artist
+        } else {
+          @parts[other].art.artist == was.art.artist
+        }
+    }
+
+    if is_same_name(part.art.artist, artist) { @parts[id].art.artist = artist }
+  }
+
+  prove every id, now in @parts {
+    names.key_of(now.art.artist) == names.key_of(before[id].art.artist)
+  }
 }
 
 pub spec fn differ_only_in_labels(a: Rig, b: Rig) -> Bool {

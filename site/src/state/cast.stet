@@ -39,7 +39,12 @@ pub fn add(label: Label, joint: Joint?, only_in_this_costume: Bool) {
 }
 
 pub fn relabel(id: PartId, label: Label) {
-  document.change(it => _ = it.rig.relabel(id, label.name, label.artist))
+  var respelled = 0
+  is_made = document.change(it => respelled = it.rig.relabel(id, label.name, label.artist))
+  if is_made and respelled > 0 {
+    others = respelled.with_noun("other part", "other parts")
+    toasts.show("The artist is now spelled {label.artist} on {others} too.")
+  }
 }
 
 pub fn remove(id: PartId) {
