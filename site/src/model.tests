@@ -3,7 +3,7 @@
 import colors { Color }
 import ./geometry { Point }
 import ./merges { Seam }
-import ./parts { PartId }
+import ./parts { PartId, RampId }
 import ./picture { Credit, Pixel }
 import ./project { Project, Variant }
 import ./rig { Rig }
@@ -47,14 +47,34 @@ pub fn worn_parts(project: Project, costume: Size) -> List<PartId> {
 }
 
 // Going down the tree, each choice replaces the one before.
-pub fn shades_of(project: Project, id: PartId, costume: Size) -> List<Color> {
+fn ramp_id_of(project: Project, id: PartId, costume: Size) -> RampId {
   var ramp = project.ramps.keys()[0]
   for step in path_to(project.rig, id) {
     ramp = project.rig.parts[step].art.ramp else ramp
     ramp = project.costumes[costume].ramps.get(step) else ramp
   }
 
-  project.ramps[ramp].shades
+  ramp
+}
+
+pub fn shades_of(project: Project, id: PartId, costume: Size) -> List<Color> {
+  project.ramps[ramp_id_of(project, id, costume)].shades
+}
+
+// The names of the costumes in which a part is newly left off, newly worn, and worn in a new ramp.
+pub fn redressed(before: Project, after: Project, id: PartId) -> List<List<Text>> {
+  var lists: List<List<Text>> = [[], [], []]
+  for at, costume in after.costumes {
+    is_new_ramp = ramp_id_of(before, id, at) != ramp_id_of(after, id, at)
+    match (worn_parts(before, at).has(id), worn_parts(after, at).has(id)) {
+      (true, false) => lists[0].push(costume.name)
+      (false, true) => lists[1].push(costume.name)
+      (true, true) if is_new_ramp => lists[2].push(costume.name)
+      else => {}
+    }
+  }
+
+  lists
 }
 
 fn own_pixels(project: Project, id: PartId, variant: Variant) -> List<Pixel> {
