@@ -13,8 +13,7 @@ It runs in the browser, with no server. It's written in Stet, whose pages are ex
 
 Each of these can cost a member something, and the brief doesn't settle it.
 
-1. **Should a held move keep the part's whole look?** It keeps only its position. Under its new parent it may change color, be covered, or be left off in some costumes, and its artist then drops out of those credits. The page could warn of that, or copy the old ramp and costumes onto the part.
-2. **Is the browser's ordinary storage safe enough?** A browser that's killed can lose about a minute of saves. Stet's `:unsent` area would keep them, but saved projects would have to move there, and an older page wouldn't find them. Also, a saved project that can't be read is set aside as `project.unread`, with no button to download it.
+1. **Is the browser's ordinary storage safe enough?** A browser that's killed can lose about a minute of saves. Stet's `:unsent` area would keep them, but saved projects would have to move there, and an older page wouldn't find them. Also, a saved project that can't be read is set aside as `project.unread`, with no button to download it.
 
 ## Using it
 
@@ -46,6 +45,7 @@ The proofs run from a project's tree and characters to the bytes of an image and
 | Every part lands on whole pixels. | Each digit of a part's grid becomes one pixel, at the whole numbers that its parents' offsets, flips and turns give. No two cells of a part land together. | Turning typed text and strokes into a grid, and drawing pixels on the screen. |
 | Flipping twice restores the identical picture. | A flip mirrors the part's whole branch about its pivot, and moves nothing else. Two flips give back the identical tree, from which every picture is composed. | That the buttons and keys make that flip. |
 | Moving a part to a new parent with its position held shifts none of its pixels. | No pixel of any part shifts, in any pose. The tree refuses the move just when the new parent is in the part's own branch, and nothing changes then. Rehanging keeps the part behind its parent in the same poses, and neither that nor reordering makes two other siblings change places. | That a drop or a pick names the right parent, point and place among siblings. |
+| A move's message names exactly the costumes in which the part's wearing or ramp changed. | Each of its three lists has just the costumes in which that change happened to the part, in the project's order. A costume is in none of them just when the part is off both times, or worn in the same ramp. | That the lists compare the project just before and after the move, their wording, and how long the message stays. |
 | Credits name exactly the artists whose pixels are visible. | A variant's credits name each artist who has a part that shows, once, and nobody else. The text to download has a line of those names for every variant. | That two spellings of one name become one artist, since the proof compares names exactly. The order of the names, their pixel counts and part names, and that the text can't be misread. |
 | Respelling an artist changes no pixel and no other artist's credit, and nobody is credited twice. | Just that artist's parts take the new spelling, and the count of the others is right. Nothing else in the tree changes but the one part's name. If each artist had one spelling, each still has. | Which spellings are one person's, that an opened project starts with one for each, and the pictures and credits before and after. |
 | A picture is what the tree and the costume say. | At each place, it shows the frontmost of the worn parts that have a pixel there, in the ramp that this part inherits. It's empty where there's none. A part is worn unless the costume leaves off it or a part above it. The stacking and the ramps go by the rules below. | That the stage and the small pictures draw it. |
@@ -74,6 +74,7 @@ Undo, saving, files and their mending, editing points and ramps, going from a fi
 - Parts can turn by quarters as well as flip.
 - A branch is painted as a whole, behind its parent or in front. Of two siblings on the same side, the one lower in the tree is in front. The same goes for parts that stand by themselves.
 - A held part keeps its position, and inherits the rest from its new parent. So it may change color, cover other parts, or be left off with that parent.
+- After a move to a new parent or to none, held or not, the page names the costumes in which that part is now left off, is now worn, or is still worn and takes a different ramp. A name with a comma or an "and" in it goes in quotes. The message stays until you dismiss it or the project next changes. A move that changes no costume gets a passing note if it's held, and none if it isn't. Covering is left to Checks.
 - A part that's empty or left off isn't called hidden.
 - Two parts merge wherever their visible pixels share a side, and are less than 0.04 apart in Oklab. Since Oklab stretches the darkest colors, they also merge if their red, green and blue each differ by 8 or less, out of 255.
 - A grid is at most 32 × 32. A project can have any number of parts, poses and costumes, but a large one is slow: with 200 parts and 81 variants, All variants took two seconds to open.

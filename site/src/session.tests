@@ -11,6 +11,7 @@ import ./picture { Pixel, compose, pixels_of }
 import ./project { Project, Variant }
 import ./project_file
 import ./ramp { Ramp }
+import ./redressing
 import ./rig { Rig, Scope }
 import ./sheet { Sheet }
 
@@ -220,6 +221,20 @@ test "rehanging shifts no pixel of any part" (edits: List<Edit>, part: Pick, joi
       expect pixels_of(after, id, variant) == recolored
     }
   }
+}
+
+test "the costumes that a move changes match the model" (
+  edits: List<Edit>,
+  part: Pick,
+  joint: Spot,
+) {
+  before = edited(edits)
+  id = pick(before.rig, part) else return
+  var after = copy before
+  apply(edit after, Edit { part, change: :rehang(joint) })
+  expect model.redressed(before, after, id) == redressing.Change.all.map(change => {
+    change.costumes(before, after, id).map(at => copy after.costumes[at].name)
+  })
 }
 
 test "whatever the edits, the project reads back" (edits: List<Edit>) {

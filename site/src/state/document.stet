@@ -17,6 +17,9 @@ data Step { project: Project, opening: Int }
 
 var history = History<Step>.new(max_steps: 200)
 
+// This goes up whenever the project changes, here or in another tab.
+pub var revision = 0
+
 // Whether the newest step is a burst of keys that may go on.
 var is_in_burst = false
 
@@ -60,6 +63,7 @@ pub live can_redo = @history.can_redo()
 
 // Once another tab has saved, an old step or a draft would erase what it did.
 fn forget_own_work() {
+  @revision += 1
   @history.clear()
   end_burst()
   @draft = none
@@ -145,6 +149,7 @@ fn save(next: Project, in_burst: Bool = false, is_another: Bool = false) -> igno
 
     @is_in_burst = in_burst
     if is_another { @opening += 1 }
+    @revision += 1
     @saved.set(next)
   }
 
@@ -210,5 +215,6 @@ fn go_to(step: Step) {
   end_burst()
   count_new_parts(step.project, step.opening != @opening)
   @opening = step.opening
+  @revision += 1
   @saved.set(step.project)
 }

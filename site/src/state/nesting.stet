@@ -1,6 +1,7 @@
 // Changes the shape of the tree.
 import widgets/toasts
 import ../parts { AnchorId, Joint, PartId }
+import ../redressing
 import ./bench
 import ./document
 
@@ -26,19 +27,40 @@ pub fn hang(id: PartId, joint: Joint?, holds_position: Bool) {
 
 fn rehang(id: PartId, joint: Joint?, before: PartId? = none, holds_position: Bool = true) {
   is_new_joint = joint != document.current.rig.parts[id].joint
-  is_made = document.change(it => it.rig.hang(id, joint, before, holds_position)) catch _ {
+  var changes = List<Text>()
+  is_made = document.change(it => {
+    was = copy it
+    it.rig.hang(id, joint, before, holds_position)
+    changes = redressing.describe(was, it, id)
+  }) catch _ {
     return toasts.show("A part can't hang from its own branch.", kind: :error)
   }
 
   if not is_made { return }
   bench.select(id)
-  if is_new_joint and holds_position { announce(id, joint) }
+  if not changes.is_empty() {
+    show_until_next_change("{describe_move(id, joint, holds_position)} {changes.join(" ")}")
+  } else if is_new_joint and holds_position {
+    toasts.show(describe_move(id, joint, holds_position))
+  }
 }
 
-fn announce(id: PartId, joint: Joint?) {
+fn describe_move(id: PartId, joint: Joint?, holds_position: Bool) -> Text {
   place =
     joint.map(it => "hangs from {document.current.rig.joint_name(it)}") else "stands by itself"
-  toasts.show("{bench.name_of(id)} now {place}. It kept its place in every pose.")
+  kept = if holds_position { " It kept its place in every pose." } else { "" }
+  "{bench.name_of(id)} now {place}.{kept}"
+}
+
+// Only a toast that has a button can be taken away again, which stopping its wait does.
+action show_until_next_change(message: Text) {
+  restart if running
+
+  revision = document.revision
+  await race(
+    () => _ = await toasts.show_with_button(message, "Got it", duration: 0s),
+    () => await until document.revision != revision,
+  )
 }
 
 pub fn remove_anchor(id: PartId, anchor: AnchorId) {

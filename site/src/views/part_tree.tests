@@ -22,7 +22,9 @@ test "a row that's dragged to a new parent shifts in no pose, and then follows t
   tab = open_small()
   tab.drag(part_row("Tool"), part_row("Hat"))
   expect tree_rows(tab) == ["Body", "-Arm", "-Hat", "--Tool"]
-  expect tab.is_visible("Tool now hangs from Hat › tip. It kept its place in every pose.")
+  expect tab.is_visible(
+    "Tool now hangs from Hat › tip. It kept its place in every pose. It's now left off in Party."
+  )
   expect on_stage(tab) == at_rest
   tab.click("Point")
   expect on_stage(tab) == pointing
