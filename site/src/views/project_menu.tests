@@ -4,6 +4,7 @@ import ../fixtures { arm, body, drawn, tip_of, tool }
 import ../geometry { Point }
 import ../page_helpers { at_rest, on_stage, open_file, open_small, open_with, small_project }
 import ../project_file
+import ../sample/sample
 
 with test_tabs
 
@@ -132,4 +133,22 @@ test "every screen works on the deepest tree that the page accepts" {
   tab = open_with(deepest)
   for target in ["Flip left to right", "Attach", "Dress", "All variants"] { tab.click(target) }
   expect tab.texts(css(".artists"))[0] == "Ana, Bia, Caio, Davi, Eva"
+}
+
+test "a save that can't be read downloads from the warning, and later from the menu" {
+  whole = project_file.write(sample.project())
+  cut = whole.first_bytes(whole.size - 40)
+  tab = open_blank_tab()
+  tab.store(:local, "project", cut)
+  tab.visit("/")
+  tab.click("Download that save")
+  tab.click("Flip left to right")
+  tab.reload()
+  choose(tab, "Brincante", "Download the unreadable save")
+  expect tab.downloads().map(file => file.text()) == [cut, cut]
+
+  fresh = open_tab("/", browser: "fresh")
+  fresh.click("Project: Brincante")
+  expect fresh.texts(role(:menuitem))
+    == ["Download the project", "Rename…", "Start an empty project", "Start from the sample"]
 }
