@@ -9,12 +9,6 @@ It runs in the browser, with no server. It's written in Stet, whose pages are ex
     stet test           # runs the tests, which need Node 22.15 or later, and Chromium
     stet release        # writes the site to site/dist
 
-## Open questions
-
-Each of these can cost a member something, and the brief doesn't settle it.
-
-1. **Is the browser's ordinary storage safe enough?** A browser that's killed can lose about a minute of saves. Stet's `:unsent` area would keep them, but saved projects would have to move there, and an older page wouldn't find them. Also, a saved project that can't be read is set aside as `project.unread`, with no button to download it.
-
 ## Using it
 
 A first visit opens a sample, a street performer in four poses and four costumes. Its artists are made up.
@@ -35,6 +29,10 @@ Undo keeps 200 steps, until the page is reloaded or another tab saves. All that 
 If a typed number moves the picture, a press takes the part or the point that was showing under the pointer, and a click without a drag moves no part.
 
 The browser keeps one project. If it has no room, the page says so, and asks before you leave. The project menu downloads it as a file for another member to open. Opening one replaces the project, and doesn't merge the two.
+
+**A downloaded project is your backup.** The page uses the browser's ordinary storage, and a browser that's killed can lose its latest saves.
+
+If the page can't read what the browser saved, it shows the sample, with a warning that offers to download that save. The project menu offers it too, for as long as the browser holds it, even after edits and reloads. If there are several, it lists them oldest first. The file is the saved text exactly.
 
 ## The rules it keeps
 
@@ -57,7 +55,7 @@ It's also proved that the tree has no loop and no missing parent or attachment p
 
 Some rules are checked at run time, on each change and each file that's opened: colors are opaque, each part has an artist and at most 500 parts above it, and no offset or id is over a million. The proofs say nothing of a call that panics, as one would if a number overflowed. Opaque colors are what make the frontmost pixel the only visible one.
 
-Undo, saving, files and their mending, editing points and ramps, going from a field to a picture, and all that the page shows are only tested. `session.tests` makes random edits to parts, points, poses and costumes, and compares the pixels, colors, credits, hidden parts, merges and sheet with the slow model in `model.tests`. `sheet.tests` reads the credits' text back, with awkward names in it. `names.tests` spells names in many ways, typed and in files, and `state/document.tests` tries a tab that sleeps, fills its storage or is left. `state/drawing.tests` tries a mistyped grid against all that should keep it or end it. `typing.tests` tries each kind of field against clicks, drags and touches, and the page tests read the drawings and the downloaded PNGs back pixel by pixel. No test can hold a color picker open, so keeping its shade on a click outside was only tried by hand.
+Undo, saving, files and their mending, mistyped grids, unreadable saves, editing points and ramps, going from a field to a picture, and all that the page shows are only tested. `session.tests` makes random edits to parts, points, poses and costumes, and compares the pixels, colors, credits, hidden parts, merges and sheet with the slow model in `model.tests`. `sheet.tests` reads the credits' text back, with awkward names in it. `names.tests` spells names in many ways, typed and in files, and `state/document.tests` tries a tab that sleeps, fills its storage or is left. `state/drawing.tests` tries a mistyped grid against all that should keep it or end it, and `state/unreadable.tests` gets damaged saves back byte for byte. `typing.tests` tries each kind of field against clicks, drags and touches, and the page tests read the drawings and the downloaded PNGs back pixel by pixel. No test can hold a color picker open, so keeping its shade on a click outside was only tried by hand.
 
 ## Where the brief was silent
 

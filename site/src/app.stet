@@ -6,6 +6,7 @@ import ./project { Variant }
 import ./state/bench
 import ./state/commands
 import ./state/document
+import ./state/unreadable
 import ./views/sheet_screen { SheetScreen }
 import ./views/top_bar { Screen, TopBar }
 import ./views/workbench { Workbench }
@@ -16,9 +17,10 @@ view Page() {
   // A draft outlasts its pointer only if the surface that it was begun on has gone.
   <div class="app dark" on.keydown={press(event)} on.pointerup={document.drop_draft()}>
     <TopBar screen={edit @screen}/>
-    if document.is_unreadable {
+    if unreadable.in_place is some(text) {
       <p class="alert warning" role="alert">
         "The project that this browser saved can't be read, so this is the sample."
+        <button class="link" on.click={unreadable.download(text)}>"Download that save"</button>
       </p>
     }
     <main>

@@ -35,8 +35,10 @@ data Typing { field: Field, text: Text }
 // comes before the field hears that it has been left, and may take the field away.
 var typing: Typing? = none
 
+pub const storage_key = "project"
+
 live saved = storage.slot(
-  "project",
+  storage_key,
   sample.project(),
   from_text: project_file.read,
   to_text: project_file.write,

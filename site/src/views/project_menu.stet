@@ -5,6 +5,7 @@ import ../project { Project }
 import ../sample/sample
 import ../state/document
 import ../state/files
+import ../state/unreadable
 import ./form_dialog { NameDialog }
 
 pub view ProjectMenu() {
@@ -27,6 +28,15 @@ pub view ProjectMenu() {
       <Icon name={icons.chevron_down}/>
     }
     <MenuItem on.click={files.download_project()}>"Download the project"</MenuItem>
+    for at, text in unreadable.saves key at {
+      <MenuItem on.click={unreadable.download(text)}>
+        if unreadable.saves.size == 1 {
+          "Download the unreadable save"
+        } else {
+          "Download unreadable save {at + 1} of {unreadable.saves.size}"
+        }
+      </MenuItem>
+    }
     <MenuItem on.click={@is_renaming = true}>"Rename…"</MenuItem>
     <hr/>
     <MenuItem on.click={files.switch_to(Project.blank())}>"Start an empty project"</MenuItem>

@@ -1,0 +1,38 @@
+// The saves that this browser holds and the page can't read, so that they can be handed back.
+import storage
+import ./document
+import ./files
+
+// The slot leaves such a save where it is until the next one. It then moves it to this key, or if
+// that's taken, to "project.unread.2" and so on.
+const set_aside_key = "{document.storage_key}.unread"
+
+// The one that the sample is standing in for.
+pub var in_place: Text? = none
+
+// All of them, oldest first.
+pub var saves = List<Text>()
+
+live other_tabs = storage.watch(document.storage_key, on.outside_change: look_again())
+
+task follow_saves {
+  restart on document.revision, document.is_unreadable
+
+  loop {
+    look_again()
+
+    // A tab that has slept has heard nothing.
+    await Window.wait_for(["visibilitychange", "pageshow"])
+  }
+}
+
+fn look_again() {
+  keys = Storage.keys(:local).filter(key => key.starts_with(set_aside_key))
+  @saves = keys.sorted_by(key => (key.size, key[..])).filter_map(key => Storage.get(:local, key))
+  @in_place = if document.is_unreadable { Storage.get(:local, document.storage_key) } else { none }
+  if @in_place is some(text) and not @saves.has(text) { @saves.push(text) }
+}
+
+pub fn download(text: Str) {
+  files.download_text("Unreadable save.sprite.json", "application/json", text)
+}
