@@ -87,3 +87,15 @@ test "the offer follows what other tabs do to the browser's storage" {
   tab.store(:local, "project.unread", none)
   expect offered(tab) == []
 }
+
+test "the warning is in view as the page opens, on a screen of any size" {
+  set_time_limit(120s)
+  (width, height) = each((360, 740), (740, 360), (820, 1180), (1280, 800))
+  tab = open_blank_tab()
+  tab.resize(width, height)
+  tab.store(:local, "project", "damaged")
+  tab.visit("/")
+  warning = tab.bounding_box(role(:alert))
+  expect 0.0 <= warning.y and warning.y + warning.height <= F64(height)
+  expect not tab.overflows_horizontally(css("html"))
+}
