@@ -43,6 +43,9 @@ h2 {
 .app > main { flex: 1; min-height: 0 }
 .app > main > [role=tabpanel] { height: 100%; margin: 0; padding: 0 }
 
+/* A narrow screen opens scrolled to the tree's selected row, which would leave this unseen. */
+.app > .alert { position: sticky; top: 0; z-index: 1 }
+
 /* On a wide screen the page fills the window, and each pane scrolls by itself. */
 @media (width >= 1100px) {
   .app { height: 100dvh }
