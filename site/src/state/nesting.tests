@@ -147,3 +147,19 @@ test "a costume whose name could be read as two is named in quotes" {
   tab.drag(part_row("Tool"), part_row("Hat"))
   expect tab.has_text(css(".toast"), "It's now left off in “Bumba, meu boi” and “Sun and Moon”.")
 }
+
+test "a message that names many costumes fits a phone, and can be dismissed there" {
+  set_time_limit(120s)
+  var project = small_project()
+  for number in 1..=60 { project.add_costume("Fantasia de carnaval {number}", 1) }
+  tab = open_with(project)
+  tab.drag(part_row("Tool"), part_row("Hat"))
+  tab.resize(360, 740)
+  wait(1s)
+  message = tab.bounding_box(css(".toast"))
+  expect 0.0 <= message.y and message.y + message.height <= 740.0
+  expect tab.has_text(css(".toast"), "and Fantasia de carnaval 60.")
+  tab.click("Got it")
+  wait(1s)
+  expect messages(tab) == []
+}
