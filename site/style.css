@@ -53,6 +53,9 @@ h2 {
 
 dialog h3 { margin: 0; font-size: 1.15rem }
 
+/* A move's message may name any number of costumes. */
+.toast > :not(button) { max-height: 40dvh; overflow-y: auto }
+
 .hint { margin: 0; color: var(--muted-foreground); font-size: 0.8rem }
 .hint.danger { color: var(--fault) }
 
