@@ -81,6 +81,8 @@ Undo, saving, files and their mending, mistyped grids, unreadable saves, editing
 
 In site/src, the files at the top, with rig/, picture/, sheet/ and proofs/, are the rules, and have no vars or views, apart from app.stet. Start with geometry.stet, rig.stet and picture.stet. picture/seen.stet says what it means for a part to show, and mending.stet puts right a project that's read. state/ has what the page remembers, views/ has what it draws, and sample/ has the first project.
 
+The browser's storage has the project under `project`, and any unreadable saves under `project.unread`, `project.unread.2` and so on. `project.id_uses` counts how often each part's id has come into use, so that a tab can tell a part from another that has taken over its id. It isn't in a downloaded project.
+
 The page uses Stet's look, icons, tree_view, panes, data_table, zoomable, code_view, undo and uploads' file button, and its dialogs, toasts, tabs, menus, tooltips, shortcuts and combobox. It leaves out these:
 
 - **zoomable on the stage,** where a drag has to move a part and not the view. The sheet uses it.

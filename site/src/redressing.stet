@@ -16,10 +16,9 @@ pub fn Change.costumes(self, before: Project, after: Project, id: PartId) -> Lis
     result.has(at) == match self {
       :left_off => wears(before, at, id) and not wears(after, at, id)
       :worn => not wears(before, at, id) and wears(after, at, id)
-      :recolored =>
-        wears(before, at, id)
-          and wears(after, at, id)
-          and inherited(before, at, id).ramp != inherited(after, at, id).ramp
+      :recolored => wears(before, at, id)
+        and wears(after, at, id)
+        and inherited(before, at, id).ramp != inherited(after, at, id).ramp
     }
   }
 
