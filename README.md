@@ -28,11 +28,29 @@ Undo keeps 200 steps, until the page is reloaded or another tab saves. All that 
 
 If a typed number moves the picture, a press takes the part or the point that was showing under the pointer, and a click without a drag moves no part.
 
-The browser keeps one project. If it has no room, the page says so, and asks before you leave. The project menu downloads it as a file for another member to open. Opening one replaces the project, and doesn't merge the two.
+The browser keeps one project. If it has no room, the page says so, and asks before you leave. The project menu downloads it as a file for another member to open. Opening one replaces the project. To keep yours, take parts from the file instead.
 
 **A downloaded project is your backup.** The page uses the browser's ordinary storage, and a browser that's killed can lose its latest saves.
 
 If the page can't read what the browser saved, it shows the sample, with a warning that offers to download that save. The project menu offers it too, for as long as the browser holds it, even after edits and reloads. If there are several, it lists them oldest first. The file is the saved text exactly.
+
+## Taking parts from a file
+
+**Take parts from a file…**, in the project menu, reads a downloaded project and shows its tree. Choose one part, with its branch, and either add it or update one of your parts from it. Names of parts, points, poses, costumes and ramps match as artists' names do, and whatever you already have keeps your spelling.
+
+**Adding** puts the branch at any point or pivot of yours, or by itself, last among its new siblings.
+
+- Each part comes with its name, artist, drawing, pivot, points, own ramp and order. The top part's offset counts from its new point.
+- In each of your poses, it stands as it does in the file's pose of that name, or else in the file's first. In each of your costumes, it has its own choices from the file's costume of that name, or else none. The file's other poses and costumes don't come.
+- A ramp that it uses, as its own or by those choices, becomes your ramp of that name, with your shades. If you have none, it's added after yours. No other ramp comes.
+
+**Updating** pairs the two chosen parts, and then their children by name, with namesakes in tree order.
+
+- A paired part takes the file's drawing, pivot, artist and points, and keeps all else. Points pair by name, and one that only you have stays at the same distance from the pivot.
+- The file's unpaired children are added, at the point of the same name. Your unpaired parts stay.
+- Untick a part that would be redrawn, and it stays as it is. It only gains a point that it lacks and an added child needs, at the file's distance from the pivot. Its children are still updated.
+
+Before you confirm, the page shows your current variant as it would be. It names the parts to be redrawn and added, any that no costume would wear, the ramps to be added, those whose shades differ from yours, and the poses and costumes that don't come. Confirming is one step for Undo, and selects the top part. If nothing would change, it says so. A file that can't be opened, or a result beyond the limits below, is refused whole, with the reason.
 
 ## The rules it keeps
 
@@ -75,6 +93,8 @@ Undo, saving, files and their mending, mistyped grids, unreadable saves, editing
 - After a move to a new parent or to none, held or not, the page names the costumes in which that part is now left off, is now worn, or is still worn and takes a different ramp. A name with a comma or an "and" in it goes in quotes. The message stays until you dismiss it or the project next changes. A move that changes no costume gets a passing note if it's held, and none if it isn't. Covering is left to Checks.
 - A part that's empty or left off isn't called hidden.
 - Two parts merge wherever their visible pixels share a side, and are less than 0.04 apart in Oklab. Since Oklab stretches the darkest colors, they also merge if their red, green and blue each differ by 8 or less, out of 255.
+- Ramps that come from a file are added in the order that its tree first uses them.
+- A part that stands by itself in a file, but was behind its last parent, is behind the one that you add it to, as it would be after a move.
 - A grid is at most 32 × 32. A project can have any number of parts, poses and costumes, but a large one is slow: with 200 parts and 81 variants, All variants took two seconds to open.
 
 ## The code
