@@ -34,6 +34,12 @@ pub fn find(name: Str, known: [Text]) -> Text? {
   known.first_where(other => key_of(other) == wanted)
 }
 
+// Where each of the wanted names is among the known ones.
+pub fn positions(wanted: [Text], known: [Text]) -> List<Size?> {
+  keys = known.map(key_of)
+  wanted.map(name => keys.find(key_of(name)))
+}
+
 // Adds a number if the name is taken.
 pub fn unused(name: Str, taken: [Text]) -> Text { numbered(name, Set.of(taken.map(key_of))) }
 
@@ -62,4 +68,5 @@ fn numbered(name: Str, taken_keys: Set<Text>) -> Text {
 expect apart(["Rest", "rest", "Rest 2"]) == ["Rest", "rest 3", "Rest 2"]
 expect tidy("  Zé   Raimundo ") == "Zé Raimundo" and tidy(" \u{a0}") is none
 expect find("TAINA\u{301}", ["Taina", "Tainá"]) == "Tainá"
+expect positions(["WAVE", "Samba", "rest"], ["Rest", "Wave"]) == [1, none, 0]
 expect unused("point", ["Point", "point 2"]) == "point 3" and unused("grip", []) == "grip"

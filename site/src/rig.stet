@@ -184,6 +184,9 @@ pub fn Rig.descendants(self, parent: PartId?) -> List<PartId> {
   @children(parent).flat_map(child => [child] + @descendants(child))
 }
 
+// A part and everything below it, in the tree's order.
+pub fn Rig.branch(self, top: PartId) -> List<PartId> { [top] + @descendants(top) }
+
 // A part, then its parent, and so on up.
 pub fn Rig.lineage(self, id: PartId) -> List<PartId> {
   require @parts.has(id)

@@ -96,6 +96,12 @@ pub fn Rig.set_behind(edit self, id: PartId, is_behind: Bool, scope: Scope) {
   @parts[id].stances = stances
 }
 
+pub fn Rig.set_stances(edit self, id: PartId, stances: [Stance]) {
+  require @parts.has(id) and stances.size == @poses.size
+
+  @parts[id].stances = stances
+}
+
 // Flipping twice gives back the very same rig, and so the same picture of every variant.
 pub fn flipping_twice_restores(rig: Rig, id: PartId, flip: Motion, scope: Scope) -> Rig {
   require rig.parts.has(id) and flip is :flip_x | :flip_y

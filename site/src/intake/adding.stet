@@ -1,0 +1,108 @@
+// Copies whole branches from a file.
+part of intake
+
+// What stands for what, between the file and my project.
+data Glossary {
+  poses: List<Size>,           // For each of my poses, the file's to copy.
+  artists: Map<Text, Text>,    // My spelling for each of the file's.
+  ramps: Map<RampId, RampId>,  // My ramp for each that the new parts use.
+}
+
+// `tops` has the file's part at the top of each branch, and the joint of mine that it goes on.
+fn add_branches(
+  edit project: Project,
+  file: Project,
+  tops: Map<PartId, Joint?>,
+  artists: Map<Text, Text>,
+) -> Map<PartId, PartId> {
+  arriving = tops.keys().flat_map(top => file.rig.branch(top))
+  poses = namesakes(:pose, project, file).map(pose => pose else 0)
+  costumes = namesakes(:costume, project, file)
+  ramps = add_ramps(edit project, file, ramps_used(file, arriving, costumes))
+  copies = add_parts(edit project.rig, file.rig, arriving, tops, Glossary { poses, artists, ramps })
+  dress(edit project, file, copies, costumes, ramps)
+  copies
+}
+
+// For each pose or costume of `ours`, the one of that name in `theirs`.
+fn namesakes(axis: Axis, ours: Project, theirs: Project) -> List<Size?> {
+  names.positions(axis.names_in(ours), axis.names_in(theirs))
+}
+
+// The ramps that these parts have as their own or in these costumes, in the order of first use.
+fn ramps_used(file: Project, ids: [PartId], costumes: [Size?]) -> List<RampId> {
+  var used = Set<RampId>()
+  for id in ids {
+    if file.rig.parts[id].art.ramp is some(own) { used.add(own) }
+    for costume in costumes {
+      if costume is some(at) and file.costumes[at].ramps.get(id) is some(chosen) {
+        used.add(chosen)
+      }
+    }
+  }
+
+  used.keys()
+}
+
+// Gives my ramp for each of these ramps of the file's, and adds those whose names I lack.
+fn add_ramps(edit project: Project, file: Project, used: [RampId]) -> Map<RampId, RampId> {
+  known = project.ramps.keys()
+  found = names.positions(
+    used.map(id => copy file.ramps[id].name),
+    known.map(id => copy project.ramps[id].name),
+  )
+
+  var ramps = Map<RampId, RampId>()
+  for at, id in used {
+    ramps[id] = if found[at] is some(mine) { known[mine] } else { project.add_ramp(file.ramps[id]) }
+  }
+
+  ramps
+}
+
+// Each part goes in front of its siblings as it arrives, which keeps their order.
+fn add_parts(
+  edit rig: Rig,
+  file: Rig,
+  arriving: [PartId],
+  tops: Map<PartId, Joint?>,
+  glossary: Glossary,
+) -> Map<PartId, PartId> {
+  var copies = Map<PartId, PartId>()
+  for id in arriving {
+    part = file.parts[id]
+    joint = if tops.has(id) {
+      tops[id]
+    } else {
+      part.joint.map(it => Joint { ..it, parent: copies[it.parent] })
+    }
+
+    copies[id] = add_part(edit rig, part, joint, glossary)
+  }
+
+  copies
+}
+
+fn add_part(edit rig: Rig, part: Part, joint: Joint?, glossary: Glossary) -> PartId {
+  artist = glossary.artists[part.art.artist]
+  id = rig.add(Art { ..part.art, artist, ramp: part.art.ramp.map(it => glossary.ramps[it]) }, joint)
+  rig.set_stances(id, glossary.poses.map(pose => part.stances[pose]))
+  id
+}
+
+// Gives each new part its own choices from the file's costumes.
+fn dress(
+  edit project: Project,
+  file: Project,
+  copies: Map<PartId, PartId>,
+  costumes: [Size?],
+  ramps: Map<RampId, RampId>,
+) {
+  for costume, namesake in costumes {
+    outfit = file.costumes[namesake else continue]
+    for original, id in copies {
+      if outfit.left_off.has(original) { project.set_worn(id, costume, false) }
+      if outfit.ramps.get(original) is some(ramp) { project.dye(id, costume, ramps[ramp]) }
+    }
+  }
+}
