@@ -40,6 +40,18 @@ pub fn positions(wanted: [Text], known: [Text]) -> List<Size?> {
   wanted.map(name => keys.find(key_of(name)))
 }
 
+// The same, but each known name is used just once, so that namesakes pair in order.
+pub fn pair_up(wanted: [Text], known: [Text]) -> List<Size?> {
+  var free: List<Text?> = known.map(name => some(key_of(name))), found = List<Size?>()
+  for name in wanted {
+    position = free.find(key_of(name))
+    if position is some(at) { free[at] = none }
+    found.push(position)
+  }
+
+  found
+}
+
 // Adds a number if the name is taken.
 pub fn unused(name: Str, taken: [Text]) -> Text { numbered(name, Set.of(taken.map(key_of))) }
 
@@ -69,4 +81,5 @@ expect apart(["Rest", "rest", "Rest 2"]) == ["Rest", "rest 3", "Rest 2"]
 expect tidy("  Zé   Raimundo ") == "Zé Raimundo" and tidy(" \u{a0}") is none
 expect find("TAINA\u{301}", ["Taina", "Tainá"]) == "Tainá"
 expect positions(["WAVE", "Samba", "rest"], ["Rest", "Wave"]) == [1, none, 0]
+expect pair_up(["Eye", "Ear", "EYE", "Eye"], ["eye", "Nose", "Eye"]) == [0, none, 2, none]
 expect unused("point", ["Point", "point 2"]) == "point 3" and unused("grip", []) == "grip"

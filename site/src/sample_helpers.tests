@@ -2,7 +2,9 @@
 import colors
 import ./axis { Axis }
 import ./fixtures { drawn }
-import ./parts { AnchorId, Art, Joint, PartId, RampId }
+import ./geometry { Point }
+import ./grid { Grid }
+import ./parts { Anchor, AnchorId, Art, Joint, PartId, RampId }
 import ./picture { compose }
 import ./project { Project, Variant }
 import ./ramp { Ramp }
@@ -44,6 +46,49 @@ pub fn renamed_sample() -> Project {
   Axis.pose.rename(edit file, 1, "WAVE")
   Axis.pose.rename(edit file, 2, "Samba")
   Axis.costume.rename(edit file, 1, "Maracatu")
+  file
+}
+
+pub fn change_named(edit project: Project, name: Str, make_change: fn(edit Art)) {
+  project.rig.change_art(part_named(project, name), make_change) catch _ {
+    panic("a test removes no point that's in use")
+  }
+}
+
+pub fn grid_of(rows: Str) -> Grid { drawn("", "", rows).grid }
+
+// The sample, with Bia Lima's flower at the other temple.
+pub fn sample_with_new_flower() -> Project {
+  var file = sample.project()
+  change_named(edit file, "Flower", art => {
+    art = Art { ..art, grid: grid_of("555\n5.5\n555"), pivot: Point(1, 1), artist: "Bia Lima" }
+  })
+
+  change_named(edit file, "Hair", art => art.place(point_named(art, "temple"), Point(12, 2)))
+  file
+}
+
+// The sample, with a flower that's in Anil and lower in Wave, and a face that lacks its first line.
+pub fn sample_with_own_work() -> Project {
+  var mine = sample.project()
+  anil = ramp_named(mine, "Anil")
+  change_named(edit mine, "Flower", art => art.ramp = anil)
+  mine.rig.move(part_named(mine, "Flower"), :shift(Point(0, 1)), :one_pose(1))
+  change_named(edit mine, "Face", art => art.grid = art.grid.with_line(Point {}, Point(6, 0), none))
+  mine
+}
+
+// The sample, in which ZÉ RAIMUNDO has lightened the top of his hat, and hung a plume there.
+pub fn sample_with_plume() -> Project {
+  var file = sample.project()
+  _ = file.rig.relabel(part_named(file, "Leather hat"), "Leather hat", "ZÉ RAIMUNDO")
+  change_named(edit file, "Leather hat", art => {
+    art.grid = art.grid.with_line(Point(7, 0), Point(13, 0), 5)
+    _ = art.add_anchor(Anchor { name: "tip", at: Point(10, 0) })
+  })
+
+  plume = Art { name: "Plume", artist: "ZÉ RAIMUNDO", grid: grid_of("5\n4\n3"), pivot: Point(0, 3) }
+  _ = file.rig.add(plume, joint_at(file, "Leather hat", "tip"))
   file
 }
 

@@ -1,0 +1,76 @@
+// Brings a branch of mine up to date with one in a file.
+part of intake
+
+// Gives my part for each of the file's that pairs, in the file's tree order.
+fn pair_branches(rig: Rig, target: PartId, file: Rig, top: PartId) -> Map<PartId, PartId> {
+  var pairs = Map.of_pairs([(top, target)])
+  (ours, theirs) = (rig.children(target), file.children(top))
+  partners = names.pair_up(theirs.map(id => file.name_of(id)), ours.map(id => rig.name_of(id)))
+  for at, partner in partners {
+    if partner is some(found) {
+      for other, id in pair_branches(rig, ours[found], file, theirs[at]) { pairs[other] = id }
+    }
+  }
+
+  pairs
+}
+
+// My art, with their drawing, pivot and points. A point that we both have keeps my spelling.
+fn redrawn(mine: Art, theirs: Art, artist: Str) -> Art {
+  var art = Art { ..mine, grid: theirs.grid, pivot: theirs.pivot, artist }
+  for id, point in mine.anchors { art.place(id, carried_over(point.at, mine, theirs)) }
+
+  points = theirs.anchors.values()
+  for at, namesake in find_points(mine, points) {
+    match namesake {
+      some(id) => art.place(id, points[at].at)
+      none => _ = art.add_anchor(points[at])
+    }
+  }
+
+  art
+}
+
+// The cell of `to` that's as far from its pivot as this cell of `from` is from that one's.
+fn carried_over(cell: Point, from: Art, to: Art) -> Point { cell.minus(from.pivot).plus(to.pivot) }
+
+// The art's point of the same name as each of these.
+fn find_points(art: Art, wanted: [Anchor]) -> List<AnchorId?> {
+  known = art.anchors.map((_, point) => copy point.name)
+  found = names.positions(wanted.map(point => copy point.name), known)
+  found.map(position => position.map(at => art.anchors.key_at(at)))
+}
+
+fn set_art(edit rig: Rig, id: PartId, art: Art) {
+  rig.set_art(id, art) catch _ { panic("an update removes no point") }
+}
+
+// Where each of the file's parts goes that has a paired parent, and no partner of its own.
+fn joints_for_unpaired(
+  edit rig: Rig,
+  file: Rig,
+  top: PartId,
+  pairs: Map<PartId, PartId>,
+) -> Map<PartId, Joint?> {
+  var joints = Map<PartId, Joint?>()
+  for child in file.branch(top) {
+    if not pairs.has(child)
+        and file.parts[child].joint is some(joint)
+        and pairs.get(joint.parent) is some(parent) {
+      joints[child] = joint_like(edit rig, parent, file.parts[joint.parent].art, joint.anchor)
+    }
+  }
+
+  joints
+}
+
+// My part's point of the same name as one of theirs. An unticked part may lack it, and gains it.
+fn joint_like(edit rig: Rig, parent: PartId, theirs: Art, anchor: AnchorId?) -> Joint {
+  point = theirs.anchors[anchor else return Joint { parent }]
+  var art = copy rig.parts[parent].art
+  if find_points(art, [point])[0] is some(found) { return Joint { parent, anchor: found } }
+
+  gained = art.add_anchor(Anchor { ..point, at: carried_over(point.at, theirs, art) })
+  set_art(edit rig, parent, art)
+  Joint { parent, anchor: gained }
+}
