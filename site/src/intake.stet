@@ -7,6 +7,7 @@ import ./project { Project }
 import ./rig { Rig }
 
 part intake/adding
+part intake/summary
 part intake/updating
 
 pub data Intake {

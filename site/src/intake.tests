@@ -176,3 +176,36 @@ test "an artist keeps my spelling, even if the update takes their only part" {
   _ = file.rig.add(drawn("Ring", "BIA", "1"), tip_of(tool))
   expect art_of(update(dressed(figure()), file, arm, arm, []).project, "Ring").artist == "Bia"
 }
+
+test "the summary names the new ramps, those that differ, and what doesn't come" {
+  (mine, file) = (sample.project(), renamed_sample())
+  intake = add_to_left_hand(file, "Berimbau")
+  expect intake.arrivals().map(it => copy it.name) == ["Berimbau", "Gourd"]
+  expect intake.new_ramps(mine) == ["Latão"] and intake.differing_ramps(file) == ["Couro"]
+  expect Axis.all.map(it => intake.not_coming(it, file)) == [["Samba"], ["Maracatu"]]
+
+  // A ramp that differs is named only if a new part uses it, as the belt does in one costume.
+  expect add_to_left_hand(file, "Hair").differing_ramps(file) == []
+  var belt_alone = copy file
+  for leg in ["Left leg", "Right leg"] { belt_alone.remove_branch(part_named(file, leg)) }
+  expect add_to_left_hand(belt_alone, "Belt").differing_ramps(belt_alone) == ["Couro"]
+}
+
+test "an update that adds no part names no ramp, pose or costume" {
+  (mine, file) = (sample.project(), renamed_sample())
+  intake = update_namesake(mine, file, "Torso")
+  expect intake.new_ramps(mine) == [] and intake.differing_ramps(file) == []
+  expect intake.not_coming(each(Axis.all), file) == []
+}
+
+test "a new part is marked if its own choices and its parent's leave it no costume" {
+  (mine, file) = (sample.project(), sample.project())
+  on_hat = joint_at(mine, "Leather hat", "brim")
+  expect add(mine, file, part_named(file, "Berimbau"), on_hat).arrivals().map(it => it.is_worn)
+    == [false, false]
+  expect add(mine, file, part_named(file, "Head"), on_hat)
+      .arrivals()
+      .filter(it => not it.is_worn)
+      .map(it => copy it.name)
+    == ["Crown"]
+}

@@ -30,12 +30,12 @@ fn namesakes(axis: Axis, ours: Project, theirs: Project) -> List<Size?> {
 }
 
 // The ramps that these parts have as their own or in these costumes, in the order of first use.
-fn ramps_used(file: Project, ids: [PartId], costumes: [Size?]) -> List<RampId> {
+fn ramps_used(project: Project, ids: [PartId], costumes: [Size?]) -> List<RampId> {
   var used = Set<RampId>()
   for id in ids {
-    if file.rig.parts[id].art.ramp is some(own) { used.add(own) }
+    if project.rig.parts[id].art.ramp is some(own) { used.add(own) }
     for costume in costumes {
-      if costume is some(at) and file.costumes[at].ramps.get(id) is some(chosen) {
+      if costume is some(at) and project.costumes[at].ramps.get(id) is some(chosen) {
         used.add(chosen)
       }
     }
