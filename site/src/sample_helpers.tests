@@ -16,7 +16,9 @@ pub fn part_named(project: Project, name: Str) -> PartId {
   ids.last_where(id => project.rig.name_of(id) == name) else panic("there's no such part")
 }
 
-pub fn art_of(project: Project, name: Str) -> Art { project.rig.parts[part_named(project, name)].art }
+pub fn art_of(project: Project, name: Str) -> Art {
+  project.rig.parts[part_named(project, name)].art
+}
 
 pub fn point_named(art: Art, name: Str) -> AnchorId {
   art.anchors.keys().first_where(id => art.anchors[id].name == name) else panic("no such point")

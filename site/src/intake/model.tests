@@ -95,13 +95,21 @@ fn Job.arrive(edit self, theirs: Node, hangs_at: Text?) -> Node {
 }
 
 fn Job.update(edit self, edit mine: Node, theirs: Node, unticked: [PartId]) {
-  var after = Node { ..mine, grid: theirs.grid, pivot: theirs.pivot, artist: @artist(theirs.artist) }
+  var after = Node {
+    ..mine,
+    grid: theirs.grid,
+    pivot: theirs.pivot,
+    artist: @artist(theirs.artist),
+  }
+
   for edit point in after.points {
     point.at = theirs.points.first_where(it => is_alike(it.name, point.name))?.at
       else theirs.pivot.plus(point.at.minus(mine.pivot))
   }
 
-  after.points += theirs.points.filter(it => not mine.points.any(own => is_alike(own.name, it.name)))
+  after.points += theirs.points.filter(
+    it => not mine.points.any(own => is_alike(own.name, it.name))
+  )
   id = mine.id else panic("only my own parts pair")
   if after != mine { @redrawn.push(id) }
   if not unticked.has(id) { mine = after }
@@ -109,7 +117,8 @@ fn Job.update(edit self, edit mine: Node, theirs: Node, unticked: [PartId]) {
   own_names = mine.children.map(it => copy it.name)
   for at, child in theirs.children {
     earlier = theirs.children[..at].count(it => is_alike(it.name, child.name))
-    namesakes = List.filled_by(own_names.size, n => n).filter(n => is_alike(own_names[n], child.name))
+    namesakes =
+      List.filled_by(own_names.size, n => n).filter(n => is_alike(own_names[n], child.name))
     if namesakes.get(earlier) is some(partner) {
       @update(edit mine.children[partner], child, unticked)
     } else {
@@ -131,7 +140,11 @@ fn point_for(edit mine: Node, theirs: Node, child: Node) -> Text? {
 
 fn change_node(edit nodes: List<Node>, id: PartId, make_change: fn(edit Node)) {
   for edit one in nodes {
-    if one.id == id { make_change(edit one) } else { change_node(edit one.children, id, make_change) }
+    if one.id == id {
+      make_change(edit one)
+    } else {
+      change_node(edit one.children, id, make_change)
+    }
   }
 }
 

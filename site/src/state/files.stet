@@ -1,6 +1,7 @@
-// Opens and downloads whole projects.
+// Opens and downloads whole projects, and takes parts from them.
 import widgets/dialog
 import widgets/toasts
+import ../intake { Intake }
 import ../project { Project }
 import ../project_file
 import ./bench
@@ -37,4 +38,17 @@ pub action switch_to(next: Project) {
   if not is_sure { return }
   document.replace_with(next)
   bench.clear()
+}
+
+// Gives false, and takes nothing, if another tab has changed the project since it was shown.
+pub fn take_in(taken: Intake) -> Bool {
+  shown = project_file.write(document.current)
+  var is_up_to_date = false
+  is_saved = document.change(it => {
+    is_up_to_date = project_file.write(it) == shown
+    if is_up_to_date { it = taken.project }
+  })
+
+  if is_up_to_date and is_saved { bench.select(taken.top) }
+  is_up_to_date
 }

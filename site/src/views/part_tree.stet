@@ -3,15 +3,13 @@ import icons { Icon }
 import extra/tree_view
 import extra/tree_view/movable { Movable }
 import extra/viewers/trees
-import ../area { Area }
 import ../parts { PartId }
-import ../picture { drawing_of }
 import ../rig { Rig }
 import ../state/bench
 import ../state/document
 import ../state/nesting
 import ./part_dialogs { NewPartDialog }
-import ./sprite { Sprite }
+import ./sprite { Thumbnail }
 
 pub view PartTree() {
   var is_adding = false
@@ -41,7 +39,7 @@ pub view PartTree() {
   </section>
 }
 
-fn items_under(tree: Rig, parent: PartId?) -> List<trees.Item> {
+pub fn items_under(tree: Rig, parent: PartId?) -> List<trees.Item> {
   tree.children(parent).map(id => trees.Item {
     id: "{id}",
     label: tree.parts[id].art.name,
@@ -56,18 +54,11 @@ fn drop(move: movable.Move) {
 }
 
 view PartRow(id: PartId) {
-  live pixels = drawing_of(document.settled, id, bench.variant.costume)
   live is_worn = document.settled.is_worn(id, bench.variant.costume)
   live part = document.settled.rig.parts[id]
 
   <span class="part" class.left-off={not @is_worn}>
-    <Sprite
-      pixels={@pixels}
-      area={Area.around(@pixels.map(pixel => pixel.at)).padded(1).squared()}
-      width="20"
-      height="20"
-      aria-hidden="true"
-    />
+    <Thumbnail project={document.settled} id={id} costume={bench.variant.costume}/>
     <span class="name">{@part.art.name}</span>
     if @part.stance_in(bench.variant.pose).is_behind {
       <Icon name={icons.send_to_back} class="muted" role="img" aria-label="behind its parent"/>

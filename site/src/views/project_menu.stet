@@ -7,9 +7,11 @@ import ../state/document
 import ../state/files
 import ../state/unreadable
 import ./form_dialog { NameDialog }
+import ./intake_dialog { IntakeDialog }
 
 pub view ProjectMenu() {
   var is_renaming = false
+  var is_taking_parts = false
 
   <FileButton
     class="ghost icon"
@@ -37,12 +39,14 @@ pub view ProjectMenu() {
         }
       </MenuItem>
     }
+    <MenuItem on.click={@is_taking_parts = true}>"Take parts from a file…"</MenuItem>
     <MenuItem on.click={@is_renaming = true}>"Rename…"</MenuItem>
     <hr/>
     <MenuItem on.click={files.switch_to(Project.blank())}>"Start an empty project"</MenuItem>
     <MenuItem on.click={files.switch_to(sample.project())}>"Start from the sample"</MenuItem>
   </Menu>
 
+  if @is_taking_parts { <IntakeDialog on.close={@is_taking_parts = false}/> }
   if @is_renaming {
     <NameDialog
       title="Rename the project"

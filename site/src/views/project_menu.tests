@@ -149,6 +149,11 @@ test "a save that can't be read downloads from the warning, and later from the m
 
   fresh = open_tab("/", browser: "fresh")
   fresh.click("Project: Brincante")
-  expect fresh.texts(role(:menuitem))
-    == ["Download the project", "Rename…", "Start an empty project", "Start from the sample"]
+  expect fresh.texts(role(:menuitem)) == [
+    "Download the project",
+    "Take parts from a file…",
+    "Rename…",
+    "Start an empty project",
+    "Start from the sample",
+  ]
 }

@@ -2,10 +2,25 @@
 import colors { Color }
 import ../area { Area }
 import ../geometry { Point }
-import ../picture { Pixel }
+import ../parts { PartId }
+import ../picture { Pixel, drawing_of }
+import ../project { Project }
 
 pub view Sprite(pixels: [Pixel], area: Area, ...svg) {
   <svg class="sprite" viewBox={area.view_box()} ...><Pixels pixels={pixels}/></svg>
+}
+
+// A part's own drawing, for its row in a tree.
+pub view Thumbnail(project: Project, id: PartId, costume: Size) {
+  live pixels = drawing_of(project, id, costume)
+
+  <Sprite
+    pixels={@pixels}
+    area={Area.around(@pixels.map(pixel => pixel.at)).padded(1).squared()}
+    width="20"
+    height="20"
+    aria-hidden="true"
+  />
 }
 
 // There's one path for each color, since a sprite has far fewer colors than pixels.

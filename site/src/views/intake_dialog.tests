@@ -1,0 +1,163 @@
+import test_tabs { BrowserTab, css, open_tab, role }
+import ../fixtures { arm }
+import ../page_helpers { at_rest, on_stage, open_small, open_with, read_svg, small_project }
+import ../sample/sample
+import ../sample_helpers { part_named, ramp_names, renamed_sample, with_end_at }
+
+with test_tabs
+
+fn choose_file(tab: BrowserTab, text: Str) {
+  tab.add_file("sent.json", "application/json", text.bytes)
+  tab.type(css("dialog input[type=file]"), "sent.json")
+}
+
+fn open_dialog(tab: BrowserTab) {
+  tab.click(css("[aria-label^='Project: ']"))
+  tab.click("Take parts from a file…")
+}
+
+// Typing finds a row that the tree hasn't drawn yet.
+fn choose_part(tab: BrowserTab, name: Str) {
+  tab.focus(file_tree)
+  for letter in name.cut(' ').0.chars { tab.press("{letter}") }
+  tab.click(css(".offer .label", text: name))
+}
+
+const file_tree = "The file's parts"
+
+fn begin(tab: BrowserTab, file: Project, part: Str) {
+  open_dialog(tab)
+  choose_file(tab, project_file.write(file))
+  choose_part(tab, part)
+}
+
+fn saved(tab: BrowserTab) -> Project {
+  project_file.read(tab.stored(:local, "project") else "") else panic("a project should be saved")
+}
+
+// Each list that shows, under its heading.
+fn lists(tab: BrowserTab) -> List<Text> { tab.texts(css(".preview h2, .preview li"))[1..] }
+
+fn credits(tab: BrowserTab) -> List<Text> { tab.texts(css(".credit strong, .credit .number")) }
+fn selected(tab: BrowserTab) -> List<Text> { tab.texts(css(".inspector hgroup h2")) }
+
+test "adding a second hat is one step, which Undo takes back exactly" {
+  set_time_limit(120s)
+  tab = open_with(sample.project())
+  begin(tab, sample.project(), "Leather hat")
+  tab.type("Hang it from", "Left arm › grip")
+  expect lists(tab) == ["Parts to be added", "Leather hat", "Stars"]
+  tab.click("Add")
+  expect tab.count(css("dialog")) == 0 and selected(tab) == ["Leather hat"]
+  expect (saved(tab).rig.parts.size, saved(tab).ramps.size) == (26, 10)
+  expect credits(tab).join(" ")
+    == "Zé Raimundo 334 px João Pena 108 px Iara Nunes 92 px Tainá Moura 58 px Dandara Luz 26 px"
+
+  // It's the new hat that's selected, and not the old.
+  tab.click("Attach")
+  expect tab.value("Hangs from") == "{part_named(sample.project(), "Left arm")}-1"
+  tab.click("Undo")
+  expect tab.stored(:local, "project") == project_file.write(sample.project())
+  expect tab.is_disabled("Undo")
+}
+
+test "an empty project is told what comes with a head, and what doesn't" {
+  set_time_limit(120s)
+  tab = open_with(Project.blank())
+  begin(tab, sample.project(), "Head")
+  expect lists(tab) == [
+    "Parts to be added", "Head", "Face", "Hair", "Flower", "Leather hat", "Stars", "Crown",
+    "Ramps to be added", "Canela", "Algodão", "Noite", "Urucum", "Couro", "Ouro",
+    "Poses that don't come", "Wave", "Dance", "Cartwheel",
+    "Costumes that don't come", "Cangaço", "Frevo", "Capoeira", "Carnaval",
+  ]
+  tab.click("Add")
+  expect credits(tab).join(" ")
+    == "Zé Raimundo 124 px João Pena 94 px Tainá Moura 46 px Dandara Luz 26 px"
+  expect tab.texts(css("#checks li"))[0] == "Flower is completely hidden."
+}
+
+test "a ramp that differs is named, and so is a part that no costume would wear" {
+  set_time_limit(120s)
+  tab = open_tab("/")
+  begin(tab, renamed_sample(), "Berimbau")
+  tab.type("Hang it from", "Leather hat › pivot")
+  expect tab.texts(css("#arrivals li"))
+    == ["Berimbau (worn in no costume)", "Gourd (worn in no costume)"]
+  tab.type("Hang it from", "Left arm › grip")
+  expect lists(tab) == [
+    "Parts to be added",
+    "Berimbau",
+    "Gourd",
+    "Ramps to be added",
+    "Latão",
+    "Ramps whose shades differ (yours are kept)",
+    "Couro",
+    "Poses that don't come",
+    "Samba",
+    "Costumes that don't come",
+    "Maracatu",
+  ]
+}
+
+test "the preview is my current variant, as the stage then shows it" {
+  tab = open_small()
+  for variant in ["Point", "Party"] { tab.click(variant) }
+  begin(tab, small_project(), "Arm")
+  tab.type("Hang it from", "Nothing (it stands by itself)")
+  expect tab.texts(css(".preview h2"))[0] == "Party, Point, as it would be"
+  expect read_svg(tab, "#preview") == "-1,0 3a3./3b3a/ed.b/..ed"
+  expect on_stage(tab) == "-1,0 333./333a/...b/..ed"
+  tab.click("Add")
+  expect on_stage(tab) == "-1,0 3a3./3b3a/ed.b/..ed"
+}
+
+test "cancelling changes nothing, and gives Undo no step" {
+  set_time_limit(120s)
+  tab = open_with(sample.project())
+  begin(tab, sample.project(), "Leather hat")
+  tab.type("Hang it from", "Left arm › grip")
+  if each(true, false) { tab.click("Cancel") } else { tab.press("escape") }
+  expect tab.count(css("dialog")) == 0 and tab.is_disabled("Undo") and selected(tab) == ["Torso"]
+  expect saved(tab) == sample.project()
+}
+
+test "a file that can't be opened is refused with the reason, and another can be chosen" {
+  set_time_limit(120s)
+  whole = project_file.write(sample.project())
+  tab = open_small()
+  begin(tab, sample.project(), "Crown")
+  for (text, reason) in [
+    (whole.first_bytes(whole.size - 40), "It's damaged, or isn't a project."),
+    (whole.replace("Iara Nunes", " "), "A part has no artist."),
+    (project_file.write(Project.blank()), "It has no parts."),
+  ] {
+    choose_file(tab, text)
+    expect tab.texts(role(:alert)) == ["Nothing can be taken from this file. {reason}"]
+    expect tab.count("Add") == 0 and saved(tab) == small_project()
+  }
+
+  // The second good file has no part with the id that's chosen in the first.
+  choose_file(tab, whole)
+  choose_part(tab, "Crown")
+  choose_file(tab, project_file.write(small_project()))
+  expect tab.texts(css("#arrivals li")) == ["Body", "Arm", "Tool", "Hat"]
+}
+
+test "a branch that would be too deep is refused whole, and one that just fits is added" {
+  set_time_limit(180s)
+  mine = with_end_at(small_project(), 499)
+  tab = open_with(mine)
+  begin(tab, sample.project(), "Leather hat")
+  tab.type("Hang it from", "End › pivot")
+  expect tab.texts(role(:alert)) == [
+    "Nothing can be taken this way. The tree is too deep. A part can have at most 500 parts above it.",
+  ]
+  expect tab.is_disabled("Add") and saved(tab) == mine
+
+  choose_part(tab, "Stars")
+  tab.click("Add")
+  now = saved(tab)
+  expect now.rig.parts[part_named(now, "Stars")].depth == 500 and selected(tab) == ["Stars"]
+  expect ramp_names(now) == ramp_names(mine) + ["Ouro"]
+}
