@@ -118,6 +118,12 @@ fn Rig.mount(self, joint: Joint?, pose: Size) -> Frame {
 
 pub fn Rig.name_of(self, id: PartId) -> Text { @parts[id].art.name }
 
+// Such as "Hair, on Head", which tells most namesakes apart.
+pub fn Rig.name_with_parent(self, id: PartId) -> Text {
+  parent = @parts[id].parent() else return @name_of(id)
+  "{@name_of(id)}, on {@name_of(parent)}"
+}
+
 pub fn Rig.has_joint(self, joint: Joint?) -> Bool {
   Joint { parent, anchor } = joint else return true
   @parts.get(parent) is some(part) and part.art.has_anchor(anchor)

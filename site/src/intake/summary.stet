@@ -1,5 +1,15 @@
-// What a member is told about new parts before they're added.
+// What a member is told before they confirm.
 part of intake
+
+// What differs, since a moved point doesn't show in a drawing.
+pub fn Redrawing.changes(self) -> List<Text> {
+  var changes = List<Text>()
+  if @before.grid != @after.grid { changes.push("drawing") }
+  if @before.pivot != @after.pivot { changes.push("pivot") }
+  if @before.anchors != @after.anchors { changes.push("points") }
+  if @before.artist != @after.artist { changes.push("artist") }
+  changes
+}
 
 // `is_worn` is whether any of my costumes would wear it.
 pub data Arrival { key id: PartId, name: Text, is_worn: Bool }

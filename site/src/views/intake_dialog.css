@@ -21,6 +21,8 @@
 .choices > * { margin: 0 }
 .choices :global(select) { width: 100%; min-width: 0 }
 
+.ways { display: flex; flex-wrap: wrap; gap: 0.25rem 1.25rem }
+
 .offered { flex: none; height: 18rem; border: 1px solid var(--border); border-radius: var(--radius) }
 .offer { display: flex; align-items: center; gap: 0.45rem; min-width: 0 }
 .offer > span, .offer > small { overflow: hidden; text-overflow: ellipsis; white-space: nowrap }

@@ -3,8 +3,9 @@ import icons { Icon }
 import uploads { FileButton }
 import extra/tree_view
 import widgets/dialog
-import ../intake
-import ../parts { Joint, PartId }
+import ../intake { Intake }
+import ../names { is_same_name }
+import ../parts { AnchorId, Joint, PartId }
 import ../project { Project }
 import ../project_file
 import ../state/bench
@@ -71,44 +72,139 @@ fn offer_in(text: Str) -> Offer {
   :opened(file, first)
 }
 
+// One of my parts. While the dialog is open, another tab may delete it or give its id to another.
+data Chosen { id: PartId, id_uses: Int }
+
+fn chosen(id: PartId) -> Chosen { Chosen { id, id_uses: document.uses_of(id) } }
+
+fn Chosen.if_there(self) -> PartId? {
+  if document.current.rig.parts.has(@id) and self == chosen(@id) { @id } else { none }
+}
+
 view Choices(file: Project, first: PartId, on.close) {
   var top = first
-  var wanted_joint: Joint? = bench.selected.map(id => document.current.rig.joints_of(id)[0])
+  var is_update = false
+  var wanted_parent: Chosen? = bench.selected.map(id => chosen(id))
+  var wanted_anchor: AnchorId? = bench.selected_part?.art.anchors.keys().first()
+  var wanted_target: Chosen? = none
+  var kept = List<Chosen>()
   var was_overtaken = false
 
-  live joints = document.current.rig.joints()
-  live joint: Joint? = if document.current.rig.has_joint(@wanted_joint) {
-    @wanted_joint
-  } else {
-    none
+  live mine = document.current
+  live joint: Joint? = {
+    wanted = @wanted_parent?.if_there().map(parent => Joint { parent, anchor: @wanted_anchor })
+    if @mine.rig.has_joint(wanted) { wanted } else { none }
   }
 
-  live taken = intake.add(document.current, file, @top, @joint)
-  live flaw = project_file.flaw_in(@taken.project)
+  live target: PartId? = match @wanted_target {
+    some(wanted) => wanted.if_there()
+    none => namesake_of(file.rig.name_of(@top))
+  }
+
+  live unticked = @kept.filter_map(it => it.if_there())
+  live taken: Intake? = if @is_update {
+    @target.map(id => intake.update(@mine, file, @top, id, @unticked))
+  } else {
+    intake.add(@mine, file, @top, @joint)
+  }
+
+  live flaw = if @taken is some(taken) { project_file.flaw_in(taken.project) } else { none }
+  live changes_nothing = @taken is some(taken) and taken.project == @mine
+
+  fn hang_from(picked: Joint?) {
+    (@wanted_parent, @wanted_anchor) = (picked.map(it => chosen(it.parent)), picked?.anchor)
+  }
+
+  fn toggle(id: PartId) {
+    if @unticked.has(id) { @kept.retain(it => it.id != id) } else { @kept.push(chosen(id)) }
+  }
 
   fn confirm() {
-    if files.take_in(copy @taken) { on.close() } else { @was_overtaken = true }
+    if files.take_in(copy (@taken else return)) { on.close() } else { @was_overtaken = true }
   }
 
   <div class="sides">
     <div class="choices">
       <FileTree file={file} top={edit @top}/>
-      <label>
-        "Hang it from"
-        <JointSelect joints={@joints} chosen={@joint} on.pick={@wanted_joint = value}/>
-      </label>
+      <Ways is_update={edit @is_update}/>
+      if @is_update {
+        <TargetSelect target={@target} on.pick={@wanted_target = chosen(value)}/>
+      } else {
+        <label>
+          "Hang it from"
+          <JointSelect joints={@mine.rig.joints()} chosen={@joint} on.pick={hang_from(value)}/>
+        </label>
+      }
     </div>
-    <Preview file={file} taken={@taken} is_refused={@flaw is not none}/>
+    if @taken is some(taken) {
+      <Preview
+        file={file}
+        taken={taken}
+        unticked={@unticked}
+        is_refused={@flaw is not none}
+        on.toggle={toggle(value)}
+      />
+    }
   </div>
   <footer>
     if @flaw is some(flaw) {
       <p class="danger" role="alert">"Nothing can be taken this way. {flaw.message()}"</p>
+    } else if @taken is none {
+      <p role="status">"Choose the part of yours to update."</p>
+    } else if @changes_nothing {
+      <p role="status">"There's nothing to change."</p>
     } else if @was_overtaken {
       <p class="warning" role="alert">"Another tab has just changed the project, so look again."</p>
     }
     <button on.click={on.close()}>"Cancel"</button>
-    <button class="primary" disabled={@flaw is not none} on.click={confirm()}>"Add"</button>
+    <button
+      class="primary"
+      disabled={@taken is none or @flaw is not none or @changes_nothing}
+      on.click={confirm()}
+    >
+      if @is_update { "Update" } else { "Add" }
+    </button>
   </footer>
+}
+
+// The part to update until one is picked. Of several, that's the selected one or else the first.
+fn namesake_of(name: Str) -> PartId? {
+  ids = document.current.rig.descendants(none).filter(id => is_same_name(bench.name_of(id), name))
+  ids.first_where(id => id == bench.selected) else ids.first()
+}
+
+view Ways(edit is_update: Bool) {
+  <div class="ways" role="radiogroup" aria-label="What to do with it">
+    <label>
+      <input type="radio" name="way" checked={not @is_update} on.change={@is_update = false}/>
+      "Add it"
+    </label>
+    <label>
+      <input
+        type="radio"
+        name="way"
+        checked={@is_update}
+        disabled={document.current.rig.parts.is_empty()}
+        on.change={@is_update = true}
+      />
+      "Update one of my parts from it"
+    </label>
+  </div>
+}
+
+view TargetSelect(target: PartId?, on.pick: PartId) {
+  <label>
+    "My part to update"
+    <select
+      value={target.map(id => "{id}") else "none"}
+      on.change={if value.to_int() is some(id) { on.pick(id) }}
+    >
+      if target is none { <option value="none">"Choose…"</option> }
+      for id in document.current.rig.descendants(none) {
+        <option value="{id}">{document.current.rig.name_with_parent(id)}</option>
+      }
+    </select>
+  </label>
 }
 
 view FileTree(file: Project, edit top: PartId) {

@@ -1,8 +1,12 @@
 import test_tabs { BrowserTab, css, open_tab, role }
-import ../fixtures { arm }
+import ../geometry { Point }
 import ../page_helpers { at_rest, on_stage, open_small, open_with, read_svg, small_project }
+import ../parts { Anchor }
 import ../sample/sample
-import ../sample_helpers { part_named, ramp_names, renamed_sample, with_end_at }
+import ../sample_helpers {
+  art_of, change_named, grid_of, part_named, ramp_names, renamed_sample, sample_with_new_flower,
+  sample_with_own_work, sample_with_plume, with_end_at,
+}
 
 with test_tabs
 
@@ -29,6 +33,11 @@ fn begin(tab: BrowserTab, file: Project, part: Str) {
   open_dialog(tab)
   choose_file(tab, project_file.write(file))
   choose_part(tab, part)
+}
+
+fn begin_update(tab: BrowserTab, file: Project, part: Str) {
+  begin(tab, file, part)
+  tab.click("Update one of my parts from it")
 }
 
 fn saved(tab: BrowserTab) -> Project {
@@ -160,4 +169,98 @@ test "a branch that would be too deep is refused whole, and one that just fits i
   now = saved(tab)
   expect now.rig.parts[part_named(now, "Stars")].depth == 500 and selected(tab) == ["Stars"]
   expect ramp_names(now) == ramp_names(mine) + ["Ouro"]
+}
+
+test "an update lists what it would redraw, spares what's unticked, and then has nothing to do" {
+  set_time_limit(120s)
+  (mine, file) = (sample_with_own_work(), sample_with_new_flower())
+  tab = open_with(mine)
+  begin_update(tab, file, "Head")
+  expect lists(tab) == [
+    "Parts to be redrawn",
+    "Face Changes its drawing. Before: João Pena After: João Pena",
+    "Hair Changes its points. Before: Dandara Luz After: Dandara Luz",
+    "Flower Changes its drawing, pivot, artist. Before: Cecília Sato After: Bia Lima",
+  ]
+  tab.click("Redraw Face, on Head")
+  tab.click("Update")
+  expect selected(tab) == ["Head"] and art_of(saved(tab), "Face") == art_of(mine, "Face")
+  tab.click("Frevo")
+  expect tab.texts(css(".credit")).has("Bia Lima Flower 8 px")
+
+  begin_update(tab, file, "Head")
+  expect tab.texts(css("#redrawings strong")) == ["Face"] and tab.is_enabled("Update")
+  tab.click("Redraw Face, on Head")
+  expect tab.is_visible("There's nothing to change.") and tab.is_disabled("Update")
+  tab.click("Cancel")
+  tab.click("Undo")
+  expect saved(tab) == mine and tab.is_disabled("Undo")
+}
+
+test "an unticked hat says that it gains the point for its new plume" {
+  set_time_limit(120s)
+  tab = open_tab("/")
+  begin_update(tab, sample_with_plume(), "Leather hat")
+  tab.click("Redraw Leather hat, on Head")
+  expect lists(tab) == [
+    "Parts to be redrawn",
+    "Leather hat Only gains tip. Before: Zé Raimundo After: Zé Raimundo",
+    "Parts to be added",
+    "Plume",
+  ]
+  tab.click("Update")
+  expect tab.texts(css(".credit", showing: "Plume"))
+    == ["Zé Raimundo Bandolier, Leather hat, Left sandal, Plume, Right sandal 206 px"]
+}
+
+test "an update from the same work says that there's nothing to change" {
+  tab = open_tab("/")
+  begin_update(tab, sample.project(), "Torso")
+  expect lists(tab) == [] and tab.is_visible("There's nothing to change.")
+  expect tab.is_disabled("Update") and tab.is_disabled("Undo")
+}
+
+test "both drawings show in my ramp, and the preview follows the tick" {
+  var file = small_project()
+  change_named(edit file, "Tool", art => (art.grid, art.pivot) = (grid_of("12"), Point(1, 0)))
+  tab = open_small()
+  tab.click("Party")
+  begin_update(tab, file, "Tool")
+  expect read_svg(tab, "[aria-label=Before]") == "0,0 d/e"
+  expect read_svg(tab, "[aria-label=After]") == "-1,0 ab"
+  expect read_svg(tab, "#preview") == "-1,0 333.../333aab"
+  tab.click("Redraw Tool, on Arm")
+  expect read_svg(tab, "#preview") == on_stage(tab)
+  tab.click("Redraw Tool, on Arm")
+  tab.click("Update")
+  expect on_stage(tab) == "-1,0 333.../333aab"
+}
+
+test "a part with no namesake of mine waits for me to pick the one to update" {
+  var file = small_project()
+  change_named(edit file, "Tool", art => (art.name, art.grid) = ("Wand", grid_of("1")))
+  tab = open_small()
+  begin_update(tab, file, "Wand")
+  expect tab.is_visible("Choose the part of yours to update.") and tab.is_disabled("Update")
+  tab.type("My part to update", "Hat, on Body")
+  tab.click("Update")
+  expect selected(tab) == ["Hat"] and on_stage(tab) == "-1,0 313.../333124/.....5"
+}
+
+test "an update that would carry a point out of range is refused, until that part is unticked" {
+  var mine = small_project(), file = small_project()
+  change_named(edit mine, "Arm", art => art.anchors[1] = Anchor { name: "far", at: Point(31, 0) })
+  change_named(edit file, "Arm", art => art.pivot = Point(1, 0))
+  change_named(edit file, "Tool", art => art.artist = "Eva")
+  tab = open_with(mine)
+  begin_update(tab, file, "Arm")
+  expect tab.has_text(
+    role(:alert),
+    "A point is too far out. Its column and row can be from -31 to 31.",
+  )
+  expect tab.is_disabled("Update")
+  tab.click("Redraw Arm, on Body")
+  tab.click("Update")
+  expect art_of(saved(tab), "Arm") == art_of(mine, "Arm")
+    and art_of(saved(tab), "Tool").artist == "Eva"
 }

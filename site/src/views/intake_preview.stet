@@ -1,17 +1,38 @@
 // What taking parts in would do, before it's confirmed.
 import ../area { Area }
-import ../intake { Intake }
-import ../picture { compose }
+import ../intake { Intake, Redrawing }
+import ../parts { Art, PartId }
+import ../picture { Pixel, compose }
 import ../project { Project }
 import ../state/bench
 import ../state/document
 import ./sprite { Sprite }
 
-// A result that's refused isn't drawn, since it may be too deep to draw.
-pub view Preview(file: Project, taken: Intake, is_refused: Bool) {
+// A result that's refused isn't drawn, since it may be too deep to draw. Its redrawings stay, since
+// unticking one may bring it within the limits.
+pub view Preview(
+  file: Project,
+  taken: Intake,
+  unticked: [PartId],
+  is_refused: Bool,
+  on.toggle: PartId,
+) {
   <section class="preview" aria-label="What would change">
+    if not is_refused { <Variant project={taken.project}/> }
+    if not taken.redrawings.is_empty() {
+      <h2>"Parts to be redrawn"</h2>
+      <ul id="redrawings">
+        for redrawing in taken.redrawings {
+          <RedrawingRow
+            redrawing={redrawing}
+            outcome={taken.project.rig.parts[redrawing.id].art}
+            is_ticked={not unticked.has(redrawing.id)}
+            on.toggle={on.toggle(redrawing.id)}
+          />
+        }
+      </ul>
+    }
     if not is_refused {
-      <Variant project={taken.project}/>
       <Arrivals taken={taken}/>
       <Names id="new-ramps" title="Ramps to be added" names={taken.new_ramps(document.current)}/>
       <Names
@@ -42,6 +63,51 @@ view Variant(project: Project) {
     role="img"
     aria-label={@title}
   />
+}
+
+view RedrawingRow(redrawing: Redrawing, outcome: Art, is_ticked: Bool, on.toggle) {
+  live before = around_pivot(redrawing.id, redrawing.before)
+  live after = around_pivot(redrawing.id, redrawing.after)
+  live area = Area.around((@before + @after).map(pixel => pixel.at)).padded(1).squared()
+
+  <li class.unticked={not is_ticked}>
+    <div>
+      <label>
+        <input
+          type="checkbox"
+          aria-label="Redraw {document.current.rig.name_with_parent(redrawing.id)}"
+          checked={is_ticked}
+          on.change={on.toggle()}
+        />
+        <strong>{redrawing.before.name}</strong>
+      </label>
+      <p class="hint">{describe(redrawing, outcome, is_ticked)}</p>
+    </div>
+    <Version title="Before" artist={redrawing.before.artist} pixels={@before} area={@area}/>
+    <Version title="After" artist={redrawing.after.artist} pixels={@after} area={@area}/>
+  </li>
+}
+
+// Both drawings are in my ramp and have their pivots in one place, as they would on the stage.
+fn around_pivot(id: PartId, art: Art) -> List<Pixel> {
+  ramp = document.current.ramp_of(id, bench.variant.costume)
+  art.grid.dots()
+    .map(dot => Pixel { at: dot.at.minus(art.pivot), part: id, color: ramp.color(dot.shade) })
+}
+
+fn describe(redrawing: Redrawing, outcome: Art, is_ticked: Bool) -> Text {
+  if is_ticked { return "Changes its {redrawing.changes().join(", ")}." }
+
+  gained = outcome.anchors.filter((id, _) => not redrawing.before.anchors.has(id))
+  if gained.is_empty() { return "Stays as it is." }
+  "Only gains {gained.map((_, point) => copy point.name).join(", ")}."
+}
+
+view Version(title: Str, artist: Str, pixels: [Pixel], area: Area) {
+  <figure>
+    <Sprite pixels={pixels} area={area} width="64" height="64" role="img" aria-label={title}/>
+    <figcaption><span class="muted">"{title}: "</span>{artist}</figcaption>
+  </figure>
 }
 
 view Arrivals(taken: Intake) {
