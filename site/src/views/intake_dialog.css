@@ -29,9 +29,16 @@
 .offer > small { flex-shrink: 100 }
 
 footer { display: flex; flex-wrap: wrap; align-items: center; justify-content: end; gap: 0.5rem }
+.wide footer { padding-top: 0.75rem; border-top: 1px solid var(--border) }
 footer p { flex: 1 1 16rem; margin: 0 }
 
 @media (width < 720px) {
   .intake > .sides { grid-template-columns: minmax(0, 1fr); align-content: start }
   .offered { height: 12rem }
+}
+
+/* A phone on its side has no room to spare for a heading and buttons that stay put. */
+@media (height < 500px) {
+  .intake { overflow-y: auto }
+  .intake > .sides { flex: none; overflow-y: visible }
 }

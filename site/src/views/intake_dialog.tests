@@ -1,6 +1,9 @@
-import test_tabs { BrowserTab, css, open_tab, role }
+import test_tabs { BrowserTab, css, open_blank_tab, open_tab, role, wait }
+import ../fixtures { drawn, hat, tip_of, tool }
 import ../geometry { Point }
-import ../page_helpers { at_rest, on_stage, open_small, open_with, read_svg, small_project }
+import ../page_helpers {
+  characters, on_stage, open_small, open_with, part_row, paste_over_grid, read_svg, small_project,
+}
 import ../parts { Anchor }
 import ../sample/sample
 import ../sample_helpers {
@@ -263,4 +266,113 @@ test "an update that would carry a point out of range is refused, until that par
   tab.click("Update")
   expect art_of(saved(tab), "Arm") == art_of(mine, "Arm")
     and art_of(saved(tab), "Tool").artist == "Eva"
+}
+
+// The small project, with a new drawing for the arm and for the tool.
+fn redrawn_small() -> Project {
+  var file = small_project()
+  change_named(edit file, "Arm", art => art.grid = grid_of("55"))
+  change_named(edit file, "Tool", art => art.grid = grid_of("1"))
+  file
+}
+
+const with_new_tool = "-1,0 353.../333121"
+
+test "an update can be made with the keys alone" {
+  set_time_limit(120s)
+  tab = open_small()
+  tab.press_in("Project: Test", "enter")
+  for key in ["down", "enter"] { tab.press(key) }
+  expect tab.is_focused("Choose a file…")
+  choose_file(tab, project_file.write(redrawn_small()))
+
+  // The tree's second row, then the second way, and then past my part and the preview to a tick.
+  for key in ["tab", "down", "enter", "tab", "right", "tab", "tab"] { tab.press(key) }
+  expect tab.is_focused("What would change")
+  for key in ["tab", "space", "tab", "tab", "tab", "enter"] { tab.press(key) }
+  expect on_stage(tab) == with_new_tool and selected(tab) == ["Arm"]
+  expect tab.is_focused("Project: Test")
+}
+
+test "it fits a phone either way up, even with the longest names, and works by touch" {
+  set_time_limit(120s)
+  (width, height) = each((320, 640), (740, 340))
+  var mine = small_project(), file = redrawn_small()
+  long = "W".repeat(40)
+  change_named(edit mine, "Hat", art => art.name = long)
+  change_named(edit file, "Hat", art => (art.name, art.artist) = (long, long))
+  _ = file.rig.add(drawn(long, long, ".."), tip_of(tool))
+  file.rig.add_pose(long, 0)
+  file.title = long
+
+  tab = open_blank_tab()
+  tab.add_touch_screen()
+  tab.resize(width, height)
+  tab.store(:local, "project", project_file.write(mine))
+  tab.visit("/")
+  for target in ["Project: Test", "Take parts from a file…"] { tab.tap(target) }
+  choose_file(tab, project_file.write(file))
+  for target in ["Add it", "Update one of my parts from it", "Redraw Arm, on Body"] {
+    tab.tap(target)
+
+    // Scrolling may put the next control in the same place, which would make it a double press.
+    wait(1s)
+    expect not tab.overflows_horizontally(css("dialog, .sides, .preview, .preview li"))
+    box = tab.bounding_box(css("dialog"))
+    expect box.x >= 0.0 and box.x + box.width <= F64(width)
+    expect box.y >= 0.0 and box.y + box.height <= F64(height)
+  }
+
+  tab.tap("Update")
+  expect on_stage(tab) == with_new_tool
+}
+
+test "the preview follows another tab, whose work is kept, and so are my ticks" {
+  set_time_limit(120s)
+  (tab, other) = (open_small(), open_tab("/"))
+  begin_update(tab, redrawn_small(), "Arm")
+  tab.click("Redraw Arm, on Body")
+  for target in [part_row("Hat"), "Delete this branch"] { other.click(target) }
+  expect read_svg(tab, "#preview") == "-1,0 333.../333121"
+  tab.click("Update")
+  expect on_stage(other) == "-1,0 333.../333121"
+}
+
+test "a change that this tab hadn't heard of is shown before anything is taken" {
+  tab = open_small()
+  begin_update(tab, redrawn_small(), "Tool")
+  var newer = small_project()
+  change_named(edit newer, "Tool", art => art.artist = "Eva")
+  newer.remove_branch(hat)
+  tab.store(:local, "project", project_file.write(newer), is_heard: false)
+  tab.click("Update")
+  expect tab.texts(role(:alert)) == ["Another tab has just changed the project, so look again."]
+  expect saved(tab) == newer and tab.texts(css("figcaption")) == ["Before: Eva", "After: Caio"]
+  tab.click("Update")
+  expect on_stage(tab) == "-1,0 333.../333121"
+}
+
+test "what I chose doesn't pass to the parts of a project that another tab opens" {
+  set_time_limit(120s)
+  (tab, other) = (open_small(), open_tab("/"))
+  begin(tab, redrawn_small(), "Tool")
+  tab.type("Hang it from", "Arm › tip")
+  tab.click("Update one of my parts from it")
+  tab.type("My part to update", "Hat, on Body")
+  for target in ["Project: Test", "Start from the sample", "Replace"] { other.click(target) }
+  expect tab.is_visible("Choose the part of yours to update.") and tab.is_disabled("Update")
+  tab.click("Add it")
+  expect tab.value("Hang it from") == "none"
+}
+
+test "a mistyped grid goes if its part is redrawn from a file, and waits if that's unticked" {
+  set_time_limit(120s)
+  is_unticked = each(true, false)
+  tab = open_small()
+  tab.click(part_row("Arm"))
+  paste_over_grid(tab, "1x")
+  begin_update(tab, redrawn_small(), "Arm")
+  if is_unticked { tab.click("Redraw Arm, on Body") }
+  tab.click("Update")
+  expect tab.value(characters) == if is_unticked { "1x" } else { "55" }
 }

@@ -17,7 +17,8 @@ pub view Preview(
   is_refused: Bool,
   on.toggle: PartId,
 ) {
-  <section class="preview" aria-label="What would change">
+  // It takes the focus, so that the keys can scroll through long lists.
+  <section class="preview" aria-label="What would change" tabindex="0">
     if not is_refused { <Variant project={taken.project}/> }
     if not taken.redrawings.is_empty() {
       <h2>"Parts to be redrawn"</h2>
@@ -106,7 +107,7 @@ fn describe(redrawing: Redrawing, outcome: Art, is_ticked: Bool) -> Text {
 view Version(title: Str, artist: Str, pixels: [Pixel], area: Area) {
   <figure>
     <Sprite pixels={pixels} area={area} width="64" height="64" role="img" aria-label={title}/>
-    <figcaption><span class="muted">"{title}: "</span>{artist}</figcaption>
+    <figcaption><span class="muted">"{title}:"</span>{artist}</figcaption>
   </figure>
 }
 
