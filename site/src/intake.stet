@@ -3,12 +3,15 @@ import ./axis { Axis }
 import ./geometry { Point }
 import ./names
 import ./parts { Anchor, AnchorId, Art, Joint, Part, PartId, RampId }
-import ./project { Project }
-import ./rig { Rig }
+import ./picture { ink }
+import ./project { Costume, Project, Variant, dress_alike, inherited, wears }
+import ./rig { Rig, in_branch, is_child, keeps_other_parts, stands }
 
 part intake/adding
+part intake/kept
 part intake/summary
 part intake/updating
+part proofs/intake
 
 pub data Intake {
   project: Project,                  // Mine, as it would be.
@@ -22,6 +25,7 @@ pub data Redrawing { key id: PartId, before: Art, after: Art }
 // With no joint, the branch stands by itself.
 pub fn add(mine: Project, file: Project, top: PartId, joint: Joint?) -> Intake {
   require file.rig.parts.has(top) and mine.rig.has_joint(joint)
+  claim keeps_my_work(mine, result.project, none)
 
   var project = copy mine
   copies = add_branches(edit project, file, Map.of_pairs([(top, joint)]), spellings(mine, file))
@@ -37,22 +41,21 @@ pub fn update(
   unticked: [PartId],
 ) -> Intake {
   require file.rig.parts.has(top) and mine.rig.parts.has(target)
+  claim keeps_my_work(mine, result.project, target)
+  claim every id, was in mine.rig.parts {
+    if unticked.has(id) { has_only_more_points(was, result.project.rig.parts[id]) }
+  }
 
   // This comes first, since redrawing may take the only part that has an artist's spelling.
   artists = spellings(mine, file)
   pairs = pair_branches(mine.rig, target, file.rig, top)
-  redrawings = pairs.filter_map((theirs, id) => {
-    (before, drawn) = (mine.rig.parts[id].art, file.rig.parts[theirs].art)
-    after = redrawn(before, drawn, artists[drawn.artist])
-    if after == before { none } else { Redrawing { id, before, after } }
-  })
+  redrawings = find_redrawings(mine.rig, file.rig, pairs, artists)
 
   var project = copy mine
-  for Redrawing { id, after, .. } in redrawings {
-    if not unticked.has(id) { set_art(edit project.rig, id, after) }
-  }
-
+  redraw(edit project.rig, redrawings, unticked)
+  spec redrawn_rig = project.rig
   tops = joints_for_unpaired(edit project.rig, file.rig, top, pairs)
+  proof only_pairs_change(mine.rig, redrawn_rig, project.rig, target, pairs, redrawings, unticked)
   copies = add_branches(edit project, file, tops, artists)
   Intake { project, top: target, copies, redrawings }
 }

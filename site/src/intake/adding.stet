@@ -15,6 +15,8 @@ fn add_branches(
   tops: Map<PartId, Joint?>,
   artists: Map<Text, Text>,
 ) -> Map<PartId, PartId> {
+  claim keeps_my_work(old project, project, none)
+
   arriving = tops.keys().flat_map(top => file.rig.branch(top))
   poses = namesakes(:pose, project, file).map(pose => pose else 0)
   costumes = namesakes(:costume, project, file)
@@ -46,6 +48,12 @@ fn ramps_used(project: Project, ids: [PartId], costumes: [Size?]) -> List<RampId
 
 // Gives my ramp for each of these ramps of the file's, and adds those whose names I lack.
 fn add_ramps(edit project: Project, file: Project, used: [RampId]) -> Map<RampId, RampId> {
+  claim identical(
+    (project.title, project.rig, project.costumes),
+    old (project.title, project.rig, project.costumes),
+  )
+  claim keeps_ramps(old project, project)
+
   known = project.ramps.keys()
   found = names.positions(
     used.map(id => copy file.ramps[id].name),
@@ -68,6 +76,9 @@ fn add_parts(
   tops: Map<PartId, Joint?>,
   glossary: Glossary,
 ) -> Map<PartId, PartId> {
+  claim keeps_parts(old rig, rig, none)
+  claim every _, id in result { not (old rig).parts.has(id) }
+
   var copies = Map<PartId, PartId>()
   for id in arriving {
     part = file.parts[id]
@@ -98,11 +109,27 @@ fn dress(
   costumes: [Size?],
   ramps: Map<RampId, RampId>,
 ) {
+  claim identical(
+    (project.title, project.rig, project.ramps),
+    old (project.title, project.rig, project.ramps),
+  )
+  claim project.costumes.size == (old project).costumes.size
+  claim every at, was in (old project).costumes {
+    dress_others_alike(was, project.costumes[at], copies)
+  }
+
   for costume, namesake in costumes {
     outfit = file.costumes[namesake else continue]
     for original, id in copies {
       if outfit.left_off.has(original) { project.set_worn(id, costume, false) }
       if outfit.ramps.get(original) is some(ramp) { project.dye(id, costume, ramps[ramp]) }
     }
+  }
+}
+
+spec fn dress_others_alike(a: Costume, b: Costume, copies: Map<PartId, PartId>) -> Bool {
+  a.name == b.name and every id: PartId {
+    copies.values().has(id)
+      or (a.left_off.has(id) == b.left_off.has(id) and a.ramps.get(id) == b.ramps.get(id))
   }
 }

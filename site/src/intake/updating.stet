@@ -3,20 +3,51 @@ part of intake
 
 // Gives my part for each of the file's that pairs, in the file's tree order.
 fn pair_branches(rig: Rig, target: PartId, file: Rig, top: PartId) -> Map<PartId, PartId> {
+  claim every _, id in result { in_branch(rig, id, target) }
+
   var pairs = Map.of_pairs([(top, target)])
   (ours, theirs) = (rig.children(target), file.children(top))
   partners = names.pair_up(theirs.map(id => file.name_of(id)), ours.map(id => rig.name_of(id)))
   for at, partner in partners {
     if partner is some(found) {
-      for other, id in pair_branches(rig, ours[found], file, theirs[at]) { pairs[other] = id }
+      below = pair_branches(rig, ours[found], file, theirs[at])
+      prove every _, id in below { in_branch(rig, id, target) } by {
+        in_parents_branch(rig, id, ours[found], target)
+      }
+
+      for other, id in below { pairs[other] = id }
     }
   }
 
   pairs
 }
 
+fn find_redrawings(
+  rig: Rig,
+  file: Rig,
+  pairs: Map<PartId, PartId>,
+  artists: Map<Text, Text>,
+) -> List<Redrawing> {
+  claim every it in result {
+    pairs.values().has(it.id)
+      and rig.parts.has(it.id)
+      and keeps_names(rig.parts[it.id].art, it.after)
+  }
+
+  var redrawings = List<Redrawing>()
+  for theirs, id in pairs {
+    (before, drawn) = (rig.parts[id].art, file.parts[theirs].art)
+    after = redrawn(before, drawn, artists[drawn.artist])
+    if after != before { redrawings.push(Redrawing { id, before, after }) }
+  }
+
+  redrawings
+}
+
 // My art, with their drawing, pivot and points. A point that we both have keeps my spelling.
 fn redrawn(mine: Art, theirs: Art, artist: Str) -> Art {
+  claim keeps_names(mine, result)
+
   var art = Art { ..mine, grid: theirs.grid, pivot: theirs.pivot, artist }
   for id, point in mine.anchors { art.place(id, carried_over(point.at, mine, theirs)) }
 
@@ -41,6 +72,32 @@ fn find_points(art: Art, wanted: [Anchor]) -> List<AnchorId?> {
   found.map(position => position.map(at => art.anchors.key_at(at)))
 }
 
+fn redraw(edit rig: Rig, redrawings: [Redrawing], unticked: [PartId]) {
+  proved require every it in redrawings {
+    rig.parts.has(it.id) and keeps_names(rig.parts[it.id].art, it.after)
+  }
+
+  claim redraws_only(old rig, rig, redrawings, unticked)
+
+  for Redrawing { id, after, .. } in redrawings {
+    invariant redraws_only(old rig, rig, redrawings, unticked)
+
+    if not unticked.has(id) { set_art(edit rig, id, after) }
+  }
+}
+
+spec fn redraws_only(a: Rig, b: Rig, redrawings: [Redrawing], unticked: [PartId]) -> Bool {
+  a.poses == b.poses
+    and (every id: PartId { a.parts.has(id) == b.parts.has(id) })
+    and every id, was in a.parts {
+      b.parts.get(id) is some(now)
+        and identical(now, Part { ..was, art: now.art })
+        and keeps_names(was.art, now.art)
+        and (identical(now.art, was.art)
+          or (not unticked.has(id) and any it in redrawings { it.id == id }))
+    }
+}
+
 fn set_art(edit rig: Rig, id: PartId, art: Art) {
   rig.set_art(id, art) catch _ { panic("an update removes no point") }
 }
@@ -52,8 +109,12 @@ fn joints_for_unpaired(
   top: PartId,
   pairs: Map<PartId, PartId>,
 ) -> Map<PartId, Joint?> {
+  claim gains_only_points(old rig, rig, pairs)
+
   var joints = Map<PartId, Joint?>()
   for child in file.branch(top) {
+    invariant gains_only_points(old rig, rig, pairs)
+
     if not pairs.has(child)
         and file.parts[child].joint is some(joint)
         and pairs.get(joint.parent) is some(parent) {
@@ -66,6 +127,10 @@ fn joints_for_unpaired(
 
 // My part's point of the same name as one of theirs. An unticked part may lack it, and gains it.
 fn joint_like(edit rig: Rig, parent: PartId, theirs: Art, anchor: AnchorId?) -> Joint {
+  require rig.parts.has(parent)
+  claim keeps_other_parts(old rig, rig, parent) and rig.parts.has(parent)
+  claim has_only_more_points((old rig).parts[parent], rig.parts[parent])
+
   point = theirs.anchors[anchor else return Joint { parent }]
   var art = copy rig.parts[parent].art
   if find_points(art, [point])[0] is some(found) { return Joint { parent, anchor: found } }
@@ -73,4 +138,13 @@ fn joint_like(edit rig: Rig, parent: PartId, theirs: Art, anchor: AnchorId?) -> 
   gained = art.add_anchor(Anchor { ..point, at: carried_over(point.at, theirs, art) })
   set_art(edit rig, parent, art)
   Joint { parent, anchor: gained }
+}
+
+// Whether the only change is that some paired parts have more points.
+spec fn gains_only_points(a: Rig, b: Rig, pairs: Map<PartId, PartId>) -> Bool {
+  a.poses == b.poses and every id, was in a.parts {
+    b.parts.get(id) is some(now)
+      and has_only_more_points(was, now)
+      and (pairs.values().has(id) or identical(now.art, was.art))
+  }
 }

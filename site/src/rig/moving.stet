@@ -98,6 +98,7 @@ pub fn Rig.set_behind(edit self, id: PartId, is_behind: Bool, scope: Scope) {
 
 pub fn Rig.set_stances(edit self, id: PartId, stances: [Stance]) {
   require @parts.has(id) and stances.size == @poses.size
+  claim differ_only_in_stances(old self, self, id) and @parts[id].stances == stances
 
   @parts[id].stances = stances
 }
