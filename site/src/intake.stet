@@ -5,7 +5,7 @@ import ./names
 import ./parts { Anchor, AnchorId, Art, Joint, Part, PartId, RampId }
 import ./picture { ink }
 import ./project { Costume, Project, Variant, dress_alike, inherited, wears }
-import ./rig { Rig, in_branch, is_child, keeps_other_parts, stands }
+import ./rig { Rig, in_branch, in_parents_branch, is_child, keeps_other_parts, stands }
 
 part intake/adding
 part intake/kept

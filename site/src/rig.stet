@@ -10,6 +10,7 @@ part rig/labeling
 part rig/moving
 part rig/rehanging
 part rig/stacking
+part proofs/branches
 part proofs/rig
 part proofs/stacking
 
@@ -187,11 +188,45 @@ pub fn Rig.children(self, parent: PartId?) -> List<PartId> {
 
 // Everything below a parent, with each part before its children.
 pub fn Rig.descendants(self, parent: PartId?) -> List<PartId> {
-  @children(parent).flat_map(child => [child] + @descendants(child))
+  @children(parent).flat_map(child => @branch(child))
 }
 
 // A part and everything below it, in the tree's order.
-pub fn Rig.branch(self, top: PartId) -> List<PartId> { [top] + @descendants(top) }
+pub fn Rig.branch(self, top: PartId) -> List<PartId> {
+  require @parts.has(top)
+  claim every id: PartId { result.has(id) == in_branch(self, id, top) }
+  claim is_in_tree_order(self, result)
+
+  children = @children(top)
+  var ids: List<PartId> = [top]
+  for at, child in children {
+    invariant every id: PartId {
+      ids.has(id) == (id == top or in_branches(self, id, children[..at]))
+    }
+
+    invariant is_in_tree_order(self, ids)
+
+    below = @branch(child)
+    proof next_branch_comes_after(self, top, children, at, ids, below)
+    ids.append(below)
+  }
+
+  proof branch_is_top_and_children(self, top, children)
+  ids
+}
+
+// No part comes twice, or before its parent, or before a sibling that's higher in the tree.
+pub spec fn is_in_tree_order(rig: Rig, ids: [PartId]) -> Bool {
+  every j in 0..ids.size {
+    every i in 0..j { may_precede(rig, ids[i], ids[j]) }
+  }
+}
+
+pub spec fn may_precede(rig: Rig, a: PartId, b: PartId) -> Bool {
+  a != b
+    and not is_child(rig, a, b)
+    and if is_child(rig, b, rig.parts.get(a)?.joint?.parent) { is_listed_before(rig, a, b) }
+}
 
 // A part, then its parent, and so on up.
 pub fn Rig.lineage(self, id: PartId) -> List<PartId> {

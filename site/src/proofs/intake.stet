@@ -25,16 +25,6 @@ proof fn inherits_as_before(
   }
 }
 
-proof fn in_parents_branch(rig: Rig, id: PartId, child: PartId, parent: PartId) {
-  require is_child(rig, child, parent) and in_branch(rig, id, child)
-  decreases rig.parts.get(id)?.depth else 0
-  claim in_branch(rig, id, parent)
-
-  if id != child and rig.parts[id].joint is some(joint) {
-    in_parents_branch(rig, joint.parent, child, parent)
-  }
-}
-
 proof fn only_pairs_change(
   mine: Rig,
   between: Rig,
