@@ -1,13 +1,18 @@
 // Takes a branch of another member's project into mine. Here `file` is always their project.
 import ./axis { Axis }
+import ./exact { Exact, exactly, nested, upright }
 import ./geometry { Point }
-import ./names
+import ./names { is_same_name }
 import ./parts { Anchor, AnchorId, Art, Joint, Part, PartId, RampId }
 import ./picture { ink }
 import ./project { Costume, Project, Variant, dress_alike, inherited, wears }
-import ./rig { Rig, in_branch, in_parents_branch, is_child, keeps_other_parts, stands }
+import ./rig {
+  Rig, in_branch, in_parents_branch, is_child, is_in_tree_order, is_listed_before, is_under,
+  keeps_other_parts, may_precede, reach, stands,
+}
 
 part intake/adding
+part intake/copied
 part intake/kept
 part intake/summary
 part intake/updating
@@ -26,9 +31,14 @@ pub data Redrawing { key id: PartId, before: Art, after: Art }
 pub fn add(mine: Project, file: Project, top: PartId, joint: Joint?) -> Intake {
   require file.rig.parts.has(top) and mine.rig.has_joint(joint)
   claim keeps_my_work(mine, result.project, none)
+  claim every id: PartId { result.copies.has(id) == in_branch(file.rig, id, top) }
+  claim are_copies(file.rig, result.project.rig, result.copies)
+  claim keeps_artists(file.rig, result.project.rig, result.copies)
+  claim adds_whole_branches(mine.rig, file.rig, result.project.rig, result.copies)
 
   var project = copy mine
-  copies = add_branches(edit project, file, Map.of_pairs([(top, joint)]), spellings(mine, file))
+  tops = Map.of_pairs([(top, joint)])
+  copies = add_branches(edit project, file, file.rig.branch(top), tops, spellings(mine, file))
   Intake { project, top: copies[top], copies }
 }
 
@@ -46,6 +56,10 @@ pub fn update(
     if unticked.has(id) { has_only_more_points(was, result.project.rig.parts[id]) }
   }
 
+  claim are_copies(file.rig, result.project.rig, result.copies)
+  claim keeps_artists(file.rig, result.project.rig, result.copies)
+  claim adds_whole_branches(mine.rig, file.rig, result.project.rig, result.copies)
+
   // This comes first, since redrawing may take the only part that has an artist's spelling.
   artists = spellings(mine, file)
   pairs = pair_branches(mine.rig, target, file.rig, top)
@@ -54,14 +68,17 @@ pub fn update(
   var project = copy mine
   redraw(edit project.rig, redrawings, unticked)
   spec redrawn_rig = project.rig
-  tops = joints_for_unpaired(edit project.rig, file.rig, top, pairs)
+  unpaired = file.rig.branch(top).filter(id => not pairs.has(id))
+  tops = joints_for_unpaired(edit project.rig, file.rig, unpaired, pairs)
   proof only_pairs_change(mine.rig, redrawn_rig, project.rig, target, pairs, redrawings, unticked)
-  copies = add_branches(edit project, file, tops, artists)
+  copies = add_branches(edit project, file, unpaired, tops, artists)
   Intake { project, top: target, copies, redrawings }
 }
 
 // How each of the file's artists is to be spelled.
 fn spellings(mine: Project, file: Project) -> Map<Text, Text> {
+  claim every theirs, ours in result { is_same_name(ours, theirs) }
+
   artists = Set.of(file.rig.parts.map((_, part) => copy part.art.artist))
   Map.of(artists.keys(), artist => (copy artist, mine.rig.known_spelling(artist)))
 }

@@ -36,6 +36,11 @@ pub fn find(name: Str, known: [Text]) -> Text? {
 
 // Where each of the wanted names is among the known ones.
 pub fn positions(wanted: [Text], known: [Text]) -> List<Size?> {
+  claim result.size == wanted.size
+  claim every at, name in wanted {
+    result[at] == known.find_where(other => is_same_name(other, name))
+  }
+
   keys = known.map(key_of)
   wanted.map(name => keys.find(key_of(name)))
 }

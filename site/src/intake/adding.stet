@@ -8,16 +8,23 @@ data Glossary {
   ramps: Map<RampId, RampId>,  // My ramp for each that the new parts use.
 }
 
-// `tops` has the file's part at the top of each branch, and the joint of mine that it goes on.
+// `tops` has the joint of mine for each arriving part whose parent doesn't come.
 fn add_branches(
   edit project: Project,
   file: Project,
+  arriving: [PartId],
   tops: Map<PartId, Joint?>,
   artists: Map<Text, Text>,
 ) -> Map<PartId, PartId> {
+  proved require is_in_tree_order(file.rig, arriving)
   claim keeps_my_work(old project, project, none)
+  claim every id: PartId { result.has(id) == arriving.has(id) }
+  claim are_copies(file.rig, project.rig, result)
+    and are_signed(file.rig, project.rig, result, artists)
+  claim every id, _ in project.rig.parts {
+    result.values().has(id) != (old project).rig.parts.has(id)
+  }
 
-  arriving = tops.keys().flat_map(top => file.rig.branch(top))
   poses = namesakes(:pose, project, file).map(pose => pose else 0)
   costumes = namesakes(:costume, project, file)
   ramps = add_ramps(edit project, file, ramps_used(file, arriving, costumes))
@@ -76,25 +83,51 @@ fn add_parts(
   tops: Map<PartId, Joint?>,
   glossary: Glossary,
 ) -> Map<PartId, PartId> {
+  proved require is_in_tree_order(file, arriving)
+    and are_poses_named(glossary.poses, file, rig.poses)
   claim keeps_parts(old rig, rig, none)
+  claim every id: PartId { result.has(id) == arriving.has(id) }
+  claim are_copies(file, rig, result) and are_signed(file, rig, result, glossary.artists)
+  claim every id, _ in rig.parts { result.values().has(id) or (old rig).parts.has(id) }
   claim every _, id in result { not (old rig).parts.has(id) }
 
   var copies = Map<PartId, PartId>()
-  for id in arriving {
-    part = file.parts[id]
-    joint = if tops.has(id) {
-      tops[id]
-    } else {
-      part.joint.map(it => Joint { ..it, parent: copies[it.parent] })
+  for done, original in arriving {
+    invariant keeps_parts(old rig, rig, none) and are_copies(file, rig, copies)
+    invariant are_signed(file, rig, copies, glossary.artists)
+    invariant every id: PartId { copies.has(id) == arriving[..done].has(id) }
+    invariant every _, id in copies { not (old rig).parts.has(id) }
+    invariant every id, _ in rig.parts { copies.values().has(id) or (old rig).parts.has(id) }
+
+    joint = match file.parts[original].joint {
+      some(at) if copies.has(at.parent) => some(Joint { ..at, parent: copies[at.parent] })
+      else => tops[original]
     }
 
-    copies[id] = add_part(edit rig, part, joint, glossary)
+    prove every other, _ in copies { may_precede(file, other, original) }
+    spec (before, earlier) = (rig, copies)
+    id = add_part(edit rig, file, original, joint, glossary)
+    copies[original] = id
+    prove every _, other in earlier { copies.values().has(other) }
+    proof one_more_copy(file, before, rig, earlier, copies, original, id)
   }
 
   copies
 }
 
-fn add_part(edit rig: Rig, part: Part, joint: Joint?, glossary: Glossary) -> PartId {
+fn add_part(
+  edit rig: Rig,
+  file: Rig,
+  original: PartId,
+  joint: Joint?,
+  glossary: Glossary,
+) -> PartId {
+  proved require are_poses_named(glossary.poses, file, rig.poses)
+  claim is_added_last(old rig, rig, result)
+  claim is_copy(file, original, rig, result) and rig.parts[result].joint == joint
+  claim glossary.artists.get(file.parts[original].art.artist) == rig.parts[result].art.artist
+
+  part = file.parts[original]
   artist = glossary.artists[part.art.artist]
   id = rig.add(Art { ..part.art, artist, ramp: part.art.ramp.map(it => glossary.ramps[it]) }, joint)
   rig.set_stances(id, glossary.poses.map(pose => part.stances[pose]))
@@ -124,12 +157,5 @@ fn dress(
       if outfit.left_off.has(original) { project.set_worn(id, costume, false) }
       if outfit.ramps.get(original) is some(ramp) { project.dye(id, costume, ramps[ramp]) }
     }
-  }
-}
-
-spec fn dress_others_alike(a: Costume, b: Costume, copies: Map<PartId, PartId>) -> Bool {
-  a.name == b.name and every id: PartId {
-    copies.values().has(id)
-      or (a.left_off.has(id) == b.left_off.has(id) and a.ramps.get(id) == b.ramps.get(id))
   }
 }

@@ -4,18 +4,28 @@ part of intake
 // Gives my part for each of the file's that pairs, in the file's tree order.
 fn pair_branches(rig: Rig, target: PartId, file: Rig, top: PartId) -> Map<PartId, PartId> {
   claim every _, id in result { in_branch(rig, id, target) }
+  claim has_paired_parents(file, top, result)
 
   var pairs = Map.of_pairs([(top, target)])
   (ours, theirs) = (rig.children(target), file.children(top))
   partners = names.pair_up(theirs.map(id => file.name_of(id)), ours.map(id => rig.name_of(id)))
   for at, partner in partners {
+    invariant has_paired_parents(file, top, pairs)
+
     if partner is some(found) {
       below = pair_branches(rig, ours[found], file, theirs[at])
       prove every _, id in below { in_branch(rig, id, target) } by {
         in_parents_branch(rig, id, ours[found], target)
       }
 
-      for other, id in below { pairs[other] = id }
+      spec earlier = pairs
+      for other, id in below {
+        invariant every one: PartId {
+          pairs.has(one) == (earlier.has(one) or (below.has(one) and not _rest.has(one)))
+        }
+
+        pairs[other] = id
+      }
     }
   }
 
@@ -86,18 +96,6 @@ fn redraw(edit rig: Rig, redrawings: [Redrawing], unticked: [PartId]) {
   }
 }
 
-spec fn redraws_only(a: Rig, b: Rig, redrawings: [Redrawing], unticked: [PartId]) -> Bool {
-  a.poses == b.poses
-    and (every id: PartId { a.parts.has(id) == b.parts.has(id) })
-    and every id, was in a.parts {
-      b.parts.get(id) is some(now)
-        and identical(now, Part { ..was, art: now.art })
-        and keeps_names(was.art, now.art)
-        and (identical(now.art, was.art)
-          or (not unticked.has(id) and any it in redrawings { it.id == id }))
-    }
-}
-
 fn set_art(edit rig: Rig, id: PartId, art: Art) {
   rig.set_art(id, art) catch _ { panic("an update removes no point") }
 }
@@ -106,18 +104,16 @@ fn set_art(edit rig: Rig, id: PartId, art: Art) {
 fn joints_for_unpaired(
   edit rig: Rig,
   file: Rig,
-  top: PartId,
+  unpaired: [PartId],
   pairs: Map<PartId, PartId>,
 ) -> Map<PartId, Joint?> {
   claim gains_only_points(old rig, rig, pairs)
 
   var joints = Map<PartId, Joint?>()
-  for child in file.branch(top) {
+  for child in unpaired {
     invariant gains_only_points(old rig, rig, pairs)
 
-    if not pairs.has(child)
-        and file.parts[child].joint is some(joint)
-        and pairs.get(joint.parent) is some(parent) {
+    if file.parts[child].joint is some(joint) and pairs.get(joint.parent) is some(parent) {
       joints[child] = joint_like(edit rig, parent, file.parts[joint.parent].art, joint.anchor)
     }
   }
@@ -138,13 +134,4 @@ fn joint_like(edit rig: Rig, parent: PartId, theirs: Art, anchor: AnchorId?) -> 
   gained = art.add_anchor(Anchor { ..point, at: carried_over(point.at, theirs, art) })
   set_art(edit rig, parent, art)
   Joint { parent, anchor: gained }
-}
-
-// Whether the only change is that some paired parts have more points.
-spec fn gains_only_points(a: Rig, b: Rig, pairs: Map<PartId, PartId>) -> Bool {
-  a.poses == b.poses and every id, was in a.parts {
-    b.parts.get(id) is some(now)
-      and has_only_more_points(was, now)
-      and (pairs.values().has(id) or identical(now.art, was.art))
-  }
 }
