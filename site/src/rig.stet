@@ -200,6 +200,7 @@ pub fn Rig.branch(self, top: PartId) -> List<PartId> {
   children = @children(top)
   var ids: List<PartId> = [top]
   for at, child in children {
+    // The top and the branches so far are all there, and in order.
     invariant every id: PartId {
       ids.has(id) == (id == top or in_branches(self, id, children[..at]))
     }

@@ -101,6 +101,5 @@ pub proof fn copies_look_like_the_file(
   claim is_under(now, pose, copies[a], copies[b]) == is_under(file, theirs, a, b)
 
   copy_stands_alike(file, now, copies, top, pose, a)
-  copy_stands_alike(file, now, copies, top, pose, b)
   copies_stack_alike(file, now, copies, top, pose, a, b)
 }

@@ -90,8 +90,6 @@ fn redraw(edit rig: Rig, redrawings: [Redrawing], unticked: [PartId]) {
   claim redraws_only(old rig, rig, redrawings, unticked)
 
   for Redrawing { id, after, .. } in redrawings {
-    invariant redraws_only(old rig, rig, redrawings, unticked)
-
     if not unticked.has(id) { set_art(edit rig, id, after) }
   }
 }

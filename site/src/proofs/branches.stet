@@ -5,18 +5,6 @@ pub proof fn in_parents_branch(rig: Rig, id: PartId, child: PartId, parent: Part
   require is_child(rig, child, parent) and in_branch(rig, id, child)
 
   claim in_branch(rig, id, parent)
-
-  branch_is_on_one_side(rig, 0, parent, child, id)
-}
-
-proof fn siblings_share_no_part(rig: Rig, parent: PartId, a: PartId, b: PartId, id: PartId) {
-  require is_child(rig, a, parent) and is_child(rig, b, parent) and a != b
-  decreases rig.parts.get(id)?.depth else 0
-  claim not (in_branch(rig, id, a) and in_branch(rig, id, b))
-
-  if rig.parts.get(id)?.joint is some(joint) {
-    siblings_share_no_part(rig, parent, a, b, joint.parent)
-  }
 }
 
 proof fn branches_go_as_siblings(
@@ -31,11 +19,6 @@ proof fn branches_go_as_siblings(
   require is_listed_before(rig, first, second)
   require in_branch(rig, a, first) and in_branch(rig, b, second)
   claim may_precede(rig, a, b)
-
-  siblings_share_no_part(rig, top, first, second, a)
-  if rig.parts[a].joint is some(joint) {
-    siblings_share_no_part(rig, top, first, second, joint.parent)
-  }
 }
 
 proof fn next_branch_comes_after(
@@ -63,7 +46,6 @@ proof fn next_branch_comes_after(
   prove every a in ids {
     every b in below { may_precede(rig, a, b) }
   } by {
-    prove ids.has(a) and below.has(b)
     if a != top {
       branches_go_as_siblings(rig, top, top_of(rig, children[..at], a), children[at], a, b)
     }
