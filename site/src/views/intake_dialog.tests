@@ -338,6 +338,20 @@ test "the preview follows another tab, whose work is kept, and so are my ticks" 
   expect on_stage(other) == "-1,0 333.../333121"
 }
 
+test "another tab can delete what's listed, and the pose that's shown" {
+  set_time_limit(120s)
+  (tab, other) = (open_small(), open_tab("/"))
+  tab.click("Point")
+  begin_update(tab, redrawn_small(), "Arm")
+  for target in [part_row("Tool"), "Delete this branch"] { other.click(target) }
+  expect tab.texts(css("#redrawings strong, #arrivals li")) == ["Arm", "Tool"]
+  expect tab.texts(css("#arrivals li")) == ["Tool"]
+  for target in ["Point", "Add, rename or delete a pose", "Delete Point"] { other.click(target) }
+  expect read_svg(tab, "#preview") == "-1,0 353.../333551"
+  for target in ["Project: Test", "Start an empty project", "Replace"] { other.click(target) }
+  expect tab.is_visible("Choose the part of yours to update.") and tab.is_disabled("Update")
+}
+
 test "a change that this tab hadn't heard of is shown before anything is taken" {
   tab = open_small()
   begin_update(tab, redrawn_small(), "Tool")
