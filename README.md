@@ -68,12 +68,15 @@ The proofs run from a project's tree and characters to the bytes of an image and
 | The sheet has every variant, whole. | Each byte of the sheet's image, and of one variant's, is that picture's color or else transparent. Nothing is cut off, and no cell spills into another. An image is refused just when it would be over 4096 px on a side. | That the margin is one pixel, and the PNG that the browser makes of those bytes. |
 | A change to one pose or costume leaves the others alone. | Moving, snapping or sending a part behind in one pose leaves the others as they were, and so does adding or deleting a pose. The same goes for costumes, when one is dressed, added or deleted. A new one is a copy. A variant looks the same for as long as its pose, its costume, the parts and the ramps stay as they are. | That no two have the same name. |
 | Hidden parts and merging neighbors are pointed out. | A part is reported as hidden just when it's painted and shows nowhere. Two parts are reported as merging just when visible pixels of theirs share a side and look alike. | Which colors look alike, and a seam's length, marks and place in the list. |
+| Taking parts in deletes nothing of mine and changes no part's ramp. Outside the updated branch, no pixel of mine moves or changes color. | Every part stays, with its name, parent, order and poses and a point of each name that it had, and so does every ramp, pose and costume choice. In every variant, each part is worn as it was, in the same ramp. Outside the updated branch, it has the same color at every place. An unticked part can only gain points. | That my project chooses no ramp that it lacks, which the proof about ramps and colors takes for granted. Which parts pair, what a redrawn part takes, and which points an unticked one gains. |
+| An added branch has the file's shades, stacking and artists, at the same places relative to its top part. | Adding copies just the chosen branch, and whatever an update adds comes with its whole branch. Each copy has its original's name, drawing, pivot, points and artist. In each of my poses, the branch is placed and stacked as in the file's pose of that name, or else its first. | Which names match, and whose spelling is kept. Where the top part hangs, which branches an update adds, and their ramps and costume choices. |
+| Repeating an update, with the same choices, changes nothing. | Nothing. | All of it, on random projects. |
 
 It's also proved that the tree has no loop and no missing parent or attachment point, that deleting a part removes just its branch and leaves the rest dressed as it was, and that a ramp's shades are in order of luma.
 
-Some rules are checked at run time, on each change and each file that's opened: colors are opaque, each part has an artist and at most 500 parts above it, and no offset or id is over a million. The proofs say nothing of a call that panics, as one would if a number overflowed. Opaque colors are what make the frontmost pixel the only visible one.
+Some rules are checked at run time, on each change and each file that's opened: colors are opaque, each part has an artist and at most 500 parts above it, a point's column and row are from -31 to 31, and no offset or id is over a million. The proofs say nothing of a call that panics, as one would if a number overflowed. Opaque colors are what make the frontmost pixel the only visible one.
 
-Undo, saving, files and their mending, mistyped grids, unreadable saves, editing points and ramps, going from a field to a picture, and all that the page shows are only tested. `session.tests` makes random edits to parts, points, poses and costumes, and compares the pixels, colors, credits, hidden parts, merges and sheet with the slow model in `model.tests`. `sheet.tests` reads the credits' text back, with awkward names in it. `names.tests` spells names in many ways, typed and in files, and `state/document.tests` tries a tab that sleeps, fills its storage or is left. `state/drawing.tests` tries a mistyped grid against all that should keep it or end it, and `state/unreadable.tests` gets damaged saves back byte for byte. `typing.tests` tries each kind of field against clicks, drags and touches, and the page tests read the drawings and the downloaded PNGs back pixel by pixel. No test can hold a color picker open, so keeping its shade on a click outside was only tried by hand.
+Undo, saving, files and their mending, mistyped grids, unreadable saves, editing points and ramps, going from a field to a picture, and all that the page shows are only tested. `session.tests` makes random edits to parts, points, poses and costumes, and compares the pixels, colors, credits, hidden parts, merges and sheet with the slow model in `model.tests`. `intake/random.tests` takes parts between random projects, and compares the result with the slow model in `intake/model.tests`. `views/intake_dialog.tests` reads the preview and its lists back, by keys, on a phone and while another tab edits. `sheet.tests` reads the credits' text back, with awkward names in it. `names.tests` spells names in many ways, typed and in files, and `state/document.tests` tries a tab that sleeps, fills its storage or is left. `state/drawing.tests` tries a mistyped grid against all that should keep it or end it, and `state/unreadable.tests` gets damaged saves back byte for byte. `typing.tests` tries each kind of field against clicks, drags and touches, and the page tests read the drawings and the downloaded PNGs back pixel by pixel. No test can hold a color picker open, so keeping its shade on a click outside was only tried by hand.
 
 ## Where the brief was silent
 
@@ -93,17 +96,21 @@ Undo, saving, files and their mending, mistyped grids, unreadable saves, editing
 - After a move to a new parent or to none, held or not, the page names the costumes in which that part is now left off, is now worn, or is still worn and takes a different ramp. A name with a comma or an "and" in it goes in quotes. The message stays until you dismiss it or the project next changes. A move that changes no costume gets a passing note if it's held, and none if it isn't. Covering is left to Checks.
 - A part that's empty or left off isn't called hidden.
 - Two parts merge wherever their visible pixels share a side, and are less than 0.04 apart in Oklab. Since Oklab stretches the darkest colors, they also merge if their red, green and blue each differ by 8 or less, out of 255.
+- A point whose name differs from the file's only in spelling keeps yours, and that isn't a redrawing.
+- Until you pick the part to update, it's your part of the same name: the selected one if that has it, or else the first.
+- If another tab edits while you're taking parts, the preview follows it, and your choices stay with their parts for as long as those are there. A change that this tab hadn't heard of is shown first, and you confirm again.
 - Ramps that come from a file are added in the order that its tree first uses them.
 - A part that stands by itself in a file, but was behind its last parent, is behind the one that you add it to, as it would be after a move.
-- A grid is at most 32 × 32. A project can have any number of parts, poses and costumes, but a large one is slow: with 200 parts and 81 variants, All variants took two seconds to open.
+- A grid is at most 32 × 32. A project can have any number of parts, poses and costumes, but a large one is slow: with 200 parts and 81 variants, All variants took two seconds to open. Between two projects of 2000 parts, a preview of taking parts took up to three seconds, and confirming took five.
 
 ## The code
 
-In site/src, the files at the top, with rig/, picture/, sheet/ and proofs/, are the rules, and have no vars or views, apart from app.stet. Start with geometry.stet, rig.stet and picture.stet. picture/seen.stet says what it means for a part to show, and mending.stet puts right a project that's read. state/ has what the page remembers, views/ has what it draws, and sample/ has the first project.
+In site/src, the files at the top, with rig/, picture/, sheet/, intake/ and proofs/, are the rules, and have no vars or views, apart from app.stet. Start with geometry.stet, rig.stet and picture.stet. picture/seen.stet says what it means for a part to show, mending.stet puts right a project that's read, and intake.stet takes parts from one. state/ has what the page remembers, views/ has what it draws, and sample/ has the first project.
 
 The browser's storage has the project under `project`, and any unreadable saves under `project.unread`, `project.unread.2` and so on. `project.id_uses` counts how often each part's id has come into use, so that a tab can tell a part from another that has taken over its id. It isn't in a downloaded project.
 
 The page uses Stet's look, icons, tree_view, panes, data_table, zoomable, code_view, undo and uploads' file button, and its dialogs, toasts, tabs, menus, tooltips, shortcuts and combobox. It leaves out these:
 
 - **zoomable on the stage,** where a drag has to move a part and not the view. The sheet uses it.
+- **diff_view,** since it compares text, and a redrawing is judged by its two pictures.
 - **sortable,** since the tree has its own moving rows, and a ramp's order comes from its shades.

@@ -46,7 +46,7 @@ view Steps() {
     </li>
     <li>
       <strong>"Share"</strong>
-      " the sheet and its credits from All variants. Your work is kept in this browser, so download the project to pass it on."
+      " the sheet and its credits from All variants. Your work is kept in this browser, so download the project to pass it on. The project menu can also take parts from another member's file."
     </li>
   </ol>
 }
