@@ -9,6 +9,10 @@ It runs in the browser, with no server. It's written in Stet, whose pages are ex
     stet test           # runs the tests, which need Node 22.15 or later, and Chromium
     stet release        # writes the site to site/dist
 
+## Open question
+
+**Should a flip in place count the pixels that other parts cover?** The ticket's box goes around the pixels "that I see", but the brief says that flipping twice restores the identical picture, and the two clash. The sample's Hair is partly under the hat, and two flips top to bottom, each within just what shows, would leave it 5 px lower. So covered pixels count, which also keeps the branch in the same columns and rows. For the same reason, a completely hidden branch is flipped if that brings some of it into view, since a flip in place may be what hid it.
+
 ## Using it
 
 A first visit opens a sample, a street performer in four poses and four costumes. Its artists are made up.
@@ -33,6 +37,16 @@ The browser keeps one project. If it has no room, the page says so, and asks bef
 **A downloaded project is your backup.** The page uses the browser's ordinary storage, and a browser that's killed can lose its latest saves.
 
 If the page can't read what the browser saved, it shows the sample, with a warning that offers to download that save. The project menu offers it too, for as long as the browser holds it, even after edits and reloads. If there are several, it lists them oldest first. The file is the saved text exactly.
+
+## Flipping in place
+
+A flip (H or V) swings a part about its pivot. A **flip in place** (Shift+H or Shift+V) mirrors the selected part, with its branch, within the smallest box around that branch's pixels, so it takes up the same columns and rows as before.
+
+- A grid's empty margins don't count toward the box, and neither do parts that the current costume leaves off, though those go with the branch. Pixels that other parts cover do count.
+- Left, right, top and bottom are the stage's, however the part or its parents are flipped or turned.
+- Only that part's flips and offset change, which shows in every costume. It's one step for Undo.
+- There's no box if the branch is left off, is empty, or is completely hidden and would stay so. Then nothing changes, Undo gets no step, and the page says why.
+- With **In every pose** on, each pose is flipped within its own box, in the current costume. If only some poses have no box, those stay as they are, and the page names them.
 
 ## Taking parts from a file
 
