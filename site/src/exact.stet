@@ -38,5 +38,17 @@ pub spec fn moved(motion: Motion, frame: Exact, center: Exact) -> Exact {
       flips_x: not frame.flips_y,
       flips_y: frame.flips_x,
     }
+    :reflect(mirror) => match mirror.direction {
+      :left_to_right => Exact {
+        ..frame,
+        x: mirror.first + mirror.last - frame.x,
+        flips_x: not frame.flips_x,
+      }
+      :top_to_bottom => Exact {
+        ..frame,
+        y: mirror.first + mirror.last - frame.y,
+        flips_y: not frame.flips_y,
+      }
+    }
   }
 }

@@ -59,15 +59,51 @@ pub fn Frame.measure(self, target: Frame) -> Frame {
   }
 }
 
+pub type Direction = left_to_right | top_to_bottom
+
+// A point's column or row, whichever a flip in this direction changes.
+pub fn Direction.line_of(self, point: Point) -> Int {
+  match self {
+    :left_to_right => point.x
+    :top_to_bottom => point.y
+  }
+}
+
+// A flip that makes two of the stage's columns, or two of its rows, change places.
+pub data Mirror { direction: Direction, first: Int, last: Int }
+
+pub fn Mirror.frame(self) -> Frame {
+  match @direction {
+    :left_to_right => Frame {
+      origin: Point(@first + @last, 0),
+      orientation: Orientation { flips_x: true },
+    }
+    :top_to_bottom => Frame {
+      origin: Point(0, @first + @last),
+      orientation: Orientation { flips_y: true },
+    }
+  }
+}
+
+// Whether a mirror takes each of two places to the other.
+pub spec fn are_opposite(mirror: Mirror, a: Point, b: Point) -> Bool {
+  match mirror.direction {
+    :left_to_right => a.x - mirror.first == mirror.last - b.x and a.y == b.y
+    :top_to_bottom => a.y - mirror.first == mirror.last - b.y and a.x == b.x
+  }
+}
+
 // Something that an artist does to a part, as it looks on the screen.
-pub type Motion = shift(by: Point) | flip_x | flip_y | turn
+pub type Motion = shift(by: Point) | flip_x | flip_y | turn | reflect(mirror: Mirror)
 
 // Where the motion takes a frame. A flip or a clockwise turn leaves the pixel at `center` in place.
+// A reflection goes by its mirror alone.
 pub fn Motion.apply(self, frame: Frame, center: Point) -> Frame {
   claim exactly(result) == moved(self, exactly(frame), upright(center.x, center.y))
 
   orientation = match self {
     :shift(step) => return Frame { ..frame, origin: frame.origin.plus(step) }
+    :reflect(mirror) => return mirror.frame().nest(frame)
     :flip_x => Orientation { flips_x: true }
     :flip_y => Orientation { flips_y: true }
     :turn => Orientation { swaps: true, flips_x: true }
@@ -85,6 +121,7 @@ pub proof fn motions_move_pixels(motion: Motion, frame: Frame, center: Point, pi
     :flip_x => to.x == 2 * center.x - from.x and to.y == from.y
     :flip_y => to.x == from.x and to.y == 2 * center.y - from.y
     :turn => to.x - center.x == center.y - from.y and to.y - center.y == from.x - center.x
+    :reflect(mirror) => are_opposite(mirror, from, to)
   }
 }
 

@@ -5,6 +5,13 @@ test "a flip mirrors about the center's own column or row" {
   expect Motion.flip_y.apply(start, Point(8, 0)).place(Point(1, 2)) == Point(11, -7)
 }
 
+test "a reflection swaps its two columns or rows, even if its middle is between pixels" {
+  across = Motion.reflect(Mirror { direction: :left_to_right, first: 11, last: 14 })
+  down = Motion.reflect(Mirror { direction: :top_to_bottom, first: -3, last: 7 })
+  expect across.apply(start, start.origin).place(Point(1, 2)) == Point(14, 7)
+  expect down.apply(start, start.origin).place(Point(1, 2)) == Point(11, -3)
+}
+
 test "a turn is clockwise, so what pointed right points down" {
   expect Motion.turn.apply(start, start.origin).place(Point(3, 0)) == Point(10, 8)
 }

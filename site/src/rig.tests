@@ -1,4 +1,5 @@
 import ./fixtures { arm, body, figure, drawn, hat, tip_of, tool }
+import ./geometry { Mirror }
 
 fn pivots(rig: Rig, pose: Size = 0) -> List<(Int, Int)> {
   [body, arm, tool, hat].map(id => (rig.frame(id, pose).origin.x, rig.frame(id, pose).origin.y))
@@ -29,6 +30,16 @@ test "a flip, a turn or a shift takes the branch along, and leaves the rest" {
   expect pivots(rig) == [(0, 0), (2, 1), (2, -1), (0, 0)]
   rig.move(body, :shift(Point(10, 20)), :every_pose)
   expect pivots(rig) == [(10, 20), (12, 21), (12, 19), (10, 20)]
+}
+
+test "each pose can have a motion of its own, or none" {
+  var rig = figure()
+  for name in ["Still", "Lower"] { rig.add_pose(name, 0) }
+  mirror = Mirror { direction: :left_to_right, first: 2, last: 5 }
+  rig.move_each(arm, [Motion.reflect(mirror), none, Motion.shift(Point(0, 1))])
+  expect pivots(rig, pose: 0) == [(0, 0), (5, 1), (3, 1), (0, 0)]
+  expect pivots(rig, pose: 1) == pivots(figure())
+  expect pivots(rig, pose: 2) == [(0, 0), (2, 2), (4, 2), (0, 0)]
 }
 
 test "right is the screen's right, even under a mirrored parent" {

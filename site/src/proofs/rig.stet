@@ -1,50 +1,30 @@
 // The inductions behind the claims in rig.stet. Each goes from a part up to its root.
 part of rig
 
-spec fn follows(
-  a: Rig,
-  b: Rig,
-  id: PartId,
-  motion: Motion,
-  scope: Scope,
-  other: PartId,
-  pose: Size,
-) -> Bool {
-  was = stands(a, other, pose)
-  is_moved = scope.has(pose) and in_branch(a, other, id)
-  stands(b, other, pose) == if is_moved { moved(motion, was, stands(a, id, pose)) } else { was }
-}
-
 proof fn children_move_too(motion: Motion, outer: Exact, inner: Exact, center: Exact) {
   claim nested(moved(motion, outer, center), inner) == moved(motion, nested(outer, inner), center)
 }
 
-proof fn branch_follows(
-  a: Rig,
-  b: Rig,
-  id: PartId,
-  motion: Motion,
-  scope: Scope,
-  other: PartId,
-  pose: Size,
-) {
+proof fn branch_follows(a: Rig, b: Rig, id: PartId, motion: Motion?, other: PartId, pose: Size) {
   require is_restanced(a, b, id) and a.parts.has(other) and pose < a.poses.size
   require nested(mounted(a, a.parts[id].joint, pose), exactly(b.parts[id].stances[pose].frame))
-    == if scope.has(pose) {
-      moved(motion, stands(a, id, pose), stands(a, id, pose))
+    == if motion is some(made) {
+      moved(made, stands(a, id, pose), stands(a, id, pose))
     } else {
       stands(a, id, pose)
     }
 
   decreases a.parts[other].depth
-  claim follows(a, b, id, motion, scope, other, pose)
+  claim follows(a, b, id, motion, other, pose)
 
   part = a.parts[other]
   if part.joint is some(joint) {
-    center = stands(a, id, pose)
-    branch_follows(a, b, id, motion, scope, joint.parent, pose)
-    children_move_too(motion, stands(a, joint.parent, pose), reach(a, joint), center)
-    children_move_too(motion, mounted(a, joint, pose), exactly(part.stances[pose].frame), center)
+    branch_follows(a, b, id, motion, joint.parent, pose)
+    if motion is some(made) {
+      center = stands(a, id, pose)
+      children_move_too(made, stands(a, joint.parent, pose), reach(a, joint), center)
+      children_move_too(made, mounted(a, joint, pose), exactly(part.stances[pose].frame), center)
+    }
   }
 }
 

@@ -34,19 +34,52 @@ pub fn Rig.move(edit self, id: PartId, motion: Motion, scope: Scope) {
     }
   }
 
+  @move_each(id, List.filled_by(@poses.size, pose => if scope.has(pose) { motion } else { none }))
+}
+
+// Gives a part a motion of its own in each pose, or with none, leaves that pose as it is.
+pub fn Rig.move_each(edit self, id: PartId, motions: [Motion?]) {
+  require @parts.has(id) and motions.size == @poses.size
+  claim is_restanced(old self, self, id)
+  claim every pose, motion in motions {
+    if motion is none { is_same_pose(old self, pose, self, pose) }
+  }
+
+  claim every other, _ in @parts {
+    every pose in 0..@poses.size { follows(old self, self, id, motions[pose], other, pose) }
+  }
+
   spec before = self
-  stances = List.filled_by(@poses.size, pose => @moved_stance(id, pose, motion, scope))
+  stances = List.filled_by(@poses.size, pose => @moved_stance(id, pose, motions[pose]))
   @parts[id].stances = stances
   prove every other, _ in @parts {
-    every pose in 0..@poses.size { follows(before, self, id, motion, scope, other, pose) }
+    every pose in 0..@poses.size { follows(before, self, id, motions[pose], other, pose) }
   } by {
-    branch_follows(before, self, id, motion, scope, other, pose)
+    branch_follows(before, self, id, motions[pose], other, pose)
   }
 }
 
-fn Rig.moved_stance(self, id: PartId, pose: Size, motion: Motion, scope: Scope) -> Stance {
+// Whether `other` has gone with the motion if it's in the part's branch, and otherwise stayed.
+pub spec fn follows(
+  a: Rig,
+  b: Rig,
+  id: PartId,
+  motion: Motion?,
+  other: PartId,
+  pose: Size,
+) -> Bool {
+  was = stands(a, other, pose)
+  stands(b, other, pose)
+    == if motion is some(made) and in_branch(a, other, id) {
+      moved(made, was, stands(a, id, pose))
+    } else {
+      was
+    }
+}
+
+fn Rig.moved_stance(self, id: PartId, pose: Size, wanted: Motion?) -> Stance {
   part = @parts[id]
-  if not scope.has(pose) { return part.stances[pose] }
+  motion = wanted else return part.stances[pose]
   frame = @frame(id, pose)
   target = motion.apply(frame, frame.origin)
   Stance { ..part.stances[pose], frame: @mount(part.joint, pose).measure(target) }
