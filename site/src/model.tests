@@ -1,7 +1,7 @@
 // A slow model of what a project looks like. It reads the project's fields, and calls none of the
 // page's code for geometry, stacking, ramps or merges.
 import colors { Color }
-import ./geometry { Point }
+import ./geometry { Direction, Point }
 import ./merges { Seam }
 import ./parts { PartId, RampId }
 import ./picture { Credit, Pixel }
@@ -77,7 +77,7 @@ pub fn redressed(before: Project, after: Project, id: PartId) -> List<List<Text>
   lists
 }
 
-fn own_pixels(project: Project, id: PartId, variant: Variant) -> List<Pixel> {
+pub fn own_pixels(project: Project, id: PartId, variant: Variant) -> List<Pixel> {
   shades = shades_of(project, id, variant.costume)
   var pixels = List<Pixel>()
   for y, row in project.rig.parts[id].art.grid.text().lines() {
@@ -102,6 +102,35 @@ pub fn visible(project: Project, variant: Variant) -> Map<Point, Pixel> {
   }
 
   seen
+}
+
+// A box's top left and bottom right pixels.
+pub data Corners { low: Point, high: Point }
+
+pub fn mirrored(at: Point, box: Corners, direction: Direction) -> Point {
+  match direction {
+    :left_to_right => Point(box.high.x - (at.x - box.low.x), at.y)
+    :top_to_bottom => Point(at.x, box.high.y - (at.y - box.low.y))
+  }
+}
+
+// The box for a flip in place. There's none if the branch shows neither before the flip nor after.
+pub fn box_of(project: Project, top: PartId, direction: Direction, variant: Variant) -> Corners? {
+  pixels = worn_parts(project, variant.costume)
+    .sorted_by(id => nearness(project.rig, id, variant.pose))
+    .flat_map(id => own_pixels(project, id, variant))
+  branch = project.rig.parts.keys().filter(id => path_to(project.rig, id).has(top))
+  places = pixels.filter(pixel => branch.has(pixel.part)).map(pixel => pixel.at)
+  (xs, ys) = (places.map(at => at.x), places.map(at => at.y))
+  box = Corners { low: Point(try xs.min(), try ys.min()), high: Point(try xs.max(), try ys.max()) }
+
+  var before = Map<Point, PartId>(), after = Map<Point, PartId>()
+  for Pixel { at, part, .. } in pixels {
+    before[at] = part
+    after[if branch.has(part) { mirrored(at, box, direction) } else { at }] = part
+  }
+
+  if (before.values() + after.values()).any(id => branch.has(id)) { box } else { none }
 }
 
 pub fn hidden(project: Project, variant: Variant, seen: [Pixel]) -> Set<PartId> {

@@ -3,7 +3,8 @@
 import colors
 import ./axis { Axis }
 import ./fixtures { drawn, dressed, figure }
-import ./geometry { Motion, Point }
+import ./geometry { Direction, Motion, Point }
+import ./in_place
 import ./model
 import ./parts { AnchorId, Joint, PartId, RampId }
 import ./merges { merging_seams }
@@ -200,6 +201,38 @@ test "flipping twice restores every picture" (
   }
 
   for variant in variants_of(before) { expect compose(after, variant) == compose(before, variant) }
+}
+
+test "a flip in place matches the model, and a second restores the project" (
+  edits: List<Edit>,
+  scope_choice: Pick,
+  costume_choice: Pick,
+  direction: Direction,
+) {
+  before = edited(edits)
+  (scope, costume) = (pick_scope(before.rig, scope_choice), costume_choice % before.costumes.size)
+  poses = List.filled_by(before.rig.poses.size, pose => Size(pose))
+  for top, _ in before.rig.parts {
+    var after = copy before
+    boxless = in_place.flip(edit after, top, direction, scope, costume)
+    boxes = poses.map(pose => model.box_of(before, top, direction, Variant { pose, costume }))
+    expect boxless == poses.filter(pose => scope.has(pose) and boxes[pose] is none)
+
+    // The one costume's box holds for every costume, and for the parts that it leaves off.
+    for variant in variants_of(before) {
+      for id, _ in before.rig.parts {
+        is_flipped = scope.has(variant.pose) and model.path_to(before.rig, id).has(top)
+        var pixels = model.own_pixels(before, id, variant)
+        if is_flipped and boxes[variant.pose] is some(box) {
+          for edit pixel in pixels { pixel.at = model.mirrored(pixel.at, box, direction) }
+        }
+
+        expect pixels_of(after, id, variant) == pixels
+      }
+    }
+
+    expect in_place.flip(edit after, top, direction, scope, costume) == boxless and after == before
+  }
 }
 
 test "rehanging shifts no pixel of any part" (edits: List<Edit>, part: Pick, joint: Spot) {
