@@ -1,5 +1,6 @@
 // Flipping a branch where it stands, within the box around its pixels.
 import ./geometry { Direction, Mirror, Motion, Point }
+import ./names
 import ./parts { PartId }
 import ./picture { pixels_of }
 import ./project { Project, Variant }
@@ -66,4 +67,20 @@ fn places_of(project: Project, ids: [PartId], variant: Variant) -> List<Point> {
   }
 
   places
+}
+
+// Says why `flip` found no box in these poses.
+pub fn explain(project: Project, top: PartId, boxless: [Size], costume: Size) -> Text {
+  require not boxless.is_empty()
+
+  (name, outfit) = (project.rig.name_of(top), project.costumes[costume].name)
+  variant = Variant { pose: boxless[0], costume }
+  if not project.is_worn(top, costume) {
+    "{name} is left off in {outfit}, so there's nothing to flip in place."
+  } else if places_of(project, project.rig.branch(top), variant).is_empty() {
+    "{name} and its branch have no pixels in {outfit}, so there's nothing to flip in place."
+  } else {
+    poses = names.listed(boxless.map(pose => copy project.rig.poses[pose]))
+    "{name} is completely hidden in {poses}, so it wasn't flipped there."
+  }
 }

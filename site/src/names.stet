@@ -82,9 +82,24 @@ fn numbered(name: Str, taken_keys: Set<Text>) -> Text {
   candidate
 }
 
+// Such as "Rest, Wave and Dance".
+pub fn listed(names: [Text]) -> Text {
+  named = names.map(name => set_apart(name))
+  match named {
+    [] | [_] => named.join("")
+    [.., last] => "{named[..named.size - 1].join(", ")} and {last}"
+  }
+}
+
+// A name that could be taken for two goes in quotes.
+fn set_apart(name: Str) -> Text {
+  if name.has(',') or name.contains(" and ") { "“{name}”" } else { name }
+}
+
 expect apart(["Rest", "rest", "Rest 2"]) == ["Rest", "rest 3", "Rest 2"]
 expect tidy("  Zé   Raimundo ") == "Zé Raimundo" and tidy(" \u{a0}") is none
 expect find("TAINA\u{301}", ["Taina", "Tainá"]) == "Tainá"
 expect positions(["WAVE", "Samba", "rest"], ["Rest", "Wave"]) == [1, none, 0]
 expect pair_up(["Eye", "Ear", "EYE", "Eye"], ["eye", "Nose", "Eye"]) == [0, none, 2, none]
 expect unused("point", ["Point", "point 2"]) == "point 3" and unused("grip", []) == "grip"
+expect listed(["Rest", "Hop, skip", "Wave"]) == "Rest, “Hop, skip” and Wave"

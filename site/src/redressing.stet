@@ -1,4 +1,5 @@
 // How a move to another parent has changed the way that a part is worn.
+import ./names
 import ./parts { PartId, RampId }
 import ./project { Project, inherited, wears }
 
@@ -55,16 +56,7 @@ spec fn worn_ramp(project: Project, costume: Size, id: PartId) -> RampId? {
 // A sentence for each change that has happened in some costume.
 pub fn describe(before: Project, after: Project, id: PartId) -> List<Text> {
   Change.all.filter_map(change => {
-    named = change.costumes(before, after, id).map(at => set_apart(after.costumes[at].name))
-    match named {
-      [] => none
-      [only] => "{change.opening} {only}."
-      [.., last] => "{change.opening} {named[..named.size - 1].join(", ")} and {last}."
-    }
+    named = change.costumes(before, after, id).map(at => copy after.costumes[at].name)
+    if named.is_empty() { none } else { "{change.opening} {names.listed(named)}." }
   })
-}
-
-// A name that could be taken for two goes in quotes.
-fn set_apart(name: Str) -> Text {
-  if name.has(',') or name.contains(" and ") { "“{name}”" } else { name }
 }

@@ -10,6 +10,8 @@ pub table Command | label: Str                     | keys: Keys {
   redo            | "Redo"                         | "mod+shift+z"
   flip_x          | "Flip left to right"           | "h"
   flip_y          | "Flip top to bottom"           | "v"
+  flip_x_in_place | "Flip left to right in place"  | "shift+h"
+  flip_y_in_place | "Flip top to bottom in place"  | "shift+v"
   turn            | "Turn a quarter"               | "r"
   behind          | "Draw behind its parent"       | "b"
   snap            | "Snap to its attachment point" | "s"
@@ -17,6 +19,12 @@ pub table Command | label: Str                     | keys: Keys {
   right           | "Nudge right"                  | "right"
   up              | "Nudge up"                     | "up"
   down            | "Nudge down"                   | "down"
+}
+
+// The keys that a button's tooltip shows. It leaves out any that depend on the device.
+pub fn Command.tip_keys(self) -> Text? {
+  if @keys.strip_prefix("shift+") is some(key) { return "Shift+{key.upper_ascii()}" }
+  if @keys.size == 1 { @keys.upper_ascii() } else { none }
 }
 
 pub fn Command.is_available(self) -> Bool {
@@ -35,6 +43,8 @@ pub fn Command.run(self) {
     :redo => document.step_forward()
     :flip_x => posing.move(:flip_x)
     :flip_y => posing.move(:flip_y)
+    :flip_x_in_place => posing.flip_in_place(:left_to_right)
+    :flip_y_in_place => posing.flip_in_place(:top_to_bottom)
     :turn => posing.move(:turn)
     :behind => posing.toggle_behind()
     :snap => posing.snap()

@@ -1,5 +1,7 @@
 // Moves the selected part, in the pose that's showing or in all of them.
-import ../geometry { Motion }
+import widgets/toasts
+import ../geometry { Direction, Motion }
+import ../in_place
 import ../parts { Stance }
 import ../rig { Scope }
 import ./bench
@@ -16,6 +18,21 @@ pub fn set_for_every_pose(is_on: Bool) { @is_for_every_pose = is_on }
 pub fn move(motion: Motion) {
   id = bench.selected else return
   document.change(it => it.rig.move(id, motion, @scope))
+}
+
+pub fn flip_in_place(direction: Direction) {
+  id = bench.selected else return
+  var boxless = List<Size>()
+  is_made = document.change(it => {
+    // A save that this tab slept through may have deleted the part.
+    if it.rig.parts.has(id) {
+      boxless = in_place.flip(edit it, id, direction, @scope, bench.variant.costume)
+    }
+  })
+
+  if is_made and not boxless.is_empty() {
+    toasts.show(in_place.explain(document.current, id, boxless, bench.variant.costume))
+  }
 }
 
 pub fn toggle_behind() {

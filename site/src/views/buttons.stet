@@ -11,7 +11,7 @@ pub view CommandButton(icon: icons.Drawing, command: Command, is_on: Bool? = non
   <IconButton
     icon={icon}
     label={command.label}
-    data-tip-keys={if command.keys.size == 1 { command.keys.upper_ascii() } else { none }}
+    data-tip-keys={command.tip_keys()}
     aria-pressed={is_on}
     disabled={not command.is_available()}
     on.click={command.run()}

@@ -18,6 +18,8 @@ pub view Stage() {
     <div class="tools">
       <CommandButton icon={icons.flip_vertical_2} command={:flip_x}/>
       <CommandButton icon={icons.flip_horizontal_2} command={:flip_y}/>
+      <CommandButton icon={icons.flip_horizontal} command={:flip_x_in_place}/>
+      <CommandButton icon={icons.flip_vertical} command={:flip_y_in_place}/>
       <CommandButton icon={icons.rotate_cw} command={:turn}/>
       <CommandButton icon={icons.send_to_back} command={:behind} is_on={posing.is_behind}/>
       <CommandButton icon={icons.magnet} command={:snap}/>

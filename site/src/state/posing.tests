@@ -1,0 +1,183 @@
+// Flips in place from the page. in_place.tests has the ticket's cases for the rule itself.
+import test_tabs { BrowserTab, css, open_blank_tab, open_tab, wait }
+import ../fixtures { arm, body, drawn, dressed, tool }
+import ../geometry { Point }
+import ../page_helpers {
+  characters, hold, on_stage, open_small, open_with, part_row, small_project,
+}
+import ../project { Project }
+import ../project_file
+import ../rig { Rig }
+import ../sample/sample
+
+with test_tabs
+
+const across = "Flip left to right in place"
+const down = "Flip top to bottom in place"
+
+fn saved(tab: BrowserTab) -> Text? { tab.stored(:local, "project") }
+
+fn messages(tab: BrowserTab) -> List<Text> {
+  tab.texts(css(".toast")).map(text => text.replace(" ×", ""))
+}
+
+// What's saved after these clicks on the sample, and then these keys on the stage. This is done in
+// a second browser, where each call goes on from the last.
+fn by_hand(clicks: [Text], keys: [Text]) -> Text? {
+  tab = open_tab("/", browser: "by hand")
+  for target in clicks { tab.click(target) }
+  tab.focus(css("#stage"))
+  for key in keys { tab.press(key) }
+  text = saved(tab)
+  tab.close()
+  text
+}
+
+test "case 1: the hat's button is a flip and 7 nudges, and one Undo takes it back" {
+  tab = open_tab("/")
+  for target in [part_row("Leather hat"), down] { tab.click(target) }
+  expect saved(tab) == by_hand([part_row("Leather hat")], ["v"] + List.filled(7, "up"))
+  credits = tab.texts(css("#credits li"))
+  expect credits.has("Dandara Luz Hair 36 px") and credits.has("Cecília Sato Flower 2 px")
+  expect not tab.has_text(css("#checks"), "hidden") and messages(tab).is_empty()
+  tab.click("Undo")
+  expect saved(tab) == project_file.write(sample.project()) and tab.is_disabled("Undo")
+}
+
+test "case 2: Shift+V goes by the costume that's showing" {
+  (costume, nudges) = each(("Frevo", 16), ("Cangaço", 21))
+  tab = open_tab("/")
+  for target in [costume, part_row("Head")] { tab.click(target) }
+  tab.press_in(css("#stage"), "shift+v")
+  expect saved(tab) == by_hand([part_row("Head")], ["v"] + List.filled(nudges, "up"))
+}
+
+test "case 3: Shift+H goes by the pose that's showing" {
+  tab = open_tab("/")
+  for target in ["Dance", part_row("Left leg")] { tab.click(target) }
+  tab.press_in(css("#stage"), "shift+h")
+  expect saved(tab) == by_hand(["Dance", part_row("Left leg")], ["h"] + List.filled(8, "right"))
+}
+
+test "case 4: a flip in every pose is one step for Undo" {
+  set_time_limit(120s)
+  tab = open_tab("/")
+  for target in [part_row("Left arm"), "In every pose", across] { tab.click(target) }
+  for pose in ["Rest", "Wave", "Cartwheel"] {
+    _ = by_hand([pose, part_row("Left arm")], ["h"] + List.filled(4, "left"))
+  }
+
+  expect saved(tab) == by_hand(["Dance", part_row("Left arm")], ["h"] + List.filled(4, "right"))
+  tab.click("Undo")
+  expect saved(tab) == project_file.write(sample.project()) and tab.is_disabled("Undo")
+}
+
+test "case 5: a grid's margins don't count, and its text stays" {
+  var project = dressed(Rig("Rest"))
+  _ = project.rig.add(drawn("Bar", "Ana", "..1234.\n..5...."), none)
+  tab = open_with(project)
+  expect on_stage(tab) == "2,0 1234/5..."
+  tab.click(across)
+  expect on_stage(tab) == "2,0 4321/...5" and tab.value(characters) == "..1234.\n..5...."
+}
+
+test "case 6: a part that's left off gets a reason and no step, but can still be flipped" {
+  tab = open_with(sample.project())
+  before = saved(tab)
+  for target in [part_row("Crown"), each(across, down)] { tab.click(target) }
+  expect messages(tab) == ["Crown is left off in Cangaço, so there's nothing to flip in place."]
+  expect saved(tab) == before and tab.is_disabled("Undo")
+  tab.click("Flip top to bottom")
+  expect saved(tab) != before and not tab.is_disabled("Undo")
+}
+
+test "an empty branch gets its own reason, and what was undone can still be redone" {
+  var project = small_project()
+  project.rig.change_art(arm, art => art.grid = drawn("", "", "..").grid)
+  project.set_worn(tool, 0, false)
+  tab = open_with(project)
+  for target in [part_row("Arm"), "Turn a quarter", "Undo", across] { tab.click(target) }
+  expect messages(tab)
+    == ["Arm and its branch have no pixels in Plain, so there's nothing to flip in place."]
+  expect tab.is_disabled("Undo") and not tab.is_disabled("Redo")
+}
+
+test "a hidden part is left as it is, and the page names those poses" {
+  tab = open_tab("/")
+  for target in [part_row("Flower"), across] { tab.click(target) }
+  expect messages(tab) == ["Flower is completely hidden in Rest, so it wasn't flipped there."]
+  expect tab.is_disabled("Undo")
+
+  for _ in 0..9 { tab.press_in(css("#stage"), "down") }
+  wait(10s)
+  before = saved(tab)
+  for target in ["In every pose", across] { tab.click(target) }
+  expect messages(tab)
+    == ["Flower is completely hidden in Wave, Dance and Cartwheel, so it wasn't flipped there."]
+  expect saved(tab) != before
+  tab.click("Undo")
+  expect saved(tab) == before
+}
+
+test "with no part, there's nothing to press" {
+  tab = open_with(Project.blank())
+  expect tab.is_disabled(across) and tab.is_disabled(down)
+}
+
+test "the key calls off a drag, and the box is where the part was" {
+  tab = open_small()
+  hold(tab, "#stage", [(2, 1), (4, 3)])
+  tab.press("shift+h")
+  tab.pointer_up()
+  expect on_stage(tab) == "-1,0 353.../333421/...5.."
+}
+
+test "the box comes from a save that this tab slept through, which may have deleted the part" {
+  tab = open_small()
+  tab.click(part_row("Arm"))
+  var newer = small_project()
+  newer.remove_branch(tool)
+  tab.store(:local, "project", project_file.write(newer), is_heard: false)
+  tab.click(across)
+  expect on_stage(tab) == "-1,0 353../33321"
+
+  newer.remove_branch(arm)
+  tab.store(:local, "project", project_file.write(newer), is_heard: false)
+  tab.press_in(css("#stage"), "shift+v")
+  expect on_stage(tab) == "-1,0 353/333" and messages(tab).is_empty()
+}
+
+test "a flip that would put the offset out of range is refused" {
+  var project = small_project()
+  project.rig.move(body, :shift(Point(1_000_000, 0)), :every_pose)
+  tab = open_with(project)
+  tab.click(across)
+  expect messages(tab) == ["That change is out of range, so it wasn't made."]
+  expect tab.is_disabled("Undo")
+}
+
+test "the help and the tooltips give the keys" {
+  tab = open_small()
+  expect [across, down, "Flip left to right", "Undo"].map(it => tab.attribute(it, "data-tip-keys"))
+    == ["Shift+H", "Shift+V", "H", none]
+  tab.click("How it works")
+  (labels, keys) = (tab.texts(css("dl.shortcuts dt")), tab.texts(css("dl.shortcuts dd")))
+  expect [across, down].map(it => labels.find(it).map(at => copy keys[at]))
+    == ["Shift H", "Shift V"]
+}
+
+test "both can be tapped on a phone" {
+  width = each(320, 390)
+  tab = open_blank_tab()
+  tab.add_touch_screen()
+  tab.resize(width, 700)
+  tab.store(:local, "project", project_file.write(small_project()))
+  tab.visit("/")
+  for target in [across, down] {
+    tab.tap(target)
+    box = tab.bounding_box(target)
+    expect box.x >= 0.0 and box.x + box.width <= F64(width)
+  }
+
+  expect on_stage(tab) == "-1,0 5...../421333/...353"
+}
