@@ -5,11 +5,11 @@ part of picture
 // The cell of a part's grid that lands on a place. It may be far outside the grid.
 pub spec data Source { x: Int, y: Int }
 
-pub spec fn source_of(rig: Rig, pose: Size, id: PartId, at: Point) -> Source {
+pub spec fn source_of(rig: Rig, pose: Size, id: PartId, x: Int, y: Int) -> Source {
   pivot = rig.parts.get(id)?.art.pivot else Point {}
   place = stands(rig, id, pose)
-  across = if place.flips_x { place.x - at.x } else { at.x - place.x }
-  down = if place.flips_y { place.y - at.y } else { at.y - place.y }
+  across = if place.flips_x { place.x - x } else { x - place.x }
+  down = if place.flips_y { place.y - y } else { y - place.y }
   if place.swaps {
     Source { x: pivot.x + down, y: pivot.y + across }
   } else {
@@ -20,7 +20,7 @@ pub spec fn source_of(rig: Rig, pose: Size, id: PartId, at: Point) -> Source {
 // The color that a part has at a place, whether or not it's worn or covered.
 pub spec fn ink(project: Project, variant: Variant, id: PartId, at: Point) -> Color? {
   part = try project.rig.parts.get(id)
-  cell = source_of(project.rig, variant.pose, id, at)
+  cell = source_of(project.rig, variant.pose, id, at.x, at.y)
   shade = try shade_in(part.art.grid, cell.x, cell.y)
   project.ramps[inherited(project, variant.costume, id).ramp].shades[shade - 1]
 }

@@ -129,7 +129,7 @@ proof fn seen_parts_have_pixels(picture: Picture, project: Project, variant: Var
   claim is_seen(project, variant, id) == any _, pixel in picture.visible { pixel.part == id }
 }
 
-proof fn inherits_alike(a: Project, in_a: Variant, b: Project, in_b: Variant, id: PartId) {
+pub proof fn inherits_alike(a: Project, in_a: Variant, b: Project, in_b: Variant, id: PartId) {
   require is_same_pose(a.rig, in_a.pose, b.rig, in_b.pose)
   require identical(a.ramps, b.ramps)
     and identical(a.costumes.get(in_a.costume), b.costumes.get(in_b.costume))

@@ -34,6 +34,22 @@ pub proof fn one_is_under(rig: Rig, pose: Size, a: PartId, b: PartId) {
   }
 }
 
+// A part that's outside a branch is in front of all of it, or behind all of it.
+pub proof fn branch_is_painted_whole(rig: Rig, pose: Size, top: PartId, id: PartId, other: PartId) {
+  require rig.parts.has(id) and rig.parts.has(other)
+  require in_branch(rig, id, top) and not in_branch(rig, other, top)
+  decreases rig.parts[id].depth + rig.parts[other].depth
+  claim is_under(rig, pose, id, other) == is_under(rig, pose, top, other)
+
+  if id != top and rig.parts[id].joint is some(joint) {
+    branch_is_painted_whole(rig, pose, top, joint.parent, other)
+    if rig.parts[other].joint is some(above) {
+      branch_is_painted_whole(rig, pose, top, id, above.parent)
+      branch_is_painted_whole(rig, pose, top, joint.parent, above.parent)
+    }
+  }
+}
+
 proof fn under_a_root(rig: Rig, roots: [PartId], id: PartId) {
   require rig.parts.has(id)
   require every root: PartId { roots.has(root) == is_child(rig, root, none) }
