@@ -3,13 +3,12 @@ import ./geometry { Direction, Mirror, Motion, Point }
 import ./grid { shade_in }
 import ./names
 import ./parts { PartId }
-import ./picture { inherits_alike, is_seen, shows, paints, pixels_of, source_of }
+import ./picture { inherits_alike, is_seen, pixels_of, shows, source_of }
 import ./project { Project, Variant, wears }
 import ./ramp { Shade }
 import ./rig {
-  Rig, Scope, follows, in_branch, is_restanced, is_same_pose, is_under, keeps_other_poses,
-  one_is_under, branch_is_painted_whole, mounted, same_stances_same_rig, same_place_same_stance,
-  stands,
+  Rig, Scope, branch_is_painted_whole, follows, in_branch, is_restanced, is_same_pose, is_under,
+  keeps_other_poses, mounted, one_is_under, same_place_same_stance, stands,
 }
 
 part in_place/box
@@ -37,6 +36,7 @@ pub fn flip(
     }
   }
 
+  // Each of those poses is mirrored within its own box, if it has one.
   claim every pose in 0..was.rig.poses.size {
     if scope.has(pose) {
       is_flipped(was, project, top, direction, Variant { pose, costume })
@@ -66,8 +66,6 @@ pub fn flip(
     invariant every done: Size {
       boxless.has(done) == (done < pose and scope.has(done) and motions[done] is none)
     }
-
-    invariant every done in boxless { is_unseen(project, top, Variant { pose: done, costume }) }
 
     mirror = if scope.has(pose) {
       mirror_for(project, top, direction, Variant { pose, costume })
@@ -115,12 +113,7 @@ fn mirror_for(project: Project, top: PartId, direction: Direction, variant: Vari
       and line_at(direction, place_of(at)) == direction.line_of(at)
   }
 
-  prove any at in filled { direction.line_of(at) == mirror.first }
-  prove any at in filled { direction.line_of(at) == mirror.last }
   prove spans(project, top, mirror, variant)
-  prove every other: Mirror {
-    if other.direction == direction and spans(project, top, other, variant) { other == mirror }
-  }
 
   in_front = places_of(project, in_front_of(project, top, variant.pose), variant)
   prove every place: Place {
@@ -214,6 +207,5 @@ pub fn flipping_in_place_twice_restores(
     }
   }
 
-  proof same_stances_same_rig(project.rig, flipped.rig, top)
   flipped
 }

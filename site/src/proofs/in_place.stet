@@ -31,8 +31,6 @@ proof fn motion_flips(
   require if motion is none { is_same_pose(a.rig, variant.pose, b.rig, variant.pose) }
   claim is_flipped(a, b, top, direction, variant)
   claim has_box(a, top, direction, variant) == (motion is not none)
-
-  if motion is some(:reflect(mirror)) { prove is_box(a, top, mirror, variant) }
 }
 
 proof fn uncovered_if_seen(project: Project, top: PartId, variant: Variant) {
@@ -48,13 +46,11 @@ proof fn uncovered_if_seen(project: Project, top: PartId, variant: Variant) {
       }
     }
   } by {
-    prove has_pixel(project, variant, id, place_of(at))
     prove every other: PartId {
       if has_pixel(project, variant, other, place_of(at)) {
         not is_in_front(project.rig, variant.pose, other, top)
       }
     } by {
-      prove paints(project, variant, other, at)
       if not in_branch(project.rig, other, top) {
         branch_is_painted_whole(project.rig, variant.pose, top, id, other)
         one_is_under(project.rig, variant.pose, id, other)
@@ -156,11 +152,6 @@ proof fn same_pose_same_box(
   } by {
     dressed_as_before(a, b, top, variant, id)
     inherits_alike(a, variant, b, variant, id)
-  }
-
-  prove every place: Place {
-    fills(a, top, variant, place) == fills(b, top, variant, place)
-      and is_covered(a, top, variant, place) == is_covered(b, top, variant, place)
   }
 
   prove every mirror: Mirror {

@@ -35,7 +35,7 @@ pub proof fn same_place_same_stance(a: Rig, b: Rig, id: PartId, pose: Size) {
   claim a.parts[id].stances[pose] == b.parts[id].stances[pose]
 }
 
-pub proof fn same_stances_same_rig(a: Rig, b: Rig, id: PartId) {
+proof fn same_stances_same_rig(a: Rig, b: Rig, id: PartId) {
   require is_restanced(a, b, id)
   require every pose in 0..a.poses.size { b.parts[id].stances[pose] == a.parts[id].stances[pose] }
   claim identical(a, b)
