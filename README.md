@@ -11,7 +11,7 @@ It runs in the browser, with no server. It's written in Stet, whose pages are ex
 
 ## Open question
 
-**Should a flip in place count the pixels that other parts cover?** The ticket's box goes around the pixels "that I see", but the brief says that flipping twice restores the identical picture, and the two clash. The sample's Hair is partly under the hat, and two flips top to bottom, each within just what shows, would leave it 5 px lower. So covered pixels count, which also keeps the branch in the same columns and rows. For the same reason, a completely hidden branch is flipped if that brings some of it into view, since a flip in place may be what hid it.
+**Should a flip in place count the pixels that other parts cover?** The ticket's box goes around the pixels "that I see", but the brief says that flipping twice restores the identical picture, and the two clash. The sample's Hair is partly under the hat, and two flips top to bottom, each within just what shows, would leave it 5 px lower. So covered pixels count. That differs from the ticket's box only where an edge of the branch is covered, and there the ticket's box would also move the branch out of its columns or rows. For the same reason, a completely hidden branch is flipped if that brings some of it into view, since a flip in place may be what hid it.
 
 ## Using it
 
@@ -20,7 +20,7 @@ A first visit opens a sample, a street performer in four poses and four costumes
 - **Draw** the selected part with the pointer, or type or paste its grid. `1` is a ramp's darkest shade, `5` is its lightest, and `.` or a space is empty. Tab indents there, so press Escape and then Tab to move on.
 - **Attach** it to a point of another part, or drag its row in the tree. It keeps its place unless you say otherwise.
 - **Dress** a branch in a ramp. A costume can swap ramps, and leave branches off.
-- **Pose** on the stage: drag, flip or turn a part, or send it behind its parent, in one pose or in all.
+- **Pose** on the stage: drag, flip or turn a part, flip it in place, or send it behind its parent, in one pose or in all.
 - **Checks** names the parts that are completely hidden, and the neighbors whose colors merge. The stage marks them in pink.
 - **All variants** has the sprite sheet and each variant's credits, to download as a PNG and as text.
 
@@ -73,7 +73,8 @@ The proofs run from a project's tree and characters to the bytes of an image and
 | Rule | Proved | Only tested |
 |-|-|-|
 | Every part lands on whole pixels. | Each digit of a part's grid becomes one pixel, at the whole numbers that its parents' offsets, flips and turns give. No two cells of a part land together. | Turning typed text and strokes into a grid, and drawing pixels on the screen. |
-| Flipping twice restores the identical picture. | A flip mirrors the part's whole branch about its pivot, and moves nothing else. Two flips give back the identical tree, from which every picture is composed. | That the buttons and keys make that flip. |
+| Flipping twice restores the identical picture. | A flip mirrors the part's whole branch about its pivot, and moves nothing else. Two flips give back the identical tree, from which every picture is composed. So do two flips in place, in one costume. | That the buttons and keys make that flip. |
+| A flip in place mirrors a branch within its box. It moves no pixel outside the branch, and changes no drawing, pivot or point. | In each chosen pose, the box is the smallest around the pixels of the branch's worn parts, covered or not. Every pixel of the branch, worn or not, goes to the opposite place, so the box is the same afterward. Only that part's flips and offset change, and the other poses stay as they were. A pose is passed over just when the branch has no worn pixel, or is all covered both where it is and where it would land. So a branch that shows is always flipped. | That the buttons and keys pass the right part, direction, poses and costume. The reason that the page gives, and the one step for Undo. |
 | Moving a part to a new parent with its position held shifts none of its pixels. | No pixel of any part shifts, in any pose. The tree refuses the move just when the new parent is in the part's own branch, and nothing changes then. Rehanging keeps the part behind its parent in the same poses, and neither that nor reordering makes two other siblings change places. | That a drop or a pick names the right parent, point and place among siblings. |
 | A move's message names exactly the costumes in which the part's wearing or ramp changed. | Each of its three lists has just the costumes in which that change happened to the part, in the project's order. A costume is in none of them just when the part is off both times, or worn in the same ramp. | That the lists compare the project just before and after the move, their wording, and how long the message stays. |
 | Credits name exactly the artists whose pixels are visible. | A variant's credits name each artist who has a part that shows, once, and nobody else. The text to download has a line of those names for every variant. | That two spellings of one name become one artist, since the proof compares names exactly. The order of the names, their pixel counts and part names, and that the text can't be misread. |
@@ -90,7 +91,7 @@ It's also proved that the tree has no loop and no missing parent or attachment p
 
 Some rules are checked at run time, on each change and each file that's opened: colors are opaque, each part has an artist and at most 500 parts above it, a point's column and row are from -31 to 31, and no offset or id is over a million. The proofs say nothing of a call that panics, as one would if a number overflowed. Opaque colors are what make the frontmost pixel the only visible one.
 
-Undo, saving, files and their mending, mistyped grids, unreadable saves, editing points and ramps, going from a field to a picture, and all that the page shows are only tested. `session.tests` makes random edits to parts, points, poses and costumes, and compares the pixels, colors, credits, hidden parts, merges and sheet with the slow model in `model.tests`. `intake/random.tests` takes parts between random projects, and compares the result with the slow model in `intake/model.tests`. `views/intake_dialog.tests` reads the preview and its lists back, by keys, on a phone and while another tab edits. `sheet.tests` reads the credits' text back, with awkward names in it. `names.tests` spells names in many ways, typed and in files, and `state/document.tests` tries a tab that sleeps, fills its storage or is left. `state/drawing.tests` tries a mistyped grid against all that should keep it or end it, and `state/unreadable.tests` gets damaged saves back byte for byte. `typing.tests` tries each kind of field against clicks, drags and touches, and the page tests read the drawings and the downloaded PNGs back pixel by pixel. No test can hold a color picker open, so keeping its shade on a click outside was only tried by hand.
+Undo, saving, files and their mending, mistyped grids, unreadable saves, editing points and ramps, going from a field to a picture, and all that the page shows are only tested. `session.tests` makes random edits to parts, points, poses and costumes, and compares the pixels, colors, credits, hidden parts, merges and sheet with the slow model in `model.tests`. It flips each of those parts in place too, and `state/posing.tests` does so from the page, by keys and on a phone. `intake/random.tests` takes parts between random projects, and compares the result with the slow model in `intake/model.tests`. `views/intake_dialog.tests` reads the preview and its lists back, by keys, on a phone and while another tab edits. `sheet.tests` reads the credits' text back, with awkward names in it. `names.tests` spells names in many ways, typed and in files, and `state/document.tests` tries a tab that sleeps, fills its storage or is left. `state/drawing.tests` tries a mistyped grid against all that should keep it or end it, and `state/unreadable.tests` gets damaged saves back byte for byte. `typing.tests` tries each kind of field against clicks, drags and touches, and the page tests read the drawings and the downloaded PNGs back pixel by pixel. No test can hold a color picker open, so keeping its shade on a click outside was only tried by hand.
 
 ## Where the brief was silent
 
@@ -115,11 +116,11 @@ Undo, saving, files and their mending, mistyped grids, unreadable saves, editing
 - If another tab edits while you're taking parts, the preview follows it, and your choices stay with their parts for as long as those are there. A change that this tab hadn't heard of is shown first, and you confirm again.
 - Ramps that come from a file are added in the order that its tree first uses them.
 - A part that stands by itself in a file, but was behind its last parent, is behind the one that you add it to, as it would be after a move.
-- A grid is at most 32 × 32. A project can have any number of parts, poses and costumes, but a large one is slow: with 200 parts and 81 variants, All variants took two seconds to open. Between two projects of 2000 parts, a preview of taking parts took up to three seconds, and confirming took five.
+- A grid is at most 32 × 32. A project can have any number of parts, poses and costumes, but a large one is slow: with 200 parts and 81 variants, All variants took two seconds to open. Between two projects of 2000 parts, a preview of taking parts took up to three seconds, and confirming took five. With 2000 parts, a flip in place in all four poses took just over a second.
 
 ## The code
 
-In site/src, the files at the top, with rig/, picture/, sheet/, intake/ and proofs/, are the rules, and have no vars or views, apart from app.stet. Start with geometry.stet, rig.stet and picture.stet. picture/seen.stet says what it means for a part to show, mending.stet puts right a project that's read, and intake.stet takes parts from one. state/ has what the page remembers, views/ has what it draws, and sample/ has the first project.
+In site/src, the files at the top, with rig/, picture/, sheet/, intake/, in_place/ and proofs/, are the rules, and have no vars or views, apart from app.stet. Start with geometry.stet, rig.stet and picture.stet. picture/seen.stet says what it means for a part to show, in_place/box.stet says what a flip in place does, mending.stet puts right a project that's read, and intake.stet takes parts from one. state/ has what the page remembers, views/ has what it draws, and sample/ has the first project.
 
 The browser's storage has the project under `project`, and any unreadable saves under `project.unread`, `project.unread.2` and so on. `project.id_uses` counts how often each part's id has come into use, so that a tab can tell a part from another that has taken over its id. It isn't in a downloaded project.
 
