@@ -68,28 +68,34 @@ Before you confirm, the page shows your current variant as it would be. It names
 
 ## The rules it keeps
 
-The proofs run from a project's tree and characters to the bytes of an image and the text of the credits. They stop where the page takes over: which part, pose and costume a control hands to a rule, and what's then drawn or downloaded, are only tested.
+The proofs start from a project's tree and grids, and end at the bytes of an image and the text of the credits. Three things are only tested, for every rule:
 
-| Rule | Proved | Only tested |
+- **The controls:** that a button, a key, a drag or a drop acts on the right part, pose and costume, in the right direction and by the right distance.
+- **What you see and download:** the stage, the small pictures, the messages, and the PNG that the browser makes.
+- **Which spellings count as one name,** whether of an artist, a part, a point, a pose, a costume or a ramp.
+
+A branch is a part with all that hangs from it. A part is worn unless the costume leaves off it or a part above it.
+
+| Rule | Proved | Also only tested |
 |-|-|-|
-| Every part lands on whole pixels. | Each digit of a part's grid becomes one pixel, at the whole numbers that its parents' offsets, flips and turns give. No two cells of a part land together. | Turning typed text and strokes into a grid, and drawing pixels on the screen. |
-| Flipping twice restores the identical picture. | A flip mirrors the part's whole branch about its pivot, and moves nothing else. Two flips give back the identical tree, from which every picture is composed. So do two flips in place, in one costume. | That the buttons and keys make that flip. |
-| A flip in place mirrors a branch within its box. It moves no pixel outside the branch, and changes no drawing, pivot or point. | In each chosen pose, the box is the smallest around the pixels of the branch's worn parts, covered or not. Every pixel of the branch, worn or not, goes to the opposite place, so the box is the same afterward. Only that part's flips and offset change, and the other poses stay as they were. A pose is passed over just when the branch has no worn pixel, or is all covered both where it is and where it would land. So a branch that shows is always flipped. | That the buttons and keys pass the right part, direction, poses and costume. The reason that the page gives, and the one step for Undo. |
-| Moving a part to a new parent with its position held shifts none of its pixels. | No pixel of any part shifts, in any pose. The tree refuses the move just when the new parent is in the part's own branch, and nothing changes then. Rehanging keeps the part behind its parent in the same poses, and neither that nor reordering makes two other siblings change places. | That a drop or a pick names the right parent, point and place among siblings. |
-| A move's message names exactly the costumes in which the part's wearing or ramp changed. | Each of its three lists has just the costumes in which that change happened to the part, in the project's order. A costume is in none of them just when the part is off both times, or worn in the same ramp. | That the lists compare the project just before and after the move, their wording, and how long the message stays. |
-| Credits name exactly the artists whose pixels are visible. | A variant's credits name each artist who has a part that shows, once, and nobody else. The text to download has a line of those names for every variant. | That two spellings of one name become one artist, since the proof compares names exactly. The order of the names, their pixel counts and part names, and that the text can't be misread. |
-| Respelling an artist changes no pixel and no other artist's credit, and nobody is credited twice. | Just that artist's parts take the new spelling, and the count of the others is right. Nothing else in the tree changes but the one part's name. If each artist had one spelling, each still has. | Which spellings are one person's, that an opened project starts with one for each, and the pictures and credits before and after. |
-| A picture is what the tree and the costume say. | At each place, it shows the frontmost of the worn parts that have a pixel there, in the ramp that this part inherits. It's empty where there's none. A part is worn unless the costume leaves off it or a part above it. The stacking and the ramps go by the rules below. | That the stage and the small pictures draw it. |
-| The sheet has every variant, whole. | Each byte of the sheet's image, and of one variant's, is that picture's color or else transparent. Nothing is cut off, and no cell spills into another. An image is refused just when it would be over 4096 px on a side. | That the margin is one pixel, and the PNG that the browser makes of those bytes. |
-| A change to one pose or costume leaves the others alone. | Moving, snapping or sending a part behind in one pose leaves the others as they were, and so does adding or deleting a pose. The same goes for costumes, when one is dressed, added or deleted. A new one is a copy. A variant looks the same for as long as its pose, its costume, the parts and the ramps stay as they are. | That no two have the same name. |
-| Hidden parts and merging neighbors are pointed out. | A part is reported as hidden just when it's painted and shows nowhere. Two parts are reported as merging just when visible pixels of theirs share a side and look alike. | Which colors look alike, and a seam's length, marks and place in the list. |
-| Taking parts in deletes nothing of mine and changes no part's ramp. Outside the updated branch, no pixel of mine moves or changes color. | Every part stays, with its name, parent, order and poses and a point of each name that it had, and so does every ramp, pose and costume choice. In every variant, each part is worn as it was, in the same ramp. Outside the updated branch, it has the same color at every place. An unticked part can only gain points. | That my project chooses no ramp that it lacks, which the proof about ramps and colors takes for granted. Which parts pair, what a redrawn part takes, and which points an unticked one gains. |
-| An added branch has the file's shades, stacking and artists, at the same places relative to its top part. | Adding copies just the chosen branch, and whatever an update adds comes with its whole branch. Each copy has its original's name, drawing, pivot, points and artist. In each of my poses, the branch is placed and stacked as in the file's pose of that name, or else its first. | Which names match, and whose spelling is kept. Where the top part hangs, which branches an update adds, and their ramps and costume choices. |
+| Every part lands on whole pixels. | Each digit of a part's grid becomes one whole pixel, where the offsets, flips and turns of the part and its parents put it. No two cells of a part land together. | Turning typed text and strokes into a grid. |
+| Flipping twice restores the identical picture. | A flip mirrors the part's whole branch about its pivot, and moves nothing else. Two flips give back the identical tree, and so the same pictures. So do two flips in place, if both are made in the same costume. | |
+| A flip in place mirrors a branch within its box. It moves no pixel outside the branch, and changes no drawing, pivot or point. | In each chosen pose, the box is the smallest around the branch's worn pixels, covered or not. Every pixel of the branch, worn or not, is mirrored, and the box is the same afterward. Only that part's flips and offset change, and the other poses stay as they were. A pose is skipped just when the branch has no worn pixel, or would be completely hidden both before and after. | That it's one step for Undo. |
+| Moving a part to a new parent with its position held shifts none of its pixels. | No pixel of any part shifts, in any pose, though colors, covering and what's worn may change. Within the limits below, a move is refused just when the new parent is in the part's own branch, and nothing changes then. The part is behind its new parent in the same poses as before. No two other siblings change places. | |
+| After a move to a new parent, the message names exactly the costumes in which the part's wearing or ramp changed. | The three lists (now left off, now worn, in a different ramp) each have just the right costumes, in the project's order. | That the lists compare the project just before and just after the move. |
+| Credits name exactly the artists whose pixels are visible. | A variant's credits name each artist who has a part that shows, and nobody else. No spelling is listed twice. The text to download has a line of those names for every variant. | The order of the names, their pixel counts and part names, and that the text can't be misread. |
+| Respelling an artist changes no pixel and no other artist's credit, and nobody is credited twice. | All of that artist's parts take the new spelling, no others do, and the count of them is right. Nothing else in the tree changes but the name of the part that you're editing. If each artist had one spelling, each still has. | That each artist also keeps to one spelling when you open a project, add a part or take parts in. Comparing the pictures and credits before and after. |
+| A picture is what the tree and the costume say. | Each place shows the frontmost worn part that has a pixel there, in the ramp that this part inherits. It's empty where there's none. "Where the brief was silent" says which part is in front, and which ramp wins. | |
+| The sheet has every variant, whole. | The sheet's image, and one variant's, have the picture's color wherever it has a pixel, and are transparent elsewhere. Nothing is cut off, and no cell spills into another. An image is refused just when it would be over 4096 px on a side, with its margins. | That the margin is one pixel. |
+| A change to one pose or costume leaves the others alone. | Moving, snapping or sending a part behind in one pose leaves the other poses as they were, and so does adding or deleting a pose. Dressing, adding or deleting a costume leaves the other costumes as they were. A new pose or costume is a copy. A variant looks the same for as long as its pose, its costume, the parts and the ramps stay as they are. | That no two have the same name. |
+| Hidden parts and merging neighbors are pointed out. | A part is reported as hidden just when it's worn and has pixels, and none of them shows. Two parts are reported as merging just when visible pixels of theirs share a side and look alike. | Which colors look alike. The length of a merging border, its marks and its place in the list. |
+| Taking parts in deletes nothing of yours and changes no part's ramp. Outside the updated branch, no pixel of yours moves or changes color. | Every part stays, with its name, parent, order, poses and the names of its points, and is worn as it was, in the same ramp. Every ramp, pose and costume stays. Outside the updated branch, your pixels keep their places and colors, though new or redrawn parts may cover them. Inside it, an update may replace drawings, pivots and artists, and move points. An unticked part can only gain points, but it still moves if what it hangs from does. | Which parts pair, that only those are redrawn, and what they take from the file. Which points an unticked part gains. That no part or costume of yours names a missing ramp, which the proof about ramps and colors assumes. |
+| An added branch has the file's shades (1 to 5), stacking and artists, at the same places relative to its top part. | Adding copies just the chosen branch, and any part that an update adds comes with its whole branch. Each copy has its original's name, grid, pivot, points and artist. In each of your poses, the branch is arranged and stacked as in the file's pose of that name, or else in the file's first. | Its colors, and which costumes wear it. Where its top part hangs, and which branches an update adds. |
 | Repeating an update, with the same choices, changes nothing. | Nothing. | All of it, on random projects. |
 
-It's also proved that the tree has no loop and no missing parent or attachment point, that deleting a part removes just its branch and leaves the rest dressed as it was, and that a ramp's shades are in order of luma.
+It's also proved that the tree has no loop and no missing parent or attachment point, that deleting a part removes just its branch and leaves the rest dressed as it was, and that a ramp's shades run from dark to light, by luma.
 
-Some rules are checked at run time, on each change and each file that's opened: colors are opaque, each part has an artist and at most 500 parts above it, a point's column and row are from -31 to 31, and no offset or id is over a million. The proofs say nothing of a call that panics, as one would if a number overflowed. Opaque colors are what make the frontmost pixel the only visible one.
+Some limits aren't proved, but are checked on each change and on each file that's opened. Colors are opaque, so only the frontmost pixel is visible. Each part has an artist, and at most 500 parts above it. A point's column and row are from -31 to 31, and no offset or id is over a million. The proofs say nothing of a command that stops with an error, as one would if a number overflowed.
 
 Undo, saving, files and their mending, mistyped grids, unreadable saves, editing points and ramps, going from a field to a picture, and all that the page shows are only tested. `session.tests` makes random edits to parts, points, poses and costumes, and compares the pixels, colors, credits, hidden parts, merges and sheet with the slow model in `model.tests`. It flips each of those parts in place too, and `state/posing.tests` does so from the page, by keys and on a phone. `intake/random.tests` takes parts between random projects, and compares the result with the slow model in `intake/model.tests`. `views/intake_dialog.tests` reads the preview and its lists back, by keys, on a phone and while another tab edits. `sheet.tests` reads the credits' text back, with awkward names in it. `names.tests` spells names in many ways, typed and in files, and `state/document.tests` tries a tab that sleeps, fills its storage or is left. `state/drawing.tests` tries a mistyped grid against all that should keep it or end it, and `state/unreadable.tests` gets damaged saves back byte for byte. `typing.tests` tries each kind of field against clicks, drags and touches, and the page tests read the drawings and the downloaded PNGs back pixel by pixel. No test can hold a color picker open, so keeping its shade on a click outside was only tried by hand.
 
