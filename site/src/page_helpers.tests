@@ -6,6 +6,7 @@ import test_tabs { BrowserTab, css, open_blank_tab }
 import ./fixtures { arm, blue, dressed, figure, gray, hat, red, reds }
 import ./png_helpers { read_png }
 import ./project { Project }
+import ./project_file
 
 // The pose Point turns the arm down. The costume Party has a red arm, and no hat.
 pub fn small_project() -> Project {
@@ -20,14 +21,18 @@ pub fn small_project() -> Project {
 pub const at_rest = "-1,0 353.../333124/.....5"
 pub const pointing = "-1,0 353./3331/...2/..54"
 
-pub fn open_with(saved: Project) -> BrowserTab {
+pub fn open_with(project: Project) -> BrowserTab {
   tab = open_blank_tab()
-  tab.store(:local, "project", json.encode(saved))
+  tab.store(:local, "project", json.encode(project))
   tab.visit("/")
   tab
 }
 
 pub fn open_small() -> BrowserTab { open_with(small_project()) }
+
+pub fn saved(tab: BrowserTab) -> Project? { project_file.read(try tab.stored(:local, "project")) }
+
+pub fn selected_name(tab: BrowserTab) -> Text { tab.texts(css(".inspector hgroup h2")).join("") }
 
 pub fn on_stage(tab: BrowserTab) -> Text { read_svg(tab, "#stage") }
 

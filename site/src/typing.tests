@@ -2,12 +2,13 @@
 import test_tabs { BrowserTab, css, open_tab }
 import ./fixtures { arm, body, hat, reds }
 import ./geometry { Point }
-import ./page_helpers { aim, hold, on_stage, open_small, part_row, small_project, stroke }
+import ./page_helpers { aim, hold, on_stage, open_small, part_row, saved, small_project, stroke }
 import ./parts { AnchorId }
 import ./picture { compose }
 import ./project { Project, Variant }
 import ./project_file
 import ./ramp { Ramp }
+import ./window_helpers { on_screen }
 
 with test_tabs
 
@@ -47,8 +48,6 @@ fn Typing.make(self, tab: BrowserTab) {
   tab.type(@field, @text)
 }
 
-fn saved(tab: BrowserTab) -> Project? { project_file.read(try tab.stored(:local, "project")) }
-
 // Undo has to go back through these, and then to the start. One that changed nothing is no step.
 fn expect_steps(tab: BrowserTab, newest_first: [Project]) {
   for index, project in newest_first {
@@ -86,17 +85,6 @@ fn Gesture.make(self, tab: BrowserTab, picture: Str) {
 
   if @is_called_off { tab.press("escape") }
   if @is_touch { tab.finger_up() } else { tab.pointer_up() }
-}
-
-fn on_screen(tab: BrowserTab, picture: Str, pixel: Point) -> (F64, F64) {
-  box = tab.bounding_box(css(picture))
-  numbers = (tab.attribute(css(picture), "viewBox") else "").words().list()
-  [left, top, width, height] = numbers.filter_map(it => it.to_float()) else panic("a bad viewBox")
-  scale = min(box.width / width, box.height / height)
-  (
-    box.x + box.width / 2.0 + (F64(pixel.x) + 0.5 - left - width / 2.0) * scale,
-    box.y + box.height / 2.0 + (F64(pixel.y) + 0.5 - top - height / 2.0) * scale,
-  )
 }
 
 test "the stage keeps the typing, and takes the part that was showing" {
