@@ -62,3 +62,9 @@ pub fn on_screen(tab: BrowserTab, picture: Str, pixel: Point) -> Spot {
 }
 
 pub fn scrolled(tab: BrowserTab) -> F64 { 0.0 - tab.bounding_box(css("html")).y }
+
+// Turns the wheel over the page's left margin, where nothing else scrolls.
+pub fn scroll_page(tab: BrowserTab, to: F64) {
+  tab.point_at(css("html"), 2.0, scrolled(tab) + 2.0)
+  tab.scroll_by(css("html"), 0.0, to - scrolled(tab))
+}

@@ -1,12 +1,13 @@
 // Holds the pictures still under a hand, in windows of every shape.
-import test_tabs { BrowserTab, css }
+import test_tabs { BrowserTab, css, wait }
+import ../fixtures { drawn }
 import ../geometry { Point }
-import ../page_helpers { saved, selected_name }
+import ../page_helpers { part_row, saved, selected_name }
 import ../picture { compose }
 import ../project { Project, Variant }
 import ../sample/sample
 import ../sample_helpers { part_named }
-import ../window_helpers { scrolled, usual_devices }
+import ../window_helpers { Device, devices, on_screen, scroll_page, scrolled, usual_devices }
 
 with test_tabs
 
@@ -31,4 +32,100 @@ test "a first visit opens at the top, where a part is dragged and another is pic
 
   device.drag(tab, "#stage", top_of(expected, "Face"), top_of(expected, "Face"))
   expect selected_name(tab) == "Face" and saved(tab) == expected and scrolled(tab) == 0.0
+}
+
+// The picture has to stay where it is, at the press, on the way and afterward.
+fn drag_steadily(tab: BrowserTab, device: Device, picture: Str, from: Point, to: Point) {
+  box = tab.bounding_box(css(picture))
+  (start, end) = (on_screen(tab, picture, from), on_screen(tab, picture, to))
+  device.press(tab, start)
+  expect tab.bounding_box(css(picture)) == box
+  device.move(tab, end)
+  expect tab.bounding_box(css(picture)) == box
+  device.lift(tab)
+  wait(1s)
+  expect tab.bounding_box(css(picture)) == box
+}
+
+// The tree is too long to be drawn whole. Post is its first row, and Pebble, with a far smaller
+// grid, is its last.
+fn long_project() -> Project {
+  var project = Project.blank()
+  _ = project.rig.add(drawn("Post", "Ana", "1\n".repeat(20)), none)
+  for _ in 0..80 { _ = project.rig.add(drawn("Spare", "Ana", "."), none) }
+  pebble = project.rig.add(drawn("Pebble", "Bia", "5"), none)
+  project.rig.move(pebble, :shift(Point(4, 19)), :every_pose)
+  project
+}
+
+fn is_in_tree(tab: BrowserTab, row: Str) -> Bool {
+  (box, tree) = (tab.bounding_box(row), tab.bounding_box(role_tree))
+  tree.y - 1.0 <= box.y and box.y + box.height <= tree.y + tree.height + 1.0
+}
+
+const role_tree = css("[role=tree]")
+
+// In the tallest window, the stage still shows when the page is scrolled to its end.
+test "a part that's dragged ends where it was aimed, however far the page is scrolled" {
+  set_time_limit(240s)
+  device = each(devices([(360, 740), (740, 360), (1099, 800), (1100, 500), (900, 2000)]))
+  var expected = long_project()
+  tab = device.open(expected)
+  expect scrolled(tab) == 0.0
+
+  // The focus stays here for as long as a finger only drags.
+  tab.focus(role_tree)
+  var column = 0
+  for is_far in [false, true] {
+    for (name, x) in [("Pebble", 4), ("Post", 0)] {
+      at = Point(column + x, 19)
+      scroll_page(tab, 0.0)
+      if is_far {
+        scroll_page(tab, on_screen(tab, "#stage", at).1.floor() - 30.0)
+      }
+
+      drag_steadily(tab, device, "#stage", at, at.plus(Point(1, 0)))
+      expected.rig.move(part_named(expected, name), :shift(Point(1, 0)), :one_pose(0))
+      expect saved(tab) == expected and is_in_tree(tab, part_row(name))
+    }
+
+    column += 1
+  }
+}
+
+test "picking a part opens its closed branch, and leaves the page where it is" {
+  set_time_limit(120s)
+  device = each(devices([(390, 844)]))
+  tab = device.open()
+  tab.press_in(role_tree, "left")
+  expect tab.count(part_row("Stars")) == 0
+  scroll_page(tab, 40.0)
+  star = top_of(sample.project(), "Stars")
+  drag_steadily(tab, device, "#stage", star, star)
+  expect selected_name(tab) == "Stars" and is_in_tree(tab, part_row("Stars"))
+}
+
+test "the tree's keys keep its row in the window" {
+  set_time_limit(120s)
+  (width, height) = each((390, 844), (1024, 768), (1400, 500))
+  tab = Device { width, height, is_touch: false }.open()
+  tab.focus(role_tree)
+  for (key, name) in [
+    ("end", "Crown"), ("enter", "Crown"), ("alt+shift+up", "Crown"), ("home", "Torso"),
+  ] {
+    if key != "enter" { scroll_page(tab, 0.0) }
+    tab.press(key)
+    row = tab.bounding_box(part_row(name))
+    expect is_in_tree(tab, part_row(name)) and 0.0 <= row.y and row.y + row.height <= F64(height)
+  }
+}
+
+test "the stage is in view on coming back to the workbench, and on turning a tablet" {
+  set_time_limit(120s)
+  tab = Device { width: 1180, height: 820, is_touch: false }.open()
+  tab.click(part_row("Stars"))
+  tab.resize(820, 1180)
+  expect scrolled(tab) == 0.0
+  for screen in ["All variants", "Workbench"] { tab.click(screen) }
+  expect scrolled(tab) == 0.0 and is_in_tree(tab, part_row("Stars"))
 }
