@@ -30,6 +30,8 @@ A grid's text that has a mistake in it waits with its part, as you typed it, whi
 
 Undo keeps 200 steps, until the page is reloaded or another tab saves. All that you type in one visit to a grid's characters is one step.
 
+In a window under 1100 px wide, the page scrolls. The workbench opens at its top, and a press on a picture never scrolls it. The tree's keys do, to keep their row in view.
+
 If a typed number moves the picture, a press takes the part or the point that was showing under the pointer, and a click without a drag moves no part.
 
 The browser keeps one project. If it has no room, the page says so, and asks before you leave. The project menu downloads it as a file for another member to open. Opening one replaces the project. To keep yours, take parts from the file instead.

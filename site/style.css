@@ -43,12 +43,18 @@ h2 {
 .app > main { flex: 1; min-height: 0 }
 .app > main > [role=tabpanel] { height: 100%; margin: 0; padding: 0 }
 
-/* A narrow screen opens scrolled to the tree's selected row, which would leave this unseen. */
+/* The first edit ends this warning, so it stays in view wherever that's made. */
 .app > .alert { position: sticky; top: 0; z-index: 1 }
 
 /* On a wide screen the page fills the window, and each pane scrolls by itself. */
 @media (width >= 1100px) {
   .app { height: 100dvh }
+}
+
+/* On a narrow one the page scrolls, and a change in its length mustn't move what's on it. */
+@media (width < 1100px) {
+  html { scrollbar-gutter: stable }
+  .app { min-height: calc(100dvh + var(--held-at)) }
 }
 
 dialog h3 { margin: 0; font-size: 1.15rem }

@@ -6,6 +6,7 @@ import ./project { Variant }
 import ./state/bench
 import ./state/commands
 import ./state/document
+import ./state/scrolling
 import ./state/unreadable
 import ./views/sheet_screen { SheetScreen }
 import ./views/top_bar { Screen, TopBar }
@@ -15,7 +16,7 @@ var screen = Screen.workbench
 
 view Page() {
   // A draft outlasts its pointer only if the surface that it was begun on has gone.
-  <div class="app dark" on.keydown={press(event)} on.pointerup={document.drop_draft()}>
+  <div class="app dark" style.--held-at="{scrolling.held_at}px" on.keydown={press(event)} on.pointerup={document.drop_draft()}>
     <TopBar screen={edit @screen}/>
     if unreadable.in_place is some(text) {
       <p class="alert warning" role="alert">

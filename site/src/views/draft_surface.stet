@@ -3,6 +3,7 @@
 import ../area { Area, kept_in_box }
 import ../geometry { Point }
 import ../state/document
+import ../state/scrolling
 
 pub data Step { from: Point, to: Point }
 
@@ -23,6 +24,7 @@ pub view DraftSurface(
     if event.button != 0 or document.has_draft { return }
     at = area.pixel_under(event)
     @press = Press { down: event, at }
+    scrolling.hold()
     document.begin_draft()
     on.press(at)
   }

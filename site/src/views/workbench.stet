@@ -29,6 +29,14 @@ pub view Workbench() {
     @has_panes = @is_wide
   }
 
+  // A tree that has just been drawn scrolls the page to its selected row.
+  task start_at_top {
+    restart on @has_panes
+
+    await next_draw()
+    Window.scroll("html", 0, 0)
+  }
+
   if @has_panes {
     <Panes panes={layout}>
       view pane(index) {
