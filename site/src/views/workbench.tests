@@ -2,11 +2,11 @@
 import test_tabs { BrowserTab, css, wait }
 import ../fixtures { drawn }
 import ../geometry { Point }
-import ../page_helpers { part_row, saved, selected_name }
+import ../page_helpers { characters, part_row, paste_over_grid, saved, selected_name }
 import ../picture { compose }
 import ../project { Project, Variant }
 import ../sample/sample
-import ../sample_helpers { part_named }
+import ../sample_helpers { art_of, part_named, point_named }
 import ../window_helpers { Device, devices, on_screen, scroll_page, scrolled, usual_devices }
 
 with test_tabs
@@ -128,4 +128,45 @@ test "the stage is in view on coming back to the workbench, and on turning a tab
   expect scrolled(tab) == 0.0
   for screen in ["All variants", "Workbench"] { tab.click(screen) }
   expect scrolled(tab) == 0.0 and is_in_tree(tab, part_row("Stars"))
+}
+
+// Scrolls down from the top of the page, just until this shows.
+fn scroll_until(tab: BrowserTab, device: Device, target: Str) {
+  scroll_page(tab, 0.0)
+  box = tab.bounding_box(target)
+  scroll_page(tab, max(0.0, (box.y + box.height).ceil() - F64(device.height)))
+}
+
+test "a straight stroke stays straight, though its artist joins the credits" {
+  set_time_limit(120s)
+  device = each(usual_devices)
+  tab = device.open()
+  tab.click(part_row("Flower"))
+  var rows = List.filled(16, ".".repeat(16))
+  paste_over_grid(tab, rows.join("\n"))
+  scroll_until(tab, device, css(".inks"))
+  expect not tab.has_text(css("#credits"), "Cecília Sato")
+
+  drag_steadily(tab, device, "#drawing", Point(0, 10), Point(15, 10))
+  rows[10] = "5".repeat(16)
+  expect tab.value(characters) == rows.join("\n") and tab.has_text(css("#credits"), "Cecília Sato")
+}
+
+fn drag_point_down(device: Device, part: Str, point: Str, from: Point) {
+  tab = device.open()
+  for target in [part_row(part), "Attach"] { tab.click(target) }
+  scroll_until(tab, device, css("#points"))
+  drag_steadily(tab, device, "#points", from, Point(from.x, 7))
+  art = art_of(saved(tab) else panic("the drag saved nothing"), part)
+  expect art.cell_of(point_named(art, point)) == Point(from.x, 7)
+}
+
+test "a point is saved where it's dragged, though that changes the checks" {
+  set_time_limit(120s)
+  drag_point_down(each(usual_devices), "Hair", "temple", Point(4, 2))
+}
+
+test "a point is saved where it's dragged, in a window that doesn't scroll" {
+  set_time_limit(120s)
+  drag_point_down(each(devices([(440, 3200)])), "Torso", "neck", Point(6, 0))
 }
