@@ -1,6 +1,6 @@
 // Holds the pictures still under a hand, in windows of every shape.
-import test_tabs { BrowserTab, css, wait }
-import ../fixtures { drawn }
+import test_tabs { BrowserTab, css, role, wait }
+import ../fixtures { drawn, tip_of }
 import ../geometry { Point }
 import ../page_helpers { characters, part_row, paste_over_grid, saved, selected_name }
 import ../picture { compose }
@@ -169,4 +169,54 @@ test "a point is saved where it's dragged, though that changes the checks" {
 test "a point is saved where it's dragged, in a window that doesn't scroll" {
   set_time_limit(120s)
   drag_point_down(each(devices([(440, 3200)])), "Torso", "neck", Point(6, 0))
+}
+
+// Six beads by six artists hang behind the top row of Lid. They merge with each other if they show.
+fn lidded_project() -> Project {
+  var project = Project.blank()
+  lid = project.rig.add(drawn("Lid", "Ana", "555555\n......\n......", tip: Point(1, 0)), none)
+  for x in 0..6 {
+    bead = project.rig.add(drawn("Bead {x}", "Artist {x}", "1"), tip_of(lid))
+    project.rig.move(bead, :shift(Point(x - 1, 0)), :every_pose)
+    project.rig.set_behind(bead, true, :every_pose)
+  }
+
+  project
+}
+
+// Each uncovers the beads or covers them again.
+table Job | picture: Str | from: Point | to: Point   | first: Str | credited: Int {
+  erase   | "#drawing"   | Point(0, 0) | Point(5, 0) | "Eraser"   | 6
+  draw    | "#drawing"   | Point(5, 0) | Point(0, 0) | "Shade 5"  | 1
+  lower   | "#points"    | Point(1, 0) | Point(1, 2) | "Attach"   | 7
+  raise   | "#points"    | Point(1, 2) | Point(1, 0) | "Attach"   | 1
+}
+
+test "a picture stays where it is while the checks and the credits grow and shrink" {
+  set_time_limit(240s)
+  device = each(devices([(360, 740), (740, 360), (700, 1300), (440, 3200), (1100, 500)]))
+  tab = device.open(lidded_project())
+  for job in Job.all {
+    tab.click(job.first)
+
+    // That's as far down as the picture still shows, which may be the page's end.
+    scroll_page(tab, scrolled(tab) + tab.bounding_box(css(job.picture)).y.floor() - 10.0)
+    drag_steadily(tab, device, job.picture, job.from, job.to)
+    expect tab.count(css(".credit")) == job.credited
+    if job.credited == 1 { expect saved(tab) == lidded_project() }
+  }
+}
+
+test "the warning of an unreadable save doesn't go from above a picture in the middle of a drag" {
+  set_time_limit(120s)
+  device = Device { width: each(440, 1400), height: 3200, is_touch: false }
+  tab = device.open()
+  tab.store(:local, "project", "damaged")
+  tab.click("Attach")
+  tab.type("Row of waist", "6")
+  box = tab.bounding_box(css("#points"))
+  device.press(tab, on_screen(tab, "#points", Point(6, 0)))
+  expect tab.bounding_box(css("#points")) == box
+  device.lift(tab)
+  expect tab.count(role(:alert)) == 0
 }
