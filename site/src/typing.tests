@@ -149,8 +149,7 @@ test "a costume's picture is picked, though the typing hides the pixel that was 
   expect on_stage(tab) == "-2,0 1253/.353"
 }
 
-// In a narrow window the checks are above the small picture, and push it down as they grow.
-test "a click places a point where it was aimed, though the typing shifts the page" {
+test "a click places a point where it was aimed, though the typing lengthens the checks" {
   tab = open_tab("/")
   tab.resize(440, 3200)
   tab.click("Attach")
@@ -158,7 +157,7 @@ test "a click places a point where it was aimed, though the typing shifts the pa
   (x, y) = on_screen(tab, "#points", Point(3, 5))
   tab.point_at(css("html"), x, y)
   tab.pointer_down()
-  expect on_screen(tab, "#points", Point(3, 5)).1 > y + 10.0
+  expect on_screen(tab, "#points", Point(3, 5)) == (x, y)
   tab.point_at(css("html"), x + 1.0, y)
   tab.pointer_up()
   expect ["Column of neck", "Row of neck", "Row of waist"].map(it => tab.value(it))

@@ -15,7 +15,9 @@ pub var saves = List<Text>()
 
 live other_tabs = storage.watch(document.storage_key, on.outside_change: look_again())
 
+// This waits out a drag, or the warning would take the picture with it as it went.
 task follow_saves {
+  run while not document.has_draft
   restart on document.revision, document.is_unreadable
 
   loop {

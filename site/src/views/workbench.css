@@ -10,10 +10,11 @@
 }
 
 .below { display: grid; grid-template-columns: repeat(auto-fit, minmax(19rem, 1fr)); gap: 0.5rem }
+.last { padding: 0.75rem }
 
 @media (width < 1100px) {
   .easel {
-    grid-template: "stage" min(115vw, 65vh) "poses" "costumes" "report" / minmax(0, 1fr);
+    grid-template: "stage" min(115vw, 65vh) "poses" "costumes" / minmax(0, 1fr);
     height: auto;
   }
 }

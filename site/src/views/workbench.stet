@@ -42,7 +42,7 @@ pub view Workbench() {
       view pane(index) {
         match index {
           0 => <PartTree/>
-          1 => <Easel/>
+          1 => <Easel><Report/></Easel>
           else => <Inspector/>
         }
       }
@@ -50,14 +50,16 @@ pub view Workbench() {
   } else {
     <Easel/>
     <div class="below"><PartTree/><Inspector/></div>
+    // This grows and shrinks in the middle of a stroke, so no picture may come after it.
+    <div class="last"><Report/></div>
   }
 }
 
-view Easel() {
+view Easel(children: view()) {
   <div class="easel">
     <VariantStrip axis={:pose}/>
     <Stage/>
     <VariantStrip axis={:costume}/>
-    <Report/>
+    children()
   </div>
 }
