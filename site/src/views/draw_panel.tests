@@ -1,10 +1,13 @@
-import test_tabs { css, open_tab, role }
+import test_tabs { BrowserTab, css, open_tab, role }
+import ../geometry { Point }
 import ../page_helpers {
-  at_rest, characters, read_svg, hold, on_stage, open_small, part_row, paste_over_grid,
+  at_rest, characters, read_svg, hold, on_stage, open_small, part_row, paste_over_grid, saved,
   small_project, stroke,
 }
+import ../parts { Art }
 import ../project_file
 import ../sample/sample
+import ../sample_helpers { art_of }
 
 with test_tabs
 
@@ -201,4 +204,28 @@ test "discarding one part's text adds no step and leaves another's, until a proj
   }
 
   expect tab.value(characters) == stars and tab.texts(role(:alert)) == []
+}
+
+fn saved_art(tab: BrowserTab, part: Str) -> Art { art_of(saved(tab) else sample.project(), part) }
+
+test "Enter starts an empty line, whatever the last one began with" {
+  tab = open_tab("/")
+  tab.click(part_row("Flower"))
+  tab.press_in(characters, "ctrl+a")
+  for key in ["space", "1", "enter", "2", "2", "2", "enter", "space", "3"] { tab.press(key) }
+  expect tab.value(characters) == " 1\n222\n 3"
+  expect saved_art(tab, "Flower").grid.text() == ".1.\n222\n.3."
+}
+
+test "an empty line at the top is a row, and those at the end aren't" {
+  tab = open_tab("/")
+  tab.click(part_row("Flower"))
+  tab.press_in(characters, "ctrl+home")
+  tab.press("enter")
+  flower = saved_art(tab, "Flower")
+  expect flower.grid.text() == ".....\n.4.4.\n43334\n.353.\n33232\n.2.2."
+  expect flower.pivot == Point(2, 2)
+
+  paste_over_grid(tab, "11\n22\n\n")
+  expect saved_art(tab, "Flower").grid.text() == "11\n22"
 }
