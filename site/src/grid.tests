@@ -20,6 +20,16 @@ test "32 cells each way fit, and 33 don't" {
   expect Grid.parse("1\n".repeat(33)) fails GridError.too_large
 }
 
+test "empty lines count toward the 32 wherever they are, but for those at the end" {
+  (above, below) = (each(0..=32), each(0, 40))
+  text = "{"\n".repeat(above)}1{"\n".repeat(below)}"
+  if above < 32 {
+    expect Grid.parse(text).text() == "{".\n".repeat(above)}1"
+  } else {
+    expect Grid.parse(text) fails GridError.too_large
+  }
+}
+
 test "any text is refused, or gives a grid that reads back" (text: Text) {
   grid = Grid.parse(text) catch _ { return }
   expect Grid.parse(grid.text()) == grid
@@ -41,7 +51,7 @@ test "a saved grid that's ragged or has other characters isn't read" {
   expect json.try_decode<Grid>(each(`{"rows":["1","23"]}`, `{"rows":["x"]}`, `{"rows":[]}`)) is none
 }
 
-type Row = List<Shade?> where 1 <= it.size <= 4
+type Row = List<Shade?> where it.size <= 4
 type Rows = List<Row> where 1 <= it.size <= 4
 
 test "each digit is where it was typed, whichever way the empty cells are" (rows: Rows) {
@@ -54,5 +64,5 @@ test "each digit is where it was typed, whichever way the empty cells are" (rows
     for x, cell in row { expect grid.shade_at(Point(x, y)) == cell }
   }
 
-  expect grid.shade_at(Point(0, rows.size)) == 1
+  expect grid.shade_at(Point(0, rows.size)) == 1 and grid.height() == rows.size + 1
 }

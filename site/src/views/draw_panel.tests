@@ -229,3 +229,24 @@ test "an empty line at the top is a row, and those at the end aren't" {
   paste_over_grid(tab, "11\n22\n\n")
   expect saved_art(tab, "Flower").grid.text() == "11\n22"
 }
+
+test "the characters hold just the keys that were pressed, and the drawing has each in its place" {
+  set_time_limit(120s)
+
+  tab = open_small()
+  enter = each("enter", "shift+enter")
+  first = each("", " 2")
+  typed = [first, "", " ", "1", "  ", " 2", "", "3 ", ".4", " 1", "5"]
+  tab.press_in(characters, "ctrl+a")
+  for y, line in typed {
+    if y > 0 { tab.press(enter) }
+    for key in line.chars {
+      tab.press(if key == ' ' { "space" } else { "{key}" })
+    }
+  }
+
+  tab.press("tab")
+  expect tab.value(characters) == typed.join("\n") and not tab.is_focused(characters)
+  expect saved_art(tab, "Body").grid.text()
+    == typed.map(line => line.replace(" ", ".").pad_end(2, fill: '.')).join("\n")
+}
