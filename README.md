@@ -17,7 +17,7 @@ It runs in the browser, with no server. It's written in Stet, whose pages are ex
 
 A first visit opens a sample, a street performer in four poses and four costumes. Its artists are made up.
 
-- **Draw** the selected part with the pointer, or type or paste its grid. `1` is a ramp's darkest shade, `5` is its lightest, and `.` or a space is empty. Tab indents there, so press Escape and then Tab to move on.
+- **Draw** the selected part with the pointer, or type or paste its grid. `1` is a ramp's darkest shade, `5` is its lightest, and `.` or a space is empty. An empty line is a row of empty cells, even at the top, and counts toward the 32. Empty lines at the end are dropped.
 - **Attach** it to a point of another part, or drag its row in the tree. It keeps its place unless you say otherwise.
 - **Dress** a branch in a ramp. A costume can swap ramps, and leave branches off.
 - **Pose** on the stage: drag, flip or turn a part, flip it in place, or send it behind its parent, in one pose or in all.

@@ -32,13 +32,12 @@ pub fn Grid.parse(text: Str) -> Grid {
     }
   }
 
-  // A row of spaces at the top counts, or the rest would shift against the pivot and the points.
-  first = text.lines().find_where(line => not line.is_empty()) else fail GridError.empty
+  // An empty row at the top counts, or the rest would shift against the pivot and the points.
   last = lines.find_last_where(line => not line.is_empty()) else fail GridError.empty
   width = lines.map(line => line.size).max() else 0
-  if width > max_side or last - first >= max_side { fail GridError.too_large }
+  if width > max_side or last >= max_side { fail GridError.too_large }
 
-  Grid { rows: lines[first..last + 1].map(line => line.pad_end(width, fill: '.')) }
+  Grid { rows: lines[..last + 1].map(line => line.pad_end(width, fill: '.')) }
 }
 
 pub fn Grid.text(self) -> Text { @rows.join("\n") }

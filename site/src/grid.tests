@@ -4,7 +4,7 @@ test "a grid's dots are its digits" {
 }
 
 test "pasted text is tidied into a rectangle" {
-  expect Grid.parse("\r\n 12  \r\n\r\n3\r\n\r\n").text() == ".12\n...\n3.."
+  expect Grid.parse("\r\n 12  \r\n\r\n3\r\n\r\n").text() == "...\n.12\n...\n3.."
 }
 
 test "text that isn't a grid is refused, with the reason" {

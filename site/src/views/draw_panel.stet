@@ -1,4 +1,5 @@
 // A part's grid, to paint with the pointer or to type as characters.
+import browser
 import icons { Icon }
 import extra/code_view { CodeField }
 import ../area { Area }
@@ -117,6 +118,7 @@ view Characters(id: PartId, cells: Grid) {
     class="characters"
     aria-label="Grid of characters"
     aria-invalid={@mistake is not none}
+    on.mount={stop_indenting(element)}
     on.focus={document.end_burst()}
     on.input={drawing.type_grid(id, value)}
   />
@@ -128,4 +130,12 @@ view Characters(id: PartId, cells: Grid) {
   } else {
     <p class="hint">"Type or paste here too. 1 is darkest, 5 is lightest, and a dot is empty."</p>
   }
+}
+
+// The field is made for code, and indents on Enter and on Tab unless it's kept from hearing them.
+fn stop_indenting(field: HTMLElement) {
+  field.on_keydown(
+    key => if key.key is "Enter" | "Tab" { key.stop_immediate_propagation() },
+    capture: true,
+  )
 }
