@@ -214,7 +214,7 @@ test "Enter starts an empty line, whatever the last one began with" {
   tab.press_in(characters, "ctrl+a")
   for key in ["space", "1", "enter", "2", "2", "2", "enter", "space", "3"] { tab.press(key) }
   expect tab.value(characters) == " 1\n222\n 3"
-  expect saved_art(tab, "Flower").grid.text() == ".1.\n222\n.3."
+  expect saved_grid(tab, "Flower") == ".1.\n222\n.3."
 }
 
 test "an empty line at the top is a row, and those at the end aren't" {
@@ -227,7 +227,7 @@ test "an empty line at the top is a row, and those at the end aren't" {
   expect flower.pivot == Point(2, 2)
 
   paste_over_grid(tab, "11\n22\n\n")
-  expect saved_art(tab, "Flower").grid.text() == "11\n22"
+  expect saved_grid(tab, "Flower") == "11\n22"
 }
 
 test "the characters hold just the keys that were pressed, and the drawing has each in its place" {
@@ -247,6 +247,41 @@ test "the characters hold just the keys that were pressed, and the drawing has e
 
   tab.press("tab")
   expect tab.value(characters) == typed.join("\n") and not tab.is_focused(characters)
-  expect saved_art(tab, "Body").grid.text()
+  expect saved_grid(tab, "Body")
     == typed.map(line => line.replace(" ", ".").pad_end(2, fill: '.')).join("\n")
+}
+
+fn saved_grid(tab: BrowserTab, part: Str) -> Text { saved_art(tab, part).grid.text() }
+
+test "the undo and redo keys go through a paste and a stroke, from inside the characters" {
+  tab = open_tab("/")
+  paste_over_grid(tab, "111\n222\n333")
+  stroke(tab, "#drawing", [(1, 1)])
+  expect saved_grid(tab, "Torso") == "111\n252\n333"
+  tab.click(characters)
+  tab.press("ctrl+z")
+  expect saved_grid(tab, "Torso") == "111\n222\n333"
+  tab.press("ctrl+z")
+  expect saved(tab) == sample.project()
+  for key in ["ctrl+shift+z", "ctrl+y"] { tab.press(key) }
+  expect saved_grid(tab, "Torso") == "111\n252\n333" and tab.value(characters) == "111\n252\n333"
+}
+
+test "the undo and redo keys bring back no text that was discarded or undone" {
+  tab = open_tab("/")
+  torso = tab.value(characters)
+  paste_over_grid(tab, "11x\n222")
+  tab.click("Discard this text")
+  tab.press("ctrl+z")
+  expect saved_grid(tab, "Torso") == torso and tab.value(characters) == torso
+
+  paste_over_grid(tab, "111\n222\n333")
+  tab.press("ctrl+z")
+  expect saved(tab) == sample.project()
+
+  stroke(tab, "#drawing", [(0, 0)])
+  tab.press("ctrl+z")
+  expect saved(tab) == sample.project()
+  tab.press("ctrl+y")
+  expect saved_grid(tab, "Torso") == "5{torso[1..]}" and not tab.is_focused(characters)
 }
