@@ -30,6 +30,8 @@ A grid's text that has a mistake in it waits with its part, as you typed it, whi
 
 Undo keeps 200 steps, until the page is reloaded or another tab saves. All that you type in one visit to a grid's characters is one step.
 
+Ctrl+Z is Undo, and Ctrl+Shift+Z or Ctrl+Y is Redo. In a grid's characters, or a point's or a ramp's field, they take back and restore what you've typed since entering it, a key or a paste at a time, and go no further. If you've typed nothing there, or the page has rewritten the field since, they do what the buttons do.
+
 In a window under 1100 px wide, the page scrolls. The workbench opens at its top, and a press on a picture never scrolls it. The tree's keys do, to keep their row in view. Checks and the credits come last there, so that no picture moves as they change.
 
 If a typed number moves the picture, a press takes the part or the point that was showing under the pointer, and a click without a drag moves no part.

@@ -8,6 +8,7 @@ import ./posing
 pub table Command | label: Str                     | keys: Keys {
   undo            | "Undo"                         | "mod+z"
   redo            | "Redo"                         | "mod+shift+z"
+  redo_by_y       | "Redo"                         | "mod+y"
   flip_x          | "Flip left to right"           | "h"
   flip_y          | "Flip top to bottom"           | "v"
   flip_x_in_place | "Flip left to right in place"  | "shift+h"
@@ -30,7 +31,7 @@ pub fn Command.tip_keys(self) -> Text? {
 pub fn Command.is_available(self) -> Bool {
   match self {
     :undo => document.can_undo
-    :redo => document.can_redo
+    :redo | :redo_by_y => document.can_redo
     :behind => bench.selected_part?.joint is not none
     else => bench.selected is not none
   }
@@ -40,7 +41,7 @@ pub fn Command.run(self) {
   if not @is_available() { return }
   match self {
     :undo => document.step_back()
-    :redo => document.step_forward()
+    :redo | :redo_by_y => document.step_forward()
     :flip_x => posing.move(:flip_x)
     :flip_y => posing.move(:flip_y)
     :flip_x_in_place => posing.flip_in_place(:left_to_right)
@@ -55,7 +56,7 @@ pub fn Command.run(self) {
   }
 }
 
-pub const anywhere: List<Command> = [:undo, :redo]
+pub const anywhere: List<Command> = [:undo, :redo, :redo_by_y]
 
 // These need the focus to be on the stage, since the tree and the tabs have their own keys.
 pub const on_stage: List<Command> = Command.all.filter(command => not anywhere.has(command))
@@ -68,4 +69,9 @@ var listener = shortcuts.Listener()
 
 pub fn press(key: KeyEvent, commands: [Command]) {
   if @listener.press(key, as_shortcuts(commands)) is some(command) { command.run() }
+}
+
+// For a text field, whose keys `press` leaves alone. The browser won't act on a key that this finds.
+pub fn undo_or_redo(key: KeyEvent) -> Command? {
+  @listener.press(KeyEvent { ..key, in_text_field: false }, as_shortcuts(anywhere))
 }

@@ -12,6 +12,7 @@ import ../state/document
 import ../state/drawing
 import ./draft_surface { DraftSurface }
 import ./sprite { Backdrop, Pixels }
+import ./typing_undo { typing_undo }
 
 pub view DrawPanel(id: PartId, cells: Grid) {
   live sheet = Area.for_grid(cells)
@@ -97,6 +98,7 @@ view SideStepper(name: Str, side: Side, on.resize: Side) {
 view Characters(id: PartId, cells: Grid) {
   live mistake = copy drawing.waiting.get(id)
   var typed: Text = @mistake?.text else cells.text()
+  live typing = typing_undo(on.retype: retype(value))
 
   // Text that already means this grid is left as it was typed, so the caret doesn't jump.
   task follow_drawing {
@@ -105,6 +107,11 @@ view Characters(id: PartId, cells: Grid) {
 
     is_up_to_date = (Grid.parse(@typed) == cells) catch _ { false }
     if not is_up_to_date { @typed = cells.text() }
+  }
+
+  fn retype(text: Str) {
+    @typed = text
+    drawing.type_grid(id, text)
   }
 
   fn discard() {
@@ -118,7 +125,11 @@ view Characters(id: PartId, cells: Grid) {
     class="characters"
     aria-label="Grid of characters"
     aria-invalid={@mistake is not none}
-    on.mount={stop_indenting(element)}
+    on.mount={
+      stop_indenting(element)
+      @typing.watch(element)
+    }
+    on.keydown={@typing.press(event)}
     on.focus={document.end_burst()}
     on.input={drawing.type_grid(id, value)}
   />
