@@ -1,8 +1,9 @@
 import test_tabs { BrowserTab, css, open_tab, role }
-import ../page_helpers { at_rest, on_stage, open_small, open_with, part_row, tree_rows }
+import ../page_helpers { at_rest, on_stage, open_small, open_with, part_row, saved, tree_rows }
 import ../project { Project }
 import ../project_file
 import ../sample/sample
+import ../sample_helpers { change_named }
 
 with test_tabs
 
@@ -162,4 +163,27 @@ test "a part that's given to another artist takes their spelling, and no other p
   belt = expected.rig.parts.filter((_, part) => part.art.name == "Belt").key_at(0)
   expected.rig.change_art(belt, art => art.artist = "João Pena")
   expect project_file.read(tab.stored(:local, "project") else "") == expected
+}
+
+fn relabel(tab: BrowserTab, field: Str, text: Str) {
+  tab.click("Change name or artist")
+  tab.type(field, text)
+  tab.press("enter")
+}
+
+test "a new name and a new artist, from two tabs, are both kept" {
+  set_time_limit(120s)
+  edits = [("Name", "Tronco"), ("Artist", "Bia")]
+  first = each(0, 1)
+  mine = edits[first]
+  theirs = edits[1 - first]
+  tab = open_tab("/")
+  tab.click("Change name or artist")
+  relabel(open_tab("/"), theirs.0, theirs.1)
+  tab.type(mine.0, mine.1)
+  tab.press("enter")
+
+  var expected = sample.project()
+  change_named(edit expected, "Torso", art => (art.name, art.artist) = ("Tronco", "Bia"))
+  expect saved(tab) == expected and tab.texts(css("hgroup")) == ["Tronco by Bia"]
 }
