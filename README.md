@@ -36,6 +36,8 @@ In a window under 1100 px wide, the page scrolls. The workbench opens at its top
 
 If a typed number moves the picture, a press takes the part or the point that was showing under the pointer, and a click without a drag moves no part.
 
+Saving a form changes only the fields that you changed in it, so what another tab did to the rest is kept. A field that you put back as it opened isn't changed.
+
 The browser keeps one project. If it has no room, the page says so, and asks before you leave. The project menu downloads it as a file for another member to open. Opening one replaces the project. To keep yours, take parts from the file instead.
 
 **A downloaded project is your backup.** The page uses the browser's ordinary storage, and a browser that's killed can lose its latest saves.

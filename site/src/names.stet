@@ -8,6 +8,12 @@ pub fn tidy(typed: Str) -> Text? {
   if key_of(typed).is_empty() { none } else { words_of(typed, _ => true) }
 }
 
+// A form's field, if it was changed from what it opened with. Only those are saved, since another
+// tab may have changed the rest meanwhile.
+pub fn if_changed(typed: Str, opened: Str) -> Text? {
+  if tidy(typed) == tidy(opened) { none } else { tidy(typed) }
+}
+
 // Two names have the same key if they differ only in case, in spacing, in characters that can't be
 // seen, or in how their accents were typed.
 pub fn key_of(name: Str) -> Text {

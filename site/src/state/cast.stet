@@ -38,12 +38,17 @@ pub fn add(label: Label, joint: Joint?, only_in_this_costume: Bool) {
   if is_made { bench.select(added) }
 }
 
-pub fn relabel(id: PartId, label: Label) {
+// What's none stays as the newest project has it.
+pub fn relabel(id: PartId, name: Text?, artist: Text?) {
   var respelled = 0
-  is_made = document.change(it => respelled = it.rig.relabel(id, label.name, label.artist))
-  if is_made and respelled > 0 {
+  is_made = document.change(it => {
+    art = copy it.rig.parts[id].art
+    respelled = it.rig.relabel(id, name else art.name, artist else art.artist)
+  })
+
+  if is_made and respelled > 0 and artist is some(spelling) {
     others = respelled.with_noun("other part", "other parts")
-    toasts.show("The artist is now spelled {label.artist} on {others} too.")
+    toasts.show("The artist is now spelled {spelling} on {others} too.")
   }
 }
 

@@ -72,11 +72,15 @@ fn forget_own_work() {
 }
 
 // A tab that was frozen, or kept for the Back button, has missed what others saved meanwhile.
-task catch_up {
+pub fn catch_up() {
+  @id_uses.read_again()
+  @saved.read_again()
+}
+
+task catch_up_on_waking {
   loop {
     await Window.wait_for(["visibilitychange", "pageshow"])
-    @id_uses.read_again()
-    @saved.read_again()
+    catch_up()
   }
 }
 

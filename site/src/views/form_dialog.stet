@@ -1,5 +1,6 @@
 import widgets/dialog
 import ../names
+import ../state/document
 
 var open_forms = 0
 
@@ -37,14 +38,16 @@ pub view FormDialog(
   </dialog.AlertDialog>
 }
 
+// A name that's left as it opened isn't passed on.
 pub view NameDialog(title: Str, name: Str = "", hint: Str = "", on.accept: Text, on.close) {
+  var opened: Text = name
   var typed: Text = name
 
   <FormDialog
     title={title}
     accept="Save"
     is_ready={names.tidy(@typed) is not none}
-    on.accept={on.accept(names.tidy(@typed) else return)}
+    on.accept={on.accept(names.if_changed(@typed, @opened) else return document.catch_up())}
     on.close={on.close()}
   >
     <label>"Name" <input value={edit @typed} maxlength={names.max_length} autofocus/></label>

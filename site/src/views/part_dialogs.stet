@@ -35,13 +35,19 @@ pub view NewPartDialog(on.close) {
 }
 
 pub view RelabelDialog(id: PartId, art: Art, on.close) {
-  var typed = Label { name: art.name, artist: art.artist }
+  var opened = Label { name: art.name, artist: art.artist }
+  var typed = @opened
+
+  fn save() {
+    name = names.if_changed(@typed.name, @opened.name)
+    cast.relabel(id, name, names.if_changed(@typed.artist, @opened.artist))
+  }
 
   <FormDialog
     title="Name and artist"
     accept="Save"
     is_ready={tidied(@typed) is not none}
-    on.accept={cast.relabel(id, tidied(@typed) else return)}
+    on.accept={save()}
     on.close={on.close()}
   >
     <LabelFields label={edit @typed}/>
