@@ -16,7 +16,12 @@ var screen = Screen.workbench
 
 view Page() {
   // A draft outlasts its pointer only if the surface that it was begun on has gone.
-  <div class="app dark" style.--held-at="{scrolling.held_at}px" on.keydown={press(event)} on.pointerup={document.drop_draft()}>
+  <div
+    class="app dark"
+    style.--held-at="{scrolling.held_at}px"
+    on.keydown={press(event)}
+    on.pointerup={document.drop_draft()}
+  >
     <TopBar screen={edit @screen}/>
     if unreadable.in_place is some(text) {
       <p class="alert warning" role="alert">

@@ -40,6 +40,14 @@ pub fn Field.enter(self, edit project: Project, typed: Str) {
   }
 }
 
+pub fn Field.part_id(self) -> PartId? {
+  match self {
+    :point_name(part, _) => part
+    :column(part, _) | :row(part, _) => part
+    :ramp_name(_) | :shade(_, _) => none
+  }
+}
+
 fn Field.is_in(self, project: Project) -> Bool {
   match self {
     :point_name(parent, anchor) => project.rig.has_joint(Joint { parent, anchor })

@@ -1,7 +1,6 @@
 // Works the page as a hand does, which goes by the screen whatever the page does under it.
 import test_tabs { BoundingBox, BrowserTab, css, open_blank_tab }
 import ./geometry { Point }
-import ./page_helpers { part_row }
 import ./project { Project }
 import ./project_file
 
@@ -9,7 +8,11 @@ pub data Device { width: Int, height: Int, is_touch: Bool }
 
 // Each size with a mouse, and with a touch screen.
 pub fn devices(sizes: [(Int, Int)]) -> List<Device> {
-  sizes.flat_map(((width, height)) => [false, true].map(is_touch => Device { width, height, is_touch }))
+  sizes.flat_map(((width, height)) => [false, true].map(is_touch => Device {
+    width,
+    height,
+    is_touch,
+  }))
 }
 
 pub const usual_devices = devices([(390, 844), (820, 1180), (960, 1000), (1024, 768), (1400, 900)])
@@ -28,7 +31,10 @@ pub fn Device.open(self, saved: Project? = none) -> BrowserTab {
 pub type Spot = (F64, F64)
 
 pub fn Device.press(self, tab: BrowserTab, spot: Spot) {
-  if @is_touch { return tab.finger_down(css("html"), spot.0, spot.1 + scrolled(tab)) }
+  if @is_touch {
+    return tab.finger_down(css("html"), spot.0, spot.1 + scrolled(tab))
+  }
+
   @move(tab, spot)
   tab.pointer_down()
 }

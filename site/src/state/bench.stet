@@ -5,6 +5,7 @@ import ../merges { merging_seams }
 import ../parts { Part, PartId }
 import ../picture { compose }
 import ../project { Variant }
+import ../subject { Subject }
 import ./document
 
 var wanted_pose = Bookmark {}
@@ -42,6 +43,11 @@ pub live bounds = Area.for_rig(document.settled.rig)
 pub fn show(chosen: Variant) {
   @wanted_pose = Axis.pose.bookmark(document.current, chosen)
   @wanted_costume = Axis.costume.bookmark(document.current, chosen)
+}
+
+// The pose or the costume that's showing. `variant` follows it if catching up shifts its list.
+pub fn showing(axis: Axis) -> Subject {
+  :named(axis, axis.bookmark(document.current, @variant).name)
 }
 
 pub fn clear() {

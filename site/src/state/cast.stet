@@ -3,6 +3,7 @@ import widgets/toasts
 import ../geometry { Point }
 import ../grid { Grid }
 import ../parts { Art, Joint, PartId }
+import ../subject { Subject }
 import ./bench
 import ./document
 
@@ -27,8 +28,11 @@ const first_grid = """
 
 pub fn add(label: Label, joint: Joint?, only_in_this_costume: Bool) {
   grid = Grid.parse(first_grid) catch _ { panic("the first grid is well formed") }
+  var subjects: List<Subject> = [:joint(joint)]
+  if only_in_this_costume { subjects.push(bench.showing(:costume)) }
+
   var added: PartId? = none
-  is_made = document.change(it => {
+  is_made = document.change(subjects, it => {
     artist = it.rig.known_spelling(label.artist)
     id = it.rig.add(Art { name: label.name, artist, grid, pivot: Point(4, 4) }, joint)
     if only_in_this_costume { it.wear_only_in(id, [bench.variant.costume]) }
@@ -41,7 +45,7 @@ pub fn add(label: Label, joint: Joint?, only_in_this_costume: Bool) {
 // What's none stays as the newest project has it.
 pub fn relabel(id: PartId, name: Text?, artist: Text?) {
   var respelled = 0
-  is_made = document.change(it => {
+  is_made = document.change([:part(id)], it => {
     art = copy it.rig.parts[id].art
     respelled = it.rig.relabel(id, name else art.name, artist else art.artist)
   })
@@ -53,10 +57,11 @@ pub fn relabel(id: PartId, name: Text?, artist: Text?) {
 }
 
 pub fn remove(id: PartId) {
+  if not document.catch_up([:part(id)]) { return }
   name = bench.name_of(id)
   below = document.current.rig.descendants(id).size
   bench.select(document.current.rig.parts[id].parent())
-  document.change(it => it.remove_branch(id))
+  document.change([:part(id)], it => it.remove_branch(id))
 
   branch = if below == 0 { "" } else { " and {below.with_noun("part", "parts")} under it" }
   toasts.show("Deleted {name}{branch}. You can undo that.")

@@ -71,7 +71,8 @@ pub fn press(key: KeyEvent, commands: [Command]) {
   if @listener.press(key, as_shortcuts(commands)) is some(command) { command.run() }
 }
 
-// For a text field, whose keys `press` leaves alone. The browser won't act on a key that this finds.
+// For a text field, whose keys `press` leaves alone. The browser won't act on a key that this
+// finds.
 pub fn undo_or_redo(key: KeyEvent) -> Command? {
   @listener.press(KeyEvent { ..key, in_text_field: false }, as_shortcuts(anywhere))
 }

@@ -9,6 +9,7 @@ import ../parts { PartId }
 import ../project { Project }
 import ../project_file
 import ../sample/sample
+import ../subject { Subject }
 
 // This goes up when another project replaces the open one, and back down when that's undone.
 var opening = 0
@@ -29,7 +30,8 @@ data Draft { project: Project, pressed_on: Project }
 
 var draft: Draft? = none
 
-data Typing { field: Field, text: Text }
+// `id_uses` is that of the field's part, if it has one.
+data Typing { field: Field, text: Text, id_uses: Int? }
 
 // Text that isn't saved yet. It's kept here and not in its field, since a press on a picture
 // comes before the field hears that it has been left, and may take the field away.
@@ -72,9 +74,21 @@ fn forget_own_work() {
 }
 
 // A tab that was frozen, or kept for the Back button, has missed what others saved meanwhile.
-pub fn catch_up() {
+// Gives false if that took away any of these.
+pub fn catch_up(subjects: [Subject] = []) -> ignorable Bool {
+  shown = subjects.map(it => identity_of(it))
   @id_uses.read_again()
   @saved.read_again()
+  not shown.has(none) and subjects.map(it => identity_of(it)) == shown
+}
+
+data Identity { mark: Text, id_uses: Int? }
+
+fn identity_of(subject: Subject) -> Identity? {
+  Identity {
+    mark: try subject.mark_in(@saved.value),
+    id_uses: subject.part_id().map(id => uses_of(id)),
+  }
 }
 
 task catch_up_on_waking {
@@ -103,41 +117,48 @@ task guard_unsaved_work {
   await until false
 }
 
-// Makes a change, as one step for Undo. If it fails, nothing is changed. Nor is it if the result is
-// out of range, which gives false.
-pub fn change<E>(make_change: fn(edit Project) fails E) -> ignorable Bool fails E {
-  var next = start_afresh()
+// Makes a change to the newest project, as one step for Undo. `subjects` has all that the change
+// refers to. If it fails, nothing is changed. Nor is it if a subject has gone or the result is out
+// of range, which give false.
+pub fn change<E>(subjects: [Subject], make_change: fn(edit Project) fails E) -> ignorable Bool
+    fails E {
+  if not start_afresh(subjects) { return false }
+  var next = copy @saved.value
   make_change(edit next)
   save(next)
 }
 
 // Puts another project in place of this one, as a step for Undo.
 pub fn replace_with(next: Project) {
-  _ = start_afresh()
+  start_afresh()
   save(next, is_another: true)
 }
 
 // These changes share a step until the burst ends. Otherwise a typed grid would use up all of Undo.
-pub fn change_in_burst<E>(make_change: fn(edit Project) fails E) fails E {
-  var next = start_afresh()
+pub fn change_in_burst<E>(subjects: [Subject], make_change: fn(edit Project) fails E) fails E {
+  if not start_afresh(subjects) { return }
+  var next = copy @saved.value
   make_change(edit next)
   save(next, in_burst: true)
 }
 
 pub fn end_burst() { @is_in_burst = false }
 
-// Drops any draft, saves any typing as a step of its own, and gives the newest saved project.
-fn start_afresh() -> Project {
+// Drops any draft, catches up, and saves any typing as a step of its own. Gives false if a subject
+// has gone.
+fn start_afresh(subjects: [Subject] = []) -> ignorable Bool {
   @draft = none
-  @saved.read_again()
-  if @typing.take() is some(Typing { field, text }) {
+  are_there = catch_up(subjects)
+  if @typing.take() is some(Typing { field, text, id_uses }) and id_uses == uses_in(field) {
     var next = copy @saved.value
     field.enter(edit next, text) catch _ { panic("typing removes no point") }
     save(next)
   }
 
-  @saved.value
+  are_there
 }
+
+fn uses_in(field: Field) -> Int? { field.part_id().map(id => uses_of(id)) }
 
 fn save(next: Project, in_burst: Bool = false, is_another: Bool = false) -> ignorable Bool {
   if not project_file.is_acceptable(next) {
@@ -174,23 +195,26 @@ pub fn typed_in(field: Field) -> Text? {
 }
 
 pub fn type_in(field: Field, text: Str) {
-  if @typing is some(typing) and typing.field != field { _ = start_afresh() }
-  @typing = Typing { field, text }
+  if @typing is some(typing) and typing.field != field { start_afresh() }
+  @typing = Typing { field, text, id_uses: uses_in(field) }
 }
 
 // If a press has saved the field's text already, this leaves that press's draft alone.
 pub fn leave(field: Field) {
-  if @typing?.field == field { _ = start_afresh() }
+  if @typing?.field == field { start_afresh() }
 }
 
 fn save_any_typing() {
-  if @typing is not none { _ = start_afresh() }
+  if @typing is not none { start_afresh() }
 }
 
-pub fn begin_draft() {
-  @saved.read_again()
+// If a subject has gone, there's no draft, and this gives false.
+pub fn begin_draft(subjects: [Subject]) -> ignorable Bool {
+  are_there = catch_up(subjects)
   pressed_on = copy @saved.value
-  @draft = Draft { project: start_afresh(), pressed_on }
+  start_afresh()
+  if are_there { @draft = Draft { project: @saved.value, pressed_on } }
+  are_there
 }
 
 pub fn drop_draft() { @draft = none }
@@ -203,17 +227,19 @@ pub fn change_draft<E>(make_change: fn(edit Project) fails E) fails E {
 }
 
 pub fn keep_draft() {
-  @saved.read_again()
+  catch_up()
   save(@draft.take()?.project else return)
 }
 
 pub fn step_back() {
-  var step = Step { project: start_afresh(), opening: @opening }
+  start_afresh()
+  var step = Step { project: @saved.value, opening: @opening }
   if @history.undo(edit step) { go_to(step) }
 }
 
 pub fn step_forward() {
-  var step = Step { project: start_afresh(), opening: @opening }
+  start_afresh()
+  var step = Step { project: @saved.value, opening: @opening }
   if @history.redo(edit step) { go_to(step) }
 }
 

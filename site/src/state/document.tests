@@ -137,3 +137,11 @@ test "neither mending the saved project nor waking is taken for another tab's ch
   tab.click("Undo")
   expect on_stage(tab) == at_rest and tab.texts(css("#credits strong")) == ["Ana", "Caio", "Davi"]
 }
+
+test "a part that's added while the storage is full isn't taken for another tab's" {
+  tab = open_small()
+  tab.set_storage_full(true)
+  Attempt.add_part.make(tab)
+  tab.click("More width")
+  expect tab.texts(css("hgroup h2, .stepper output")) == ["Eva", "10", "9"]
+}

@@ -42,10 +42,12 @@ fn original_of(id: PartId) -> Original? {
 pub fn discard_mistake(id: PartId) { @mistakes.retain((other, _) => other != id) }
 
 pub fn change_art(id: PartId, make_change: fn(edit Art)) -> ignorable Bool {
-  document.change(it => it.rig.change_art(id, make_change))
+  document.change([:part(id)], it => it.rig.change_art(id, make_change))
 }
 
 pub fn type_grid(id: PartId, text: Str) {
+  // Text that was typed over an older drawing would take back what another tab drew.
+  if not document.catch_up([:drawing(id)]) { return }
   typed = Grid.parse(text) catch error {
     typed_over = original_of(id) else panic("only a part that's there has a field")
     @mistakes[id] = Mistake { text, message: error.message(), typed_over }
@@ -53,7 +55,11 @@ pub fn type_grid(id: PartId, text: Str) {
   }
 
   discard_mistake(id)
-  document.change_in_burst(it => it.rig.change_art(id, art => art.grid = typed))
+  document.change_in_burst([:drawing(id)], it => it.rig.change_art(id, art => art.grid = typed))
+}
+
+pub fn begin_stroke(id: PartId, at: Point) {
+  if document.begin_draft([:part(id)]) { draw_line(id, at, at) }
 }
 
 // Adds a line to the stroke that's being drafted.

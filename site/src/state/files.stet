@@ -44,7 +44,7 @@ pub action switch_to(next: Project) {
 pub fn take_in(taken: Intake) -> Bool {
   shown = project_file.write(document.current)
   var is_up_to_date = false
-  is_saved = document.change(it => {
+  is_saved = document.change([], it => {
     is_up_to_date = project_file.write(it) == shown
     if is_up_to_date { it = taken.project }
   })

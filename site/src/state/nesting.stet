@@ -2,11 +2,14 @@
 import widgets/toasts
 import ../parts { AnchorId, Joint, PartId }
 import ../redressing
+import ../subject { Subject }
 import ./bench
 import ./document
 
 // For a row that's dropped in the tree. It takes its new parent's nearest attachment point.
 pub fn drop(id: PartId, parent: PartId?, before: PartId?) {
+  rows = [id, parent, before].filter_map(row => row.map(it => Subject.part(it)))
+  if not document.catch_up(rows) { return }
   tree = copy document.current.rig
   joint = if parent == tree.parts[id].parent() {
     tree.parts[id].joint
@@ -20,6 +23,7 @@ pub fn drop(id: PartId, parent: PartId?, before: PartId?) {
 // Unless its position is held, the part jumps to the joint. If its parent is the same, it keeps its
 // place among its siblings.
 pub fn hang(id: PartId, joint: Joint?, holds_position: Bool) {
+  if not document.catch_up([:part(id), :joint(joint)]) { return }
   siblings = document.current.rig.children(joint?.parent)
   next = if siblings.find(id) is some(at) { copy siblings.get(at + 1) } else { none }
   rehang(id, joint, before: next, holds_position: holds_position)
@@ -28,7 +32,7 @@ pub fn hang(id: PartId, joint: Joint?, holds_position: Bool) {
 fn rehang(id: PartId, joint: Joint?, before: PartId? = none, holds_position: Bool = true) {
   is_new_joint = joint != document.current.rig.parts[id].joint
   var changes = List<Text>()
-  is_made = document.change(it => {
+  is_made = document.change([:part(id), :joint(joint)], it => {
     was = copy it
     it.rig.hang(id, joint, before, holds_position)
     changes = redressing.describe(was, it, id)
@@ -65,7 +69,8 @@ action show_until_next_change(message: Text) {
 
 pub fn remove_anchor(id: PartId, anchor: AnchorId) {
   document.change(
-    it => it.rig.change_art(id, art => art.anchors.retain((other, _) => other != anchor))
+    [:joint(Joint { parent: id, anchor })],
+    it => it.rig.change_art(id, art => art.anchors.retain((other, _) => other != anchor)),
   ) catch _ {
     hanging = document.current.rig.hanging_at(Joint { parent: id, anchor })
       .map(child => bench.name_of(child))

@@ -2,8 +2,9 @@
 import widgets/toasts
 import ../geometry { Direction, Motion }
 import ../in_place
-import ../parts { Stance }
+import ../parts { PartId, Stance }
 import ../rig { Scope }
+import ../subject { Subject }
 import ./bench
 import ./document
 
@@ -15,19 +16,21 @@ pub live is_behind = @stance?.is_behind else false
 
 pub fn set_for_every_pose(is_on: Bool) { @is_for_every_pose = is_on }
 
+// What a move of this part acts on.
+pub fn subjects(id: PartId) -> List<Subject> {
+  if @is_for_every_pose { [:part(id)] } else { [:part(id), bench.showing(:pose)] }
+}
+
 pub fn move(motion: Motion) {
   id = bench.selected else return
-  document.change(it => it.rig.move(id, motion, @scope))
+  document.change(subjects(id), it => it.rig.move(id, motion, @scope))
 }
 
 pub fn flip_in_place(direction: Direction) {
   id = bench.selected else return
   var boxless = List<Size>()
-  is_made = document.change(it => {
-    // A save that this tab slept through may have deleted the part.
-    if it.rig.parts.has(id) {
-      boxless = in_place.flip(edit it, id, direction, @scope, bench.variant.costume)
-    }
+  is_made = document.change(subjects(id) + [bench.showing(:costume)], it => {
+    boxless = in_place.flip(edit it, id, direction, @scope, bench.variant.costume)
   })
 
   if is_made and not boxless.is_empty() {
@@ -37,10 +40,11 @@ pub fn flip_in_place(direction: Direction) {
 
 pub fn toggle_behind() {
   id = bench.selected else return
-  document.change(it => it.rig.set_behind(id, not @is_behind, @scope))
+  goes_behind = not @is_behind
+  document.change(subjects(id), it => it.rig.set_behind(id, goes_behind, @scope))
 }
 
 pub fn snap() {
   id = bench.selected else return
-  document.change(it => it.rig.snap(id, @scope))
+  document.change(subjects(id), it => it.rig.snap(id, @scope))
 }

@@ -43,11 +43,12 @@ view Points(id: PartId, art: Art) {
   live placing: AnchorId? = if art.has_anchor(@wanted) { @wanted } else { none }
 
   fn add() {
-    name = names.unused("point", art.taken_names())
     var added: AnchorId? = none
-    if change_art(id, it => added = it.add_anchor(Anchor { name, at: it.pivot })) {
-      @wanted = added
-    }
+    is_made = change_art(id, it => {
+      added = it.add_anchor(Anchor { name: names.unused("point", it.taken_names()), at: it.pivot })
+    })
+
+    if is_made { @wanted = added }
   }
 
   <PointBoard id={id} art={art} placing={@placing} on.choose={@wanted = value}/>
@@ -76,7 +77,9 @@ view PointBoard(id: PartId, art: Art, placing: AnchorId?, on.choose: AnchorId?) 
   // A press where another point was showing picks that one up.
   fn grab(at: Point) {
     here = @settled_art.points().filter(anchor => @settled_art.cell_of(anchor) == at)
-    if here.is_empty() or here.has(placing) { place(at) } else { on.choose(here[0]) }
+    anchor = if here.is_empty() or here.has(placing) { placing } else { here[0] }
+    if not document.begin_draft([:joint(Joint { parent: id, anchor })]) { return }
+    if anchor == placing { place(at) } else { on.choose(anchor) }
   }
 
   fn place(at: Point) {

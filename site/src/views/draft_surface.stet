@@ -1,4 +1,4 @@
-// An SVG that follows one pointer from pixel to pixel. Each press begins a draft of the project,
+// An SVG that follows one pointer from pixel to pixel. `on.press` begins a draft of the project,
 // which is kept when the pointer lets go, and dropped if it's interrupted.
 import ../area { Area, kept_in_box }
 import ../geometry { Point }
@@ -7,7 +7,7 @@ import ../state/scrolling
 
 pub data Step { from: Point, to: Point }
 
-data Press { down: PointerEvent, at: Point }
+data Press { down: PointerEvent, at: Point, area: Area }
 
 // With `stops_at_edge`, a pointer that has left the surface counts as being on its edge.
 pub view DraftSurface(
@@ -20,20 +20,22 @@ pub view DraftSurface(
 ) {
   var press: Press? = none
 
+  // A press may catch up with another tab, which mustn't reframe the picture under the pointer.
+  live frame = if document.has_draft and @press is some(press) { press.area } else { area }
+
   fn begin(event: PointerEvent) {
     if event.button != 0 or document.has_draft { return }
     at = area.pixel_under(event)
-    @press = Press { down: event, at }
+    @press = Press { down: event, at, area }
     scrolling.hold()
-    document.begin_draft()
     on.press(at)
   }
 
   fn follow(event: PointerEvent) {
-    Press { down, at: from } = copy (@press else return)
-    to = pixel_reached(area, down, if stops_at_edge { kept_in_box(event) } else { event })
+    Press { down, at: from, .. } = copy (@press else return)
+    to = pixel_reached(@frame, down, if stops_at_edge { kept_in_box(event) } else { event })
     if event.id != down.id or to == from { return }
-    @press = Press { down, at: to }
+    @press = Press { down, at: to, area: @frame }
     on.step(Step { from, to })
   }
 
@@ -45,7 +47,7 @@ pub view DraftSurface(
   }
 
   <svg
-    viewBox={area.view_box()}
+    viewBox={@frame.view_box()}
     role="img"
     on.pointerdown={begin(event)}
     on.pointermove={follow(event)}
@@ -57,8 +59,8 @@ pub view DraftSurface(
   </svg>
 }
 
-// A press can change what's above the surface, and so shift it. A pointer that has stayed where it
-// was on the screen is still on the pixel that it pressed.
+// Catching up can change what's above the surface, and so shift it. A pointer that has stayed where
+// it was on the screen is still on the pixel that it pressed.
 fn pixel_reached(area: Area, down: PointerEvent, now: PointerEvent) -> Point {
   (x, y) = (down.x + now.client_x - down.client_x, down.y + now.client_y - down.client_y)
   pressed = area.pixel_under(down)

@@ -17,8 +17,13 @@ import ./typing_undo { typing_undo }
 pub view DrawPanel(id: PartId, cells: Grid) {
   live sheet = Area.for_grid(cells)
 
-  fn resize(width: Side, height: Side) {
-    drawing.change_art(id, art => art.grid = art.grid.resized(width, height))
+  // This counts from the newest grid, which another tab may have brought to a limit.
+  fn resize(wider: Int, taller: Int) {
+    drawing.change_art(id, art => {
+      width = Side.of(art.grid.width() + wider) else return
+      height = Side.of(art.grid.height() + taller) else return
+      art.grid = art.grid.resized(width, height)
+    })
   }
 
   <DraftSurface
@@ -26,7 +31,7 @@ pub view DrawPanel(id: PartId, cells: Grid) {
     class="drawing-board"
     area={@sheet}
     aria-label="The part's drawing"
-    on.press={drawing.draw_line(id, value, value)}
+    on.press={drawing.begin_stroke(id, value)}
     on.step={drawing.draw_line(id, value.from, value.to)}
   >
     <Backdrop id="drawing-checks" area={@sheet}/>
@@ -35,8 +40,8 @@ pub view DrawPanel(id: PartId, cells: Grid) {
   </DraftSurface>
   <Inks shades={document.current.ramp_of(id, bench.variant.costume)}/>
   <div class="size">
-    <SideStepper name="Width" side={cells.width()} on.resize={resize(value, cells.height())}/>
-    <SideStepper name="Height" side={cells.height()} on.resize={resize(cells.width(), value)}/>
+    <SideStepper name="Width" side={cells.width()} on.resize={resize(value, 0)}/>
+    <SideStepper name="Height" side={cells.height()} on.resize={resize(0, value)}/>
   </div>
   <Characters id={id} cells={cells}/>
 }
@@ -72,14 +77,14 @@ view Inks(shades: Ramp) {
   </div>
 }
 
-view SideStepper(name: Str, side: Side, on.resize: Side) {
+view SideStepper(name: Str, side: Side, on.resize: Int) {
   <div class="stepper" role="group" aria-label={name}>
     <span class="muted">{name}</span>
     <button
       class="ghost icon small"
       aria-label="Less {name.lower_ascii()}"
       disabled={side == 1}
-      on.click={on.resize(side - 1)}
+      on.click={on.resize(-1)}
     >
       <Icon name={icons.minus}/>
     </button>
@@ -88,7 +93,7 @@ view SideStepper(name: Str, side: Side, on.resize: Side) {
       class="ghost icon small"
       aria-label="More {name.lower_ascii()}"
       disabled={side == max_side}
-      on.click={on.resize(side + 1)}
+      on.click={on.resize(1)}
     >
       <Icon name={icons.plus}/>
     </button>

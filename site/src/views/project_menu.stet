@@ -51,7 +51,7 @@ pub view ProjectMenu() {
     <NameDialog
       title="Rename the project"
       name={document.current.title}
-      on.accept={document.change(it => it.title = value)}
+      on.accept={document.change([], it => it.title = value)}
       on.close={@is_renaming = false}
     />
   }

@@ -42,13 +42,15 @@ view RampRow(id: RampId, shown: Ramp, is_in_use: Bool) {
       <IconButton
         icon={icons.x}
         label="Remove {shown.name}"
-        on.click={document.change(it => it.remove_ramp(id))}
+        on.click={document.change([:ramp(id)], it => it.remove_ramp(id))}
       />
     }
   </li>
 }
 
 fn add(middle: colors.Color) {
-  name = names.unused("New ramp", document.current.ramps.map((_, other) => copy other.name))
-  document.change(it => _ = it.add_ramp(Ramp.around(name, middle)))
+  document.change([], it => {
+    name = names.unused("New ramp", it.ramps.map((_, other) => copy other.name))
+    _ = it.add_ramp(Ramp.around(name, middle))
+  })
 }

@@ -2,7 +2,7 @@
 import icons
 import ../geometry { Point }
 import ../parts { PartId }
-import ../picture { compose, pixels_of }
+import ../picture { pixels_of }
 import ../state/bench
 import ../state/commands
 import ../state/document
@@ -61,7 +61,8 @@ view Floor(shows_marks: Bool) {
 
   fn grab(at: Point) {
     @held = part_to_grab(at)
-    if @held is not none { bench.select(@held) }
+    is_begun = document.begin_draft(@held.map(id => posing.subjects(id)) else [])
+    if is_begun and @held is not none { bench.select(@held) }
   }
 
   fn drag(step: Step) {
@@ -85,15 +86,14 @@ view Floor(shows_marks: Bool) {
   </DraftSurface>
 }
 
-// This goes by what was showing, since the press may have saved a number that moves the parts.
+// This comes before the draft, whose start may save a number or catch up, and so move the parts.
 // A selected part that's completely hidden is picked through its cover, so it can be pulled out.
 fn part_to_grab(at: Point) -> PartId? {
-  showing = compose(document.settled, bench.variant)
-  if bench.selected is some(id) and showing.hidden_parts().has(id) {
-    if showing.painted.any(pixel => pixel.part == id and pixel.at == at) { return id }
+  if bench.selected is some(id) and bench.hidden.has(id) {
+    if bench.composed.painted.any(pixel => pixel.part == id and pixel.at == at) { return id }
   }
 
-  showing.visible.get(at)?.part
+  bench.composed.visible.get(at)?.part
 }
 
 fn places_of(id: PartId) -> Set<Point> {

@@ -49,7 +49,12 @@ pub helper typing_undo(on.retype: Text) {
       return command.run()
     }
 
-    is_changed = if command == :undo { @history.undo(edit contents) } else { @history.redo(edit contents) }
+    is_changed = if command == :undo {
+      @history.undo(edit contents)
+    } else {
+      @history.redo(edit contents)
+    }
+
     if not is_changed { return }
     fill(field, contents)
     @typed = contents.text
@@ -61,7 +66,7 @@ pub helper typing_undo(on.retype: Text) {
 table command_for(input_type: Str) -> Command? {
   "historyUndo" => :undo
   "historyRedo" => :redo
-  else => none
+  else          => none
 }
 
 fn contents_of(field: HTMLElement) -> Contents {

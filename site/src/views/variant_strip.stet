@@ -85,7 +85,7 @@ fn change_named<E>(
   make_change: fn(edit Project, Size) fails E,
 ) -> ignorable Bool fails E {
   var is_found = false
-  is_saved = document.change(it => if axis.names_in(it).find(name) is some(position) {
+  is_saved = document.change([], it => if axis.names_in(it).find(name) is some(position) {
     is_found = true
     make_change(edit it, position)
   })
