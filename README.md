@@ -9,10 +9,6 @@ It runs in the browser, with no server. It's written in Stet, whose pages are ex
     stet test           # runs the tests, which need Node 22.15 or later, and Chromium
     stet release        # writes the site to site/dist
 
-## Open question
-
-**Should a flip in place count the pixels that other parts cover?** The ticket's box goes around the pixels "that I see", but the brief says that flipping twice restores the identical picture, and the two clash. The sample's Hair is partly under the hat, and two flips top to bottom, each within just what shows, would leave it 5 px lower. So covered pixels count. That differs from the ticket's box only where an edge of the branch is covered, and there the ticket's box would also move the branch out of its columns or rows. For the same reason, a completely hidden branch is flipped if that brings some of it into view, since a flip in place may be what hid it.
-
 ## Using it
 
 A first visit opens a sample, a street performer in four poses and four costumes. Its artists are made up.
@@ -50,7 +46,7 @@ If the page can't read what the browser saved, it shows the sample, with a warni
 
 A flip (H or V) swings a part about its pivot. A **flip in place** (Shift+H or Shift+V) mirrors the selected part, with its branch, within the smallest box around that branch's pixels, so it takes up the same columns and rows as before.
 
-- A grid's empty margins don't count toward the box, and neither do parts that the current costume leaves off, though those go with the branch. Pixels that other parts cover do count.
+- A grid's empty margins don't count toward the box, and neither do parts that the current costume leaves off, though those go with the branch. Pixels that other parts cover do count, or two flips wouldn't restore the picture.
 - Left, right, top and bottom are the stage's, however the part or its parents are flipped or turned.
 - Only that part's flips and offset change, which shows in every costume. It's one step for Undo.
 - There's no box if the branch is left off, is empty, or is completely hidden and would stay so. Then nothing changes, Undo gets no step, and the page says why.
