@@ -101,7 +101,7 @@ It's also proved that the tree has no loop and no missing parent or attachment p
 
 Some limits aren't proved, but are checked on each change and on each file that's opened. Colors are opaque, so only the frontmost pixel is visible. Each part has an artist, and at most 500 parts above it. A point's column and row are from -31 to 31, and no offset or id is over a million. The proofs say nothing of a command that stops with an error, as one would if a number overflowed.
 
-Undo, saving, files and their mending, mistyped grids, unreadable saves, editing points and ramps, going from a field to a picture, and all that the page shows are only tested. `session.tests` makes random edits to parts, points, poses and costumes, and compares the pixels, colors, credits, hidden parts, merges and sheet with the slow model in `model.tests`. It flips each of those parts in place too, and `state/posing.tests` does so from the page, by keys and on a phone. `intake/random.tests` takes parts between random projects, and compares the result with the slow model in `intake/model.tests`. `views/intake_dialog.tests` reads the preview and its lists back, by keys, on a phone and while another tab edits. `sheet.tests` reads the credits' text back, with awkward names in it. `names.tests` spells names in many ways, typed and in files, and `state/document.tests` tries a tab that sleeps, fills its storage or is left. `state/drawing.tests` tries a mistyped grid against all that should keep it or end it, and `state/unreadable.tests` gets damaged saves back byte for byte. `typing.tests` tries each kind of field against clicks, drags and touches, and the page tests read the drawings and the downloaded PNGs back pixel by pixel. No test can hold a color picker open, so keeping its shade on a click outside was only tried by hand.
+Undo and its keys, saving, forms, catching up with other tabs, keeping a picture still under the pointer, files and their mending, mistyped grids, unreadable saves, editing points and ramps, going from a field to a picture, and all that the page shows are only tested. `session.tests` makes random edits to parts, points, poses and costumes, and compares the pixels, colors, credits, hidden parts, merges and sheet with the slow model in `model.tests`. It flips each of those parts in place too, and `state/posing.tests` does so from the page, by keys and on a phone. `intake/random.tests` takes parts between random projects, and compares the result with the slow model in `intake/model.tests`. `views/intake_dialog.tests` reads the preview and its lists back, by keys, on a phone and while another tab edits. `sheet.tests` reads the credits' text back, with awkward names in it. `names.tests` spells names in many ways, typed and in files, and `state/document.tests` tries a tab that sleeps, fills its storage or is left. `state/drawing.tests` tries a mistyped grid against all that should keep it or end it, and `state/unreadable.tests` gets damaged saves back byte for byte. `unheard.tests` uses the controls just after a save that their tab missed, and `views/form_dialog.tests` does so for each field of a form. `undo_keys.tests` holds the keys to the buttons, and `views/workbench.tests` drags in windows of many sizes, by mouse and by emulated touch. `typing.tests` tries each kind of field against clicks, drags and touches, and the page tests read the drawings and the downloaded PNGs back pixel by pixel. No test can hold a color picker open, so keeping its shade on a click outside was only tried by hand.
 
 ## Where the brief was silent
 
@@ -130,11 +130,11 @@ Undo, saving, files and their mending, mistyped grids, unreadable saves, editing
 
 ## The code
 
-In site/src, the files at the top, with rig/, picture/, sheet/, intake/, in_place/ and proofs/, are the rules, and have no vars or views, apart from app.stet. Start with geometry.stet, rig.stet and picture.stet. picture/seen.stet says what it means for a part to show, in_place/box.stet says what a flip in place does, mending.stet puts right a project that's read, and intake.stet takes parts from one. state/ has what the page remembers, views/ has what it draws, and sample/ has the first project.
+In site/src, the files at the top, with rig/, picture/, sheet/, intake/, in_place/ and proofs/, are the rules, and have no vars or views, apart from app.stet. Start with geometry.stet, rig.stet and picture.stet. picture/seen.stet says what it means for a part to show, in_place/box.stet says what a flip in place does, mending.stet puts right a project that's read, and intake.stet takes parts from one. subject.stet says what a control acts on, which each change has to name. state/ has what the page remembers, views/ has what it draws, and sample/ has the first project.
 
 The browser's storage has the project under `project`, and any unreadable saves under `project.unread`, `project.unread.2` and so on. `project.id_uses` counts how often each part's id has come into use, so that a tab can tell a part from another that has taken over its id. It isn't in a downloaded project.
 
-The page uses Stet's look, icons, tree_view, panes, data_table, zoomable, code_view, undo and uploads' file button, and its dialogs, toasts, tabs, menus, tooltips, shortcuts and combobox. It leaves out these:
+The page uses Stet's look, icons, tree_view, panes, data_table, zoomable, code_view, undo and uploads' file button, and its dialogs, toasts, tabs, menus, tooltips, shortcuts and combobox. code_view's field is there for its line numbers, and is kept from indenting. The page leaves out these:
 
 - **zoomable on the stage,** where a drag has to move a part and not the view. The sheet uses it.
 - **diff_view,** since it compares text, and a redrawing is judged by its two pictures.
