@@ -102,10 +102,11 @@ table Control   | topic: Str | needs: List<Loss> {
   add_point     | "Attach"   | [:part]
   remove_point  | "Attach"   | [:part, :point]
   place_point   | "Attach"   | [:part, :point]
-  type_row      | "Attach"   | [:part]
+  type_row      | "Attach"   | [:part, :point]
   own_ramp      | "Dress"    | [:part, :ramp]
   swap_ramp     | "Dress"    | [:part, :ramp, :costume]
   leave_off     | "Dress"    | [:part, :costume]
+  name_ramp     | "Ramps"    | [:ramp]
   remove_ramp   | "Ramps"    | [:ramp]
   add_ramp      | "Ramps"    | []
 }
@@ -151,6 +152,10 @@ fn Control.use_in(self, tab: BrowserTab) {
     :own_ramp => tab.type("Ramp for this branch", "Spare")
     :swap_ramp => tab.type("Ramp in Party", "Spare")
     :leave_off => tab.click("Worn in Party")
+    :name_ramp => {
+      tab.type("Name of Spare", "Lime")
+      tab.press("enter")
+    }
     :remove_ramp => tab.click("Remove Spare")
     :add_ramp => tab.click("Add a ramp from this color")
   }
