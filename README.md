@@ -34,7 +34,7 @@ If a typed number moves the picture, a press takes the part or the point that wa
 
 Saving a form changes only the fields that you changed in it, so what another tab did to the rest is kept. A field that you put back as it opened isn't changed.
 
-A tab can miss another's save, so a control that changes the project catches up first, and then works on the newest one. If the part, point, ramp, pose or costume that it acts on has been deleted or replaced meanwhile, it changes nothing, and the page shows what's there now. Renaming a point, a ramp, a pose or a costume counts as replacing it, except for what you type in a point's or a ramp's own fields. Typing in a grid that has been redrawn meanwhile changes nothing either.
+A tab can miss another's save, so a control that changes the project catches up first, and then works on the newest one. If the part, point, ramp, pose or costume that it acts on has been deleted or replaced meanwhile, it changes nothing, and the page shows what's there now. Renaming a point, a ramp, a pose or a costume counts as replacing it. Typing in a grid that has been redrawn meanwhile changes nothing either.
 
 The browser keeps one project. If it has no room, the page says so, and asks before you leave. The project menu downloads it as a file for another member to open. Opening one replaces the project. To keep yours, take parts from the file instead.
 

@@ -6,6 +6,7 @@ import ./names
 import ./parts { AnchorId, Joint, PartId, RampId }
 import ./project { Project }
 import ./ramp { Ramp, Shade }
+import ./subject { Subject }
 
 // A field names its own point or ramp, so its text gets there whatever has been selected since.
 pub type Field =
@@ -18,7 +19,7 @@ pub type Field =
 // Text that makes no sense changes nothing. Nor does text for what another tab has removed.
 pub fn Field.enter(self, edit project: Project, typed: Str) {
   text = names.tidy(typed) else return
-  if not @is_in(project) { return }
+  if @subject().mark_in(project) is none { return }
 
   match self {
     :point_name(part, anchor) => project.rig.change_art(part, art => {
@@ -40,20 +41,11 @@ pub fn Field.enter(self, edit project: Project, typed: Str) {
   }
 }
 
-pub fn Field.part_id(self) -> PartId? {
+pub fn Field.subject(self) -> Subject {
   match self {
-    :point_name(part, _) => part
-    :column(part, _) | :row(part, _) => part
-    :ramp_name(_) | :shade(_, _) => none
-  }
-}
-
-fn Field.is_in(self, project: Project) -> Bool {
-  match self {
-    :point_name(parent, anchor) => project.rig.has_joint(Joint { parent, anchor })
-    :column(parent, anchor) | :row(parent, anchor) =>
-      project.rig.has_joint(Joint { parent, anchor })
-    :ramp_name(ramp) | :shade(ramp, _) => project.ramps.has(ramp)
+    :point_name(parent, anchor) => :joint(Joint { parent, anchor })
+    :column(parent, anchor) | :row(parent, anchor) => :joint(Joint { parent, anchor })
+    :ramp_name(ramp) | :shade(ramp, _) => :ramp(ramp)
   }
 }
 

@@ -30,7 +30,7 @@ data Draft { project: Project, pressed_on: Project }
 
 var draft: Draft? = none
 
-// `id_uses` is that of the field's part, if it has one.
+// `id_uses` tells the field's part, if it has one, from any that has taken over its id since.
 data Typing { field: Field, text: Text, id_uses: Int? }
 
 // Text that isn't saved yet. It's kept here and not in its field, since a press on a picture
@@ -74,11 +74,13 @@ fn forget_own_work() {
 }
 
 // A tab that was frozen, or kept for the Back button, has missed what others saved meanwhile.
-// Gives false if that took away any of these.
+// Gives false if that took away any of these. Typing is dropped if it took away what that was for.
 pub fn catch_up(subjects: [Subject] = []) -> ignorable Bool {
   shown = subjects.map(it => identity_of(it))
+  typed_for = @typing.map(it => identity_of(it.field.subject()))
   @id_uses.read_again()
   @saved.read_again()
+  if @typing.map(it => identity_of(it.field.subject())) != typed_for { @typing = none }
   not shown.has(none) and subjects.map(it => identity_of(it)) == shown
 }
 
@@ -158,7 +160,7 @@ fn start_afresh(subjects: [Subject] = []) -> ignorable Bool {
   are_there
 }
 
-fn uses_in(field: Field) -> Int? { field.part_id().map(id => uses_of(id)) }
+fn uses_in(field: Field) -> Int? { field.subject().part_id().map(id => uses_of(id)) }
 
 fn save(next: Project, in_burst: Bool = false, is_another: Bool = false) -> ignorable Bool {
   if not project_file.is_acceptable(next) {
