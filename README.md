@@ -128,6 +128,14 @@ Undo and its keys, saving, forms, catching up with other tabs, keeping a picture
 - A part that stands by itself in a file, but was behind its last parent, is behind the one that you add it to, as it would be after a move.
 - A grid is at most 32 × 32. A project can have any number of parts, poses and costumes, but a large one is slow: with 200 parts and 81 variants, All variants took two seconds to open. Between two projects of 2000 parts, a preview of taking parts took up to three seconds, and confirming took five. With 2000 parts, a flip in place in all four poses took just over a second.
 
+## Limits
+
+- A straight and a curled apostrophe make two artists, as in `Bia D'Ávila` and `Bia D’Ávila`.
+- Each repeat of a held arrow key is one of Undo's 200 steps.
+- Shades are ordered by luma, which for a strong blue isn't the order that the eye sees.
+- In a narrow window, a selection that's made other than on a picture, such as by a link in Checks, scrolls the page to the tree's row.
+- Ctrl+Z in a grid doesn't take back several lines that an input method inserts at once. The Undo button does.
+
 ## The code
 
 In site/src, the files at the top, with rig/, picture/, sheet/, intake/, in_place/ and proofs/, are the rules, and have no vars or views, apart from app.stet. Start with geometry.stet, rig.stet and picture.stet. picture/seen.stet says what it means for a part to show, in_place/box.stet says what a flip in place does, mending.stet puts right a project that's read, and intake.stet takes parts from one. subject.stet says what a control acts on, which each change has to name. state/ has what the page remembers, views/ has what it draws, and sample/ has the first project.
