@@ -1,7 +1,6 @@
 // Opens the page on a known project, and reads its drawings back.
 import codec
 import colors
-import json
 import test_tabs { BrowserTab, css, open_blank_tab }
 import ./fixtures { arm, blue, dressed, figure, gray, hat, red, reds }
 import ./png_helpers { read_png }
@@ -21,16 +20,37 @@ pub fn small_project() -> Project {
 pub const at_rest = "-1,0 353.../333124/.....5"
 pub const pointing = "-1,0 353./3331/...2/..54"
 
-pub fn open_with(project: Project) -> BrowserTab {
+pub fn open_with_text(text: Str) -> BrowserTab {
   tab = open_blank_tab()
-  tab.store(:local, "project", json.encode(project))
+  store_text(tab, text)
   tab.visit("/")
   tab
 }
 
+pub fn open_with(project: Project) -> BrowserTab { open_with_text(project_file.write(project)) }
 pub fn open_small() -> BrowserTab { open_with(small_project()) }
 
-pub fn saved(tab: BrowserTab) -> Project? { project_file.read(try tab.stored(:local, "project")) }
+// This is spelled out, so that a page that looked for old saves under another key would fail.
+const project_key = "project"
+
+// These three save as another tab would.
+pub fn store_text(tab: BrowserTab, text: Str, is_heard: Bool = true) {
+  tab.store(:local, project_key, text, is_heard: is_heard)
+}
+
+pub fn store(tab: BrowserTab, project: Project, is_heard: Bool = true) {
+  store_text(tab, project_file.write(project), is_heard: is_heard)
+}
+
+pub fn store_unheard(tab: BrowserTab, project: Project) { store(tab, project, is_heard: false) }
+
+// A first visit saves nothing until something is changed.
+pub fn saved_text(tab: BrowserTab) -> Text? { tab.stored(:local, project_key) }
+
+pub fn saved(tab: BrowserTab) -> Project {
+  text = saved_text(tab) else panic("nothing is saved")
+  project_file.read(text) else panic("the save can't be read")
+}
 
 pub fn selected_name(tab: BrowserTab) -> Text { tab.texts(css(".inspector hgroup h2")).join("") }
 

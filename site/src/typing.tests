@@ -2,7 +2,9 @@
 import test_tabs { BrowserTab, css, open_tab }
 import ./fixtures { arm, body, hat, reds }
 import ./geometry { Point }
-import ./page_helpers { aim, hold, on_stage, open_small, part_row, saved, small_project, stroke }
+import ./page_helpers {
+  aim, hold, on_stage, open_small, part_row, saved, small_project, store, stroke,
+}
 import ./parts { AnchorId }
 import ./picture { compose }
 import ./project { Project, Variant }
@@ -183,7 +185,7 @@ test "typing outlasts another tab's change, unless that removes its point" {
   newer.remove_branch(arm)
   is_point_kept = each(true, false)
   if not is_point_kept { newer.rig.change_art(body, art => art.anchors.clear()) }
-  tab.store(:local, "project", project_file.write(newer), is_heard: each(true, false))
+  store(tab, newer, is_heard: each(true, false))
   stroke(tab, "#stage", [(0, 0), (0, -1)])
 
   if is_point_kept {

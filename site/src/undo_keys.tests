@@ -2,13 +2,15 @@
 import test_tabs { BrowserTab, css, role }
 import ./fixtures { body }
 import ./geometry { Point }
-import ./page_helpers { characters, open_small, paste_over_grid, saved, small_project, stroke }
+import ./page_helpers {
+  characters, open_small, paste_over_grid, saved, small_project, store, stroke,
+}
 import ./project_file
 import ./sample_helpers { grid_of }
 
 with test_tabs
 
-fn drawing(tab: BrowserTab) -> Text { saved(tab)?.rig.parts.get(body)?.art.grid.text() else "" }
+fn drawing(tab: BrowserTab) -> Text { saved(tab).rig.parts[body].art.grid.text() }
 
 const first = "333\n333"
 const typed = "11\n22"
@@ -44,7 +46,7 @@ fn Sequel.make(self, tab: BrowserTab) {
     :other_tab => {
       var newer = small_project()
       newer.rig.change_art(body, art => art.grid = grid_of("44"))
-      tab.store(:local, "project", project_file.write(newer))
+      store(tab, newer)
     }
   }
 }
@@ -120,7 +122,7 @@ test "taking back a mistake, which made no step, undoes nothing else" {
   expect tab.count(role(:alert)) == 0
 }
 
-fn tip(tab: BrowserTab) -> Point? { saved(tab)?.rig.parts.get(body)?.art.cell_of(1) }
+fn tip(tab: BrowserTab) -> Point { saved(tab).rig.parts[body].art.cell_of(1) }
 
 test "in a point's field too, the keys take back typing, or else do as the buttons do" {
   set_time_limit(120s)

@@ -4,7 +4,8 @@ import test_tabs { BrowserTab, css }
 import ./fixtures { arm, body, hat, reds, tool }
 import ./geometry { Point }
 import ./page_helpers {
-  characters, open_small, open_with, part_row, paste_over_grid, saved, small_project,
+  characters, open_small, open_with, part_row, paste_over_grid, saved, small_project, store,
+  store_unheard,
 }
 import ./parts { Anchor }
 import ./project { Project }
@@ -31,7 +32,7 @@ test "a button for a part that has been deleted catches up, and changes nothing"
   tab = open_with(newer)
   tab.click(part_row("Stars"))
   newer.remove_branch(part_named(newer, "Stars"))
-  tab.store(:local, "project", project_file.write(newer), is_heard: false)
+  store_unheard(tab, newer)
   tab.click(button)
   expect saved(tab) == newer and tab.count(part_row("Stars")) == 0
   expect tab.count(css(".toast, [role=alert]")) == 0
@@ -165,12 +166,8 @@ const mouse = Device { width: 1280, height: 800, is_touch: false }
 
 fn go_to_start(tab: BrowserTab, topic: Str) {
   tab.store(:local, "project.id_uses", none)
-  tab.store(:local, "project", project_file.write(start()))
+  store(tab, start())
   for target in ["Point", "Party", part_row("Tool"), topic] { tab.click(target) }
-}
-
-fn store_unheard(tab: BrowserTab, newer: Project) {
-  tab.store(:local, "project", project_file.write(newer), is_heard: false)
 }
 
 test "no control changes anything once what it acts on has gone, or has been replaced" {
@@ -187,7 +184,7 @@ test "no control changes anything once what it acts on has gone, or has been rep
       }
 
       control.use_in(tab)
-      expect (loss, is_replaced, saved(tab)) == (loss, is_replaced, some(newer))
+      expect (loss, is_replaced, saved(tab)) == (loss, is_replaced, newer)
       expect tab.is_disabled("Undo") and tab.count(css("dialog, .toast, [role=alert]")) == 0
 
       // If the tab has caught up, waking it shows nothing new.
@@ -218,7 +215,7 @@ test "over a save that leaves what it acts on, a control does just what it would
   tab = open_small()
   results = [true, false].map(is_heard => {
     go_to_start(tab, control.topic)
-    tab.store(:local, "project", project_file.write(newer), is_heard: is_heard)
+    store(tab, newer, is_heard: is_heard)
     control.use_in(tab)
     saved(tab)
   })

@@ -1,8 +1,8 @@
 // Works the page as a hand does, which goes by the screen whatever the page does under it.
-import test_tabs { BoundingBox, BrowserTab, css, open_blank_tab }
+import test_tabs { BrowserTab, css, open_blank_tab }
 import ./geometry { Point }
+import ./page_helpers { store }
 import ./project { Project }
-import ./project_file
 
 pub data Device { width: Int, height: Int, is_touch: Bool }
 
@@ -22,7 +22,7 @@ pub fn Device.open(self, saved: Project? = none) -> BrowserTab {
   tab = open_blank_tab()
   if @is_touch { tab.add_touch_screen() }
   tab.resize(@width, @height)
-  if saved is some(project) { tab.store(:local, "project", project_file.write(project)) }
+  if saved is some(project) { store(tab, project) }
   tab.visit("/")
   tab
 }

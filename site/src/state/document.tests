@@ -1,7 +1,10 @@
-import test_tabs { BrowserTab, becomes_true, css, open_blank_tab, open_tab }
+import test_tabs { BrowserTab, becomes_true, css, open_tab }
 import ../fixtures { arm, body, drawn, grays }
 import ../geometry { Point }
-import ../page_helpers { at_rest, on_stage, open_small, open_with, part_row, small_project, stroke }
+import ../page_helpers {
+  at_rest, on_stage, open_small, open_with, open_with_text, part_row, saved, small_project,
+  store_unheard, stroke,
+}
 import ../parts { Anchor }
 
 with test_tabs
@@ -12,10 +15,7 @@ fn open_at_every_limit() -> BrowserTab {
   full.rig.move(body, :shift(Point(1_000_000, 0)), :every_pose)
   full.rig.change_art(arm, art => art.anchors[1_000_000] = Anchor { name: "last", at: Point {} })
   full.set_ramp(1_000_000, full.ramps[grays])
-  tab = open_blank_tab()
-  tab.store(:local, "project", project_file.write(full).replace(`"next_id":5`, `"next_id":1000000`))
-  tab.visit("/")
-  tab
+  open_with_text(project_file.write(full).replace(`"next_id":5`, `"next_id":1000000`))
 }
 
 table Attempt | topic: Str {
@@ -54,7 +54,7 @@ test "a change that's refused says just that, and leaves the page as it was" {
 // A frozen tab hears nothing of what another saves.
 fn sleep_through(tab: BrowserTab, newer: Project) {
   tab.hide()
-  tab.store(:local, "project", project_file.write(newer), is_heard: false)
+  store_unheard(tab, newer)
   tab.show()
 }
 
@@ -121,7 +121,7 @@ test "leaving the page keeps the work or else asks first, and asks only then" {
   }
 
   each(tab.reload(), tab.visit("/?again"))
-  is_kept = project_file.read(tab.stored(:local, "project") else "") == made
+  is_kept = saved(tab) == made
   expect is_kept == not is_full
   expect tab.browser_messages().is_empty() == is_kept
 }

@@ -1,10 +1,9 @@
 // Leaves mistakes in parts' grids, and tries all that should keep them and all that should end
 // them.
-import test_tabs { BrowserTab, css, open_blank_tab, open_tab, role }
+import test_tabs { BrowserTab, css, open_tab, role }
 import ../fixtures { arm }
 import ../page_helpers {
-  characters, hold, on_stage, open_file, open_small, part_row, paste_over_grid, small_project,
-  stroke,
+  characters, hold, open_file, open_small, part_row, paste_over_grid, small_project, stroke,
 }
 import ../project_file
 

@@ -1,9 +1,8 @@
 import test_tabs { BrowserTab, css, open_tab, wait }
 import ../fixtures { arm, blues, body, hat, reds, tool }
 import ../model
-import ../page_helpers { open_small, open_with, part_row, small_project, stroke }
+import ../page_helpers { open_small, open_with, part_row, saved, small_project, stroke }
 import ../project { Project }
-import ../project_file
 
 with test_tabs
 
@@ -68,10 +67,6 @@ fn wardrobe() -> Project {
   project
 }
 
-fn saved_in(tab: BrowserTab) -> Project {
-  project_file.read(tab.stored(:local, "project") else "") else panic("the page saves a project")
-}
-
 // The costumes that a message names after each of its three openings.
 fn costumes_named(message: Str) -> List<List<Text>> {
   ["now left off in ", "now worn in ", "different ramp in "].map(opening => {
@@ -101,7 +96,7 @@ test "every move, made in every way, names just the costumes that it changes" {
         none => tab.type("Hangs from", "Nothing (it stands by itself)")
       }
 
-      after = saved_in(tab)
+      after = saved(tab)
       expect after.rig.parts[id].parent() == parent
       lists = model.redressed(before, after, id)
       is_plain = lists.all(list => list.is_empty())

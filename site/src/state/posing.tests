@@ -3,7 +3,8 @@ import test_tabs { BrowserTab, css, open_blank_tab, open_tab, wait }
 import ../fixtures { arm, body, drawn, dressed, tool }
 import ../geometry { Point }
 import ../page_helpers {
-  characters, hold, on_stage, open_small, open_with, part_row, small_project,
+  characters, hold, on_stage, open_small, open_with, part_row, saved_text, small_project, store,
+  store_unheard,
 }
 import ../project { Project }
 import ../project_file
@@ -14,8 +15,6 @@ with test_tabs
 
 const across = "Flip left to right in place"
 const down = "Flip top to bottom in place"
-
-fn saved(tab: BrowserTab) -> Text? { tab.stored(:local, "project") }
 
 fn messages(tab: BrowserTab) -> List<Text> {
   tab.texts(css(".toast")).map(text => text.replace(" ×", ""))
@@ -28,7 +27,7 @@ fn by_hand(clicks: [Text], keys: [Text]) -> Text? {
   for target in clicks { tab.click(target) }
   tab.focus(css("#stage"))
   for key in keys { tab.press(key) }
-  text = saved(tab)
+  text = saved_text(tab)
   tab.close()
   text
 }
@@ -36,12 +35,12 @@ fn by_hand(clicks: [Text], keys: [Text]) -> Text? {
 test "case 1: the hat's button is a flip and 7 nudges, and one Undo takes it back" {
   tab = open_tab("/")
   for target in [part_row("Leather hat"), down] { tab.click(target) }
-  expect saved(tab) == by_hand([part_row("Leather hat")], ["v"] + List.filled(7, "up"))
+  expect saved_text(tab) == by_hand([part_row("Leather hat")], ["v"] + List.filled(7, "up"))
   credits = tab.texts(css("#credits li"))
   expect credits.has("Dandara Luz Hair 36 px") and credits.has("Cecília Sato Flower 2 px")
   expect not tab.has_text(css("#checks"), "hidden") and messages(tab).is_empty()
   tab.click("Undo")
-  expect saved(tab) == project_file.write(sample.project()) and tab.is_disabled("Undo")
+  expect saved_text(tab) == project_file.write(sample.project()) and tab.is_disabled("Undo")
 }
 
 test "case 2: Shift+V goes by the costume that's showing" {
@@ -49,14 +48,15 @@ test "case 2: Shift+V goes by the costume that's showing" {
   tab = open_tab("/")
   for target in [costume, part_row("Head")] { tab.click(target) }
   tab.press_in(css("#stage"), "shift+v")
-  expect saved(tab) == by_hand([part_row("Head")], ["v"] + List.filled(nudges, "up"))
+  expect saved_text(tab) == by_hand([part_row("Head")], ["v"] + List.filled(nudges, "up"))
 }
 
 test "case 3: Shift+H goes by the pose that's showing" {
   tab = open_tab("/")
   for target in ["Dance", part_row("Left leg")] { tab.click(target) }
   tab.press_in(css("#stage"), "shift+h")
-  expect saved(tab) == by_hand(["Dance", part_row("Left leg")], ["h"] + List.filled(8, "right"))
+  expect saved_text(tab)
+    == by_hand(["Dance", part_row("Left leg")], ["h"] + List.filled(8, "right"))
 }
 
 test "case 4: a flip in every pose is one step for Undo" {
@@ -67,9 +67,10 @@ test "case 4: a flip in every pose is one step for Undo" {
     _ = by_hand([pose, part_row("Left arm")], ["h"] + List.filled(4, "left"))
   }
 
-  expect saved(tab) == by_hand(["Dance", part_row("Left arm")], ["h"] + List.filled(4, "right"))
+  expect saved_text(tab)
+    == by_hand(["Dance", part_row("Left arm")], ["h"] + List.filled(4, "right"))
   tab.click("Undo")
-  expect saved(tab) == project_file.write(sample.project()) and tab.is_disabled("Undo")
+  expect saved_text(tab) == project_file.write(sample.project()) and tab.is_disabled("Undo")
 }
 
 test "case 5: a grid's margins don't count, and its text stays" {
@@ -83,12 +84,12 @@ test "case 5: a grid's margins don't count, and its text stays" {
 
 test "case 6: a part that's left off gets a reason and no step, but can still be flipped" {
   tab = open_with(sample.project())
-  before = saved(tab)
+  before = saved_text(tab)
   for target in [part_row("Crown"), each(across, down)] { tab.click(target) }
   expect messages(tab) == ["Crown is left off in Cangaço, so there's nothing to flip in place."]
-  expect saved(tab) == before and tab.is_disabled("Undo")
+  expect saved_text(tab) == before and tab.is_disabled("Undo")
   tab.click("Flip top to bottom")
-  expect saved(tab) != before and not tab.is_disabled("Undo")
+  expect saved_text(tab) != before and not tab.is_disabled("Undo")
 }
 
 test "an empty branch gets its own reason, and what was undone can still be redone" {
@@ -110,13 +111,13 @@ test "a hidden part is left as it is, and the page names those poses" {
 
   for _ in 0..9 { tab.press_in(css("#stage"), "down") }
   wait(10s)
-  before = saved(tab)
+  before = saved_text(tab)
   for target in ["In every pose", across] { tab.click(target) }
   expect messages(tab)
     == ["Flower is completely hidden in Wave, Dance and Cartwheel, so it wasn't flipped there."]
-  expect saved(tab) != before
+  expect saved_text(tab) != before
   tab.click("Undo")
-  expect saved(tab) == before
+  expect saved_text(tab) == before
 }
 
 test "with no part, there's nothing to press" {
@@ -137,12 +138,12 @@ test "the box comes from a save that this tab slept through, which may have dele
   tab.click(part_row("Arm"))
   var newer = small_project()
   newer.remove_branch(tool)
-  tab.store(:local, "project", project_file.write(newer), is_heard: false)
+  store_unheard(tab, newer)
   tab.click(across)
   expect on_stage(tab) == "-1,0 353../33321"
 
   newer.remove_branch(arm)
-  tab.store(:local, "project", project_file.write(newer), is_heard: false)
+  store_unheard(tab, newer)
   tab.press_in(css("#stage"), "shift+v")
   expect on_stage(tab) == "-1,0 353/333" and messages(tab).is_empty()
 }
@@ -171,7 +172,7 @@ test "both can be tapped on a phone" {
   tab = open_blank_tab()
   tab.add_touch_screen()
   tab.resize(width, 700)
-  tab.store(:local, "project", project_file.write(small_project()))
+  store(tab, small_project())
   tab.visit("/")
   for target in [across, down] {
     tab.tap(target)

@@ -1,6 +1,6 @@
 // Damages the browser's save, and holds the page to offering back just what was damaged.
 import test_tabs { BrowserTab, css, open_blank_tab, open_tab, role, wait }
-import ../page_helpers { open_small, small_project }
+import ../page_helpers { open_small, open_with_text, small_project, store_text }
 import ../project_file
 
 with test_tabs
@@ -31,9 +31,7 @@ test "any save that can't be read comes back byte for byte, whatever is done nex
     "\u{feff} Cangaço 🎉\r\n\u{0}\n",
     project_file.write(small_project()).replace(`"Ana"`, `" "`),
   )
-  tab = open_blank_tab()
-  tab.store(:local, "project", damaged)
-  tab.visit("/")
+  tab = open_with_text(damaged)
   tab.click("Download that save")
   expect newest_download(tab) == damaged.bytes and offered(tab) == bytes_of([damaged])
 
@@ -60,7 +58,7 @@ test "each damaged save is offered once, oldest first, and the warning has the o
   // The tenth is where numbers and their text sort differently.
   texts = List.filled_by(11, n => "damaged {n}")
   for text in texts + [texts[3]] {
-    tab.store(:local, "project", text)
+    store_text(tab, text)
     tab.click("Download that save")
     wait(1s)
     expect newest_download(tab) == text.bytes
@@ -68,7 +66,7 @@ test "each damaged save is offered once, oldest first, and the warning has the o
     tab.click("Turn a quarter")
   }
 
-  tab.store(:local, "project", texts[0])
+  store_text(tab, texts[0])
   expect offered(tab) == bytes_of(texts)
 }
 
@@ -77,7 +75,7 @@ test "the offer follows what other tabs do to the browser's storage" {
   tab = open_small()
   for (text, is_heard) in [("first", true), ("second", true), ("third", false)] {
     tab.hide()
-    tab.store(:local, "project", text, is_heard: is_heard)
+    store_text(tab, text, is_heard: is_heard)
     tab.show()
     expect offered(tab) == bytes_of([text])
   }
@@ -93,7 +91,7 @@ test "the warning is in view as the page opens, on a screen of any size" {
   (width, height) = each((360, 740), (740, 360), (820, 1180), (1280, 800))
   tab = open_blank_tab()
   tab.resize(width, height)
-  tab.store(:local, "project", "damaged")
+  store_text(tab, "damaged")
   tab.visit("/")
   warning = tab.bounding_box(role(:alert))
   expect 0.0 <= warning.y and warning.y + warning.height <= F64(height)

@@ -1,10 +1,9 @@
 import test_tabs { BrowserTab, css, open_tab, role }
 import ../geometry { Point }
 import ../page_helpers {
-  at_rest, characters, read_svg, hold, on_stage, open_small, part_row, paste_over_grid, saved,
-  small_project, stroke,
+  at_rest, characters, hold, on_stage, open_small, part_row, paste_over_grid, read_svg, saved,
+  saved_text, small_project, store, stroke,
 }
-import ../parts { Art }
 import ../project_file
 import ../sample/sample
 import ../sample_helpers { art_of }
@@ -135,7 +134,7 @@ test "each visit to the characters is one step, whatever comes between two visit
 test "typing that goes on after another tab's change can be undone, as far as that change" {
   tab = open_small()
   tab.type(characters, "11")
-  tab.store(:local, "project", project_file.write(small_project()))
+  store(tab, small_project())
   tab.type(characters, "22")
   tab.click("Undo")
   expect on_stage(tab) == at_rest and tab.is_disabled("Undo")
@@ -206,7 +205,7 @@ test "discarding one part's text adds no step and leaves another's, until a proj
   expect tab.value(characters) == stars and tab.texts(role(:alert)) == []
 }
 
-fn saved_art(tab: BrowserTab, part: Str) -> Art { art_of(saved(tab) else sample.project(), part) }
+fn saved_grid(tab: BrowserTab, part: Str) -> Text { art_of(saved(tab), part).grid.text() }
 
 test "Enter starts an empty line, whatever the last one began with" {
   tab = open_tab("/")
@@ -222,7 +221,7 @@ test "an empty line at the top is a row, and those at the end aren't" {
   tab.click(part_row("Flower"))
   tab.press_in(characters, "ctrl+home")
   tab.press("enter")
-  flower = saved_art(tab, "Flower")
+  flower = art_of(saved(tab), "Flower")
   expect flower.grid.text() == ".....\n.4.4.\n43334\n.353.\n33232\n.2.2."
   expect flower.pivot == Point(2, 2)
 
@@ -251,8 +250,6 @@ test "the characters hold just the keys that were pressed, and the drawing has e
     == typed.map(line => line.replace(" ", ".").pad_end(2, fill: '.')).join("\n")
 }
 
-fn saved_grid(tab: BrowserTab, part: Str) -> Text { saved_art(tab, part).grid.text() }
-
 test "the undo and redo keys go through a paste and a stroke, from inside the characters" {
   tab = open_tab("/")
   paste_over_grid(tab, "111\n222\n333")
@@ -273,7 +270,7 @@ test "the undo and redo keys bring back no text that was discarded or undone" {
   paste_over_grid(tab, "11x\n222")
   tab.click("Discard this text")
   tab.press("ctrl+z")
-  expect saved_grid(tab, "Torso") == torso and tab.value(characters) == torso
+  expect saved_text(tab) is none and tab.value(characters) == torso
 
   paste_over_grid(tab, "111\n222\n333")
   tab.press("ctrl+z")

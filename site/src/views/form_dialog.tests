@@ -1,7 +1,6 @@
 import test_tabs { BrowserTab, css }
 import ../fixtures { arm, body }
-import ../page_helpers { open_small, open_with, saved, small_project }
-import ../project_file
+import ../page_helpers { open_small, open_with, saved, small_project, store }
 
 with test_tabs
 
@@ -48,11 +47,11 @@ test "a part's form changes just the fields that were changed in it" {
   tab = open_with(start)
   for for_name in Handling.all {
     for for_artist in Handling.all {
-      tab.store(:local, "project", project_file.write(start))
+      store(tab, start)
       tab.click("Change name or artist")
       var expected = copy start
       _ = expected.rig.relabel(body, "Corpo", theirs)
-      tab.store(:local, "project", project_file.write(expected), is_heard: is_heard)
+      store(tab, expected, is_heard: is_heard)
 
       for_artist.make(tab, "Artist", "Zé")
       for_name.make(tab, "Name", "Saci")
@@ -79,9 +78,9 @@ test "a form of one name changes nothing unless that name was changed in it" {
   tab = open_small()
   for handling in Handling.all.filter(it => it != :changed) {
     for is_heard in [true, false] {
-      tab.store(:local, "project", project_file.write(small_project()))
+      store(tab, small_project())
       for target in steps { tab.click(target) }
-      tab.store(:local, "project", project_file.write(newer), is_heard: is_heard)
+      store(tab, newer, is_heard: is_heard)
       handling.make(tab, "Name", "Saci")
       tab.click("Save")
       expect saved(tab) == newer and tab.count(css("dialog, .toast")) == 0

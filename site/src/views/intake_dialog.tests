@@ -2,7 +2,8 @@ import test_tabs { BrowserTab, css, open_blank_tab, open_tab, role, wait }
 import ../fixtures { drawn, hat, tip_of, tool }
 import ../geometry { Point }
 import ../page_helpers {
-  characters, on_stage, open_small, open_with, part_row, paste_over_grid, read_svg, small_project,
+  characters, on_stage, open_small, open_with, part_row, paste_over_grid, read_svg, saved,
+  saved_text, small_project, store, store_unheard,
 }
 import ../parts { Anchor }
 import ../sample/sample
@@ -43,10 +44,6 @@ fn begin_update(tab: BrowserTab, file: Project, part: Str) {
   tab.click("Update one of my parts from it")
 }
 
-fn saved(tab: BrowserTab) -> Project {
-  project_file.read(tab.stored(:local, "project") else "") else panic("a project should be saved")
-}
-
 // Each list that shows, under its heading.
 fn lists(tab: BrowserTab) -> List<Text> { tab.texts(css(".preview h2, .preview li"))[1..] }
 
@@ -69,7 +66,7 @@ test "adding a second hat is one step, which Undo takes back exactly" {
   tab.click("Attach")
   expect tab.value("Hangs from") == "{part_named(sample.project(), "Left arm")}-1"
   tab.click("Undo")
-  expect tab.stored(:local, "project") == project_file.write(sample.project())
+  expect saved_text(tab) == project_file.write(sample.project())
   expect tab.is_disabled("Undo")
 }
 
@@ -308,7 +305,7 @@ test "it fits a phone either way up, even with the longest names, and works by t
   tab = open_blank_tab()
   tab.add_touch_screen()
   tab.resize(width, height)
-  tab.store(:local, "project", project_file.write(mine))
+  store(tab, mine)
   tab.visit("/")
   for target in ["Project: Test", "Take parts from a file…"] { tab.tap(target) }
   choose_file(tab, project_file.write(file))
@@ -358,7 +355,7 @@ test "a change that this tab hadn't heard of is shown before anything is taken" 
   var newer = small_project()
   change_named(edit newer, "Tool", art => art.artist = "Eva")
   newer.remove_branch(hat)
-  tab.store(:local, "project", project_file.write(newer), is_heard: false)
+  store_unheard(tab, newer)
   tab.click("Update")
   expect tab.texts(role(:alert)) == ["Another tab has just changed the project, so look again."]
   expect saved(tab) == newer and tab.texts(css("figcaption")) == ["Before: Eva", "After: Caio"]

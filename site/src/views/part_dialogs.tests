@@ -1,7 +1,6 @@
 import test_tabs { BrowserTab, css, open_tab, role }
 import ../page_helpers { at_rest, on_stage, open_small, open_with, part_row, saved, tree_rows }
 import ../project { Project }
-import ../project_file
 import ../sample/sample
 import ../sample_helpers { change_named }
 
@@ -162,7 +161,7 @@ test "a part that's given to another artist takes their spelling, and no other p
   var expected = sample.project()
   belt = expected.rig.parts.filter((_, part) => part.art.name == "Belt").key_at(0)
   expected.rig.change_art(belt, art => art.artist = "João Pena")
-  expect project_file.read(tab.stored(:local, "project") else "") == expected
+  expect saved(tab) == expected
 }
 
 fn relabel(tab: BrowserTab, field: Str, text: Str) {

@@ -1,8 +1,10 @@
 import json
-import test_tabs { BrowserTab, css, open_blank_tab, open_tab, role }
+import test_tabs { BrowserTab, css, open_tab, role }
 import ../fixtures { arm, body, drawn, tip_of, tool }
 import ../geometry { Point }
-import ../page_helpers { at_rest, on_stage, open_file, open_small, open_with, small_project }
+import ../page_helpers {
+  at_rest, on_stage, open_file, open_small, open_with, open_with_text, small_project,
+}
 import ../project_file
 import ../sample/sample
 
@@ -48,9 +50,7 @@ test "starting over asks first, and can be undone" {
 }
 
 test "the page says so if what it saved can't be read, and keeps that text" {
-  tab = open_blank_tab()
-  tab.store(:local, "project", "damaged")
-  tab.visit("/")
+  tab = open_with_text("damaged")
   expect tab.has_text(role(:alert), "can't be read")
   tab.click("Flip left to right")
   expect tab.stored(:local, "project.unread") == "damaged"
@@ -138,9 +138,7 @@ test "every screen works on the deepest tree that the page accepts" {
 test "a save that can't be read downloads from the warning, and later from the menu" {
   whole = project_file.write(sample.project())
   cut = whole.first_bytes(whole.size - 40)
-  tab = open_blank_tab()
-  tab.store(:local, "project", cut)
-  tab.visit("/")
+  tab = open_with_text(cut)
   tab.click("Download that save")
   tab.click("Flip left to right")
   tab.reload()

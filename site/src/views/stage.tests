@@ -1,7 +1,8 @@
 import test_tabs { css, open_tab }
 import ../fixtures { arm }
-import ../page_helpers { aim, at_rest, hold, on_stage, open_small, pointing, small_project, stroke }
-import ../project_file
+import ../page_helpers {
+  aim, at_rest, hold, on_stage, open_small, pointing, small_project, store_unheard, stroke,
+}
 
 with test_tabs
 
@@ -139,7 +140,7 @@ test "a change builds on a save that this tab slept through" {
   tab = open_small()
   var newer = small_project()
   newer.remove_branch(arm)
-  tab.store(:local, "project", project_file.write(newer), is_heard: false)
+  store_unheard(tab, newer)
   tab.click("Flip top to bottom")
   expect on_stage(tab) == "-1,-1 333/353"
 }

@@ -1,7 +1,8 @@
 import test_tabs { BrowserTab, css, open_tab }
-import ../page_helpers { at_rest, on_stage, open_small, open_with, pointing, small_project }
+import ../page_helpers {
+  at_rest, on_stage, open_small, open_with, pointing, saved, small_project, store,
+}
 import ../project { Project }
-import ../project_file
 
 with test_tabs
 
@@ -102,7 +103,7 @@ test "a menu's job goes to the pose or costume that it named" {
   for gone in 0..3 {
     var expected = three_by_three()
     named = axis.names_in(expected)[1]
-    tab.store(:local, "project", project_file.write(expected))
+    store(tab, expected)
     tab.click(named)
     tab.click("Add, rename or delete a {axis.name}")
     if job == :rename { tab.click("Rename {named}…") }
@@ -110,7 +111,7 @@ test "a menu's job goes to the pose or costume that it named" {
 
     // An open menu would be redrawn, so a deletion is made just before the other tab's is heard.
     axis.remove(edit expected, gone)
-    tab.store(:local, "project", project_file.write(expected), is_heard: job != :delete)
+    store(tab, expected, is_heard: job != :delete)
     if job == :delete { tab.click("Delete {named}") } else { answer(tab, "New") }
 
     if axis.names_in(expected).find(named) is some(position) {
@@ -123,6 +124,6 @@ test "a menu's job goes to the pose or costume that it named" {
       if job != :delete { expect tab.attribute("New", "aria-pressed") == "true" }
     }
 
-    expect project_file.read(tab.stored(:local, "project") else "") == expected
+    expect saved(tab) == expected
   }
 }

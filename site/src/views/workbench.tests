@@ -2,7 +2,7 @@
 import test_tabs { BrowserTab, css, role, wait }
 import ../fixtures { drawn, tip_of }
 import ../geometry { Point }
-import ../page_helpers { characters, part_row, paste_over_grid, saved, selected_name }
+import ../page_helpers { characters, part_row, paste_over_grid, saved, selected_name, store_text }
 import ../picture { compose }
 import ../project { Project, Variant }
 import ../sample/sample
@@ -157,7 +157,7 @@ fn drag_point_down(device: Device, part: Str, point: Str, from: Point) {
   for target in [part_row(part), "Attach"] { tab.click(target) }
   scroll_until(tab, device, css("#points"))
   drag_steadily(tab, device, "#points", from, Point(from.x, 7))
-  art = art_of(saved(tab) else panic("the drag saved nothing"), part)
+  art = art_of(saved(tab), part)
   expect art.cell_of(point_named(art, point)) == Point(from.x, 7)
 }
 
@@ -211,7 +211,7 @@ test "the warning of an unreadable save doesn't go from above a picture in the m
   set_time_limit(120s)
   device = Device { width: each(440, 1400), height: 3200, is_touch: false }
   tab = device.open()
-  tab.store(:local, "project", "damaged")
+  store_text(tab, "damaged")
   tab.click("Attach")
   tab.type("Row of waist", "6")
   box = tab.bounding_box(css("#points"))
