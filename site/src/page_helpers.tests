@@ -52,6 +52,15 @@ pub fn saved(tab: BrowserTab) -> Project {
   project_file.read(text) else panic("the save can't be read")
 }
 
+pub fn click_all(tab: BrowserTab, targets: [Str]) {
+  for target in targets { tab.click(target) }
+}
+
+// The toasts' words and buttons, without the × that they all end in.
+pub fn messages(tab: BrowserTab) -> List<Text> {
+  tab.texts(css(".toast")).map(text => Text(text.strip_suffix(" ×") else panic("a toast has no ×")))
+}
+
 pub fn selected_name(tab: BrowserTab) -> Text { tab.texts(css(".inspector hgroup h2")).join("") }
 
 pub fn on_stage(tab: BrowserTab) -> Text { read_svg(tab, "#stage") }

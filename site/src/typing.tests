@@ -3,7 +3,8 @@ import test_tabs { BrowserTab, css, open_tab }
 import ./fixtures { arm, body, hat, reds }
 import ./geometry { Point }
 import ./page_helpers {
-  aim, hold, on_stage, open_small, part_row, saved, small_project, store, stroke,
+  aim, click_all, hold, on_stage, open_small, part_row, saved, selected_name, small_project, store,
+  stroke,
 }
 import ./parts { AnchorId }
 import ./picture { compose }
@@ -104,7 +105,7 @@ test "the stage keeps the typing, and takes the part that was showing" {
       posed.rig.move(taken, :shift(gesture.end.minus(gesture.start)), :one_pose(0))
     }
 
-    expect tab.texts(css(".inspector hgroup h2")) == [posed.rig.name_of(taken)]
+    expect selected_name(tab) == posed.rig.name_of(taken)
     expect_steps(tab, [posed, typing.entered()])
   }
 }
@@ -143,7 +144,7 @@ test "typing is kept however else its field is left" {
 
 test "a costume's picture is picked, though the typing hides the pixel that was pressed" {
   tab = open_small()
-  for target in ["Party", "Attach"] { tab.click(target) }
+  click_all(tab, ["Party", "Attach"])
   tab.type("Row of tip", "0")
   tab.type("Column of tip", "-1")
   stroke(tab, ".strip-costume .choice:first-child svg", [(4, 0)])

@@ -3,7 +3,7 @@ import test_tabs { BrowserTab, css, role }
 import ./fixtures { body }
 import ./geometry { Point }
 import ./page_helpers {
-  characters, open_small, paste_over_grid, saved, small_project, store, stroke,
+  characters, click_all, open_small, paste_over_grid, saved, small_project, store, stroke,
 }
 import ./project_file
 import ./sample_helpers { grid_of }
@@ -146,7 +146,7 @@ test "in a point's field too, the keys take back typing, or else do as the butto
 test "the keys do one step from a color, and none from the search for a variant" {
   set_time_limit(120s)
   tab = open_small()
-  for target in ["More width", "More height", "Ramps"] { tab.click(target) }
+  click_all(tab, ["More width", "More height", "Ramps"])
   tab.press_in("Grays shade 1", "ctrl+z")
   expect drawing(tab) == "333.\n333."
   tab.click("All variants")

@@ -4,8 +4,8 @@ import test_tabs { BrowserTab, css }
 import ./fixtures { arm, body, hat, reds, tool }
 import ./geometry { Point }
 import ./page_helpers {
-  characters, open_small, open_with, part_row, paste_over_grid, saved, small_project, store,
-  store_unheard,
+  characters, click_all, open_small, open_with, part_row, paste_over_grid, saved, small_project,
+  store, store_unheard,
 }
 import ./parts { Anchor }
 import ./project { Project }
@@ -132,7 +132,7 @@ fn Control.use_in(self, tab: BrowserTab) {
     }
     :delete => tab.click("Delete this branch")
     :add_child => {
-      for target in ["New part", "Wear it only in Party"] { tab.click(target) }
+      click_all(tab, ["New part", "Wear it only in Party"])
       for field in ["Artist", "Name"] { tab.type(field, "Eva") }
       tab.press("enter")
     }
@@ -167,7 +167,7 @@ const mouse = Device { width: 1280, height: 800, is_touch: false }
 fn go_to_start(tab: BrowserTab, topic: Str) {
   tab.store(:local, "project.id_uses", none)
   store(tab, start())
-  for target in ["Point", "Party", part_row("Tool"), topic] { tab.click(target) }
+  click_all(tab, ["Point", "Party", part_row("Tool"), topic])
 }
 
 test "no control changes anything once what it acts on has gone, or has been replaced" {

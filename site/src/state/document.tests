@@ -2,8 +2,8 @@ import test_tabs { BrowserTab, becomes_true, css, open_tab }
 import ../fixtures { arm, body, drawn, grays }
 import ../geometry { Point }
 import ../page_helpers {
-  at_rest, on_stage, open_small, open_with, open_with_text, part_row, saved, small_project,
-  store_unheard, stroke,
+  at_rest, click_all, messages, on_stage, open_small, open_with, open_with_text, part_row, saved,
+  small_project, store_unheard, stroke,
 }
 import ../parts { Anchor }
 
@@ -42,11 +42,11 @@ test "a change that's refused says just that, and leaves the page as it was" {
   set_time_limit(120s)
   attempt = each(Attempt.all)
   tab = open_at_every_limit()
-  for target in [part_row("Arm"), attempt.topic] { tab.click(target) }
+  click_all(tab, [part_row("Arm"), attempt.topic])
   before = tab.screen()
 
   attempt.make(tab)
-  expect tab.texts(css(".toast")) == ["That change is out of range, so it wasn't made. ×"]
+  expect messages(tab) == ["That change is out of range, so it wasn't made."]
   tab.click(css(".toast button"))
   expect becomes_true(2s, () => tab.screen() == before)
 }
@@ -63,7 +63,7 @@ test "a tab that has slept downloads the newest project" {
   var newer = small_project()
   _ = newer.rig.add(drawn("Cape", "Eva", "31"), none)
   sleep_through(tab, newer)
-  for target in ["Project: Test", "Download the project"] { tab.click(target) }
+  click_all(tab, ["Project: Test", "Download the project"])
   expect project_file.read(tab.downloads()[0].text()) == newer
 }
 

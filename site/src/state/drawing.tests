@@ -3,7 +3,8 @@
 import test_tabs { BrowserTab, css, open_tab, role }
 import ../fixtures { arm }
 import ../page_helpers {
-  characters, hold, open_file, open_small, part_row, paste_over_grid, small_project, stroke,
+  characters, click_all, hold, open_file, open_small, part_row, paste_over_grid, small_project,
+  stroke,
 }
 import ../project_file
 
@@ -18,10 +19,6 @@ const on_arm = Shown {
 }
 
 const on_hat = Shown { text: "1".repeat(33), message: "A grid can be at most 32 cells each way." }
-
-fn click_all(tab: BrowserTab, targets: [Str]) {
-  for target in targets { tab.click(target) }
-}
 
 fn shown_now(tab: BrowserTab) -> Shown {
   Shown { text: tab.value(characters), message: tab.texts(role(:alert)).join("") }

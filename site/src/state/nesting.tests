@@ -1,19 +1,16 @@
 import test_tabs { BrowserTab, css, open_tab, wait }
 import ../fixtures { arm, blues, body, hat, reds, tool }
 import ../model
-import ../page_helpers { open_small, open_with, part_row, saved, small_project, stroke }
+import ../page_helpers {
+  click_all, messages, open_small, open_with, part_row, saved, small_project, stroke,
+}
 import ../project { Project }
 
 with test_tabs
 
 fn pick_joint(tab: BrowserTab, part: Str, joint: Str) {
-  for target in [part_row(part), "Attach"] { tab.click(target) }
+  click_all(tab, [part_row(part), "Attach"])
   tab.type("Hangs from", joint)
-}
-
-// The toasts' words, without their buttons.
-fn messages(tab: BrowserTab) -> List<Text> {
-  tab.texts(css(".toast")).map(text => text.replace(" ×", "").replace(" Got it", ""))
 }
 
 const kept = "It kept its place in every pose."
@@ -22,25 +19,24 @@ test "a move names the costumes that the part drops out of, or comes into" {
   tab = open_tab("/")
   pick_joint(tab, "Hair", "Leather hat › brim")
   expect messages(tab) == [
-    "Hair now hangs from Leather hat › brim. {kept} It's now left off in Frevo, Capoeira and Carnaval.",
+    "Hair now hangs from Leather hat › brim. {kept} It's now left off in Frevo, Capoeira and Carnaval. Got it",
   ]
 
   tab.click("Undo")
   pick_joint(tab, "Stars", "Head › crown")
   wait(1s)
-  expect messages(tab)
-    == ["Stars now hangs from Head › crown. {kept} It's now worn in Frevo, Capoeira and Carnaval."]
+  expect messages(tab) == [
+    "Stars now hangs from Head › crown. {kept} It's now worn in Frevo, Capoeira and Carnaval. Got it",
+  ]
 }
 
 test "a move that isn't held names its costumes too, and doesn't say that it kept its place" {
   tab = open_tab("/")
-  for target in [part_row("Left sleeve"), "Attach", "Hold its position when this changes"] {
-    tab.click(target)
-  }
+  click_all(tab, [part_row("Left sleeve"), "Attach", "Hold its position when this changes"])
 
   tab.type("Hangs from", "Leather hat › brim")
   expect messages(tab) == [
-    "Left sleeve now hangs from Leather hat › brim. It's now left off in Frevo, Capoeira and Carnaval. It takes a different ramp in Cangaço.",
+    "Left sleeve now hangs from Leather hat › brim. It's now left off in Frevo, Capoeira and Carnaval. It takes a different ramp in Cangaço. Got it",
   ]
 }
 
@@ -48,7 +44,7 @@ test "a move names the costumes in which it changes the part's ramp, and with no
   tab = open_tab("/")
   pick_joint(tab, "Left sleeve", "Belt › left hip")
   expect messages(tab) == [
-    "Left sleeve now hangs from Belt › left hip. {kept} It takes a different ramp in Cangaço, Frevo, Capoeira and Carnaval.",
+    "Left sleeve now hangs from Belt › left hip. {kept} It takes a different ramp in Cangaço, Frevo, Capoeira and Carnaval. Got it",
   ]
 
   pick_joint(tab, "Left sandal", "Belt › left hip")
@@ -85,7 +81,7 @@ test "every move, made in every way, names just the costumes that it changes" {
   tab.set_frame_rate(10)
   for id in [arm, tool, hat] {
     name = before.rig.name_of(id)
-    for target in [part_row(name), "Attach"] { tab.click(target) }
+    click_all(tab, [part_row(name), "Attach"])
     if way == :not_held { tab.click("Hold its position when this changes") }
     for parent in [some(body), arm, tool, hat, none] {
       if parent is some(new) and model.path_to(before.rig, new).has(id) { continue }
@@ -119,9 +115,10 @@ test "a move's message stays until it's dismissed, or the project changes in any
   tab = open_small()
   tab.set_frame_rate(2)
   tab.drag(part_row("Tool"), part_row("Hat"))
-  for target in ["Party", "All variants", "Workbench", part_row("Arm")] { tab.click(target) }
+  click_all(tab, ["Party", "All variants", "Workbench", part_row("Arm")])
   wait(2m)
-  expect messages(tab) == ["Tool now hangs from Hat › tip. {kept} It's now left off in Party."]
+  expect messages(tab)
+    == ["Tool now hangs from Hat › tip. {kept} It's now left off in Party. Got it"]
 
   each(
     tab.click("Dismiss"),

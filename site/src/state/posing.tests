@@ -1,10 +1,10 @@
 // Flips in place from the page. in_place.tests has the ticket's cases for the rule itself.
-import test_tabs { BrowserTab, css, open_blank_tab, open_tab, wait }
+import test_tabs { css, open_blank_tab, open_tab, wait }
 import ../fixtures { arm, body, drawn, dressed, tool }
 import ../geometry { Point }
 import ../page_helpers {
-  characters, hold, on_stage, open_small, open_with, part_row, saved_text, small_project, store,
-  store_unheard,
+  characters, click_all, hold, messages, on_stage, open_small, open_with, part_row, saved_text,
+  small_project, store, store_unheard,
 }
 import ../project { Project }
 import ../project_file
@@ -16,15 +16,11 @@ with test_tabs
 const across = "Flip left to right in place"
 const down = "Flip top to bottom in place"
 
-fn messages(tab: BrowserTab) -> List<Text> {
-  tab.texts(css(".toast")).map(text => text.replace(" ×", ""))
-}
-
 // What's saved after these clicks on the sample, and then these keys on the stage. This is done in
 // a second browser, where each call goes on from the last.
 fn by_hand(clicks: [Text], keys: [Text]) -> Text? {
   tab = open_tab("/", browser: "by hand")
-  for target in clicks { tab.click(target) }
+  click_all(tab, clicks)
   tab.focus(css("#stage"))
   for key in keys { tab.press(key) }
   text = saved_text(tab)
@@ -34,7 +30,7 @@ fn by_hand(clicks: [Text], keys: [Text]) -> Text? {
 
 test "case 1: the hat's button is a flip and 7 nudges, and one Undo takes it back" {
   tab = open_tab("/")
-  for target in [part_row("Leather hat"), down] { tab.click(target) }
+  click_all(tab, [part_row("Leather hat"), down])
   expect saved_text(tab) == by_hand([part_row("Leather hat")], ["v"] + List.filled(7, "up"))
   credits = tab.texts(css("#credits li"))
   expect credits.has("Dandara Luz Hair 36 px") and credits.has("Cecília Sato Flower 2 px")
@@ -46,14 +42,14 @@ test "case 1: the hat's button is a flip and 7 nudges, and one Undo takes it bac
 test "case 2: Shift+V goes by the costume that's showing" {
   (costume, nudges) = each(("Frevo", 16), ("Cangaço", 21))
   tab = open_tab("/")
-  for target in [costume, part_row("Head")] { tab.click(target) }
+  click_all(tab, [costume, part_row("Head")])
   tab.press_in(css("#stage"), "shift+v")
   expect saved_text(tab) == by_hand([part_row("Head")], ["v"] + List.filled(nudges, "up"))
 }
 
 test "case 3: Shift+H goes by the pose that's showing" {
   tab = open_tab("/")
-  for target in ["Dance", part_row("Left leg")] { tab.click(target) }
+  click_all(tab, ["Dance", part_row("Left leg")])
   tab.press_in(css("#stage"), "shift+h")
   expect saved_text(tab)
     == by_hand(["Dance", part_row("Left leg")], ["h"] + List.filled(8, "right"))
@@ -62,7 +58,7 @@ test "case 3: Shift+H goes by the pose that's showing" {
 test "case 4: a flip in every pose is one step for Undo" {
   set_time_limit(120s)
   tab = open_tab("/")
-  for target in [part_row("Left arm"), "In every pose", across] { tab.click(target) }
+  click_all(tab, [part_row("Left arm"), "In every pose", across])
   for pose in ["Rest", "Wave", "Cartwheel"] {
     _ = by_hand([pose, part_row("Left arm")], ["h"] + List.filled(4, "left"))
   }
@@ -85,7 +81,7 @@ test "case 5: a grid's margins don't count, and its text stays" {
 test "case 6: a part that's left off gets a reason and no step, but can still be flipped" {
   tab = open_with(sample.project())
   before = saved_text(tab)
-  for target in [part_row("Crown"), each(across, down)] { tab.click(target) }
+  click_all(tab, [part_row("Crown"), each(across, down)])
   expect messages(tab) == ["Crown is left off in Cangaço, so there's nothing to flip in place."]
   expect saved_text(tab) == before and tab.is_disabled("Undo")
   tab.click("Flip top to bottom")
@@ -97,7 +93,7 @@ test "an empty branch gets its own reason, and what was undone can still be redo
   project.rig.change_art(arm, art => art.grid = drawn("", "", "..").grid)
   project.set_worn(tool, 0, false)
   tab = open_with(project)
-  for target in [part_row("Arm"), "Turn a quarter", "Undo", across] { tab.click(target) }
+  click_all(tab, [part_row("Arm"), "Turn a quarter", "Undo", across])
   expect messages(tab)
     == ["Arm and its branch have no pixels in Plain, so there's nothing to flip in place."]
   expect tab.is_disabled("Undo") and not tab.is_disabled("Redo")
@@ -105,14 +101,14 @@ test "an empty branch gets its own reason, and what was undone can still be redo
 
 test "a hidden part is left as it is, and the page names those poses" {
   tab = open_tab("/")
-  for target in [part_row("Flower"), across] { tab.click(target) }
+  click_all(tab, [part_row("Flower"), across])
   expect messages(tab) == ["Flower is completely hidden in Rest, so it wasn't flipped there."]
   expect tab.is_disabled("Undo")
 
   for _ in 0..9 { tab.press_in(css("#stage"), "down") }
   wait(10s)
   before = saved_text(tab)
-  for target in ["In every pose", across] { tab.click(target) }
+  click_all(tab, ["In every pose", across])
   expect messages(tab)
     == ["Flower is completely hidden in Wave, Dance and Cartwheel, so it wasn't flipped there."]
   expect saved_text(tab) != before

@@ -1,6 +1,6 @@
 // Damages the browser's save, and holds the page to offering back just what was damaged.
 import test_tabs { BrowserTab, css, open_blank_tab, open_tab, role, wait }
-import ../page_helpers { open_small, open_with_text, small_project, store_text }
+import ../page_helpers { click_all, open_small, open_with_text, small_project, store_text }
 import ../project_file
 
 with test_tabs
@@ -12,7 +12,7 @@ fn offered(tab: BrowserTab) -> List<List<u8>> {
   items = tab.texts(role(:menuitem)).filter(item => item.contains("unreadable"))
   tab.press("escape")
   items.map(item => {
-    for target in [menu, item] { tab.click(target) }
+    click_all(tab, [menu, item])
     wait(1s)
     newest_download(tab)
   })
@@ -41,9 +41,7 @@ test "any save that can't be read comes back byte for byte, whatever is done nex
     expect offered(tab) == bytes_of([damaged])
   }
 
-  for target in ["Undo", "Project: Brincante", "Start an empty project", "Replace"] {
-    tab.click(target)
-  }
+  click_all(tab, ["Undo", "Project: Brincante", "Start an empty project", "Replace"])
 
   expect offered(tab) == bytes_of([damaged])
   tab.reload()

@@ -2,7 +2,8 @@ import test_tabs { BrowserTab, css }
 import ../fixtures { body }
 import ../geometry { Point }
 import ../page_helpers {
-  at_rest, on_stage, open_small, open_with, part_row, pointing, small_project, stroke, tree_rows,
+  at_rest, click_all, messages, on_stage, open_small, open_with, part_row, pointing, small_project,
+  stroke, tree_rows,
 }
 
 with test_tabs
@@ -95,9 +96,9 @@ test "a move that's out of range isn't announced as made" {
   var distant = small_project()
   distant.rig.move(body, :shift(Point(1_000_000, 0)), :every_pose)
   tab = open_with(distant)
-  for target in [part_row("Tool"), "Attach"] { tab.click(target) }
+  click_all(tab, [part_row("Tool"), "Attach"])
   tab.type("Hangs from", "Nothing (it stands by itself)")
-  expect tab.texts(css(".toast")) == ["That change is out of range, so it wasn't made. ×"]
+  expect messages(tab) == ["That change is out of range, so it wasn't made."]
 }
 
 test "a part that's taken off its parent is no longer said to be behind it" {

@@ -1,8 +1,8 @@
 import test_tabs { BrowserTab, css, open_tab, role }
 import ../geometry { Point }
 import ../page_helpers {
-  at_rest, characters, hold, on_stage, open_small, part_row, paste_over_grid, read_svg, saved,
-  saved_text, small_project, store, stroke,
+  at_rest, characters, click_all, hold, on_stage, open_small, part_row, paste_over_grid, read_svg,
+  saved, saved_text, small_project, store, stroke,
 }
 import ../project_file
 import ../sample/sample
@@ -76,7 +76,7 @@ test "a grid grows and shrinks at its right and its bottom" {
 
 test "the drawing is in the ramp of the costume that's showing, and is never turned" {
   tab = open_small()
-  for target in [part_row("Arm"), "Party", "Point"] { tab.click(target) }
+  click_all(tab, [part_row("Arm"), "Party", "Point"])
   expect read_svg(tab, "#drawing") == "0,0 ab"
   expect read_svg(tab, "[role=treeitem][aria-selected=true]") == "0,0 ab"
 }
@@ -164,12 +164,10 @@ test "a pasted mistake waits with its part until it's mended, and the page asks 
 
   tab.click(part_row("Hair"))
   expect tab.value(characters) == hair and tab.texts(role(:alert)) == []
-  for target in ["Ramps", "All variants", "Workbench", part_row("Flower"), "Draw"] {
-    tab.click(target)
-  }
+  click_all(tab, ["Ramps", "All variants", "Workbench", part_row("Flower"), "Draw"])
 
   expect tab.value(characters) == mistyped_flower and tab.texts(role(:alert)) == [message]
-  for target in ["Project: Brincante", "Download the project"] { tab.click(target) }
+  click_all(tab, ["Project: Brincante", "Download the project"])
   expect project_file.read(tab.downloads()[0].text()) == sample.project()
 
   if each(false, true) {
@@ -198,9 +196,7 @@ test "discarding one part's text adds no step and leaves another's, until a proj
 
   tab.click(part_row("Stars"))
   expect tab.value(characters) == "1x"
-  for target in ["Project: Brincante", "Start from the sample", "Replace", part_row("Stars")] {
-    tab.click(target)
-  }
+  click_all(tab, ["Project: Brincante", "Start from the sample", "Replace", part_row("Stars")])
 
   expect tab.value(characters) == stars and tab.texts(role(:alert)) == []
 }

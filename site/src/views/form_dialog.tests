@@ -1,6 +1,6 @@
 import test_tabs { BrowserTab, css }
 import ../fixtures { arm, body }
-import ../page_helpers { open_small, open_with, saved, small_project, store }
+import ../page_helpers { click_all, open_small, open_with, saved, small_project, store }
 
 with test_tabs
 
@@ -18,7 +18,7 @@ test "every form keeps its typing as the window changes, and the layout follows 
   tab = open_small()
   for steps in ways_to_a_form {
     tab.resize(from, 1000)
-    for target in steps { tab.click(target) }
+    click_all(tab, steps)
     tab.type("Name", "Saci")
     tab.resize(to, 1000)
     expect tab.count(css("dialog")) == 1 and tab.value("Name") == "Saci"
@@ -79,7 +79,7 @@ test "a form of one name changes nothing unless that name was changed in it" {
   for handling in Handling.all.filter(it => it != :changed) {
     for is_heard in [true, false] {
       store(tab, small_project())
-      for target in steps { tab.click(target) }
+      click_all(tab, steps)
       store(tab, newer, is_heard: is_heard)
       handling.make(tab, "Name", "Saci")
       tab.click("Save")

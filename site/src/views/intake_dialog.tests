@@ -2,8 +2,8 @@ import test_tabs { BrowserTab, css, open_blank_tab, open_tab, role, wait }
 import ../fixtures { drawn, hat, tip_of, tool }
 import ../geometry { Point }
 import ../page_helpers {
-  characters, on_stage, open_small, open_with, part_row, paste_over_grid, read_svg, saved,
-  saved_text, small_project, store, store_unheard,
+  characters, click_all, on_stage, open_small, open_with, part_row, paste_over_grid, read_svg,
+  saved, saved_text, selected_name, small_project, store, store_unheard,
 }
 import ../parts { Anchor }
 import ../sample/sample
@@ -48,7 +48,6 @@ fn begin_update(tab: BrowserTab, file: Project, part: Str) {
 fn lists(tab: BrowserTab) -> List<Text> { tab.texts(css(".preview h2, .preview li"))[1..] }
 
 fn credits(tab: BrowserTab) -> List<Text> { tab.texts(css(".credit strong, .credit .number")) }
-fn selected(tab: BrowserTab) -> List<Text> { tab.texts(css(".inspector hgroup h2")) }
 
 test "adding a second hat is one step, which Undo takes back exactly" {
   set_time_limit(120s)
@@ -57,7 +56,7 @@ test "adding a second hat is one step, which Undo takes back exactly" {
   tab.type("Hang it from", "Left arm › grip")
   expect lists(tab) == ["Parts to be added", "Leather hat", "Stars"]
   tab.click("Add")
-  expect tab.count(css("dialog")) == 0 and selected(tab) == ["Leather hat"]
+  expect tab.count(css("dialog")) == 0 and selected_name(tab) == "Leather hat"
   expect (saved(tab).rig.parts.size, saved(tab).ramps.size) == (26, 10)
   expect credits(tab).join(" ")
     == "Zé Raimundo 334 px João Pena 108 px Iara Nunes 92 px Tainá Moura 58 px Dandara Luz 26 px"
@@ -111,7 +110,7 @@ test "a ramp that differs is named, and so is a part that no costume would wear"
 
 test "the preview is my current variant, as the stage then shows it" {
   tab = open_small()
-  for variant in ["Point", "Party"] { tab.click(variant) }
+  click_all(tab, ["Point", "Party"])
   begin(tab, small_project(), "Arm")
   tab.type("Hang it from", "Nothing (it stands by itself)")
   expect tab.texts(css(".preview h2"))[0] == "Party, Point, as it would be"
@@ -127,7 +126,7 @@ test "cancelling changes nothing, and gives Undo no step" {
   begin(tab, sample.project(), "Leather hat")
   tab.type("Hang it from", "Left arm › grip")
   if each(true, false) { tab.click("Cancel") } else { tab.press("escape") }
-  expect tab.count(css("dialog")) == 0 and tab.is_disabled("Undo") and selected(tab) == ["Torso"]
+  expect tab.count(css("dialog")) == 0 and tab.is_disabled("Undo") and selected_name(tab) == "Torso"
   expect saved(tab) == sample.project()
 }
 
@@ -167,7 +166,7 @@ test "a branch that would be too deep is refused whole, and one that just fits i
   choose_part(tab, "Stars")
   tab.click("Add")
   now = saved(tab)
-  expect now.rig.parts[part_named(now, "Stars")].depth == 500 and selected(tab) == ["Stars"]
+  expect now.rig.parts[part_named(now, "Stars")].depth == 500 and selected_name(tab) == "Stars"
   expect ramp_names(now) == ramp_names(mine) + ["Ouro"]
 }
 
@@ -184,7 +183,7 @@ test "an update lists what it would redraw, spares what's unticked, and then has
   ]
   tab.click("Redraw Face, on Head")
   tab.click("Update")
-  expect selected(tab) == ["Head"] and art_of(saved(tab), "Face") == art_of(mine, "Face")
+  expect selected_name(tab) == "Head" and art_of(saved(tab), "Face") == art_of(mine, "Face")
   tab.click("Frevo")
   expect tab.texts(css(".credit")).has("Bia Lima Flower 8 px")
 
@@ -244,7 +243,7 @@ test "a part with no namesake of mine waits for me to pick the one to update" {
   expect tab.is_visible("Choose the part of yours to update.") and tab.is_disabled("Update")
   tab.type("My part to update", "Hat, on Body")
   tab.click("Update")
-  expect selected(tab) == ["Hat"] and on_stage(tab) == "-1,0 313.../333124/.....5"
+  expect selected_name(tab) == "Hat" and on_stage(tab) == "-1,0 313.../333124/.....5"
 }
 
 test "an update that would carry a point out of range is refused, until that part is unticked" {
@@ -287,7 +286,7 @@ test "an update can be made with the keys alone" {
   for key in ["tab", "down", "enter", "tab", "right", "tab", "tab"] { tab.press(key) }
   expect tab.is_focused("What would change")
   for key in ["tab", "space", "tab", "tab", "tab", "enter"] { tab.press(key) }
-  expect on_stage(tab) == with_new_tool and selected(tab) == ["Arm"]
+  expect on_stage(tab) == with_new_tool and selected_name(tab) == "Arm"
   expect tab.is_focused("Project: Test")
 }
 
@@ -329,7 +328,7 @@ test "the preview follows another tab, whose work is kept, and so are my ticks" 
   (tab, other) = (open_small(), open_tab("/"))
   begin_update(tab, redrawn_small(), "Arm")
   tab.click("Redraw Arm, on Body")
-  for target in [part_row("Hat"), "Delete this branch"] { other.click(target) }
+  click_all(other, [part_row("Hat"), "Delete this branch"])
   expect read_svg(tab, "#preview") == "-1,0 333.../333121"
   tab.click("Update")
   expect on_stage(other) == "-1,0 333.../333121"
@@ -340,12 +339,12 @@ test "another tab can delete what's listed, and the pose that's shown" {
   (tab, other) = (open_small(), open_tab("/"))
   tab.click("Point")
   begin_update(tab, redrawn_small(), "Arm")
-  for target in [part_row("Tool"), "Delete this branch"] { other.click(target) }
+  click_all(other, [part_row("Tool"), "Delete this branch"])
   expect tab.texts(css("#redrawings strong, #arrivals li")) == ["Arm", "Tool"]
   expect tab.texts(css("#arrivals li")) == ["Tool"]
-  for target in ["Point", "Add, rename or delete a pose", "Delete Point"] { other.click(target) }
+  click_all(other, ["Point", "Add, rename or delete a pose", "Delete Point"])
   expect read_svg(tab, "#preview") == "-1,0 353.../333551"
-  for target in ["Project: Test", "Start an empty project", "Replace"] { other.click(target) }
+  click_all(other, ["Project: Test", "Start an empty project", "Replace"])
   expect tab.is_visible("Choose the part of yours to update.") and tab.is_disabled("Update")
 }
 
@@ -370,7 +369,7 @@ test "what I chose doesn't pass to the parts of a project that another tab opens
   tab.type("Hang it from", "Arm › tip")
   tab.click("Update one of my parts from it")
   tab.type("My part to update", "Hat, on Body")
-  for target in ["Project: Test", "Start from the sample", "Replace"] { other.click(target) }
+  click_all(other, ["Project: Test", "Start from the sample", "Replace"])
   expect tab.is_visible("Choose the part of yours to update.") and tab.is_disabled("Update")
   tab.click("Add it")
   expect tab.value("Hang it from") == "none"

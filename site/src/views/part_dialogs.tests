@@ -1,5 +1,7 @@
 import test_tabs { BrowserTab, css, open_tab, role }
-import ../page_helpers { at_rest, on_stage, open_small, open_with, part_row, saved, tree_rows }
+import ../page_helpers {
+  at_rest, click_all, messages, on_stage, open_small, open_with, part_row, saved, tree_rows,
+}
 import ../project { Project }
 import ../sample/sample
 import ../sample_helpers { change_named }
@@ -139,8 +141,7 @@ test "another spelling of a part's own artist reaches all their parts, in one st
   tab.type("Name", "Tronco")
   tab.type("Artist", "IARA NUNES")
   each(tab.click("Save"), tab.press("enter"))
-  expect tab.texts(css(".toast"))
-    == ["The artist is now spelled IARA NUNES on 5 other parts too. ×"]
+  expect messages(tab) == ["The artist is now spelled IARA NUNES on 5 other parts too."]
   expect artists_of(tab, ["Tronco"] + others).all(it => it == "by IARA NUNES")
   hers = "IARA NUNES Belt, Left leg, Left sleeve, Right leg, Right sleeve, Tronco 123 px"
   expect tab.texts(css("#credits li")) == credits[..1] + [hers] + credits[2..]
@@ -153,7 +154,7 @@ test "another spelling of a part's own artist reaches all their parts, in one st
 
 test "a part that's given to another artist takes their spelling, and no other part changes" {
   tab = open_tab("/")
-  for target in [part_row("Belt"), "Change name or artist"] { tab.click(target) }
+  click_all(tab, [part_row("Belt"), "Change name or artist"])
   tab.type("Artist", "joão pena")
   tab.press("enter")
   expect tab.texts(css("hgroup")) == ["Belt by João Pena"] and tab.count(css(".toast")) == 0

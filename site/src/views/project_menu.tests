@@ -3,7 +3,7 @@ import test_tabs { BrowserTab, css, open_tab, role }
 import ../fixtures { arm, body, drawn, tip_of, tool }
 import ../geometry { Point }
 import ../page_helpers {
-  at_rest, on_stage, open_file, open_small, open_with, open_with_text, small_project,
+  at_rest, click_all, on_stage, open_file, open_small, open_with, open_with_text, small_project,
 }
 import ../project_file
 import ../sample/sample
@@ -131,7 +131,7 @@ test "every screen works on the deepest tree that the page accepts" {
   chains = [125, 250, 500, 1000, 2000, 4000].map(depth => with_chain(depth - 2))
   deepest = chains.last_where(it => project_file.is_acceptable(it)) else panic("125 deep is fair")
   tab = open_with(deepest)
-  for target in ["Flip left to right", "Attach", "Dress", "All variants"] { tab.click(target) }
+  click_all(tab, ["Flip left to right", "Attach", "Dress", "All variants"])
   expect tab.texts(css(".artists"))[0] == "Ana, Bia, Caio, Davi, Eva"
 }
 

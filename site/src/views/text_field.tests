@@ -1,6 +1,6 @@
 // Going from a field straight to a picture, on the sample. Enter is never pressed.
 import test_tabs { BrowserTab, css, open_tab }
-import ../page_helpers { hold, part_row, stroke }
+import ../page_helpers { hold, part_row, selected_name, stroke }
 
 with test_tabs
 
@@ -16,7 +16,6 @@ fn typed_in(topic: Str, field: Str, text: Str) -> BrowserTab {
   tab
 }
 
-fn selected(tab: BrowserTab) -> Text { tab.texts(css(".inspector hgroup h2"))[0] }
 fn stance(tab: BrowserTab) -> Text { tab.texts(css("#stance"))[0] }
 
 // Where the selected part's pivot is on the stage.
@@ -44,7 +43,7 @@ test "a new point is named and then placed, in two steps" {
 test "a point's name is kept by a click on another part" {
   tab = typed_in("Attach", "Name of neck", "pescoço")
   stroke(tab, "#stage", [left_eye])
-  expect selected(tab) == "Face" and pivot(tab) == "0.5, -13.5"
+  expect selected_name(tab) == "Face" and pivot(tab) == "0.5, -13.5"
   tab.reload()
   tab.click("Attach")
   expect tab.value(css(".points li:first-child input:nth-child(2)")) == "pescoço"
@@ -54,7 +53,7 @@ test "a point's name is kept by a click on another part" {
 test "a click takes the part that was showing, though a typed column moves it away" {
   tab = typed_in("Attach", "Column of neck", "12")
   stroke(tab, "#stage", [left_eye])
-  expect selected(tab) == "Face" and stance(tab) == "In Rest: no offset."
+  expect selected_name(tab) == "Face" and stance(tab) == "In Rest: no offset."
   expect pivot(tab) == "6.5, -13.5"
   tab.click(part_row("Torso"))
   expect cell_of(tab, "neck") == "12, 0"
@@ -63,7 +62,7 @@ test "a click takes the part that was showing, though a typed column moves it aw
 test "a ramp's name is kept by a click on another part" {
   tab = typed_in("Ramps", "Name of Mata", "Floresta")
   stroke(tab, "#stage", [left_eye])
-  expect selected(tab) == "Face"
+  expect selected_name(tab) == "Face"
   expect tab.value(css(".panel li:first-child > input")) == "Floresta"
 }
 

@@ -2,7 +2,9 @@
 import test_tabs { BrowserTab, css, role, wait }
 import ../fixtures { drawn, tip_of }
 import ../geometry { Point }
-import ../page_helpers { characters, part_row, paste_over_grid, saved, selected_name, store_text }
+import ../page_helpers {
+  characters, click_all, part_row, paste_over_grid, saved, selected_name, store_text,
+}
 import ../picture { compose }
 import ../project { Project, Variant }
 import ../sample/sample
@@ -126,7 +128,7 @@ test "the stage is in view on coming back to the workbench, and on turning a tab
   tab.click(part_row("Stars"))
   tab.resize(820, 1180)
   expect scrolled(tab) == 0.0
-  for screen in ["All variants", "Workbench"] { tab.click(screen) }
+  click_all(tab, ["All variants", "Workbench"])
   expect scrolled(tab) == 0.0 and is_in_tree(tab, part_row("Stars"))
 }
 
@@ -154,7 +156,7 @@ test "a straight stroke stays straight, though its artist joins the credits" {
 
 fn drag_point_down(device: Device, part: Str, point: Str, from: Point) {
   tab = device.open()
-  for target in [part_row(part), "Attach"] { tab.click(target) }
+  click_all(tab, [part_row(part), "Attach"])
   scroll_until(tab, device, css("#points"))
   drag_steadily(tab, device, "#points", from, Point(from.x, 7))
   art = art_of(saved(tab), part)
