@@ -94,12 +94,12 @@ pub fn sample_with_plume() -> Project {
   file
 }
 
-// Hangs a chain from the project's first part. Its last link, End, has this many parts above it.
-pub fn with_end_at(take project: Project, depth: Int) -> Project {
-  var last = 1
-  for link in 1..=depth {
+// Hangs a chain from a joint. Its last link, End, has this many parts above it.
+pub fn with_end_at(take project: Project, depth: Int, from: Joint = Joint { parent: 1 }) -> Project {
+  var joint = from
+  for link in project.rig.parts[from.parent].depth + 1..=depth {
     art = drawn(if link == depth { "End" } else { "Link" }, "Eva", "1")
-    last = project.rig.add(art, Joint { parent: last })
+    joint = Joint { parent: project.rig.add(art, joint) }
   }
 
   project

@@ -1,5 +1,5 @@
 // Types in any field, leaves it in any way, and compares each step of Undo with a plain model.
-import test_tabs { BrowserTab, css, open_tab }
+import test_tabs { BrowserTab, css }
 import ./fixtures { arm, body, hat, reds }
 import ./geometry { Point }
 import ./page_helpers {
@@ -11,7 +11,7 @@ import ./picture { compose }
 import ./project { Project, Variant }
 import ./project_file
 import ./ramp { Ramp }
-import ./window_helpers { on_screen }
+import ./window_helpers { Device, finger, mouse, on_screen }
 
 with test_tabs
 
@@ -63,13 +63,13 @@ fn expect_steps(tab: BrowserTab, newest_first: [Project]) {
 
 // Both pictures have these pixels. On the stage, Hat is at 0, 0, Body at 1, 0 and Arm at 3, 1. In
 // the small picture, 0, 0 is free, the pivot is at 1, 0 and the tip at 3, 1.
-table Gesture  | start: Point | end: Point  | is_touch: Bool | is_called_off: Bool {
-  click        | Point(0, 0)  | Point(0, 0) | false          | false
-  far_click    | Point(3, 1)  | Point(3, 1) | false          | false
-  drag         | Point(1, 0)  | Point(2, 1) | false          | false
-  escaped_drag | Point(0, 0)  | Point(2, 0) | false          | true
-  tap          | Point(1, 0)  | Point(1, 0) | true           | false
-  swipe        | Point(3, 1)  | Point(2, 0) | true           | false
+table Gesture  | start: Point | end: Point  | device: Device | is_called_off: Bool {
+  click        | Point(0, 0)  | Point(0, 0) | mouse          | false
+  far_click    | Point(3, 1)  | Point(3, 1) | mouse          | false
+  drag         | Point(1, 0)  | Point(2, 1) | mouse          | false
+  escaped_drag | Point(0, 0)  | Point(2, 0) | mouse          | true
+  tap          | Point(1, 0)  | Point(1, 0) | finger         | false
+  swipe        | Point(3, 1)  | Point(2, 0) | finger         | false
 }
 
 // A hand goes by the screen, and not by how the picture is framed once it has pressed. It also
@@ -77,17 +77,10 @@ table Gesture  | start: Point | end: Point  | is_touch: Bool | is_called_off: Bo
 fn Gesture.make(self, tab: BrowserTab, picture: Str) {
   (x, y) = on_screen(tab, picture, @start)
   (end_x, end_y) = on_screen(tab, picture, @end)
-  if @is_touch {
-    tab.finger_down(css("html"), x, y)
-    tab.finger_move(css("html"), end_x + 1.0, end_y)
-  } else {
-    tab.point_at(css("html"), x, y)
-    tab.pointer_down()
-    tab.point_at(css("html"), end_x + 1.0, end_y)
-  }
-
+  @device.press(tab, (x, y))
+  @device.move(tab, (end_x + 1.0, end_y))
   if @is_called_off { tab.press("escape") }
-  if @is_touch { tab.finger_up() } else { tab.pointer_up() }
+  @device.lift(tab)
 }
 
 test "the stage keeps the typing, and takes the part that was showing" {
@@ -153,16 +146,15 @@ test "a costume's picture is picked, though the typing hides the pixel that was 
 }
 
 test "a click places a point where it was aimed, though the typing lengthens the checks" {
-  tab = open_tab("/")
-  tab.resize(440, 3200)
+  device = Device { width: 440, height: 3200, is_touch: false }
+  tab = device.open()
   tab.click("Attach")
   tab.type("Row of waist", "20")
   (x, y) = on_screen(tab, "#points", Point(3, 5))
-  tab.point_at(css("html"), x, y)
-  tab.pointer_down()
+  device.press(tab, (x, y))
   expect on_screen(tab, "#points", Point(3, 5)) == (x, y)
-  tab.point_at(css("html"), x + 1.0, y)
-  tab.pointer_up()
+  device.move(tab, (x + 1.0, y))
+  device.lift(tab)
   expect ["Column of neck", "Row of neck", "Row of waist"].map(it => tab.value(it))
     == ["3", "5", "20"]
 }

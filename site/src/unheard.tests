@@ -13,7 +13,7 @@ import ./project_file
 import ./ramp { Ramp }
 import ./sample/sample
 import ./sample_helpers { grid_of, part_named, ramp_named }
-import ./window_helpers { Device, on_screen }
+import ./window_helpers { Device, mouse, on_screen }
 
 with test_tabs
 
@@ -161,8 +161,6 @@ fn Control.use_in(self, tab: BrowserTab) {
     :add_ramp => tab.click("Add a ramp from this color")
   }
 }
-
-const mouse = Device { width: 1280, height: 800, is_touch: false }
 
 fn go_to_start(tab: BrowserTab, topic: Str) {
   tab.store(:local, "project.id_uses", none)

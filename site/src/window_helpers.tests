@@ -1,8 +1,9 @@
 // Works the page as a hand does, which goes by the screen whatever the page does under it.
 import test_tabs { BrowserTab, css, open_blank_tab }
 import ./geometry { Point }
-import ./page_helpers { store }
+import ./page_helpers { open_with_text, store_text }
 import ./project { Project }
+import ./project_file
 
 pub data Device { width: Int, height: Int, is_touch: Bool }
 
@@ -17,12 +18,20 @@ pub fn devices(sizes: [(Int, Int)]) -> List<Device> {
 
 pub const usual_devices = devices([(390, 844), (820, 1180), (960, 1000), (1024, 768), (1400, 900)])
 
+// For a tab that's already open, whose size then doesn't matter.
+pub const mouse = Device { width: 1280, height: 800, is_touch: false }
+pub const finger = Device { ..mouse, is_touch: true }
+
 // With nothing saved, this is a first visit.
 pub fn Device.open(self, saved: Project? = none) -> BrowserTab {
+  @open_with_text(saved.map(project => project_file.write(project)))
+}
+
+pub fn Device.open_with_text(self, saved: Text?) -> BrowserTab {
   tab = open_blank_tab()
   if @is_touch { tab.add_touch_screen() }
   tab.resize(@width, @height)
-  if saved is some(project) { store(tab, project) }
+  if saved is some(text) { store_text(tab, text) }
   tab.visit("/")
   tab
 }

@@ -1,15 +1,16 @@
 // Flips in place from the page. in_place.tests has the ticket's cases for the rule itself.
-import test_tabs { css, open_blank_tab, open_tab, wait }
+import test_tabs { css, open_tab, wait }
 import ../fixtures { arm, body, drawn, dressed, tool }
 import ../geometry { Point }
 import ../page_helpers {
   characters, click_all, hold, messages, on_stage, open_small, open_with, part_row, saved_text,
-  small_project, store, store_unheard,
+  small_project, store_unheard,
 }
 import ../project { Project }
 import ../project_file
 import ../rig { Rig }
 import ../sample/sample
+import ../window_helpers { Device }
 
 with test_tabs
 
@@ -165,11 +166,7 @@ test "the help and the tooltips give the keys" {
 
 test "both can be tapped on a phone" {
   width = each(320, 390)
-  tab = open_blank_tab()
-  tab.add_touch_screen()
-  tab.resize(width, 700)
-  store(tab, small_project())
-  tab.visit("/")
+  tab = Device { width, height: 700, is_touch: true }.open(small_project())
   for target in [across, down] {
     tab.tap(target)
     box = tab.bounding_box(target)

@@ -1,7 +1,8 @@
 // Damages the browser's save, and holds the page to offering back just what was damaged.
-import test_tabs { BrowserTab, css, open_blank_tab, open_tab, role, wait }
+import test_tabs { BrowserTab, css, open_tab, role, wait }
 import ../page_helpers { click_all, open_small, open_with_text, small_project, store_text }
 import ../project_file
+import ../window_helpers { Device }
 
 with test_tabs
 
@@ -87,10 +88,7 @@ test "the offer follows what other tabs do to the browser's storage" {
 test "the warning is in view as the page opens, on a screen of any size" {
   set_time_limit(120s)
   (width, height) = each((360, 740), (740, 360), (820, 1180), (1280, 800))
-  tab = open_blank_tab()
-  tab.resize(width, height)
-  store_text(tab, "damaged")
-  tab.visit("/")
+  tab = Device { width, height, is_touch: false }.open_with_text("damaged")
   warning = tab.bounding_box(role(:alert))
   expect 0.0 <= warning.y and warning.y + warning.height <= F64(height)
   expect not tab.overflows_horizontally(css("html"))

@@ -1,9 +1,9 @@
-import test_tabs { BrowserTab, css, open_blank_tab, open_tab, role, wait }
+import test_tabs { BrowserTab, css, open_tab, role, wait }
 import ../fixtures { drawn, hat, tip_of, tool }
 import ../geometry { Point }
 import ../page_helpers {
   characters, click_all, on_stage, open_small, open_with, part_row, paste_over_grid, read_svg,
-  saved, saved_text, selected_name, small_project, store, store_unheard,
+  saved, saved_text, selected_name, small_project, store_unheard,
 }
 import ../parts { Anchor }
 import ../sample/sample
@@ -11,6 +11,7 @@ import ../sample_helpers {
   art_of, change_named, grid_of, part_named, ramp_names, renamed_sample, sample_with_new_flower,
   sample_with_own_work, sample_with_plume, with_end_at,
 }
+import ../window_helpers { Device }
 
 with test_tabs
 
@@ -301,11 +302,7 @@ test "it fits a phone either way up, even with the longest names, and works by t
   file.rig.add_pose(long, 0)
   file.title = long
 
-  tab = open_blank_tab()
-  tab.add_touch_screen()
-  tab.resize(width, height)
-  store(tab, mine)
-  tab.visit("/")
+  tab = Device { width, height, is_touch: true }.open(mine)
   for target in ["Project: Test", "Take parts from a file…"] { tab.tap(target) }
   choose_file(tab, project_file.write(file))
   for target in ["Add it", "Update one of my parts from it", "Redraw Arm, on Body"] {

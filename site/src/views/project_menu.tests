@@ -1,12 +1,13 @@
 import json
 import test_tabs { BrowserTab, css, open_tab, role }
-import ../fixtures { arm, body, drawn, tip_of, tool }
+import ../fixtures { arm, body, tip_of, tool }
 import ../geometry { Point }
 import ../page_helpers {
   at_rest, click_all, on_stage, open_file, open_small, open_with, open_with_text, small_project,
 }
 import ../project_file
 import ../sample/sample
+import ../sample_helpers { with_end_at }
 
 with test_tabs
 
@@ -106,19 +107,11 @@ test "a file that differs only in which ramp comes first is opened" {
   expect on_stage(tab) == at_rest
 }
 
-// Each link hangs from the one before.
-fn with_chain(links: Int) -> Project {
-  var project = small_project(), last = tool
-  link = drawn("Link", "Eva", "1")
-  for _ in 0..links { last = project.rig.add(link, tip_of(last)) }
-
-  project
-}
-
 test "a file that's nested too deeply to draw doesn't replace the project" {
   set_time_limit(120s)
   tab = open_small()
-  open_file(tab, "chain.json", project_file.write(with_chain(4000)))
+  chain = with_end_at(small_project(), 4002, from: tip_of(tool))
+  open_file(tab, "chain.json", project_file.write(chain))
   if tab.count("Replace") > 0 { tab.click("Replace") }
   tab.reload()
   expect on_stage(tab) == at_rest
@@ -126,9 +119,8 @@ test "a file that's nested too deeply to draw doesn't replace the project" {
 
 test "every screen works on the deepest tree that the page accepts" {
   set_time_limit(120s)
-
-  // The tool is two parts down already.
-  chains = [125, 250, 500, 1000, 2000, 4000].map(depth => with_chain(depth - 2))
+  depths = [125, 250, 500, 1000, 2000, 4000]
+  chains = depths.map(depth => with_end_at(small_project(), depth, from: tip_of(tool)))
   deepest = chains.last_where(it => project_file.is_acceptable(it)) else panic("125 deep is fair")
   tab = open_with(deepest)
   click_all(tab, ["Flip left to right", "Attach", "Dress", "All variants"])
