@@ -28,7 +28,7 @@ fn by_hand(name: Str, motion: Motion, nudges: [(Size, Point)]) -> Project {
   project
 }
 
-test "case 1: the hat turns over where it is, and uncovers the flower" {
+test "the hat turns over where it is, and uncovers the flower" {
   project = flipped("Leather hat", :top_to_bottom, :one_pose(rest))
   expect project == by_hand("Leather hat", :flip_y, [(rest, Point(0, -7))])
   expect compose(project, Variant { pose: rest, costume: cangaco }).hidden_parts().is_empty()
@@ -36,14 +36,14 @@ test "case 1: the hat turns over where it is, and uncovers the flower" {
   expect credits.has("Dandara Luz 36") and credits.has("Cecília Sato 2")
 }
 
-test "case 2: what the costume leaves off goes along, but doesn't count toward the box" {
+test "what the costume leaves off goes along, but doesn't count toward the box" {
   expect flipped("Head", :top_to_bottom, :one_pose(rest), costume: frevo)
     == by_hand("Head", :flip_y, [(rest, Point(0, -16))])
   expect flipped("Head", :top_to_bottom, :one_pose(rest))
     == by_hand("Head", :flip_y, [(rest, Point(0, -21))])
 }
 
-test "case 3: left and right are the stage's, for a turned leg on a flipped body" {
+test "left and right are the stage's, for a turned leg on a flipped body" {
   project = flipped("Left leg", :left_to_right, :one_pose(dance))
   expect project == by_hand("Left leg", :flip_x, [(dance, Point(8, 0))])
 
@@ -56,13 +56,13 @@ test "case 3: left and right are the stage's, for a turned leg on a flipped body
   expect after == before and (after.0.size, after.1.size) == (9, 5)
 }
 
-test "case 4: each pose is flipped within its own box" {
+test "each pose is flipped within its own box" {
   (left, right) = (Point(-4, 0), Point(4, 0))
   expect flipped("Left arm", :left_to_right, :every_pose)
     == by_hand("Left arm", :flip_x, [(rest, left), (wave, left), (dance, right), (cartwheel, left)])
 }
 
-test "case 6: a part that's left off has no box" {
+test "a part that's left off has no box" {
   var project = sample.project()
   crown = part_named(project, "Crown")
   expect flip(edit project, crown, each(Direction.all), :one_pose(wave), cangaco) == [wave]

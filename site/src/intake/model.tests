@@ -1,4 +1,4 @@
-// A slow model of taking parts in, from the ticket's words. It works on nested parts that refer to
+// A slow model of taking parts in, from README.md's rules. It works on nested parts that refer to
 // everything by name, and calls none of the page's code for matching, pairing or adding.
 import ../geometry { Point }
 import ../grid { Grid }

@@ -1,11 +1,11 @@
-// Takes parts between random projects, and holds the result to the model and to the ticket's rules.
+// Takes parts between random projects, and holds the result to the model and to README.md's rules.
 import colors
 import random
 import ../fixtures { drawn }
 import ../geometry { Frame, Orientation, Point }
 import ../intake { Intake }
 import ../model as pictures
-import ../parts { Anchor, Art, Joint, PartId, Stance }
+import ../parts { Anchor, Joint, PartId, Stance }
 import ../picture { pixels_of }
 import ../project { Project, Variant }
 import ../project_file

@@ -1,4 +1,4 @@
-// Flips in place from the page. in_place.tests has the ticket's cases for the rule itself.
+// Flips in place from the page. in_place.tests tests the rule itself.
 import test_tabs { css, open_tab, wait }
 import ../fixtures { arm, body, drawn, dressed, tool }
 import ../geometry { Point }
@@ -29,7 +29,7 @@ fn by_hand(clicks: [Text], keys: [Text]) -> Text? {
   text
 }
 
-test "case 1: the hat's button is a flip and 7 nudges, and one Undo takes it back" {
+test "the hat's button is a flip and 7 nudges, and one Undo takes it back" {
   tab = open_tab("/")
   click_all(tab, [part_row("Leather hat"), down])
   expect saved_text(tab) == by_hand([part_row("Leather hat")], ["v"] + List.filled(7, "up"))
@@ -40,7 +40,7 @@ test "case 1: the hat's button is a flip and 7 nudges, and one Undo takes it bac
   expect saved_text(tab) == project_file.write(sample.project()) and tab.is_disabled("Undo")
 }
 
-test "case 2: Shift+V goes by the costume that's showing" {
+test "Shift+V goes by the costume that's showing" {
   (costume, nudges) = each(("Frevo", 16), ("Cangaço", 21))
   tab = open_tab("/")
   click_all(tab, [costume, part_row("Head")])
@@ -48,7 +48,7 @@ test "case 2: Shift+V goes by the costume that's showing" {
   expect saved_text(tab) == by_hand([part_row("Head")], ["v"] + List.filled(nudges, "up"))
 }
 
-test "case 3: Shift+H goes by the pose that's showing" {
+test "Shift+H goes by the pose that's showing" {
   tab = open_tab("/")
   click_all(tab, ["Dance", part_row("Left leg")])
   tab.press_in(css("#stage"), "shift+h")
@@ -56,7 +56,7 @@ test "case 3: Shift+H goes by the pose that's showing" {
     == by_hand(["Dance", part_row("Left leg")], ["h"] + List.filled(8, "right"))
 }
 
-test "case 4: a flip in every pose is one step for Undo" {
+test "a flip in every pose is one step for Undo" {
   set_time_limit(120s)
   tab = open_tab("/")
   click_all(tab, [part_row("Left arm"), "In every pose", across])
@@ -70,7 +70,7 @@ test "case 4: a flip in every pose is one step for Undo" {
   expect saved_text(tab) == project_file.write(sample.project()) and tab.is_disabled("Undo")
 }
 
-test "case 5: a grid's margins don't count, and its text stays" {
+test "a grid's margins don't count, and its text stays" {
   var project = dressed(Rig("Rest"))
   _ = project.rig.add(drawn("Bar", "Ana", "..1234.\n..5...."), none)
   tab = open_with(project)
@@ -79,7 +79,7 @@ test "case 5: a grid's margins don't count, and its text stays" {
   expect on_stage(tab) == "2,0 4321/...5" and tab.value(characters) == "..1234.\n..5...."
 }
 
-test "case 6: a part that's left off gets a reason and no step, but can still be flipped" {
+test "a part that's left off gets a reason and no step, but can still be flipped" {
   tab = open_with(sample.project())
   before = saved_text(tab)
   click_all(tab, [part_row("Crown"), each(across, down)])
