@@ -1,5 +1,5 @@
 import test_tabs { css, open_tab }
-import ./fixtures { body, drawn, hat }
+import ./fixtures { body, drawn }
 import ./page_helpers {
   at_rest, read_svg, on_stage, open_small, open_with, pointing, small_project,
 }
@@ -59,6 +59,13 @@ test "the help lists the stage's keys" {
   expect tab.has_text(css("dl.shortcuts"), "Turn a quarter")
   tab.click("Close")
   expect tab.count(css("dl.shortcuts")) == 0
+}
+
+test "the help gives both of Redo's keys" {
+  tab = open_small()
+  tab.click("How it works")
+  expect tab.texts(css("dl.shortcuts dt, dl.shortcuts dd"))[..8]
+    == ["Undo", "Ctrl Z", "Redo", "Ctrl Shift Z", "Redo", "Ctrl Y", "Flip left to right", "H"]
 }
 
 test "every screen fits a phone" {

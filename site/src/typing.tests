@@ -3,8 +3,8 @@ import test_tabs { BrowserTab, css }
 import ./fixtures { arm, body, hat, reds }
 import ./geometry { Point }
 import ./page_helpers {
-  aim, click_all, hold, on_stage, open_small, part_row, saved, selected_name, small_project, store,
-  stroke,
+  aim, at_rest, click_all, hold, on_stage, open_small, part_row, saved, selected_name,
+  small_project, store, stroke,
 }
 import ./parts { AnchorId }
 import ./picture { compose }
@@ -187,4 +187,38 @@ test "typing outlasts another tab's change, unless that removes its point" {
 
   newer.rig.move(hat, :shift(Point(0, -1)), :one_pose(0))
   expect saved(tab) == newer
+}
+
+test "typing follows a point that's renamed in view, but not one that's renamed unheard" {
+  tab = open_small()
+  Typing.inner_column.make(tab)
+  var newer = small_project()
+  newer.rig.change_art(body, art => art.anchors[1].name = "hand")
+  is_heard = each(true, false)
+  store(tab, newer, is_heard: is_heard)
+  tab.press("enter")
+
+  if is_heard {
+    newer.rig.change_art(body, art => art.place(tip, Point(0, 1)))
+  }
+
+  expect saved(tab) == newer
+}
+
+test "typing never passes to a part that has taken over its part's id" {
+  tab = open_small()
+  Typing.inner_column.make(tab)
+  tab.store(:local, "project.id_uses", "\{\"counts\":[[{body},1]]\}", is_heard: each(true, false))
+  tab.press("enter")
+  expect saved(tab) == small_project() and tab.value("Column of tip") == "3"
+}
+
+test "typing that's saved in the middle of a drag is kept, and calls the drag off" {
+  tab = open_small()
+  tab.click("Attach")
+  hold(tab, "#stage", [(1, 0), (2, 0)])
+  expect on_stage(tab) != at_rest
+  for key in ["ctrl+a", "0", "enter"] { tab.press_in("Column of tip", key) }
+  tab.pointer_up()
+  expect_steps(tab, [Typing.inner_column.entered()])
 }

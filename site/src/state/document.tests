@@ -145,3 +145,19 @@ test "a part that's added while the storage is full isn't taken for another tab'
   tab.click("More width")
   expect tab.texts(css("hgroup h2, .stepper output")) == ["Eva", "10", "9"]
 }
+
+test "Undo keeps the last 200 steps, and each repeat of a held key is one" {
+  set_time_limit(240s)
+  tab = open_tab("/")
+  tab.focus(css("#stage"))
+  tab.key_down("right")
+  for _ in 0..200 { tab.key_repeat("right") }
+  tab.key_up("right")
+  for _ in 0..200 {
+    expect tab.is_enabled("Undo")
+    tab.click("Undo")
+  }
+
+  tab.click("Attach")
+  expect tab.is_disabled("Undo") and tab.texts(css("#stance")) == ["In Rest: 1 right."]
+}

@@ -1,9 +1,9 @@
-import test_tabs { BrowserTab, css }
+import test_tabs { BrowserTab, css, open_tab }
 import ../fixtures { body }
 import ../geometry { Point }
 import ../page_helpers {
-  at_rest, click_all, messages, on_stage, open_small, open_with, part_row, pointing, small_project,
-  stroke, tree_rows,
+  at_rest, click_all, messages, on_stage, open_small, open_with, part_row, pointing, saved_text,
+  small_project, stroke, tree_rows,
 }
 
 with test_tabs
@@ -122,4 +122,25 @@ test "the button, the tree and the words say behind just when the part is painte
 
     tab.click("Draw behind its parent")
   }
+}
+
+test "each turn is put in words, and so is a turn with a flip" {
+  tab = open_tab("/")
+  click_all(tab, [part_row("Leather hat"), "Attach"])
+  for (button, words) in [
+    ("Turn a quarter", "turned clockwise"),
+    ("Turn a quarter", "turned halfway"),
+    ("Turn a quarter", "turned counterclockwise"),
+    ("Flip left to right", "turned and flipped"),
+  ] {
+    tab.click(button)
+    expect tab.texts(css("#stance")) == ["In Rest: no offset, {words}."]
+  }
+}
+
+test "a point that can't be removed names all that it holds, and Undo gets no step" {
+  tab = open_tab("/")
+  click_all(tab, [part_row("Head"), "Attach", "Remove crown"])
+  expect messages(tab) == ["That point holds Hair, Leather hat, Crown, so it can't be removed yet."]
+  expect saved_text(tab) is none and tab.is_disabled("Undo")
 }

@@ -278,3 +278,15 @@ test "the undo and redo keys bring back no text that was discarded or undone" {
   tab.press("ctrl+y")
   expect saved_grid(tab, "Torso") == "5{torso[1..]}" and not tab.is_focused(characters)
 }
+
+test "line breaks alone are no grid, and the largest grid can't be made larger" {
+  tab = open_tab("/")
+  tab.click(part_row("Flower"))
+  paste_over_grid(tab, "\n\n")
+  expect tab.texts(role(:alert)) == ["A grid needs at least one cell."]
+  expect saved_text(tab) is none and tab.is_disabled("Undo")
+
+  paste_over_grid(tab, List.filled(32, "1".repeat(32)).join("\n"))
+  expect tab.texts(role(:alert)) == [] and tab.texts(css(".stepper output")) == ["32", "32"]
+  expect tab.is_disabled("More width") and tab.is_disabled("More height")
+}

@@ -187,3 +187,16 @@ test "a new name and a new artist, from two tabs, are both kept" {
   change_named(edit expected, "Torso", art => (art.name, art.artist) = ("Tronco", "Bia"))
   expect saved(tab) == expected and tab.texts(css("hgroup")) == ["Tronco by Bia"]
 }
+
+test "a straight and a curled apostrophe make two artists" {
+  set_time_limit(120s)
+  tab = open_tab("/")
+  tab.click(part_row("Head"))
+  relabel(tab, "Artist", "Bia D'Ávila")
+  tab.click(part_row("Hair"))
+  relabel(tab, "Artist", "Bia D’Ávila")
+  hers = css(".credit", showing: "vila")
+  expect tab.texts(hers) == ["Bia D'Ávila Head 82 px", "Bia D’Ávila Hair 26 px"]
+  relabel(tab, "Artist", "bia d'ávila")
+  expect tab.texts(hers) == ["Bia D'Ávila Hair, Head 108 px"]
+}

@@ -1,4 +1,4 @@
-import test_tabs
+import test_tabs { open_tab }
 import ../page_helpers { on_stage, open_small }
 
 with test_tabs
@@ -23,4 +23,13 @@ test "ramps are added and renamed, and only unused ones can be removed" {
   expect tab.count("Remove Lagoa") == 1 and tab.count("Remove Reds") == 0
   tab.click("Remove Lagoa")
   expect tab.count("Name of Lagoa") == 0 and tab.count("Name of New ramp 2") == 1
+}
+
+test "a ramp from a strong blue goes by luma, so that blue isn't its middle shade" {
+  tab = open_tab("/")
+  tab.click("Ramps")
+  tab.type("The new ramp's middle shade", "#0000ff")
+  tab.click("Add a ramp from this color")
+  expect [1, 2, 3, 4, 5].map(shade => tab.value("New ramp shade {shade}"))
+    == ["#15145b", "#0000ff", "#1017af", "#4a84fb", "#b8d0eb"]
 }

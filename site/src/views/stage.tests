@@ -3,7 +3,6 @@ import ../fixtures { arm }
 import ../page_helpers {
   aim, at_rest, hold, on_stage, open_small, pointing, small_project, store_unheard, stroke,
 }
-import ../window_helpers { finger }
 
 with test_tabs
 

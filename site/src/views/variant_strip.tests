@@ -1,8 +1,10 @@
 import test_tabs { BrowserTab, css, open_tab }
 import ../page_helpers {
-  at_rest, on_stage, open_small, open_with, pointing, saved, small_project, store,
+  at_rest, messages, on_stage, open_small, open_with, pointing, saved, small_project, store,
+  store_unheard,
 }
 import ../project { Project }
+import ../sample/sample
 
 with test_tabs
 
@@ -126,4 +128,34 @@ test "a menu's job goes to the pose or costume that it named" {
 
     expect saved(tab) == expected
   }
+}
+
+fn sample_without_wave() -> Project {
+  var project = sample.project()
+  project.rig.remove_pose(1)
+  project
+}
+
+test "the menu says that its pose has been deleted unheard, and the stage's buttons don't" {
+  is_renaming = each(true, false)
+  tab = open_tab("/")
+  tab.click("Wave")
+  if is_renaming { choose(tab, :pose, "Rename Wave…") }
+  store_unheard(tab, sample_without_wave())
+  if is_renaming { answer(tab, "Aceno") } else { tab.click("Flip left to right") }
+
+  expect messages(tab)
+    == if is_renaming { ["Another tab has renamed or deleted Wave."] } else { [] }
+  expect tab.texts(css(".choice[aria-pressed=true]")) == ["Dance", "Cangaço"]
+  expect saved(tab) == sample_without_wave() and tab.is_disabled("Undo")
+}
+
+test "a form finds a pose that was deleted, if it has come back unheard" {
+  tab = open_tab("/")
+  tab.click("Wave")
+  choose(tab, :pose, "Rename Wave…")
+  store(tab, sample_without_wave())
+  store_unheard(tab, sample.project())
+  answer(tab, "Aceno")
+  expect saved(tab).rig.poses == ["Rest", "Aceno", "Dance", "Cartwheel"] and messages(tab) == []
 }

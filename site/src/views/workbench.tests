@@ -3,7 +3,7 @@ import test_tabs { BrowserTab, css, role, wait }
 import ../fixtures { drawn, tip_of }
 import ../geometry { Point }
 import ../page_helpers {
-  characters, click_all, part_row, paste_over_grid, saved, selected_name, store_text,
+  characters, click_all, part_row, paste_over_grid, saved, saved_text, selected_name, store_text,
 }
 import ../picture { compose }
 import ../project { Project, Variant }
@@ -120,6 +120,17 @@ test "the tree's keys keep its row in the window" {
     row = tab.bounding_box(part_row(name))
     expect is_in_tree(tab, part_row(name)) and 0.0 <= row.y and row.y + row.height <= F64(height)
   }
+}
+
+test "a link in Checks selects its part, and a phone scrolls to that row" {
+  set_time_limit(120s)
+  device = each(devices([(390, 844)]))
+  tab = device.open()
+  link = css("#checks .link", text: "Flower")
+  if device.is_touch { tab.tap(link) } else { tab.click(link) }
+  row = tab.bounding_box(part_row("Flower"))
+  expect selected_name(tab) == "Flower" and saved_text(tab) is none
+  expect is_in_tree(tab, part_row("Flower")) and 0.0 <= row.y and row.y + row.height <= 844.0
 }
 
 test "the stage is in view on coming back to the workbench, and on turning a tablet" {
