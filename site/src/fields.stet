@@ -19,7 +19,7 @@ pub type Field =
 // Text that makes no sense changes nothing. Nor does text for what another tab has removed.
 pub fn Field.enter(self, edit project: Project, typed: Str) {
   text = names.tidy(typed) else return
-  if @subject().mark_in(project) is none { return }
+  if not @subject().is_in(project) { return }
 
   match self {
     :point_name(part, anchor) => project.rig.change_art(part, art => {

@@ -1,16 +1,49 @@
-// What a control acts on, as the page shows it. A save that the tab hasn't heard of may have
-// removed it, or given its id to something else.
+// What a control acts on, and how to tell that it's still the one that was meant.
+//
+// An id isn't enough for that. Another project has the same ids, and so has a part, a point or a
+// ramp that's added after an Undo. So whatever has to remember a subject keeps its Identity, and
+// later asks whether it's still there. How much it notices depends only on the kind of subject:
+//
+// - A part goes by how often its id has come into use, so it can be renamed and redrawn.
+// - A drawing goes by its part and its grid. It's for text that would replace all of it.
+// - A point goes by its part and its name.
+// - A ramp, a pose or a costume goes by its name.
 import ./axis { Axis }
 import ./parts { Joint, PartId, RampId }
 import ./project { Project }
 
-// A drawing is for a control that would replace all of it. No joint, or no ramp, is always there.
+// No joint, or no ramp, is always there.
 pub type Subject =
   | part(PartId)
   | drawing(PartId)
   | joint(Joint?)
   | ramp(RampId?)
   | named(Axis, Text)
+
+// `id_uses` is for a subject that has a part, and `mark` for one that goes by more than it says.
+pub type Identity { pub readonly subject: Subject, id_uses: Int?, mark: Text? }
+
+pub fn Subject.identity_in(self, project: Project, id_uses: Map<PartId, Int>) -> Identity {
+  Identity {
+    subject: self,
+    id_uses: @part_id().map(id => id_uses.get(id) else 0),
+    mark: @mark_in(project),
+  }
+}
+
+pub fn Identity.is_in(self, project: Project, id_uses: Map<PartId, Int>) -> Bool {
+  @subject.is_in(project) and @subject.identity_in(project, id_uses) == self
+}
+
+// Whether the project has it, or something else in its place.
+pub fn Subject.is_in(self, project: Project) -> Bool {
+  match self {
+    :part(id) | :drawing(id) => project.rig.parts.has(id)
+    :joint(joint) => project.rig.has_joint(joint)
+    :ramp(ramp) => project.ramps.has(ramp else return true)
+    :named(axis, name) => axis.names_in(project).has(name)
+  }
+}
 
 pub fn Subject.part_id(self) -> PartId? {
   match self {
@@ -20,17 +53,12 @@ pub fn Subject.part_id(self) -> PartId? {
   }
 }
 
-// What tells it from another with its id, or none if the project doesn't have it. A part needs no
-// mark, since the browser counts the uses of its id.
-pub fn Subject.mark_in(self, project: Project) -> Text? {
+fn Subject.mark_in(self, project: Project) -> Text? {
   match self {
-    :part(id) => if project.rig.parts.has(id) { "" } else { none }
     :drawing(id) => project.rig.parts.get(id)?.art.grid.text()
-    :joint(none) | :ramp(none) => ""
-    :joint(some(joint)) if project.rig.has_joint(joint) =>
-      project.rig.parts[joint.parent].art.name_of(joint.anchor)
-    :joint(_) => none
+    :joint(some(Joint { parent, anchor: some(anchor) })) =>
+      project.rig.parts.get(parent)?.art.anchors.get(anchor)?.name
     :ramp(some(id)) => project.ramps.get(id)?.name
-    :named(axis, name) => if axis.names_in(project).has(name) { name } else { none }
+    :part(_) | :joint(_) | :ramp(none) | :named(_, _) => none
   }
 }

@@ -9,7 +9,7 @@ import ../parts { PartId }
 import ../project { Project }
 import ../project_file
 import ../sample/sample
-import ../subject { Subject }
+import ../subject { Identity, Subject }
 
 // This goes up when another project replaces the open one, and back down when that's undone.
 var opening = 0
@@ -30,8 +30,12 @@ data Draft { project: Project, pressed_on: Project }
 
 var draft: Draft? = none
 
-// `id_uses` tells the field's part, if it has one, from any that has taken over its id since.
-data Typing { field: Field, text: Text, id_uses: Int? }
+data Typing { field: Field, text: Text, part: Identity? }
+
+// Typing follows a point or a ramp that's renamed in plain view, so only its part is remembered.
+fn Typing.meant_for(self) -> List<Identity> {
+  [some(identify(@field.subject())), @part].filter_map(it => it)
+}
 
 // Text that isn't saved yet. It's kept here and not in its field, since a press on a picture
 // comes before the field hears that it has been left, and may take the field away.
@@ -47,13 +51,16 @@ live saved = storage.slot(
   on.outside_change: forget_own_work(),
 )
 
-// How many times each id has come into use, in any tab. An id alone doesn't tell which part it is,
-// since another project has the same ids, and so has a part that's added after an Undo.
+// How many times each id has come into use, in any tab. subject.stet says why.
 data IdUses is Json { counts: Map<PartId, Int> = Map() }
 
 live id_uses = storage.slot("project.id_uses", IdUses {}, shows_notice: false)
 
-pub fn uses_of(id: PartId) -> Int { @id_uses.value.counts.get(id) else 0 }
+pub fn identify(subject: Subject) -> Identity {
+  subject.identity_in(@saved.value, @id_uses.value.counts)
+}
+
+pub fn still_has(meant: Identity) -> Bool { meant.is_in(@saved.value, @id_uses.value.counts) }
 
 pub live current: Project = @draft?.project else @saved.value
 
@@ -76,21 +83,12 @@ fn forget_own_work() {
 // A tab that was frozen, or kept for the Back button, has missed what others saved meanwhile.
 // Gives false if that took away any of these. Typing is dropped if it took away what that was for.
 pub fn catch_up(subjects: [Subject] = []) -> ignorable Bool {
-  shown = subjects.map(it => identity_of(it))
-  typed_for = @typing.map(it => identity_of(it.field.subject()))
+  shown = subjects.map(it => identify(it))
+  typed_for = @typing?.meant_for() else []
   @id_uses.read_again()
   @saved.read_again()
-  if @typing.map(it => identity_of(it.field.subject())) != typed_for { @typing = none }
-  not shown.has(none) and subjects.map(it => identity_of(it)) == shown
-}
-
-data Identity { mark: Text, id_uses: Int? }
-
-fn identity_of(subject: Subject) -> Identity? {
-  Identity {
-    mark: try subject.mark_in(@saved.value),
-    id_uses: subject.part_id().map(id => uses_of(id)),
-  }
+  if not typed_for.all(it => still_has(it)) { @typing = none }
+  shown.all(it => still_has(it))
 }
 
 task catch_up_on_waking {
@@ -151,7 +149,7 @@ pub fn end_burst() { @is_in_burst = false }
 fn start_afresh(subjects: [Subject] = []) -> ignorable Bool {
   @draft = none
   are_there = catch_up(subjects)
-  if @typing.take() is some(Typing { field, text, id_uses }) and id_uses == uses_in(field) {
+  if @typing.take() is some(Typing { field, text, .. }) {
     var next = copy @saved.value
     field.enter(edit next, text) catch _ { panic("typing removes no point") }
     save(next)
@@ -159,8 +157,6 @@ fn start_afresh(subjects: [Subject] = []) -> ignorable Bool {
 
   are_there
 }
-
-fn uses_in(field: Field) -> Int? { field.subject().part_id().map(id => uses_of(id)) }
 
 fn save(next: Project, in_burst: Bool = false, is_another: Bool = false) -> ignorable Bool {
   if not project_file.is_acceptable(next) {
@@ -198,7 +194,7 @@ pub fn typed_in(field: Field) -> Text? {
 
 pub fn type_in(field: Field, text: Str) {
   if @typing is some(typing) and typing.field != field { start_afresh() }
-  @typing = Typing { field, text, id_uses: uses_in(field) }
+  @typing = Typing { field, text, part: field.subject().part_id().map(id => identify(:part(id))) }
 }
 
 // If a press has saved the field's text already, this leaves that press's draft alone.

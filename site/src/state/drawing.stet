@@ -4,6 +4,7 @@ import ../geometry { Point }
 import ../grid { Grid }
 import ../parts { Art, PartId }
 import ../ramp { Shade }
+import ../subject { Identity }
 import ./document
 
 // With no shade, the pen erases.
@@ -11,15 +12,13 @@ pub var ink: Shade? = 5
 
 pub fn pick_ink(shade: Shade?) { @ink = shade }
 
-// A part's drawing as it's saved. `id_uses` tells the part from others that have had its id.
-data Original { grid: Grid, id_uses: Int }
-
-// Typed text that isn't a grid. It waits for as long as the drawing that it was typed over lasts.
-pub type Mistake { pub readonly text: Text, pub readonly message: Text, typed_over: Original }
+// Typed text that isn't a grid. It waits for as long as the drawing that it was typed over is the
+// saved one, so a stroke that's called off doesn't end it.
+pub type Mistake { pub readonly text: Text, pub readonly message: Text, typed_over: Identity }
 
 var mistakes = Map<PartId, Mistake>()
 
-pub live waiting = @mistakes.filter((id, mistake) => original_of(id) == mistake.typed_over)
+pub live waiting = @mistakes.filter((_, mistake) => document.still_has(mistake.typed_over))
 
 // Otherwise Undo would bring a mistake back, with the drawing that it was typed over.
 task forget_ended_mistakes {
@@ -33,12 +32,6 @@ task guard_mistakes {
   await until false
 }
 
-// A stroke doesn't count until it's let go, since it may be called off.
-fn original_of(id: PartId) -> Original? {
-  part = try document.settled.rig.parts.get(id)
-  Original { grid: part.art.grid, id_uses: document.uses_of(id) }
-}
-
 pub fn discard_mistake(id: PartId) { @mistakes.retain((other, _) => other != id) }
 
 pub fn change_art(id: PartId, make_change: fn(edit Art)) -> ignorable Bool {
@@ -49,7 +42,7 @@ pub fn type_grid(id: PartId, text: Str) {
   // Text that was typed over an older drawing would take back what another tab drew.
   if not document.catch_up([:drawing(id)]) { return }
   typed = Grid.parse(text) catch error {
-    typed_over = original_of(id) else panic("only a part that's there has a field")
+    typed_over = document.identify(:drawing(id))
     @mistakes[id] = Mistake { text, message: error.message(), typed_over }
     return
   }

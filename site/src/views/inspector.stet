@@ -25,7 +25,7 @@ pub view Inspector() {
   <section class="inspector" aria-label="Selected part">
     if (bench.selected, bench.selected_part) is (some(id), some(part)) {
       // Another part may take over this one's id, and mustn't inherit what was typed for it.
-      identity = (id, document.uses_of(id))
+      identity = document.identify(:part(id))
       <Heading key={identity} id={id} art={part.art}/>
       <tabs.Tabs
         id="topics"

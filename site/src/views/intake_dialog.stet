@@ -11,6 +11,7 @@ import ../project_file
 import ../state/bench
 import ../state/document
 import ../state/files
+import ../subject { Identity }
 import ./intake_preview { Preview }
 import ./joint_select { JointSelect }
 import ./part_tree { items_under }
@@ -72,36 +73,35 @@ fn offer_in(text: Str) -> Offer {
   :opened(file, first)
 }
 
-// One of my parts. While the dialog is open, another tab may delete it or give its id to another.
-data Chosen { id: PartId, id_uses: Int }
+// While the dialog is open, another tab may delete a part that was chosen, or give its id to
+// another.
+fn chosen(id: PartId) -> Identity { document.identify(:part(id)) }
 
-fn chosen(id: PartId) -> Chosen { Chosen { id, id_uses: document.uses_of(id) } }
-
-fn Chosen.if_there(self) -> PartId? {
-  if document.current.rig.parts.has(@id) and self == chosen(@id) { @id } else { none }
+fn if_there(wanted: Identity?) -> PartId? {
+  if wanted is some(part) and document.still_has(part) { part.subject.part_id() } else { none }
 }
 
 view Choices(file: Project, first: PartId, on.close) {
   var top = first
   var is_update = false
-  var wanted_parent: Chosen? = bench.selected.map(id => chosen(id))
+  var wanted_parent: Identity? = bench.selected.map(id => chosen(id))
   var wanted_anchor: AnchorId? = bench.selected_part?.art.anchors.keys().first()
-  var wanted_target: Chosen? = none
-  var kept = List<Chosen>()
+  var wanted_target: Identity? = none
+  var kept = List<Identity>()
   var was_overtaken = false
 
   live mine = document.current
   live joint: Joint? = {
-    wanted = @wanted_parent?.if_there().map(parent => Joint { parent, anchor: @wanted_anchor })
+    wanted = if_there(@wanted_parent).map(parent => Joint { parent, anchor: @wanted_anchor })
     if @mine.rig.has_joint(wanted) { wanted } else { none }
   }
 
   live target: PartId? = match @wanted_target {
-    some(wanted) => wanted.if_there()
+    some(wanted) => if_there(wanted)
     none => namesake_of(file.rig.name_of(@top))
   }
 
-  live unticked = @kept.filter_map(it => it.if_there())
+  live unticked = @kept.filter_map(it => if_there(it))
   live taken: Intake? = if @is_update {
     @target.map(id => intake.update(@mine, file, @top, id, @unticked))
   } else {
@@ -116,7 +116,7 @@ view Choices(file: Project, first: PartId, on.close) {
   }
 
   fn toggle(id: PartId) {
-    if @unticked.has(id) { @kept.retain(it => it.id != id) } else { @kept.push(chosen(id)) }
+    if @unticked.has(id) { @kept.retain(it => it != chosen(id)) } else { @kept.push(chosen(id)) }
   }
 
   fn confirm() {
