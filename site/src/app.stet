@@ -6,6 +6,7 @@ import ./project { Variant }
 import ./state/bench
 import ./state/commands
 import ./state/document
+import ./state/draft
 import ./state/scrolling
 import ./state/unreadable
 import ./views/sheet_screen { SheetScreen }
@@ -20,7 +21,7 @@ view Page() {
     class="app dark"
     style.--held-at="{scrolling.held_at}px"
     on.keydown={press(event)}
-    on.pointerup={document.drop_draft()}
+    on.pointerup={draft.drop()}
   >
     <TopBar screen={edit @screen}/>
     if unreadable.in_place is some(text) {
@@ -50,7 +51,7 @@ fn put_on_bench(variant: Variant) {
 }
 
 fn press(key: KeyEvent) {
-  if key.key == "Escape" { document.drop_draft() }
+  if key.key == "Escape" { draft.drop() }
   commands.press(key, commands.anywhere)
 }
 
@@ -58,6 +59,6 @@ fn press(key: KeyEvent) {
 task drop_abandoned_draft {
   loop {
     await Window.wait_for(["blur"])
-    document.drop_draft()
+    draft.drop()
   }
 }

@@ -95,7 +95,11 @@ pub fn sample_with_plume() -> Project {
 }
 
 // Hangs a chain from a joint. Its last link, End, has this many parts above it.
-pub fn with_end_at(take project: Project, depth: Int, from: Joint = Joint { parent: 1 }) -> Project {
+pub fn with_end_at(
+  take project: Project,
+  depth: Int,
+  from: Joint = Joint { parent: 1 },
+) -> Project {
   var joint = from
   for link in project.rig.parts[from.parent].depth + 1..=depth {
     art = drawn(if link == depth { "End" } else { "Link" }, "Eva", "1")

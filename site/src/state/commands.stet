@@ -3,6 +3,7 @@ import widgets/shortcuts { Keys }
 import ../geometry { Point }
 import ./bench
 import ./document
+import ./history
 import ./posing
 
 pub table Command | label: Str                     | keys: Keys {
@@ -30,8 +31,8 @@ pub fn Command.tip_keys(self) -> Text? {
 
 pub fn Command.is_available(self) -> Bool {
   match self {
-    :undo => document.can_undo
-    :redo | :redo_by_y => document.can_redo
+    :undo => history.can_undo
+    :redo | :redo_by_y => history.can_redo
     :behind => bench.selected_part?.joint is not none
     else => bench.selected is not none
   }
@@ -40,8 +41,8 @@ pub fn Command.is_available(self) -> Bool {
 pub fn Command.run(self) {
   if not @is_available() { return }
   match self {
-    :undo => document.step_back()
-    :redo | :redo_by_y => document.step_forward()
+    :undo => document.step(:back)
+    :redo | :redo_by_y => document.step(:forward)
     :flip_x => posing.move(:flip_x)
     :flip_y => posing.move(:flip_y)
     :flip_x_in_place => posing.flip_in_place(:left_to_right)

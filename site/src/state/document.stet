@@ -1,34 +1,18 @@
 // The open project, which is saved in the browser. Every change to it goes through this file.
 import browser
-import json { Json }
 import storage
-import extra/undo { History }
 import widgets/toasts
 import ../fields { Field }
-import ../parts { PartId }
 import ../project { Project }
 import ../project_file
 import ../sample/sample
 import ../subject { Identity, Subject }
-
-// This goes up when another project replaces the open one, and back down when that's undone.
-var opening = 0
-
-data Step { project: Project, opening: Int }
-
-var history = History<Step>.new(max_steps: 200)
+import ./draft { Draft }
+import ./history { Kind, Way }
+import ./id_uses
 
 // This goes up whenever the project changes, here or in another tab.
 pub var revision = 0
-
-// Whether the newest step is a burst of keys that may go on.
-var is_in_burst = false
-
-// `project` is as a drag or a stroke has it so far. It's shown at once, and saved at the end.
-// `pressed_on` is what was showing at the press, before that saved any typing.
-data Draft { project: Project, pressed_on: Project }
-
-var draft: Draft? = none
 
 data Typing { field: Field, text: Text, part: Identity? }
 
@@ -51,33 +35,22 @@ live saved = storage.slot(
   on.outside_change: forget_own_work(),
 )
 
-// How many times each id has come into use, in any tab. subject.stet says why.
-data IdUses is Json { counts: Map<PartId, Int> = Map() }
+pub fn identify(subject: Subject) -> Identity { subject.identity_in(@saved.value, id_uses.counts) }
 
-live id_uses = storage.slot("project.id_uses", IdUses {}, shows_notice: false)
+pub fn still_has(meant: Identity) -> Bool { meant.is_in(@saved.value, id_uses.counts) }
 
-pub fn identify(subject: Subject) -> Identity {
-  subject.identity_in(@saved.value, @id_uses.value.counts)
-}
-
-pub fn still_has(meant: Identity) -> Bool { meant.is_in(@saved.value, @id_uses.value.counts) }
-
-pub live current: Project = @draft?.project else @saved.value
+pub live current: Project = draft.open?.project else @saved.value
 
 // This stands still from a press until its release, so no picture is reframed under the pointer.
-pub live settled: Project = @draft?.pressed_on else @saved.value
+pub live settled: Project = draft.open?.pressed_on else @saved.value
 
-pub live has_draft = @draft is not none
 pub live is_unreadable = @saved.is_unreadable
-pub live can_undo = @history.can_undo()
-pub live can_redo = @history.can_redo()
 
 // Once another tab has saved, an old step or a draft would erase what it did.
 fn forget_own_work() {
   @revision += 1
-  @history.clear()
-  end_burst()
-  @draft = none
+  history.clear()
+  draft.drop()
 }
 
 // A tab that was frozen, or kept for the Back button, has missed what others saved meanwhile.
@@ -85,7 +58,7 @@ fn forget_own_work() {
 pub fn catch_up(subjects: [Subject] = []) -> ignorable Bool {
   shown = subjects.map(it => identify(it))
   typed_for = @typing?.meant_for() else []
-  @id_uses.read_again()
+  id_uses.read_again()
   @saved.read_again()
   if not typed_for.all(it => still_has(it)) { @typing = none }
   shown.all(it => still_has(it))
@@ -120,72 +93,62 @@ task guard_unsaved_work {
 // Makes a change to the newest project, as one step for Undo. `subjects` has all that the change
 // refers to. If it fails, nothing is changed. Nor is it if a subject has gone or the result is out
 // of range, which give false.
-pub fn change<E>(subjects: [Subject], make_change: fn(edit Project) fails E) -> ignorable Bool
-    fails E {
+pub fn change<E>(
+  subjects: [Subject],
+  make_change: fn(edit Project) fails E,
+  kind: Kind = :single,
+) -> ignorable Bool fails E {
   if not start_afresh(subjects) { return false }
   var next = copy @saved.value
   make_change(edit next)
-  save(next)
+  save(next, kind)
 }
 
 // Puts another project in place of this one, as a step for Undo.
 pub fn replace_with(next: Project) {
   start_afresh()
-  save(next, is_another: true)
+  save(next, :replacement)
 }
-
-// These changes share a step until the burst ends. Otherwise a typed grid would use up all of Undo.
-pub fn change_in_burst<E>(subjects: [Subject], make_change: fn(edit Project) fails E) fails E {
-  if not start_afresh(subjects) { return }
-  var next = copy @saved.value
-  make_change(edit next)
-  save(next, in_burst: true)
-}
-
-pub fn end_burst() { @is_in_burst = false }
 
 // Drops any draft, catches up, and saves any typing as a step of its own. Gives false if a subject
 // has gone.
 fn start_afresh(subjects: [Subject] = []) -> ignorable Bool {
-  @draft = none
+  draft.drop()
   are_there = catch_up(subjects)
   if @typing.take() is some(Typing { field, text, .. }) {
     var next = copy @saved.value
     field.enter(edit next, text) catch _ { panic("typing removes no point") }
-    save(next)
+    save(next, :single)
   }
 
   are_there
 }
 
-fn save(next: Project, in_burst: Bool = false, is_another: Bool = false) -> ignorable Bool {
+fn save(next: Project, kind: Kind) -> ignorable Bool {
   if not project_file.is_acceptable(next) {
     toasts.show("That change is out of range, so it wasn't made.", kind: :error)
     return false
   }
 
-  count_new_parts(next, is_another)
+  count_new_parts(next, kind == :replacement)
 
   // `==` is quick, but ignores the order of the ramps and the points.
   if next != @saved.value or project_file.write(next) != project_file.write(@saved.value) {
-    if not (in_burst and @is_in_burst) {
-      @history.record(Step { project: @saved.value, opening: @opening })
-    }
-
-    @is_in_burst = in_burst
-    if is_another { @opening += 1 }
-    @revision += 1
-    @saved.set(next)
+    history.record(@saved.value, kind)
+    put(next)
   }
 
   true
 }
 
 fn count_new_parts(next: Project, is_another: Bool) {
-  ids = next.rig.parts.keys().filter(id => is_another or not @saved.value.rig.parts.has(id))
-  if not ids.is_empty() {
-    @id_uses.change(it => for id in ids { it.counts.increment(id) })
-  }
+  ids = next.rig.parts.keys()
+  id_uses.count(ids.filter(id => is_another or not @saved.value.rig.parts.has(id)))
+}
+
+fn put(next: Project) {
+  @revision += 1
+  @saved.set(next)
 }
 
 pub fn typed_in(field: Field) -> Text? {
@@ -211,40 +174,19 @@ pub fn begin_draft(subjects: [Subject]) -> ignorable Bool {
   are_there = catch_up(subjects)
   pressed_on = copy @saved.value
   start_afresh()
-  if are_there { @draft = Draft { project: @saved.value, pressed_on } }
+  if are_there { draft.begin(Draft { project: @saved.value, pressed_on }) }
   are_there
-}
-
-pub fn drop_draft() { @draft = none }
-
-// This does nothing if the draft has been dropped, as when a key interrupts a drag.
-pub fn change_draft<E>(make_change: fn(edit Project) fails E) fails E {
-  var next = copy (@draft else return)
-  make_change(edit next.project)
-  @draft = next
 }
 
 pub fn keep_draft() {
   catch_up()
-  save(@draft.take()?.project else return)
+  save(draft.finish() else return, :single)
 }
 
-pub fn step_back() {
+// Undo or Redo.
+pub fn step(way: Way) {
   start_afresh()
-  var step = Step { project: @saved.value, opening: @opening }
-  if @history.undo(edit step) { go_to(step) }
-}
-
-pub fn step_forward() {
-  start_afresh()
-  var step = Step { project: @saved.value, opening: @opening }
-  if @history.redo(edit step) { go_to(step) }
-}
-
-fn go_to(step: Step) {
-  end_burst()
-  count_new_parts(step.project, step.opening != @opening)
-  @opening = step.opening
-  @revision += 1
-  @saved.set(step.project)
+  reached = history.step(way, @saved.value) else return
+  count_new_parts(reached.project, reached.is_another)
+  put(reached.project)
 }

@@ -6,6 +6,7 @@ import ../parts { Art, PartId }
 import ../ramp { Shade }
 import ../subject { Identity }
 import ./document
+import ./draft
 
 // With no shade, the pen erases.
 pub var ink: Shade? = 5
@@ -48,7 +49,11 @@ pub fn type_grid(id: PartId, text: Str) {
   }
 
   discard_mistake(id)
-  document.change_in_burst([:drawing(id)], it => it.rig.change_art(id, art => art.grid = typed))
+  document.change(
+    [:drawing(id)],
+    it => it.rig.change_art(id, art => art.grid = typed),
+    kind: :burst,
+  )
 }
 
 pub fn begin_stroke(id: PartId, at: Point) {
@@ -57,7 +62,5 @@ pub fn begin_stroke(id: PartId, at: Point) {
 
 // Adds a line to the stroke that's being drafted.
 pub fn draw_line(id: PartId, from: Point, to: Point) {
-  document.change_draft(
-    it => it.rig.change_art(id, art => art.grid = art.grid.with_line(from, to, @ink))
-  )
+  draft.change(it => it.rig.change_art(id, art => art.grid = art.grid.with_line(from, to, @ink)))
 }

@@ -1,6 +1,7 @@
 // The saves that this browser holds and the page can't read, so that they can be handed back.
 import storage
 import ./document
+import ./draft
 import ./files
 
 // The slot leaves such a save where it is until the next one. It then moves it to this key, or if
@@ -17,7 +18,7 @@ live other_tabs = storage.watch(document.storage_key, on.outside_change: look_ag
 
 // This waits out a drag, or the warning would take the picture with it as it went.
 task follow_saves {
-  run while not document.has_draft
+  run while not draft.is_open
   restart on document.revision, document.is_unreadable
 
   loop {

@@ -4,10 +4,11 @@ import ../area { Area }
 import ../fields { Field }
 import ../geometry { Point }
 import ../names
-import ../parts { Anchor, AnchorId, Art, Joint, Part, PartId, Stance }
+import ../parts { Anchor, AnchorId, Art, Joint, Part, PartId }
 import ../picture { drawing_of }
 import ../state/bench
 import ../state/document
+import ../state/draft
 import ../state/drawing { change_art }
 import ../state/nesting
 import ./buttons { IconButton }
@@ -83,9 +84,7 @@ view PointBoard(id: PartId, art: Art, placing: AnchorId?, on.choose: AnchorId?) 
   }
 
   fn place(at: Point) {
-    document.change_draft(
-      it => it.rig.change_art(id, edited => edited.place(placing, @shown.clamp(at)))
-    )
+    draft.change(it => it.rig.change_art(id, edited => edited.place(placing, @shown.clamp(at))))
   }
 
   <DraftSurface

@@ -3,6 +3,7 @@
 import ../area { Area, kept_in_box }
 import ../geometry { Point }
 import ../state/document
+import ../state/draft
 import ../state/scrolling
 
 pub data Step { from: Point, to: Point }
@@ -21,10 +22,10 @@ pub view DraftSurface(
   var press: Press? = none
 
   // A press may catch up with another tab, which mustn't reframe the picture under the pointer.
-  live frame = if document.has_draft and @press is some(press) { press.area } else { area }
+  live frame = if draft.is_open and @press is some(press) { press.area } else { area }
 
   fn begin(event: PointerEvent) {
-    if event.button != 0 or document.has_draft { return }
+    if event.button != 0 or draft.is_open { return }
     at = area.pixel_under(event)
     @press = Press { down: event, at, area }
     scrolling.hold()
@@ -43,7 +44,7 @@ pub view DraftSurface(
     // The page drops the draft when it hears a pointer lift, so keep a second finger from it.
     if (@press else return).down.id != event.id { return event.stop_propagation() }
     @press = none
-    if is_kept { document.keep_draft() } else { document.drop_draft() }
+    if is_kept { document.keep_draft() } else { draft.drop() }
   }
 
   <svg

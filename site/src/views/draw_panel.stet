@@ -10,6 +10,7 @@ import ../ramp { Ramp, shade_count }
 import ../state/bench
 import ../state/document
 import ../state/drawing
+import ../state/history
 import ./draft_surface { DraftSurface }
 import ./sprite { Backdrop, Pixels }
 import ./typing_undo { typing_undo }
@@ -135,7 +136,7 @@ view Characters(id: PartId, cells: Grid) {
       @typing.watch(element)
     }
     on.keydown={@typing.press(event)}
-    on.focus={document.end_burst()}
+    on.focus={history.end_burst()}
     on.input={drawing.type_grid(id, value)}
   />
   if @mistake is some(mistake) {

@@ -6,6 +6,7 @@ import ../picture { pixels_of }
 import ../state/bench
 import ../state/commands
 import ../state/document
+import ../state/draft
 import ../state/posing
 import ./buttons { CommandButton, IconButton }
 import ./draft_surface { DraftSurface, Step }
@@ -67,7 +68,7 @@ view Floor(shows_marks: Bool) {
 
   fn drag(step: Step) {
     id = @held else return
-    document.change_draft(it => it.rig.move(id, :shift(step.to.minus(step.from)), posing.scope))
+    draft.change(it => it.rig.move(id, :shift(step.to.minus(step.from)), posing.scope))
   }
 
   <DraftSurface
