@@ -6,6 +6,7 @@ import ../page_helpers {
   small_project, store_unheard, stroke,
 }
 import ../parts { Anchor }
+import ../project_file
 
 with test_tabs
 

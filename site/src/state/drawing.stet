@@ -7,6 +7,7 @@ import ../ramp { Shade }
 import ../subject { Identity }
 import ./document
 import ./draft
+import ./stored
 
 // With no shade, the pen erases.
 pub var ink: Shade? = 5
@@ -19,7 +20,7 @@ pub type Mistake { pub readonly text: Text, pub readonly message: Text, typed_ov
 
 var mistakes = Map<PartId, Mistake>()
 
-pub live waiting = @mistakes.filter((_, mistake) => document.still_has(mistake.typed_over))
+pub live waiting = @mistakes.filter((_, mistake) => stored.still_has(mistake.typed_over))
 
 // Otherwise Undo would bring a mistake back, with the drawing that it was typed over.
 task forget_ended_mistakes {
@@ -43,7 +44,7 @@ pub fn type_grid(id: PartId, text: Str) {
   // Text that was typed over an older drawing would take back what another tab drew.
   if not document.catch_up([:drawing(id)]) { return }
   typed = Grid.parse(text) catch error {
-    typed_over = document.identify(:drawing(id))
+    typed_over = stored.identify(:drawing(id))
     @mistakes[id] = Mistake { text, message: error.message(), typed_over }
     return
   }

@@ -1,4 +1,4 @@
-// The steps that Undo and Redo go through. store.stet records one as it saves.
+// The steps that Undo and Redo go through. stored.stet records one as it saves.
 import extra/undo { History }
 import ../project { Project }
 

@@ -5,6 +5,7 @@ import ../redressing
 import ../subject { Subject }
 import ./bench
 import ./document
+import ./stored
 
 // For a row that's dropped in the tree. It takes its new parent's nearest attachment point.
 pub fn drop(id: PartId, parent: PartId?, before: PartId?) {
@@ -60,10 +61,10 @@ fn describe_move(id: PartId, joint: Joint?, holds_position: Bool) -> Text {
 action show_until_next_change(message: Text) {
   restart if running
 
-  revision = document.revision
+  revision = stored.revision
   await race(
     () => _ = await toasts.show_with_button(message, "Got it", duration: 0s),
-    () => await until document.revision != revision,
+    () => await until stored.revision != revision,
   )
 }
 

@@ -3,10 +3,11 @@ import storage
 import ./document
 import ./draft
 import ./files
+import ./stored
 
 // The slot leaves such a save where it is until the next one. It then moves it to this key, or if
 // that's taken, to "project.unread.2" and so on.
-const set_aside_key = "{document.storage_key}.unread"
+const set_aside_key = "{stored.storage_key}.unread"
 
 // The one that the sample is standing in for.
 pub var in_place: Text? = none
@@ -14,12 +15,12 @@ pub var in_place: Text? = none
 // All of them, oldest first.
 pub var saves = List<Text>()
 
-live other_tabs = storage.watch(document.storage_key, on.outside_change: look_again())
+live other_tabs = storage.watch(stored.storage_key, on.outside_change: look_again())
 
 // This waits out a drag, or the warning would take the picture with it as it went.
 task follow_saves {
   run while not draft.is_open
-  restart on document.revision, document.is_unreadable
+  restart on stored.revision, stored.is_unreadable
 
   loop {
     look_again()
@@ -32,7 +33,7 @@ task follow_saves {
 fn look_again() {
   keys = Storage.keys(:local).filter(key => key.starts_with(set_aside_key))
   @saves = keys.sorted_by(key => (key.size, key[..])).filter_map(key => Storage.get(:local, key))
-  @in_place = if document.is_unreadable { Storage.get(:local, document.storage_key) } else { none }
+  @in_place = if stored.is_unreadable { Storage.get(:local, stored.storage_key) } else { none }
   if @in_place is some(text) and not @saves.has(text) { @saves.push(text) }
 }
 

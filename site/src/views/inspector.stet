@@ -5,6 +5,7 @@ import ../parts { Art, PartId }
 import ../state/bench
 import ../state/cast
 import ../state/document
+import ../state/stored
 import ./attach_panel { AttachPanel }
 import ./buttons { IconButton }
 import ./draw_panel { DrawPanel }
@@ -25,7 +26,7 @@ pub view Inspector() {
   <section class="inspector" aria-label="Selected part">
     if (bench.selected, bench.selected_part) is (some(id), some(part)) {
       // Another part may take over this one's id, and mustn't inherit what was typed for it.
-      identity = document.identify(:part(id))
+      identity = stored.identify(:part(id))
       <Heading key={identity} id={id} art={part.art}/>
       <tabs.Tabs
         id="topics"

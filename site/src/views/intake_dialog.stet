@@ -11,6 +11,7 @@ import ../project_file
 import ../state/bench
 import ../state/document
 import ../state/files
+import ../state/stored
 import ../subject { Identity }
 import ./intake_preview { Preview }
 import ./joint_select { JointSelect }
@@ -75,10 +76,10 @@ fn offer_in(text: Str) -> Offer {
 
 // While the dialog is open, another tab may delete a part that was chosen, or give its id to
 // another.
-fn chosen(id: PartId) -> Identity { document.identify(:part(id)) }
+fn chosen(id: PartId) -> Identity { stored.identify(:part(id)) }
 
 fn if_there(wanted: Identity?) -> PartId? {
-  if wanted is some(part) and document.still_has(part) { part.subject.part_id() } else { none }
+  if wanted is some(part) and stored.still_has(part) { part.subject.part_id() } else { none }
 }
 
 view Choices(file: Project, first: PartId, on.close) {

@@ -2,6 +2,7 @@ import browser
 import ../fields { Field }
 import ../names
 import ../state/document
+import ../state/unsaved_typing
 import ./typing_undo { typing_undo }
 
 // Saves what was typed when the field is left or Enter is pressed. It then shows the text that
@@ -16,7 +17,7 @@ pub view TextField(field: Field, text: Str, ...input) {
   }
 
   <input
-    value={document.typed_in(field) else text}
+    value={unsaved_typing.text_in(field) else text}
     maxlength={names.max_length}
     on.mount={@typing.watch(element)}
     on.keydown={@typing.press(event)}
