@@ -1,16 +1,12 @@
 // A branch's ramp, and how each costume wears it.
 import ../parts { Art, PartId, RampId }
-import ../project { Project }
 import ../state/document
+import ../state/dressing
 
 pub view DressPanel(id: PartId, art: Art) {
-  fn choose(ramp: RampId?) {
-    document.change([:part(id), :ramp(ramp)], it => it.rig.change_art(id, own => own.ramp = ramp))
-  }
-
   <label>
     "Ramp for this branch"
-    <RampSelect chosen={art.ramp} unchosen="Inherit" on.pick={choose(value)}/>
+    <RampSelect chosen={art.ramp} unchosen="Inherit" on.pick={dressing.set_own_ramp(id, value)}/>
   </label>
   <p class="hint">
     "A ramp colors the part and all that hangs from it, down to the next part that has one. A costume can swap it for another."
@@ -24,22 +20,13 @@ pub view DressPanel(id: PartId, art: Art) {
 view Wearing(id: PartId, costume: Size) {
   live outfit = document.current.costumes[costume]
 
-  // This goes by the costume's name, since catching up may shift the list.
-  fn dress(ramp: RampId?, make_change: fn(edit Project, Size)) {
-    name = copy @outfit.name
-    document.change([:part(id), :ramp(ramp), :named(:costume, name)], it => {
-      position = it.costumes.find_where(other => other.name == name) else panic("it's a subject")
-      make_change(edit it, position)
-    })
-  }
-
   <li>
     <label>
       <input
         type="checkbox"
         aria-label="Worn in {@outfit.name}"
         checked={not @outfit.left_off.has(id)}
-        on.change={dress(none, (it, position) => it.set_worn(id, position, checked))}
+        on.change={dressing.set_worn(id, @outfit.name, checked)}
       />
       {@outfit.name}
     </label>
@@ -47,7 +34,7 @@ view Wearing(id: PartId, costume: Size) {
       aria-label="Ramp in {@outfit.name}"
       chosen={@outfit.ramps.get(id)}
       unchosen="No swap"
-      on.pick={dress(value, (it, position) => it.dye(id, position, value))}
+      on.pick={dressing.dye(id, @outfit.name, value)}
     />
     <p class="hint outcome">{outcome(id, costume)}</p>
     if document.current.is_worn(id, costume) {

@@ -1,10 +1,10 @@
 // The project's ramps, which every part shares.
 import colors
 import icons { Icon }
-import ../names
 import ../parts { RampId }
 import ../ramp { Ramp, shade_count }
 import ../state/document
+import ../state/ramps
 import ./buttons { IconButton }
 import ./text_field { TextField }
 
@@ -21,7 +21,9 @@ pub view RampsPanel(in_use: RampId) {
   </ul>
   <div class="row">
     <input type="color" aria-label="The new ramp's middle shade" value={edit @middle}/>
-    <button on.click={add(@middle)}><Icon name={icons.plus}/>"Add a ramp from this color"</button>
+    <button on.click={ramps.add(@middle)}>
+      <Icon name={icons.plus}/>"Add a ramp from this color"
+    </button>
   </div>
 }
 
@@ -39,18 +41,7 @@ view RampRow(id: RampId, shown: Ramp, is_in_use: Bool) {
       }
     </div>
     if document.current.can_remove_ramp(id) {
-      <IconButton
-        icon={icons.x}
-        label="Remove {shown.name}"
-        on.click={document.change([:ramp(id)], it => it.remove_ramp(id))}
-      />
+      <IconButton icon={icons.x} label="Remove {shown.name}" on.click={ramps.remove(id)}/>
     }
   </li>
-}
-
-fn add(middle: colors.Color) {
-  document.change([], it => {
-    name = names.unused("New ramp", it.ramps.map((_, other) => copy other.name))
-    _ = it.add_ramp(Ramp.around(name, middle))
-  })
 }

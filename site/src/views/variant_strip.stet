@@ -1,12 +1,12 @@
 // The poses or the costumes, each as a small live picture to pick it by.
 import icons { Icon }
 import widgets/menus { Menu, MenuItem }
-import widgets/toasts
 import ../axis { Axis }
 import ../picture { compose }
-import ../project { Project, Variant }
+import ../project { Variant }
 import ../state/bench
 import ../state/document
+import ../state/variants
 import ./form_dialog { NameDialog }
 import ./sprite { Sprite }
 
@@ -43,20 +43,11 @@ view StripMenu(axis: Axis) {
   live all = axis.names_in(document.current)
   live name = @all[axis.position(bench.variant)]
 
-  fn add(new_name: Str, like: Str) {
-    if change_named(axis, like, (it, position) => axis.add(edit it, new_name, position)) {
-      bench.show(axis.with_position(bench.variant, @all.size - 1))
-    }
-  }
-
   <Menu class="ghost icon small" aria-label="Add, rename or delete a {axis.name}">
     view label() { <Icon name={icons.ellipsis}/> }
     <MenuItem on.click={@asking = :new_name(@name)}>"New {axis.name}…"</MenuItem>
     <MenuItem on.click={@asking = :other_name(@name)}>"Rename {@name}…"</MenuItem>
-    <MenuItem
-      disabled={@all.size == 1}
-      on.click={change_named(axis, @name, (it, position) => axis.remove(edit it, position))}
-    >
+    <MenuItem disabled={@all.size == 1} on.click={variants.remove(axis, @name)}>
       "Delete {@name}"
     </MenuItem>
   </Menu>
@@ -64,7 +55,7 @@ view StripMenu(axis: Axis) {
     <NameDialog
       title="A new {axis.name}"
       hint="It starts as a copy of {like}."
-      on.accept={add(value, like)}
+      on.accept={variants.add(axis, value, like)}
       on.close={@asking = none}
     />
   }
@@ -72,27 +63,8 @@ view StripMenu(axis: Axis) {
     <NameDialog
       title="Rename {named}"
       name={named}
-      on.accept={change_named(axis, named, (it, position) => axis.rename(edit it, position, value))}
+      on.accept={variants.rename(axis, named, value)}
       on.close={@asking = none}
     />
   }
-}
-
-// Finds the name in the newest project, and gives false if the change wasn't made.
-fn change_named<E>(
-  axis: Axis,
-  name: Str,
-  make_change: fn(edit Project, Size) fails E,
-) -> ignorable Bool fails E {
-  var is_found = false
-  is_saved = document.change([], it => if axis.names_in(it).find(name) is some(position) {
-    is_found = true
-    make_change(edit it, position)
-  })
-
-  if not is_found {
-    toasts.show("Another tab has renamed or deleted {name}.", kind: :error)
-  }
-
-  is_found and is_saved
 }
