@@ -6,6 +6,7 @@ import ./names { is_same_name }
 import ./parts { Art, Joint, Part, PartId, Stance }
 
 part rig/editing
+part rig/joints
 part rig/labeling
 part rig/moving
 part rig/rehanging

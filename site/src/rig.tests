@@ -60,7 +60,7 @@ test "a part that's behind its parent takes its branch with it" {
 test "a part that's rehung stays put, and then follows its new parent" {
   var rig = figure()
   rig.move(hat, :turn, :every_pose)
-  rig.rehang(arm, tip_of(hat))
+  rig.hang_held_in_front(arm, tip_of(hat))
   expect pivots(rig) == [(0, 0), (2, 1), (4, 1), (0, 0)]
   expect rig.lineage(tool) == [tool, arm, hat, body]
 
@@ -72,7 +72,7 @@ test "a part that's rehung stays put, and then follows its new parent" {
 
 test "a part can't hang from itself or its own branch" {
   var rig = figure()
-  expect rig.rehang(body, tip_of(each(body, arm, tool))) fails Refusal.inside_itself
+  expect rig.hang_held_in_front(body, tip_of(each(body, arm, tool))) fails Refusal.inside_itself
   expect rig == figure()
 }
 
@@ -119,7 +119,7 @@ test "a rehung part goes in front of its new siblings, whatever its old place" {
   var rig = figure()
   rig.place_before(hat, arm)
   rig.place_before(tool, none)
-  rig.rehang(tool, tip_of(body))
+  rig.hang_held_in_front(tool, tip_of(body))
   expect rig.children(body) == [hat, arm, tool]
 }
 
@@ -134,7 +134,7 @@ test "a part that's behind its parent is behind its new one" {
   var rig = figure()
   rig.add_pose("Other", 0)
   rig.set_behind(tool, true, :one_pose(1))
-  rig.rehang(tool, tip_of(hat))
+  rig.hang_held_in_front(tool, tip_of(hat))
   expect rig.paint_order(0) == [body, arm, hat, tool]
   expect rig.paint_order(1) == [body, arm, tool, hat]
 }

@@ -6,7 +6,7 @@ import ./fixtures { drawn, dressed, figure }
 import ./geometry { Direction, Motion, Point }
 import ./in_place
 import ./model
-import ./parts { AnchorId, Joint, PartId, RampId }
+import ./parts { Joint, PartId, RampId }
 import ./merges { merging_seams }
 import ./picture { Pixel, compose, pixels_of }
 import ./project { Project, Variant }
@@ -123,7 +123,7 @@ fn change_part(edit project: Project, id: PartId, change: Change) {
     :rehang(spot) => {
       joint = pick_joint(rig, spot)
       if joint is some(at) and model.path_to(rig, at.parent).has(id) { return }
-      project.rig.rehang(id, joint)
+      project.rig.hang_held_in_front(id, joint)
     }
     :reorder(sibling) => project.rig.place_before(id, pick(rig, sibling))
     :move_tip(x, y) => project.rig.change_art(id, art => art.place(1, Point(x, y)))

@@ -4,7 +4,7 @@ part of rig
 // Hangs a part from another joint, with its position held. Each pose gets an offset and an
 // orientation of its own, since the old parent and the new one may stand differently in each.
 // The part goes in front of its new siblings.
-pub fn Rig.rehang(edit self, id: PartId, joint: Joint?) {
+pub fn Rig.hang_held_in_front(edit self, id: PartId, joint: Joint?) {
   require @parts.has(id) and @has_joint(joint)
   claim fails == (joint is some(at) and in_branch(old self, at.parent, id))
   claim if fails { identical(self, old self) } else { is_rehung(old self, self, id, joint) }
@@ -66,7 +66,7 @@ pub fn Rig.hang(edit self, id: PartId, joint: Joint?, before: PartId?, holds_pos
     }
   }
 
-  @rehang(id, joint)
+  @hang_held_in_front(id, joint)
   @place_before(id, before)
   if not holds_position { @snap(id, :every_pose) }
 }
@@ -252,34 +252,4 @@ fn Rig.with_order(self, siblings: [PartId]) -> Map<PartId, Part> {
   }
 
   parts
-}
-
-// The attachment point of `parent` that's closest to a part's pivot, if it has any.
-pub fn Rig.nearest_joint(self, id: PartId, parent: PartId, pose: Size) -> Joint {
-  pivot = @frame(id, pose).origin
-  joints = @parts[parent].art.anchors.map((anchor, _) => Joint { parent, anchor })
-  nearest = joints.min_by(joint => {
-    gap = @mount(joint, pose).origin.minus(pivot)
-    gap.x * gap.x + gap.y * gap.y
-  })
-
-  nearest else Joint { parent }
-}
-
-// Such as "Head › crown".
-pub fn Rig.joint_name(self, joint: Joint) -> Text {
-  art = @parts[joint.parent].art
-  "{art.name} › {art.name_of(joint.anchor)}"
-}
-
-// Every joint, in the tree's order.
-pub fn Rig.joints(self) -> List<Joint> { @descendants(none).flat_map(parent => @joints_of(parent)) }
-
-// Those that a part could hang from.
-pub fn Rig.joints_for(self, id: PartId) -> List<Joint> {
-  @joints().filter(joint => not @is_in_branch(joint.parent, id))
-}
-
-pub fn Rig.joints_of(self, parent: PartId) -> List<Joint> {
-  @parts[parent].art.anchors.map((anchor, _) => Joint { parent, anchor }) + [Joint { parent }]
 }

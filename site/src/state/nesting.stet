@@ -18,19 +18,24 @@ pub fn drop(id: PartId, parent: PartId?, before: PartId?) {
     parent.map(it => tree.nearest_joint(id, it, bench.variant.pose))
   }
 
-  rehang(id, joint, before: before)
+  hang_and_announce(id, joint, before: before)
 }
 
-// Unless its position is held, the part jumps to the joint. If its parent is the same, it keeps its
-// place among its siblings.
-pub fn hang(id: PartId, joint: Joint?, holds_position: Bool) {
+// For a joint that's picked in Attach. Unless its position is held, the part jumps there. If its
+// parent is the same, it keeps its place among its siblings.
+pub fn pick_joint(id: PartId, joint: Joint?, holds_position: Bool) {
   if not document.catch_up([:part(id), :joint(joint)]) { return }
   siblings = document.current.rig.children(joint?.parent)
   next = if siblings.find(id) is some(at) { copy siblings.get(at + 1) } else { none }
-  rehang(id, joint, before: next, holds_position: holds_position)
+  hang_and_announce(id, joint, before: next, holds_position: holds_position)
 }
 
-fn rehang(id: PartId, joint: Joint?, before: PartId? = none, holds_position: Bool = true) {
+fn hang_and_announce(
+  id: PartId,
+  joint: Joint?,
+  before: PartId? = none,
+  holds_position: Bool = true,
+) {
   is_new_joint = joint != document.current.rig.parts[id].joint
   var changes = List<Text>()
   is_made = document.change([:part(id), :joint(joint)], it => {

@@ -8,7 +8,7 @@ import ../project { Project }
 
 with test_tabs
 
-fn pick_joint(tab: BrowserTab, part: Str, joint: Str) {
+fn choose_joint(tab: BrowserTab, part: Str, joint: Str) {
   click_all(tab, [part_row(part), "Attach"])
   tab.type("Hangs from", joint)
 }
@@ -17,13 +17,13 @@ const kept = "It kept its place in every pose."
 
 test "a move names the costumes that the part drops out of, or comes into" {
   tab = open_tab("/")
-  pick_joint(tab, "Hair", "Leather hat › brim")
+  choose_joint(tab, "Hair", "Leather hat › brim")
   expect messages(tab) == [
     "Hair now hangs from Leather hat › brim. {kept} It's now left off in Frevo, Capoeira and Carnaval. Got it",
   ]
 
   tab.click("Undo")
-  pick_joint(tab, "Stars", "Head › crown")
+  choose_joint(tab, "Stars", "Head › crown")
   wait(1s)
   expect messages(tab) == [
     "Stars now hangs from Head › crown. {kept} It's now worn in Frevo, Capoeira and Carnaval. Got it",
@@ -42,12 +42,12 @@ test "a move that isn't held names its costumes too, and doesn't say that it kep
 
 test "a move names the costumes in which it changes the part's ramp, and with none says no more" {
   tab = open_tab("/")
-  pick_joint(tab, "Left sleeve", "Belt › left hip")
+  choose_joint(tab, "Left sleeve", "Belt › left hip")
   expect messages(tab) == [
     "Left sleeve now hangs from Belt › left hip. {kept} It takes a different ramp in Cangaço, Frevo, Capoeira and Carnaval. Got it",
   ]
 
-  pick_joint(tab, "Left sandal", "Belt › left hip")
+  choose_joint(tab, "Left sandal", "Belt › left hip")
   wait(1s)
   expect messages(tab) == ["Left sandal now hangs from Belt › left hip. {kept}"]
 }

@@ -25,7 +25,7 @@ pub view AttachPanel(id: PartId, part: Part) {
     <JointSelect
       joints={document.current.rig.joints_for(id)}
       chosen={part.joint}
-      on.pick={nesting.hang(id, value, @holds_position)}
+      on.pick={nesting.pick_joint(id, value, @holds_position)}
     />
   </label>
   <label>
