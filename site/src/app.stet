@@ -24,7 +24,7 @@ view Page() {
     on.pointerup={draft.drop()}
   >
     <TopBar screen={edit @screen}/>
-    if unreadable.in_place is some(text) {
+    if unreadable.current_save is some(text) {
       <p class="alert warning" role="alert">
         "The project that this browser saved can't be read, so this is the sample."
         <button class="link" on.click={unreadable.download(text)}>"Download that save"</button>

@@ -7,8 +7,8 @@ import ./picture { inherits_alike, is_seen, pixels_of, shows, source_of }
 import ./project { Project, Variant, wears }
 import ./ramp { Shade }
 import ./rig {
-  Rig, Scope, branch_is_painted_whole, follows, in_branch, is_restanced, is_same_pose, is_under,
-  keeps_other_poses, mounted, one_is_under, same_place_same_stance, stands,
+  Rig, Scope, branch_is_painted_whole, differ_only_in_frames, follows, in_branch, is_same_pose,
+  is_under, keeps_other_poses, mounted, one_is_under, same_place_same_stance, stands,
 }
 
 part in_place/box
@@ -26,7 +26,7 @@ pub fn flip(
   spec was = old project
 
   // Only this part's flips and offset change, and only in the scope's poses.
-  claim differ_only_in_frames(was, project, top)
+  claim projects_differ_only_in_frames(was, project, top)
   claim keeps_other_poses(was.rig, project.rig, scope)
 
   // Nothing outside the branch moves, in any pose.
@@ -198,7 +198,7 @@ pub fn flipping_in_place_twice_restores(
   _ = flip(edit flipped, top, direction, scope, costume)
   spec once = flipped
   _ = flip(edit flipped, top, direction, scope, costume)
-  prove is_restanced(project.rig, flipped.rig, top)
+  prove differ_only_in_frames(project.rig, flipped.rig, top)
   prove every pose in 0..project.rig.poses.size {
     flipped.rig.parts[top].stances[pose] == project.rig.parts[top].stances[pose]
   } by {

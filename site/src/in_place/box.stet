@@ -83,8 +83,8 @@ spec fn is_unseen(project: Project, top: PartId, variant: Variant) -> Bool {
   }
 }
 
-spec fn differ_only_in_frames(a: Project, b: Project, top: PartId) -> Bool {
-  is_restanced(a.rig, b.rig, top)
+spec fn projects_differ_only_in_frames(a: Project, b: Project, top: PartId) -> Bool {
+  differ_only_in_frames(a.rig, b.rig, top)
     and a.title == b.title
     and identical(a.ramps, b.ramps)
     and identical(a.costumes, b.costumes)
@@ -122,7 +122,7 @@ pub proof fn pixels_are_mirrored(
   id: PartId,
   place: Place,
 ) {
-  require is_restanced(a, b, top) and is_mirrored(a, b, top, mirror, pose)
+  require differ_only_in_frames(a, b, top) and is_mirrored(a, b, top, mirror, pose)
   claim shade_of(b, pose, id, place)
     == shade_of(a, pose, id, if in_branch(a, id, top) { opposite(mirror, place) } else { place })
 }
@@ -136,7 +136,8 @@ pub proof fn box_stays(
   variant: Variant,
   sides: Mirror,
 ) {
-  require differ_only_in_frames(a, b, top) and is_mirrored(a.rig, b.rig, top, mirror, variant.pose)
+  require projects_differ_only_in_frames(a, b, top)
+    and is_mirrored(a.rig, b.rig, top, mirror, variant.pose)
   require spans(a, top, mirror, variant) and spans(a, top, sides, variant)
   claim spans(b, top, sides, variant)
 

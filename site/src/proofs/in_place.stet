@@ -60,7 +60,7 @@ proof fn uncovered_if_seen(project: Project, top: PartId, variant: Variant) {
 }
 
 proof fn hangs_as_before(a: Rig, b: Rig, top: PartId, id: PartId) {
-  require is_restanced(a, b, top)
+  require differ_only_in_frames(a, b, top)
   decreases a.parts.get(id)?.depth else 0
   claim every above: PartId { in_branch(a, id, above) == in_branch(b, id, above) }
 
@@ -68,7 +68,7 @@ proof fn hangs_as_before(a: Rig, b: Rig, top: PartId, id: PartId) {
 }
 
 proof fn stacks_as_before(a: Rig, b: Rig, top: PartId, pose: Size, low: PartId, high: PartId) {
-  require is_restanced(a, b, top)
+  require differ_only_in_frames(a, b, top)
   decreases (a.parts.get(low)?.depth else 0) + (a.parts.get(high)?.depth else 0)
   claim is_under(a, pose, low, high) == is_under(b, pose, low, high)
 
@@ -81,7 +81,7 @@ proof fn stacks_as_before(a: Rig, b: Rig, top: PartId, pose: Size, low: PartId, 
 }
 
 proof fn dressed_as_before(a: Project, b: Project, top: PartId, variant: Variant, id: PartId) {
-  require differ_only_in_frames(a, b, top)
+  require projects_differ_only_in_frames(a, b, top)
   claim in_branch(a.rig, id, top) == in_branch(b.rig, id, top)
   claim wears(a, variant.costume, id) == wears(b, variant.costume, id)
   claim is_in_front(a.rig, variant.pose, id, top) == is_in_front(b.rig, variant.pose, id, top)
@@ -98,7 +98,8 @@ proof fn branch_is_mirrored(
   variant: Variant,
   place: Place,
 ) {
-  require differ_only_in_frames(a, b, top) and is_mirrored(a.rig, b.rig, top, mirror, variant.pose)
+  require projects_differ_only_in_frames(a, b, top)
+    and is_mirrored(a.rig, b.rig, top, mirror, variant.pose)
   claim fills(b, top, variant, place) == fills(a, top, variant, opposite(mirror, place))
   claim is_covered(b, top, variant, place) == is_covered(a, top, variant, place)
 
@@ -118,7 +119,8 @@ proof fn branch_is_mirrored(
 }
 
 proof fn same_box_again(a: Project, b: Project, top: PartId, mirror: Mirror, variant: Variant) {
-  require differ_only_in_frames(a, b, top) and is_mirrored(a.rig, b.rig, top, mirror, variant.pose)
+  require projects_differ_only_in_frames(a, b, top)
+    and is_mirrored(a.rig, b.rig, top, mirror, variant.pose)
   require is_box(a, top, mirror, variant)
   claim is_box(b, top, mirror, variant)
 
@@ -139,7 +141,7 @@ proof fn same_pose_same_box(
   direction: Direction,
   variant: Variant,
 ) {
-  require differ_only_in_frames(a, b, top)
+  require projects_differ_only_in_frames(a, b, top)
     and is_same_pose(a.rig, variant.pose, b.rig, variant.pose)
   claim has_box(a, top, direction, variant) == has_box(b, top, direction, variant)
 
@@ -160,7 +162,9 @@ proof fn same_pose_same_box(
 }
 
 proof fn mirrored_twice(a: Rig, b: Rig, c: Rig, top: PartId, mirror: Mirror, pose: Size) {
-  require is_restanced(a, b, top) and is_restanced(b, c, top) and pose < a.poses.size
+  require differ_only_in_frames(a, b, top)
+    and differ_only_in_frames(b, c, top)
+    and pose < a.poses.size
   require is_mirrored(a, b, top, mirror, pose) and is_mirrored(b, c, top, mirror, pose)
   claim a.parts[top].stances[pose] == c.parts[top].stances[pose]
 
@@ -179,7 +183,9 @@ proof fn second_flip_undoes_first(
   direction: Direction,
   variant: Variant,
 ) {
-  require differ_only_in_frames(a, b, top) and differ_only_in_frames(b, c, top) and a.has(variant)
+  require projects_differ_only_in_frames(a, b, top)
+    and projects_differ_only_in_frames(b, c, top)
+    and a.has(variant)
   require is_flipped(a, b, top, direction, variant) and is_flipped(b, c, top, direction, variant)
   claim a.rig.parts[top].stances[variant.pose] == c.rig.parts[top].stances[variant.pose]
 

@@ -6,7 +6,7 @@ proof fn children_move_too(motion: Motion, outer: Exact, inner: Exact, center: E
 }
 
 proof fn branch_follows(a: Rig, b: Rig, id: PartId, motion: Motion?, other: PartId, pose: Size) {
-  require is_restanced(a, b, id) and a.parts.has(other) and pose < a.poses.size
+  require differ_only_in_frames(a, b, id) and a.parts.has(other) and pose < a.poses.size
   require nested(mounted(a, a.parts[id].joint, pose), exactly(b.parts[id].stances[pose].frame))
     == if motion is some(made) {
       moved(made, stands(a, id, pose), stands(a, id, pose))
@@ -29,14 +29,14 @@ proof fn branch_follows(a: Rig, b: Rig, id: PartId, motion: Motion?, other: Part
 }
 
 pub proof fn same_place_same_stance(a: Rig, b: Rig, id: PartId, pose: Size) {
-  require is_restanced(a, b, id) and pose < a.poses.size
+  require differ_only_in_frames(a, b, id) and pose < a.poses.size
   require mounted(a, a.parts[id].joint, pose) == mounted(b, a.parts[id].joint, pose)
   require stands(a, id, pose) == stands(b, id, pose)
   claim a.parts[id].stances[pose] == b.parts[id].stances[pose]
 }
 
 proof fn same_stances_same_rig(a: Rig, b: Rig, id: PartId) {
-  require is_restanced(a, b, id)
+  require differ_only_in_frames(a, b, id)
   require every pose in 0..a.poses.size { b.parts[id].stances[pose] == a.parts[id].stances[pose] }
   claim identical(a, b)
 

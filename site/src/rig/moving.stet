@@ -19,7 +19,7 @@ pub spec fn keeps_other_poses(a: Rig, b: Rig, scope: Scope) -> Bool {
 // Shifts a part, or flips or turns it about its pivot.
 pub fn Rig.move(edit self, id: PartId, motion: Motion, scope: Scope) {
   require @parts.has(id)
-  claim is_restanced(old self, self, id)
+  claim differ_only_in_frames(old self, self, id)
   claim keeps_other_poses(old self, self, scope)
 
   // The whole branch goes with the part, and nothing else moves, in any pose.
@@ -40,7 +40,7 @@ pub fn Rig.move(edit self, id: PartId, motion: Motion, scope: Scope) {
 // Gives a part a motion of its own in each pose, or with none, leaves that pose as it is.
 pub fn Rig.move_each(edit self, id: PartId, motions: [Motion?]) {
   require @parts.has(id) and motions.size == @poses.size
-  claim is_restanced(old self, self, id)
+  claim differ_only_in_frames(old self, self, id)
   claim every pose, motion in motions {
     if motion is none { is_same_pose(old self, pose, self, pose) }
   }
@@ -86,7 +86,7 @@ fn Rig.moved_stance(self, id: PartId, pose: Size, wanted: Motion?) -> Stance {
 }
 
 // Whether two rigs differ at most in the frames of one part's stances.
-pub spec fn is_restanced(a: Rig, b: Rig, id: PartId) -> Bool {
+pub spec fn differ_only_in_frames(a: Rig, b: Rig, id: PartId) -> Bool {
   was = a.parts.get(id) else return false
   now = b.parts.get(id) else return false
   a.poses == b.poses
@@ -104,6 +104,7 @@ pub spec fn is_restanced(a: Rig, b: Rig, id: PartId) -> Bool {
     }
 }
 
+// This allows more, since a stance also says whether the part is behind its parent.
 pub spec fn differ_only_in_stances(a: Rig, b: Rig, id: PartId) -> Bool {
   was = a.parts.get(id) else return false
   now = b.parts.get(id) else return false

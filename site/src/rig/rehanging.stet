@@ -136,7 +136,7 @@ pub spec fn is_rehung(a: Rig, b: Rig, id: PartId, joint: Joint?) -> Bool {
 pub fn Rig.snap(edit self, id: PartId, scope: Scope) {
   require @parts.has(id)
   claim keeps_other_poses(old self, self, scope)
-  claim is_restanced(old self, self, id)
+  claim differ_only_in_frames(old self, self, id)
   claim every pose in 0..@poses.size {
     if scope.has(pose) {
       stands(self, id, pose) == mounted(self, @parts[id].joint, pose)

@@ -10,7 +10,7 @@ import ./stored
 const set_aside_key = "{stored.storage_key}.unread"
 
 // The one that the sample is standing in for.
-pub var in_place: Text? = none
+pub var current_save: Text? = none
 
 // All of them, oldest first.
 pub var saves = List<Text>()
@@ -33,8 +33,8 @@ task follow_saves {
 fn look_again() {
   keys = Storage.keys(:local).filter(key => key.starts_with(set_aside_key))
   @saves = keys.sorted_by(key => (key.size, key[..])).filter_map(key => Storage.get(:local, key))
-  @in_place = if stored.is_unreadable { Storage.get(:local, stored.storage_key) } else { none }
-  if @in_place is some(text) and not @saves.has(text) { @saves.push(text) }
+  @current_save = if stored.is_unreadable { Storage.get(:local, stored.storage_key) } else { none }
+  if @current_save is some(text) and not @saves.has(text) { @saves.push(text) }
 }
 
 pub fn download(text: Str) {

@@ -69,7 +69,7 @@ view Points(id: PartId, art: Art) {
 }
 
 view PointBoard(id: PartId, art: Art, placing: AnchorId?, on.choose: AnchorId?) {
-  live sheet = Area.for_grid(art.grid)
+  live grid_area = Area.for_grid(art.grid)
   live settled_art = document.settled.rig.parts[id].art
 
   // A point is left outside when its grid shrinks, and has to stay in view.
@@ -95,7 +95,7 @@ view PointBoard(id: PartId, art: Art, placing: AnchorId?, on.choose: AnchorId?) 
     on.press={grab(value)}
     on.step={place(value.to)}
   >
-    <Backdrop id="point-checks" area={@sheet}/>
+    <Backdrop id="point-checks" area={@grid_area}/>
     <Pixels pixels={drawing_of(document.current, id, bench.variant.costume)}/>
     for anchor in art.points() key anchor {
       at = art.cell_of(anchor)

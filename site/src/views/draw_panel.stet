@@ -16,7 +16,7 @@ import ./sprite { Backdrop, Pixels }
 import ./typing_undo { typing_undo }
 
 pub view DrawPanel(id: PartId, cells: Grid) {
-  live sheet = Area.for_grid(cells)
+  live grid_area = Area.for_grid(cells)
 
   // This counts from the newest grid, which another tab may have brought to a limit.
   fn resize(wider: Int, taller: Int) {
@@ -30,14 +30,14 @@ pub view DrawPanel(id: PartId, cells: Grid) {
   <DraftSurface
     id="drawing"
     class="drawing-board"
-    area={@sheet}
+    area={@grid_area}
     aria-label="The part's drawing"
     on.press={drawing.begin_stroke(id, value)}
     on.step={drawing.draw_line(id, value.from, value.to)}
   >
-    <Backdrop id="drawing-checks" area={@sheet}/>
+    <Backdrop id="drawing-checks" area={@grid_area}/>
     <Pixels pixels={drawing_of(document.current, id, bench.variant.costume)}/>
-    <path class="ruling" d={ruling(@sheet)}/>
+    <path class="ruling" d={ruling(@grid_area)}/>
   </DraftSurface>
   <Inks shades={document.current.ramp_of(id, bench.variant.costume)}/>
   <div class="size">
@@ -47,9 +47,9 @@ pub view DrawPanel(id: PartId, cells: Grid) {
   <Characters id={id} cells={cells}/>
 }
 
-fn ruling(sheet: Area) -> Text {
-  columns = List.filled_by(sheet.width, x => "M{x} 0v{sheet.height}")
-  rows = List.filled_by(sheet.height, y => "M0 {y}h{sheet.width}")
+fn ruling(grid_area: Area) -> Text {
+  columns = List.filled_by(grid_area.width, x => "M{x} 0v{grid_area.height}")
+  rows = List.filled_by(grid_area.height, y => "M0 {y}h{grid_area.width}")
   (columns + rows).join("")
 }
 
