@@ -100,8 +100,6 @@ fn Grid.filled_by(width: Side, height: Side, shade_at: fn(Point) -> Shade?) -> G
   Grid { rows }
 }
 
-pub fn Grid.blank(width: Side, height: Side) -> Grid { Grid.filled_by(width, height, _ => none) }
-
 // Adds or cuts cells on the right and at the bottom, so that the rest stay where they are.
 pub fn Grid.resized(self, width: Side, height: Side) -> Grid {
   Grid.filled_by(width, height, at => @shade_at(at))

@@ -40,10 +40,10 @@ test "resizing keeps the cells that still fit" {
 }
 
 test "a line has no gaps, and may run off the grid" {
-  drawn = Grid.blank(4, 3).with_line(Point(-1, -1), Point(5, 5), 3)
+  drawn = Grid.parse("....\n....\n....").with_line(Point(-1, -1), Point(5, 5), 3)
   expect drawn.text() == "3...\n.3..\n..3."
   expect drawn.with_line(Point(1, 1), Point(1, 1), none).text() == "3...\n....\n..3."
-  expect Grid.blank(4, 2).with_line(Point(3, 0), Point(0, 1), 2).text() == "..22\n22.."
+  expect Grid.parse("....\n....").with_line(Point(3, 0), Point(0, 1), 2).text() == "..22\n22.."
 }
 
 test "a saved grid that's ragged or has other characters isn't read" {

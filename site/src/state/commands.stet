@@ -6,33 +6,34 @@ import ./document
 import ./history
 import ./posing
 
-pub table Command | label: Str                     | keys: Keys {
-  undo            | "Undo"                         | "mod+z"
-  redo            | "Redo"                         | "mod+shift+z"
-  redo_by_y       | "Redo"                         | "mod+y"
-  flip_x          | "Flip left to right"           | "h"
-  flip_y          | "Flip top to bottom"           | "v"
-  flip_x_in_place | "Flip left to right in place"  | "shift+h"
-  flip_y_in_place | "Flip top to bottom in place"  | "shift+v"
-  turn            | "Turn a quarter"               | "r"
-  behind          | "Draw behind its parent"       | "b"
-  snap            | "Snap to its attachment point" | "s"
-  left            | "Nudge left"                   | "left"
-  right           | "Nudge right"                  | "right"
-  up              | "Nudge up"                     | "up"
-  down            | "Nudge down"                   | "down"
+// Redo has two keys, since some programs use one and some the other.
+pub table Command | label: Str                     | keys: List<Keys> {
+  undo            | "Undo"                         | ["mod+z"]
+  redo            | "Redo"                         | ["mod+shift+z", "mod+y"]
+  flip_x          | "Flip left to right"           | ["h"]
+  flip_y          | "Flip top to bottom"           | ["v"]
+  flip_x_in_place | "Flip left to right in place"  | ["shift+h"]
+  flip_y_in_place | "Flip top to bottom in place"  | ["shift+v"]
+  turn            | "Turn a quarter"               | ["r"]
+  behind          | "Draw behind its parent"       | ["b"]
+  snap            | "Snap to its attachment point" | ["s"]
+  left            | "Nudge left"                   | ["left"]
+  right           | "Nudge right"                  | ["right"]
+  up              | "Nudge up"                     | ["up"]
+  down            | "Nudge down"                   | ["down"]
 }
 
 // The keys that a button's tooltip shows. It leaves out any that depend on the device.
 pub fn Command.tip_keys(self) -> Text? {
-  if @keys.strip_prefix("shift+") is some(key) { return "Shift+{key.upper_ascii()}" }
-  if @keys.size == 1 { @keys.upper_ascii() } else { none }
+  first = @keys[0]
+  if first.strip_prefix("shift+") is some(key) { return "Shift+{key.upper_ascii()}" }
+  if first.size == 1 { first.upper_ascii() } else { none }
 }
 
 pub fn Command.is_available(self) -> Bool {
   match self {
     :undo => history.can_undo
-    :redo | :redo_by_y => history.can_redo
+    :redo => history.can_redo
     :behind => bench.selected_part?.joint is not none
     else => bench.selected is not none
   }
@@ -42,7 +43,7 @@ pub fn Command.run(self) {
   if not @is_available() { return }
   match self {
     :undo => document.step(:back)
-    :redo | :redo_by_y => document.step(:forward)
+    :redo => document.step(:forward)
     :flip_x => posing.move(:flip_x)
     :flip_y => posing.move(:flip_y)
     :flip_x_in_place => posing.flip_in_place(:left_to_right)
@@ -57,13 +58,13 @@ pub fn Command.run(self) {
   }
 }
 
-pub const anywhere: List<Command> = [:undo, :redo, :redo_by_y]
+pub const anywhere: List<Command> = [:undo, :redo]
 
 // These need the focus to be on the stage, since the tree and the tabs have their own keys.
 pub const on_stage: List<Command> = Command.all.filter(command => not anywhere.has(command))
 
 pub fn as_shortcuts(commands: [Command]) -> List<shortcuts.Command<Command>> {
-  commands.map(it => shortcuts.Command { id: it, label: it.label, keys: it.keys })
+  commands.flat_map(it => it.keys.map(keys => shortcuts.Command { id: it, label: it.label, keys }))
 }
 
 var listener = shortcuts.Listener()
