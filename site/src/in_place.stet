@@ -7,8 +7,9 @@ import ./picture { inherits_alike, is_seen, pixels_of, shows, source_of }
 import ./project { Project, Variant, wears }
 import ./ramp { Shade }
 import ./rig {
-  Rig, Scope, branch_is_painted_whole, differ_only_in_frames, follows, in_branch, is_same_pose,
-  is_under, keeps_other_poses, mounted, one_is_under, same_place_same_stance, stands,
+  Rig, Scope, branch_is_painted_whole, branches_alike, differ_only_in_frames, follows, in_branch,
+  is_same_pose, is_under, keeps_other_poses, mounted, one_is_under, same_place_same_stance,
+  stacks_alike, stands,
 }
 
 part in_place/box

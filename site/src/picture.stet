@@ -5,7 +5,9 @@ import ./geometry { Frame, Point }
 import ./grid { Dot, shade_in }
 import ./parts { Joint, PartId }
 import ./project { Project, Variant, inherited, wears }
-import ./rig { Rig, in_branch, is_back_to_front, is_same_pose, is_under, one_is_under, stands }
+import ./rig {
+  Rig, branches_alike, is_back_to_front, is_same_pose, is_under, one_is_under, stacks_alike, stands,
+}
 
 part picture/credits
 part picture/seen

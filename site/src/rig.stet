@@ -11,6 +11,7 @@ part rig/labeling
 part rig/moving
 part rig/rehanging
 part rig/stacking
+part proofs/alike
 part proofs/branches
 part proofs/rig
 part proofs/stacking

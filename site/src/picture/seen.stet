@@ -109,6 +109,7 @@ pub proof fn same_pose_looks_the_same(
       and is_under(a.rig, in_a.pose, other, id) == is_under(b.rig, in_b.pose, other, id)
   } by {
     inherits_alike(a, in_a, b, in_b, other)
+    branches_alike(a.rig, b.rig, other)
     stacks_alike(a.rig, in_a.pose, b.rig, in_b.pose, other, id)
   }
 }

@@ -59,35 +59,14 @@ proof fn uncovered_if_seen(project: Project, top: PartId, variant: Variant) {
   }
 }
 
-proof fn hangs_as_before(a: Rig, b: Rig, top: PartId, id: PartId) {
-  require differ_only_in_frames(a, b, top)
-  decreases a.parts.get(id)?.depth else 0
-  claim every above: PartId { in_branch(a, id, above) == in_branch(b, id, above) }
-
-  if a.parts.get(id)?.joint is some(joint) { hangs_as_before(a, b, top, joint.parent) }
-}
-
-proof fn stacks_as_before(a: Rig, b: Rig, top: PartId, pose: Size, low: PartId, high: PartId) {
-  require differ_only_in_frames(a, b, top)
-  decreases (a.parts.get(low)?.depth else 0) + (a.parts.get(high)?.depth else 0)
-  claim is_under(a, pose, low, high) == is_under(b, pose, low, high)
-
-  (first, second) = (a.parts.get(low)?.joint, a.parts.get(high)?.joint)
-  if first is some(one) { stacks_as_before(a, b, top, pose, one.parent, high) }
-  if second is some(other) { stacks_as_before(a, b, top, pose, low, other.parent) }
-  if first is some(one) and second is some(other) {
-    stacks_as_before(a, b, top, pose, one.parent, other.parent)
-  }
-}
-
 proof fn dressed_as_before(a: Project, b: Project, top: PartId, variant: Variant, id: PartId) {
   require projects_differ_only_in_frames(a, b, top)
   claim in_branch(a.rig, id, top) == in_branch(b.rig, id, top)
   claim wears(a, variant.costume, id) == wears(b, variant.costume, id)
   claim is_in_front(a.rig, variant.pose, id, top) == is_in_front(b.rig, variant.pose, id, top)
 
-  hangs_as_before(a.rig, b.rig, top, id)
-  stacks_as_before(a.rig, b.rig, top, variant.pose, top, id)
+  branches_alike(a.rig, b.rig, id)
+  stacks_alike(a.rig, variant.pose, b.rig, variant.pose, top, id)
 }
 
 proof fn branch_is_mirrored(

@@ -136,20 +136,6 @@ pub proof fn inherits_alike(a: Project, in_a: Variant, b: Project, in_b: Variant
   decreases a.rig.parts.get(id)?.depth else 0
   claim stands(a.rig, id, in_a.pose) == stands(b.rig, id, in_b.pose)
   claim inherited(a, in_a.costume, id) == inherited(b, in_b.costume, id)
-  claim every top: PartId { in_branch(a.rig, id, top) == in_branch(b.rig, id, top) }
 
   if a.rig.parts.get(id)?.joint is some(joint) { inherits_alike(a, in_a, b, in_b, joint.parent) }
-}
-
-proof fn stacks_alike(a: Rig, in_a: Size, b: Rig, in_b: Size, low: PartId, high: PartId) {
-  require is_same_pose(a, in_a, b, in_b)
-  decreases (a.parts.get(low)?.depth else 0) + (a.parts.get(high)?.depth else 0)
-  claim is_under(a, in_a, low, high) == is_under(b, in_b, low, high)
-
-  (first, second) = (a.parts.get(low)?.joint, a.parts.get(high)?.joint)
-  if first is some(one) { stacks_alike(a, in_a, b, in_b, one.parent, high) }
-  if second is some(other) { stacks_alike(a, in_a, b, in_b, low, other.parent) }
-  if first is some(one) and second is some(other) {
-    stacks_alike(a, in_a, b, in_b, one.parent, other.parent)
-  }
 }

@@ -17,10 +17,8 @@ pub fn set_worn(id: PartId, costume: Str, is_worn: Bool) {
 }
 
 pub fn dye(id: PartId, costume: Str, ramp: RampId?) {
-  variants.change_named(
-    :costume,
-    costume,
-    (it, position) => it.dye(id, position, ramp),
-    also: [:part(id), :ramp(ramp)],
-  )
+  variants.change_named(:costume, costume, (it, position) => it.dye(id, position, ramp), also: [
+    :part(id),
+    :ramp(ramp),
+  ])
 }
