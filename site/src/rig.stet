@@ -202,11 +202,12 @@ pub fn Rig.branch(self, top: PartId) -> List<PartId> {
   children = @children(top)
   var ids: List<PartId> = [top]
   for at, child in children {
-    // The top and the branches so far are all there, and in order.
+    // The top and the branches so far are all there.
     invariant every id: PartId {
       ids.has(id) == (id == top or in_branches(self, id, children[..at]))
     }
 
+    // They're in order, and the next branch comes after them all.
     invariant is_in_tree_order(self, ids)
 
     below = @branch(child)

@@ -1,21 +1,6 @@
 // Why no cell of the sheet spills into another.
 part of sheet
 
-proof fn spots_differ(sheet: Sheet, n: Size, at: Point, other: Size, there: Point, x: Int, y: Int) {
-  require n < sheet.cells.size and holds(sheet.window, at)
-  require other < sheet.cells.size and holds(sheet.window, there)
-  require is_spot(x, y, sheet.window, sheet.cells[n].variant, at)
-  require is_spot(x, y, sheet.window, sheet.cells[other].variant, there)
-  claim n == other and at == there
-
-  // Dividing a spot by the window's size gives back its column and its row.
-  spec window = sheet.window
-  index_splits(sheet.cells[n].variant.pose, at.x - window.left, window.width)
-  index_splits(sheet.cells[other].variant.pose, there.x - window.left, window.width)
-  index_splits(sheet.cells[n].variant.costume, at.y - window.top, window.height)
-  index_splits(sheet.cells[other].variant.costume, there.y - window.top, window.height)
-}
-
 proof fn no_other_cell_reaches(sheet: Sheet, pixels: [Pixel], n: Size, at: Point, x: Int, y: Int) {
   require n < sheet.cells.size and holds(sheet.window, at)
   require is_spot(x, y, sheet.window, sheet.cells[n].variant, at)
@@ -44,8 +29,6 @@ proof fn no_other_cell_reaches(sheet: Sheet, pixels: [Pixel], n: Size, at: Point
           visible.get(at)?.color == laid.color
         }
       }
-    } by {
-      spots_differ(sheet, n, at, other, there, x, y)
     }
   }
 }

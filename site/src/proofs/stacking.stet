@@ -139,9 +139,7 @@ proof fn next_branch_goes_on_top(
   prove every a in painted {
     every b in branch { is_under(rig, pose, a, b) }
   } by {
-    prove painted.has(a) and branch.has(b)
     spec low = top_of(rig, tops[..at], a)
-    prove is_under(rig, pose, low, tops[at])
     branches_stack_as_siblings(rig, pose, low, tops[at], a, b)
   }
 }

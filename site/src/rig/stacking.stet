@@ -89,8 +89,10 @@ fn Rig.painted_branches(self, tops: [PartId], pose: Size) -> List<PartId> {
 
   var painted = List<PartId>()
   for at, top in tops {
-    // The branches so far are all there, and in order.
+    // The branches so far are all there.
     invariant every id: PartId { painted.has(id) == in_branches(self, id, tops[..at]) }
+
+    // They're in order, and the next branch goes on top of them all.
     invariant is_back_to_front(self, pose, painted)
 
     branch = @painted_branch(top, pose)
